@@ -1,0 +1,17 @@
+// One game, as it's stored.
+import server/store
+import ./calendar { Calendar }
+
+pub type Title = Text where 1 <= it.char_count() <= 80
+
+pub type Game {
+  pub readonly title: Title,
+  pub readonly host: Text,
+  pub readonly calendar: Calendar,
+}
+
+pub Game is store.Row
+
+pub fn Game.new(title: Title, host: Str, calendar: Calendar) -> Game {
+  Game { title, host, calendar }
+}
