@@ -14,7 +14,40 @@ fn log_in(name: Str) -> TestClient {
     .with_login(anonymous().post("/login", "name={name}&password={name}+password", :form))
 }
 
-const salt_road = `{"title": "Salt Road", "seconds_per_day": 60}`
+// Brine --2-- Ford --3-- Hill, and a day lasts a minute.
+const salt_road = `
+  {
+    "title": "Salt Road", "seconds_per_day": 60, "goods": ["salt", "wool"],
+    "towns": [{"name": "Brine"}, {"name": "Ford"}, {"name": "Hill"}],
+    "roads": [{"from": "Brine", "to": "Ford", "days": 2}, {"from": "Ford", "to": "Hill", "days": 3}]
+  }
+  `
+
+// Returns the game's path.
+fn open_game(host: TestClient) -> Text { "/games/{host.post("/games", salt_road).text_at("id")}" }
+
+test "anyone who is given a game's id can see its map" with scenarios {
+  with_server(() => {
+    game = open_game(sign_up("ann"))
+    bo = sign_up("bo")
+    expect bo.get(game).json_at("roads.1") == `{"from":"Ford","to":"Hill","days":3}`
+    expect bo.get("/games/other").status() == 404 and anonymous().get(game).status() == 401
+  })
+}
+
+test "a set-up that makes no sense is refused, with the field at fault" with scenarios {
+  with_server(() => {
+    ann = sign_up("ann")
+    for (good, bad, field) in [
+      (`"to": "Hill"`, `"to": "Dale"`, "roads[1].to"),
+      (`"days": 2`, `"days": 0`, "roads[0].days"),
+      (`"days": 2`, `"days": 1.5`, "roads[0].days"),
+    ] {
+      reply = ann.post("/games", salt_road.replace(good, bad))
+      expect reply.status() == 400 and reply.text_at("field") == field
+    }
+  })
+}
 
 test "a game is opened once for each idempotency key, and survives a crash" with scenarios {
   with_server(() => {
@@ -29,12 +62,16 @@ test "a game is opened once for each idempotency key, and survives a crash" with
 // One customer is a single member. The next two tests find each route by themselves.
 fn set_up_customer(name: Str) -> Customer {
   (owner, spare) = (sign_up(name), log_in(name))
+  _ = open_game(owner)
   Customer { people: [owner], leavers: [(spare, spare.new_request("POST", "/logout", ""))] }
 }
 
 test "each route keeps customers apart" with scenarios {
   set_time_limit(5m)
-  access_test.run(with_server, set_up_customer)
+
+  // A game's id is its invitation.
+  invited: List<access_test.Exception> = [:shared_input("GET /games/:id", "id")]
+  access_test.run(with_server, set_up_customer, invited)
 }
 
 // This sends thousands of generated requests, and fails if one breaks a rule in state.stet, causes

@@ -1,9 +1,11 @@
 // These tests break each rule in `State.rules` on purpose. The routes never do, so nothing else
 // would notice if a rule were weakened or removed.
+import ./atlas { Atlas, Road }
 import ./calendar { Calendar }
 
 fn hosted_by(host: Str) -> Game {
-  Game("Salt Road", host, Calendar { opened_at: Moment.epoch(), seconds_per_day: 60 })
+  atlas = Atlas(["Brine", "Ford"], ["salt"], [Road { from: 0, to: 1, days: 2 }])
+  Game("Salt Road", host, Calendar { opened_at: Moment.epoch(), seconds_per_day: 60 }, atlas)
 }
 
 // Returns whether the rules let `user_id` make this edit, starting from a State in which Ann hosts

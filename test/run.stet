@@ -10,6 +10,13 @@ data Login is Json { name: Text, password: Text }
 data Joined is Json { token: Text }
 data Opened is Json { id: Text }
 
+const salt_road = `
+  {
+    "title": "Salt Road", "goods": ["salt"], "towns": [{"name": "Brine"}, {"name": "Ford"}],
+    "roads": [{"from": "Brine", "to": "Ford", "days": 2}]
+  }
+  `
+
 // Starts the server, and waits until it says that it's ready.
 fn start() -> exec.Child {
   program = settings.program("PROGRAM") else panic("PROGRAM isn't set")
@@ -25,7 +32,7 @@ fn main() {
   login = Login { name: "ann", password: "a long password" }
   token = api.post_json<Joined>("/join", json.encode(login)).token
   api.auth = web.bearer_from_secret(copy token, url)
-  _ = api.post_json<Opened>("/games", `{"title": "Salt Road"}`)
+  _ = api.post_json<Opened>("/games", salt_road)
 
   // On Windows, :term is a kill.
   stopped = exec.stop(server, :term, 10s)
