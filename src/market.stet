@@ -1,0 +1,171 @@
+// A town's market, with a stall for each good that it trades. Prices follow the stalls' stocks.
+import server/store
+import ./atlas { GoodId }
+import ./calendar { Day }
+
+pub type UsualStock = Int where 0 <= it <= 10_000
+pub type UsualPrice = Int where 1 <= it <= 1_000_000
+pub type Step = Int where 1 <= it <= 10_000
+pub type Recovery = Int where 0 <= it <= 10_000
+
+// What the host sets for a stall. A unit costs `price` while there are `stock` of them, and `step`
+// more for each one that's missing. Each day the stock moves `recovery` units back toward `stock`.
+pub data Terms { stock: UsualStock, price: UsualPrice, step: Step, recovery: Recovery }
+
+// These cover all that any Terms can lead to.
+pub type Stock = Int where 0 <= it <= 2_000_000
+pub type Price = Int where 1 <= it <= 1_000_000_000
+
+pub type Units = Int where 0 <= it <= 1000  // as many as the largest caravan can carry
+pub type Coins = Int where it >= 0
+
+// The price of the unit that takes the stock from `stock` to one less, or back again. It's the same
+// both ways, so nobody gains by buying and selling in one market.
+fn Terms.price_of_unit(self, stock: Stock) -> Int { @price + @step * (@stock - stock) }
+
+// What was bought or sold at one go. Each unit has a worse price for the caravan than the one
+// before, so `last_price` is the worst. It's 0 if there were no units.
+pub data Deal { units: Units = 0, coins: Coins = 0, last_price: Coins = 0 }
+
+// A stall's prices. It has none to buy at if it's sold out, and none to sell at if it's so full
+// that it would pay nothing.
+pub data Quote { stock: Stock, buy_at: Price?, sell_at: Price? }
+
+pub type Stall { terms: Terms, stock: Stock }
+  // Nothing is ever free.
+  claim @terms.price_of_unit(@stock) >= 1
+
+pub Stall is store.Row
+
+pub fn Stall.new(terms: Terms) -> Stall { Stall { terms, stock: terms.stock } }
+
+// What the next unit would cost a buyer, and what it would bring a seller.
+spec fn Stall.asks(self) -> Int { @terms.price + @terms.step * (@terms.stock - @stock) }
+spec fn Stall.pays(self) -> Int { @asks() - @terms.step }
+
+fn Stall.quote(self) -> Quote {
+  claim result.stock == @stock
+  claim if result.buy_at is some(price) { price == @asks() } else { @stock == 0 }
+  claim if result.sell_at is some(price) { price == @pays() } else { @pays() < 1 }
+
+  Quote {
+    stock: @stock,
+    buy_at: if @stock > 0 { Price(@terms.price_of_unit(@stock)) } else { none },
+    sell_at: Price.of(@terms.price_of_unit(@stock + 1)),
+  }
+}
+
+// A caravan buys one unit at a time, for as long as it wants one, can pay and is within its limit.
+fn Stall.buy(edit self, wanted: Units, limit: Price, purse: Coins) -> Deal {
+  claim result.units <= wanted and result.coins <= purse
+  claim result.last_price <= limit and result.coins <= result.units * limit
+
+  // Every unit leaves the stock and raises the price, and each is paid for at its own price.
+  claim @terms == old @terms and @stock == old @stock - result.units
+  claim @asks() == (old self).asks() + result.units * @terms.step
+  claim result.units == 0 or result.last_price == @pays()
+  claim 2 * result.coins == result.units * ((old self).asks() + result.last_price)
+
+  // It doesn't stop without a reason.
+  claim result.units == wanted or @stock == 0 or @asks() > limit or @asks() > purse - result.coins
+
+  spec first = @asks()
+  var deal = Deal {}
+  while deal.units < wanted and @stock > 0 {
+    invariant @terms == old @terms and @stock == old @stock - deal.units
+    invariant deal.units <= wanted and deal.coins <= purse
+    invariant deal.last_price <= limit and deal.coins <= deal.units * limit
+    invariant deal.units == 0 or deal.last_price == @pays()
+    invariant 2 * deal.coins == deal.units * (first + deal.last_price)
+
+    price = @terms.price_of_unit(@stock)
+    if price > limit or price > purse - deal.coins { break }
+    @stock -= 1
+    deal = Deal { units: deal.units + 1, coins: deal.coins + price, last_price: price }
+  }
+
+  deal
+}
+
+// A caravan sells one unit at a time, for as long as it has one and gets at least its limit.
+fn Stall.sell(edit self, offered: Units, limit: Price) -> Deal {
+  claim result.units <= offered
+  claim (result.units == 0 or result.last_price >= limit) and result.coins >= result.units * limit
+
+  // Every unit joins the stock and lowers the price, and each is paid for at its own price.
+  claim @terms == old @terms and @stock == old @stock + result.units
+  claim @pays() == (old self).pays() - result.units * @terms.step
+  claim result.units == 0 or result.last_price == @asks()
+  claim 2 * result.coins == result.units * ((old self).pays() + result.last_price)
+
+  // It doesn't stop without a reason.
+  claim result.units == offered or @pays() < limit
+
+  spec first = @pays()
+  var deal = Deal {}
+  while deal.units < offered {
+    invariant @terms == old @terms and @stock == old @stock + deal.units
+    invariant deal.units <= offered and @asks() >= 1
+    invariant (deal.units == 0 or deal.last_price >= limit) and deal.coins >= deal.units * limit
+    invariant deal.units == 0 or deal.last_price == @asks()
+    invariant 2 * deal.coins == deal.units * (first + deal.last_price)
+
+    price = @terms.price_of_unit(@stock + 1)
+    if price < limit { break }
+    @stock += 1
+    deal = Deal { units: deal.units + 1, coins: deal.coins + price, last_price: price }
+  }
+
+  deal
+}
+
+// The town makes up a shortage, or uses up a glut.
+fn Stall.recover(edit self, days: Day) {
+  claim min(old @stock, @terms.stock) <= @stock <= max(old @stock, @terms.stock)
+
+  change = days * @terms.recovery
+  @stock += (@terms.stock - @stock).clamp(-change, change)
+}
+
+// The stocks are as they were on `day`. They catch up when somebody next comes or looks.
+pub type Market { stalls: Map<GoodId, Stall>, day: Day = 0 }
+pub Market is store.Row
+
+pub fn Market.new(terms: Map<GoodId, Terms>) -> Market {
+  Market { stalls: Map.of_pairs(terms.map((good, each_terms) => (good, Stall(each_terms)))) }
+}
+
+pub fn Market.catch_up(edit self, today: Day) {
+  require today >= @day
+
+  for _, edit stall in @stalls { stall.recover(today - @day) }
+  @day = today
+}
+
+pub fn Market.quotes(self) -> Map<GoodId, Quote> {
+  Map.of_pairs(@stalls.map((good, stall) => (good, stall.quote())))
+}
+
+pub fn Market.buy(edit self, good: GoodId, wanted: Units, limit: Price, purse: Coins) -> Deal {
+  claim result.units <= wanted and result.coins <= purse
+  claim result.last_price <= limit and result.coins <= result.units * limit
+
+  edit stall = @stalls.get(good) else return Deal {}
+  stall.buy(wanted, limit, purse)
+}
+
+pub fn Market.sell(edit self, good: GoodId, offered: Units, limit: Price) -> Deal {
+  claim result.units <= offered
+  claim (result.units == 0 or result.last_price >= limit) and result.coins >= result.units * limit
+
+  edit stall = @stalls.get(good) else return Deal {}
+  stall.sell(offered, limit)
+}
+
+// Buying from a stall and selling it all straight back makes no money, and loses none.
+pub fn round_trip_is_even(edit stall: Stall, wanted: Units, limit: Price, purse: Coins) -> Bool {
+  claim result
+
+  bought = stall.buy(wanted, limit, purse)
+  stall.sell(bought.units, 1).coins == bought.coins
+}
