@@ -1,0 +1,52 @@
+// What a merchant tells a caravan to do, and how a report can change its mind.
+import ./atlas { GoodId, TownId, max_goods }
+import ./calendar { Day }
+import ./market { Coins, Price, Units }
+import ./news { Report }
+
+pub type Load = Int where 1 <= it <= 1000
+
+// The units of each good.
+pub type Cargo = [Units; max_goods]
+
+pub data Purchase { good: GoodId, units: Load, max_price: Price }
+pub data Sale { good: GoodId, min_price: Price }
+pub type Task = buy(Purchase) | sell(Sale) | visit
+
+pub const max_orders = 10
+pub const max_choices = 5
+
+// The first town is the destination, and the others are its fallbacks. The caravan tries them in
+// turn until the task is done.
+pub data Order { task: Task, towns: List<TownId> }
+
+// All that a caravan is sent out with. It ignores a report that's more than `trust_days` old.
+pub data Plan {
+  owner: Text,
+  number: Size,
+  home: TownId,
+  load: Load,
+  purse: Coins,
+  cargo: Cargo,
+  orders: List<Order>,
+  trust_days: Day?,
+} where cargo.sum() <= load
+
+pub fn Plan.trusts(self, report: Report, today: Day) -> Bool {
+  today - report.day <= (@trust_days else return true)
+}
+
+// Whether, by this report, not even one unit could be traded by a caravan that has `coins`.
+pub fn Task.is_hopeless(self, report: Report, coins: Coins) -> Bool {
+  match self {
+    :buy(purchase) => {
+      price = report.quotes.get(purchase.good)?.buy_at else return true
+      price > purchase.max_price or price > coins
+    }
+    :sell(sale) => {
+      price = report.quotes.get(sale.good)?.sell_at else return true
+      price < sale.min_price
+    }
+    :visit => false
+  }
+}
