@@ -25,7 +25,17 @@ fn sell(good: GoodId, min_price: Price, towns: [TownId]) -> Order {
 // It can carry 10 units.
 fn caravan_with(orders: [Order], purse: Coins = 1000, trust_days: Day? = none) -> Caravan {
   cargo: Cargo = [0; max_goods]
-  Caravan(Plan { owner: "ann", number: 1, home, load: 10, purse, cargo, orders, trust_days })
+  Caravan(Plan {
+    owner: "ann",
+    number: 1,
+    home,
+    leaves_on: 1,
+    load: 10,
+    purse,
+    cargo,
+    orders,
+    trust_days,
+  })
 }
 
 fn Caravan.call_at(edit self, town: TownId, price: Int, news: News = News()) -> TownId? {

@@ -25,6 +25,7 @@ pub data Plan {
   owner: Text,
   number: Size,
   home: TownId,
+  leaves_on: Day,
   load: Load,
   purse: Coins,
   cargo: Cargo,

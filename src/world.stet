@@ -1,0 +1,213 @@
+// The towns and the caravans between them, and how the days pass. The fields are private, so what
+// happens far away can only be learned from a town's news, or from a caravan that's back home.
+import server/store
+import ./atlas { Atlas, TownId }
+import ./calendar { Day }
+import ./caravan { Caravan }
+import ./market { Market }
+import ./news { News, Report }
+import ./orders { Plan }
+
+// Every caravan that comes leaves its news on the board, and reads what others have left.
+data Town { market: Market, board: News }
+
+fn Town.post_prices(edit self, id: TownId, today: Day) {
+  @market.catch_up(today)
+  @board.hear(id, Report { day: today, quotes: Frozen.of(@market.quotes()) })
+}
+
+// One road, from end to end.
+data Leg { from: TownId, to: TownId, left_on: Day, arrives_on: Day }
+
+// A trip begins and ends with a leg that goes nowhere.
+fn Leg.stay(town: TownId, day: Day) -> Leg {
+  Leg { from: town, to: town, left_on: day, arrives_on: day }
+}
+
+data Traveler { caravan: Caravan, leg: Leg, news: News }
+
+// Whether each report has had time to come from its market to `town` by `day`.
+spec fn could_be_in_town(atlas: Atlas, news: News, town: TownId, day: Int) -> Bool {
+  every source, report in news.reports { report.day + atlas.distance(source, town) <= day }
+}
+
+// The same for a place on the road. Either the report was in the last town when the caravan left,
+// or it has had time to reach the next town, and to come from there to meet the caravan. Two
+// caravans may meet at midday, so this time is in half days.
+spec fn could_be_on_road(atlas: Atlas, news: News, leg: Leg, half_day: Int) -> Bool {
+  every source, report in news.reports {
+    report.day + atlas.distance(source, leg.from) <= leg.left_on
+      or report.day + atlas.distance(source, leg.to) + leg.arrives_on <= half_day
+  }
+}
+
+spec fn boards_are_possible(atlas: Atlas, towns: Map<TownId, Town>, day: Int) -> Bool {
+  every id, town in towns { could_be_in_town(atlas, town.board, id, day) }
+}
+
+spec fn travels_are_possible(atlas: Atlas, travelers: [Traveler], half_day: Int) -> Bool {
+  every traveler in travelers {
+    leg = traveler.leg
+    leg.arrives_on - leg.left_on == atlas.distance(leg.from, leg.to)
+      and could_be_on_road(atlas, traveler.news, leg, half_day)
+  }
+}
+
+pub type World {
+  pub readonly atlas: Atlas,
+  pub readonly day: Day = 0,  // the last day whose arrivals have been run
+  towns: Map<TownId, Town>,
+  travelers: List<Traveler> = [],  // in the order that they were dispatched
+}
+  // No news is anywhere sooner than a caravan could have brought it.
+  claim boards_are_possible(@atlas, @towns, @day)
+  claim travels_are_possible(@atlas, @travelers, 2 * @day)
+
+  // Time goes forward, and never passes an arrival by.
+  claim every traveler in @travelers { traveler.leg.arrives_on > @day }
+  claim every method { @day >= old @day }
+
+pub World is store.Row
+
+// There's a market for each of the atlas's towns, in the same order.
+pub fn World.new(take atlas: Atlas, markets: [Market]) -> World {
+  require markets.size == atlas.towns.size
+
+  var towns = Map<TownId, Town>()
+  for id, market in markets { towns[id] = Town { market, board: News() } }
+  World { atlas, towns }
+}
+
+pub fn World.dispatch(edit self, take plan: Plan) {
+  require plan.leaves_on > @day
+
+  leg = Leg.stay(plan.home, plan.leaves_on)
+  @travelers.push(Traveler { caravan: Caravan(plan), leg, news: News() })
+}
+
+pub fn World.next_arrival(self) -> Day? {
+  claim (result is none) == @travelers.is_empty()
+  claim if result is some(day) {
+    day > @day and (every traveler in @travelers { day <= traveler.leg.arrives_on })
+  }
+
+  @travelers.map(traveler => traveler.leg.arrives_on).min()
+}
+
+// What somebody who lives in a town knows: its board, and its own prices.
+pub fn World.news_in(self, id: TownId, today: Day) -> News {
+  require today >= @day
+  claim could_be_in_town(@atlas, result, id, today)
+
+  var town = copy @towns[id]
+  town.post_prices(id, today)
+  town.board
+}
+
+// Moves on to the next day on which any caravan arrives. Returns those whose trips end that day.
+pub fn World.run_next_arrivals(edit self) -> List<Caravan> {
+  claim @day == ((old self).next_arrival() else old @day)
+  claim @travelers.size + result.size == (old @travelers).size
+
+  today = @next_arrival() else return []
+  post_news(@atlas, today, edit @towns, @travelers)
+  trade_in_turn(@atlas, today, edit @towns, edit @travelers)
+  read_closing_prices(@atlas, today, edit @towns, edit @travelers)
+
+  var back_home = List<Caravan>(), still_out = List<Traveler>()
+  for traveler in replace(edit @travelers, []) {
+    if traveler.leg.arrives_on == today {
+      back_home.push(traveler.caravan)
+    } else {
+      still_out.push(traveler)
+    }
+  }
+
+  @travelers = still_out
+  @day = today
+  back_home
+}
+
+// What holds between the parts of a day's business.
+spec fn is_possible_at_dawn(
+  atlas: Atlas,
+  today: Int,
+  towns: Map<TownId, Town>,
+  travelers: [Traveler],
+) -> Bool {
+  boards_are_possible(atlas, towns, today)
+    and travels_are_possible(atlas, travelers, 2 * today)
+    and every traveler in travelers { traveler.leg.arrives_on >= today }
+}
+
+// This comes before any trading, so that caravans that arrive together decide on the same news.
+fn post_news(atlas: Atlas, today: Day, edit towns: Map<TownId, Town>, travelers: [Traveler]) {
+  proved require is_possible_at_dawn(atlas, today, towns, travelers)
+  claim is_possible_at_dawn(atlas, today, towns, travelers)
+
+  for traveler in travelers {
+    invariant boards_are_possible(atlas, towns, today)
+
+    if traveler.leg.arrives_on == today { towns[traveler.leg.to].board.learn_from(traveler.news) }
+  }
+}
+
+fn trade_in_turn(
+  atlas: Atlas,
+  today: Day,
+  edit towns: Map<TownId, Town>,
+  edit travelers: List<Traveler>,
+) {
+  proved require is_possible_at_dawn(atlas, today, towns, travelers)
+  claim is_possible_at_dawn(atlas, today, towns, travelers)
+  claim travelers.size == (old travelers).size
+
+  for edit traveler in travelers {
+    if traveler.leg.arrives_on != today { continue }
+    here = traveler.leg.to
+    edit town = towns[here]
+    town.market.catch_up(today)
+    traveler.news.learn_from(town.board)
+    traveler.leg =
+      call_at(atlas, here, today, edit traveler.caravan, edit town.market, traveler.news)
+  }
+}
+
+// Lets a caravan trade and decide, and returns its next leg.
+fn call_at(
+  atlas: Atlas,
+  here: TownId,
+  today: Day,
+  edit caravan: Caravan,
+  edit market: Market,
+  news: News,
+) -> Leg {
+  // A caravan decides only by reports that could have reached it.
+  proved require could_be_in_town(atlas, news, here, today)
+  claim result.from == here and result.left_on == today
+  claim result.arrives_on == today + atlas.distance(here, result.to)
+
+  goal = caravan.do_business(here, today, edit market, news) else caravan.plan.home
+  if goal == here { return Leg.stay(here, today) }
+  to = atlas.next_town(here, goal)
+  Leg { from: here, to, left_on: today, arrives_on: today + atlas.distance(here, to) }
+}
+
+// This comes after all trading, so that a market has only one report for the day.
+fn read_closing_prices(
+  atlas: Atlas,
+  today: Day,
+  edit towns: Map<TownId, Town>,
+  edit travelers: List<Traveler>,
+) {
+  proved require is_possible_at_dawn(atlas, today, towns, travelers)
+  claim is_possible_at_dawn(atlas, today, towns, travelers)
+  claim travelers.size == (old travelers).size
+
+  for edit traveler in travelers {
+    if traveler.leg.left_on != today { continue }
+    edit town = towns[traveler.leg.from]
+    town.post_prices(traveler.leg.from, today)
+    traveler.news.learn_from(town.board)
+  }
+}

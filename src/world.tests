@@ -1,0 +1,114 @@
+import ./atlas { GoodId, Road, max_goods }
+import ./market { Price, Terms }
+import ./orders { Order, Purchase, Sale }
+
+const salt = 0
+const brine = 0
+const ford = 1
+const hill = 2
+const moor = 3
+
+// Brine --2-- Ford --3-- Hill, and Ford --1-- Moor. Salt costs 10, 20, 30 and 25.
+fn salt_road() -> World {
+  roads = [(brine, ford, 2), (ford, hill, 3), (ford, moor, 1)].map(((from, to, days)) => Road {
+    from,
+    to,
+    days,
+  })
+
+  markets = [10, 20, 30, 25].map(price => {
+    Market(Map.of_pairs([(GoodId(salt), Terms { stock: 50, price, step: 1, recovery: 0 })]))
+  })
+
+  World(Atlas(["Brine", "Ford", "Hill", "Moor"], ["salt"], roads), markets)
+}
+
+fn buy(max_price: Price, towns: [TownId]) -> Order {
+  Order { task: :buy(Purchase { good: salt, units: 5, max_price }), towns }
+}
+
+fn sell(min_price: Price, towns: [TownId]) -> Order {
+  Order { task: :sell(Sale { good: salt, min_price }), towns }
+}
+
+fn visit(towns: [TownId]) -> Order { Order { task: :visit, towns } }
+
+fn World.send(edit self, owner: Str, home: TownId, leaves_on: Day, orders: [Order]) {
+  @dispatch(Plan {
+    owner,
+    number: 1,
+    home,
+    leaves_on,
+    load: 10,
+    purse: 200,
+    cargo: [0; max_goods],
+    orders,
+    trust_days: none,
+  })
+}
+
+// Returns each caravan that came home, and the day that it did, by its owner.
+fn World.run_through(edit self, last: Day) -> Map<Text, (Day, Caravan)> {
+  var back_home = Map<Text, (Day, Caravan)>()
+  while @next_arrival() is some(day) and day <= last {
+    for caravan in @run_next_arrivals() { back_home[caravan.plan.owner] = (day, caravan) }
+  }
+
+  back_home
+}
+
+fn World.report_day(self, reader: TownId, source: TownId, today: Day) -> Day? {
+  @news_in(reader, today).reports.get(source)?.day
+}
+
+test "a caravan buys, travels, sells, and brings home its profit and its news" {
+  var world = salt_road()
+  world.send("ann", brine, 1, [buy(99, [brine]), sell(1, [hill])])
+  expect world.run_through(10).is_empty()
+  expect world.news_in(brine, 10).reports.keys() == [brine]
+
+  (day, caravan) = world.run_through(11)["ann"]
+  expect day == 11 and caravan.coins == 200 - (10 + 11 + 12 + 13 + 14) + (29 + 28 + 27 + 26 + 25)
+  news = world.news_in(brine, 50)
+  expect [brine, ford, hill].map(town => news.reports[town].day) == [50, 9, 6]
+  expect news.reports[hill].quotes[salt].sell_at == 24 and not news.reports.has(moor)
+}
+
+test "the first to arrive gets the better price, and on a tie the first to be dispatched" {
+  for (bo_leaves_on, first) in [(1, "bo"), (2, "ann"), (3, "ann")] {
+    var world = salt_road()
+    world.send("ann", hill, 1, [buy(24, [ford])])
+    world.send("bo", brine, bo_leaves_on, [buy(24, [ford])])
+    back_home = world.run_through(99)
+    expect back_home.size == 2
+    for owner, (_, caravan) in back_home {
+      expect caravan.hold[salt] == if owner == first { 5 } else { 0 }
+    }
+  }
+}
+
+test "news that was left in a town turns a caravan to its fallback" {
+  var world = salt_road()
+  world.send("ann", brine, 2, [buy(99, [brine]), sell(20, [hill, moor])])
+  world.send("bo", hill, 1, [visit([ford])])
+  world.send("cy", brine, 2, [buy(99, [brine]), sell(30, [hill, moor])])
+  back_home = world.run_through(99)
+  expect back_home["ann"].1.log[1].town == hill and back_home["ann"].0 == 12
+  expect back_home["cy"].1.log[1].event == :skipped(1) and back_home["cy"].0 == 8
+}
+
+test "news is passed from one caravan to the next, and takes as long as they do" {
+  var world = salt_road()
+  world.send("ann", hill, 1, [visit([ford])])
+  world.send("bo", brine, 5, [visit([ford])])
+  _ = world.run_through(8)
+  expect world.report_day(brine, hill, 8) is none
+  _ = world.run_through(9)
+  expect world.report_day(brine, hill, 9) == 1
+}
+
+test "a caravan with business only at home is back the same day" {
+  var world = salt_road()
+  world.send("ann", brine, 4, [buy(99, [brine])])
+  expect world.run_through(99)["ann"].0 == 4 and world.next_arrival() is none
+}
