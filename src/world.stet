@@ -24,6 +24,13 @@ fn Leg.stay(town: TownId, day: Day) -> Leg {
   Leg { from: town, to: town, left_on: day, arrives_on: day }
 }
 
+// When a caravan on this leg passes one that's coming the other way, in half days.
+fn Leg.passes(self, other: Leg) -> Int? {
+  if @from == @to or @from != other.to or @to != other.from { return none }
+  if @left_on >= other.arrives_on or other.left_on >= @arrives_on { return none }
+  @left_on + other.arrives_on
+}
+
 data Traveler { caravan: Caravan, leg: Leg, news: News }
 
 // Whether each report has had time to come from its market to `town` by `day`.
@@ -45,12 +52,14 @@ spec fn boards_are_possible(atlas: Atlas, towns: Map<TownId, Town>, day: Int) ->
   every id, town in towns { could_be_in_town(atlas, town.board, id, day) }
 }
 
+spec fn is_possible(atlas: Atlas, traveler: Traveler, half_day: Int) -> Bool {
+  leg = traveler.leg
+  leg.arrives_on - leg.left_on == atlas.distance(leg.from, leg.to)
+    and could_be_on_road(atlas, traveler.news, leg, half_day)
+}
+
 spec fn travels_are_possible(atlas: Atlas, travelers: [Traveler], half_day: Int) -> Bool {
-  every traveler in travelers {
-    leg = traveler.leg
-    leg.arrives_on - leg.left_on == atlas.distance(leg.from, leg.to)
-      and could_be_on_road(atlas, traveler.news, leg, half_day)
-  }
+  every traveler in travelers { is_possible(atlas, traveler, half_day) }
 }
 
 pub type World {
@@ -110,6 +119,7 @@ pub fn World.run_next_arrivals(edit self) -> List<Caravan> {
   claim @travelers.size + result.size == (old @travelers).size
 
   today = @next_arrival() else return []
+  meet_on_roads(@atlas, @day, today, edit @travelers)
   post_news(@atlas, today, edit @towns, @travelers)
   trade_in_turn(@atlas, today, edit @towns, edit @travelers)
   read_closing_prices(@atlas, today, edit @towns, edit @travelers)
@@ -126,6 +136,56 @@ pub fn World.run_next_arrivals(edit self) -> List<Caravan> {
   @travelers = still_out
   @day = today
   back_home
+}
+
+// Two caravans, by their positions in the list, that pass each other.
+data Meeting { half_day: Int, first: Size, second: Size }
+
+fn meetings_between(since: Day, until: Day, legs: [Leg]) -> List<Meeting> {
+  claim every meeting in result {
+    meeting.first < meeting.second < legs.size
+      and 2 * since < meeting.half_day <= 2 * until
+      and legs[meeting.first].passes(legs[meeting.second]) == some(meeting.half_day)
+  }
+
+  claim every i in 1..result.size { result[i - 1].half_day <= result[i].half_day }
+
+  var meetings = List<Meeting>()
+  for second, leg in legs {
+    for first in 0..second {
+      half_day = legs[first].passes(leg) else continue
+      if 2 * since < half_day <= 2 * until { meetings.push(Meeting { half_day, first, second }) }
+    }
+  }
+
+  meetings.sort_by_int(meeting => meeting.half_day)
+  meetings
+}
+
+// The order matters, since what a caravan learns at one meeting it tells at the next. Caravans that
+// go the same way have the same speed, so they only meet in towns.
+fn meet_on_roads(atlas: Atlas, since: Day, until: Day, edit travelers: List<Traveler>) {
+  proved require since <= until and travels_are_possible(atlas, travelers, 2 * since)
+  claim travels_are_possible(atlas, travelers, 2 * until)
+  claim travelers.size == (old travelers).size
+  claim every i, traveler in travelers { traveler.leg == (old travelers)[i].leg }
+
+  legs = travelers.map(traveler => traveler.leg)
+  meetings = meetings_between(since, until, legs)
+  for at, meeting in meetings {
+    invariant travelers.size == legs.size
+    invariant every i, traveler in travelers { traveler.leg == legs[i] }
+    invariant travels_are_possible(
+      atlas,
+      travelers,
+      if at == 0 { 2 * since } else { meetings[at - 1].half_day },
+    )
+
+    travelers.edit_two(meeting.first, meeting.second, (first, second) => {
+      first.news.learn_from(second.news)
+      second.news.learn_from(first.news)
+    })
+  }
 }
 
 // What holds between the parts of a day's business.

@@ -112,3 +112,33 @@ test "a caravan with business only at home is back the same day" {
   world.send("ann", brine, 4, [buy(99, [brine])])
   expect world.run_through(99)["ann"].0 == 4 and world.next_arrival() is none
 }
+
+fn World.carried_by(self, owner: Str) -> News {
+  (@travelers.first_where(it => it.caravan.plan.owner == owner) else panic("it's still out")).news
+}
+
+test "caravans that pass on a road swap news, when they pass and no sooner" {
+  var world = salt_road()
+  world.send("ann", ford, 1, [visit([hill])])
+  world.send("bo", hill, 2, [visit([ford])])
+
+  // These only make the world stop on each day. Ann and Bo pass each other on day 3.
+  for day in [2, 3] { world.send("cy", brine, day, []) }
+  _ = world.run_through(2)
+  expect world.carried_by("ann").reports.keys() == [ford]
+  _ = world.run_through(3)
+  expect world.carried_by("ann").reports[hill].day == 2
+  expect world.carried_by("bo").reports[ford].day == 1
+}
+
+// Bo passes Ann, and half a day later Cy, who is behind her. Only Cy has news of Moor, which Dee
+// brought to Ford after Ann had left. Nobody arrives anywhere between the two meetings.
+test "what's heard at one meeting can't be told at an earlier one" {
+  var world = salt_road()
+  world.send("cy", ford, 3, [visit([hill])])
+  world.send("ann", ford, 2, [visit([hill])])
+  world.send("dee", moor, 2, [visit([ford])])
+  world.send("bo", hill, 2, [visit([ford])])
+  _ = world.run_through(4)
+  expect world.carried_by("bo").reports.has(moor) and not world.carried_by("ann").reports.has(moor)
+}
