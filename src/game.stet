@@ -1,19 +1,67 @@
-// One game, as it's stored.
+// One game: its world, and the merchants who play in it. The world is private, so a route can show
+// only what these functions give out, which is what has reached a merchant's home.
+import error
 import server/store
-import ./atlas { Atlas }
-import ./calendar { Calendar }
+import ./atlas { Atlas, TownId }
+import ./calendar { Calendar, Day }
+import ./merchant { Merchant }
+import ./news { News }
+import ./orders { Load }
+import ./world { World }
+
+const max_merchants = 40
 
 pub type Title = Text where 1 <= it.char_count() <= 80
+pub type StartingCoins = Int where 1 <= it <= 1_000_000_000
 
-pub type Game {
-  pub readonly title: Title,
-  pub readonly host: Text,
-  pub readonly calendar: Calendar,
-  pub readonly atlas: Atlas,
+// What the host chose, apart from the map and the markets.
+pub data Setup {
+  title: Title,
+  host: Text,
+  calendar: Calendar,
+  starting_coins: StartingCoins,
+  caravan_load: Load,
 }
 
+pub type Game { pub readonly setup: Setup, world: World, merchants: Map<Text, Merchant> = Map() }
 pub Game is store.Row
 
-pub fn Game.new(title: Title, host: Str, calendar: Calendar, take atlas: Atlas) -> Game {
-  Game { title, host, calendar, atlas }
+pub fn Game.new(take setup: Setup, take world: World) -> Game { Game { setup, world } }
+
+pub fn Game.atlas(self) -> read Atlas { @world.atlas }
+
+pub fn Game.players(self) -> List<Text> { @merchants.keys() }
+
+// The game never shows a day whose arrivals haven't been run, as after an outage, or goes back on
+// one whose arrivals have, as when the clock is set back.
+pub fn Game.today(self, now: Moment) -> Day {
+  claim result >= @world.day
+  claim if @world.next_arrival() is some(day) { result < day }
+
+  by_clock = max(@setup.calendar.day_at(now), @world.day)
+  if @world.next_arrival() is some(day) { min(by_clock, day - 1) } else { by_clock }
+}
+
+pub fn Game.join(edit self, player: Str, home: TownId) {
+  if @merchants.has(player) { fail error.conflict("you already play here", code: "joined") }
+  if @merchants.size >= max_merchants { fail error.conflict("the game is full", code: "full") }
+  @merchants[player] = Merchant(home, @setup.starting_coins)
+}
+
+fn not_playing() -> error.Error { error.forbidden("you haven't joined", code: "not_joined") }
+
+// All that a player may know.
+pub data Home { today: Day, merchant: Merchant, news: News }
+
+pub fn Game.home_of(self, player: Str, now: Moment) -> Home {
+  // A player sees no report sooner than a caravan could have brought it.
+  claim if succeeds {
+    every source, report in result.news.reports {
+      report.day + @world.atlas.distance(source, @merchants[player].home) <= result.today
+    }
+  }
+
+  merchant = @merchants.get(player) else fail not_playing()
+  today = @today(now)
+  Home { today, merchant, news: @world.news_in(merchant.home, today) }
 }

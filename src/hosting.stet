@@ -4,17 +4,29 @@ import error
 import json { Json }
 import server/http { Created, Request, Response, SignedIn }
 import server/verbs { Verbs }
-import ./atlas { Atlas, GoodNames, Name, Road, RoadDays, TownNames, find_town, max_towns }
+import ./atlas {
+  Atlas, GoodNames, Name, Road, RoadDays, TownNames, find_good, find_town, max_towns,
+}
 import ./calendar { Calendar, DayLength }
-import ./game { Game, Title }
+import ./game { Game, Setup, StartingCoins, Title }
+import ./market { Market, Recovery, Step, Terms, UsualPrice, UsualStock }
+import ./orders { Load }
 import ./state { database }
+import ./world { World }
 
 pub fn add_routes(edit router: http.Router<Text>) {
   router.write("POST /games", open)
   router.read("GET /games/:id", show)
 }
 
-data NewTown is Json { name: Name }
+data NewStall is Json {
+  stock: UsualStock,
+  price: UsualPrice,
+  step: Step = 1,
+  recovery: Recovery = 1,
+}
+
+data NewTown is Json { name: Name, market: Map<Text, NewStall> = Map() }
 type NewTowns = List<NewTown> where 2 <= it.size <= max_towns
 
 data NamedRoad is Json { from: Name, to: Name, days: RoadDays }
@@ -23,6 +35,8 @@ type NamedRoads = List<NamedRoad> where it.size <= max_towns * (max_towns - 1) /
 data NewGame is Json {
   title: Title,
   seconds_per_day: DayLength = 600,
+  starting_coins: StartingCoins = 1000,
+  caravan_load: Load = 20,
   goods: GoodNames,
   towns: NewTowns,
   roads: NamedRoads,
@@ -40,39 +54,65 @@ fn NewGame.to_atlas(self) -> Atlas {
   Atlas(towns, @goods, roads)
 }
 
+fn NewGame.to_markets(self) -> List<Market> {
+  var markets = List<Market>()
+  for i, town in @towns {
+    markets.push(Market(Map.of_pairs(town.market.map((good, stall) => {
+      NewStall { stock, price, step, recovery } = stall
+      (find_good(@goods, "towns[{i}].market", good), Terms { stock, price, step, recovery })
+    }))))
+  }
+
+  markets
+}
+
+// It has nothing about the markets, even for the host.
 data GameView is Json {
   id: Text,
   title: Text,
   opened_at: Moment,
   seconds_per_day: Int,
+  starting_coins: Int,
+  caravan_load: Int,
   goods: List<Name>,
   towns: List<Name>,
   roads: List<NamedRoad>,
 }
 
 fn view_of(id: Str, game: Game) -> GameView {
-  towns = game.atlas.towns
+  setup = game.setup
+  atlas = game.atlas()
+  towns = atlas.towns
   GameView {
     id,
-    title: game.title,
-    opened_at: game.calendar.opened_at,
-    seconds_per_day: game.calendar.seconds_per_day,
-    goods: game.atlas.goods,
+    title: setup.title,
+    opened_at: setup.calendar.opened_at,
+    seconds_per_day: setup.calendar.seconds_per_day,
+    starting_coins: setup.starting_coins,
+    caravan_load: setup.caravan_load,
+    goods: atlas.goods,
     towns,
-    roads: game.atlas.roads.map(road => {
+    roads: atlas.roads.map(road => {
       NamedRoad { from: towns[road.from], to: towns[road.to], days: road.days }
     }),
   }
 }
 
 fn open(caller: SignedIn<Text>, request: Request, new: NewGame) -> Response {
-  atlas = new.to_atlas()
+  world = World(new.to_atlas(), new.to_markets())
 
   // The id is also the invitation, so it's wholly random.
   id = codec.hex(Random.bytes(16))
   database.write(request, caller, (state, tx) => {
-    calendar = Calendar { opened_at: tx.now, seconds_per_day: new.seconds_per_day }
-    game = Game(new.title, tx.user_id, calendar, atlas)
+    setup = Setup {
+      title: new.title,
+      host: tx.user_id,
+      calendar: Calendar { opened_at: tx.now, seconds_per_day: new.seconds_per_day },
+      starting_coins: new.starting_coins,
+      caravan_load: new.caravan_load,
+    }
+
+    game = Game(setup, world)
     state.games.insert(id, game)
     Created(view_of(id, game)).respond()
   })

@@ -11,11 +11,13 @@ import server/members
 import server/saved_state
 import ./accounts
 import ./hosting
+import ./playing
 import ./state { database }
 
 fn add_routes(edit router: http.Router<Text>) {
   accounts.add_routes(edit router)
   hosting.add_routes(edit router)
+  playing.add_routes(edit router)
   router.health("/healthz", () => true)
 }
 

@@ -1,4 +1,5 @@
 // These tests run the real server on a simulated network, disk and clock.
+import json
 import server/access_test { Customer }
 import server/request_search
 import server/scenarios { TestClient, anonymous, as_user, day, kill, start, stored_rows, wait }
@@ -17,8 +18,13 @@ fn log_in(name: Str) -> TestClient {
 // Brine --2-- Ford --3-- Hill, and a day lasts a minute.
 const salt_road = `
   {
-    "title": "Salt Road", "seconds_per_day": 60, "goods": ["salt", "wool"],
-    "towns": [{"name": "Brine"}, {"name": "Ford"}, {"name": "Hill"}],
+    "title": "Salt Road", "seconds_per_day": 60, "starting_coins": 200, "caravan_load": 10,
+    "goods": ["salt", "wool"],
+    "towns": [
+      {"name": "Brine", "market": {"salt": {"stock": 50, "price": 10}}},
+      {"name": "Ford", "market": {"salt": {"stock": 50, "price": 20, "recovery": 0}}},
+      {"name": "Hill", "market": {"salt": {"stock": 0, "price": 30}, "wool": {"stock": 9, "price": 5}}}
+    ],
     "roads": [{"from": "Brine", "to": "Ford", "days": 2}, {"from": "Ford", "to": "Hill", "days": 3}]
   }
   `
@@ -40,6 +46,8 @@ test "a set-up that makes no sense is refused, with the field at fault" with sce
     ann = sign_up("ann")
     for (good, bad, field) in [
       (`"to": "Hill"`, `"to": "Dale"`, "roads[1].to"),
+      (`"wool": {`, `"silk": {`, "towns[2].market"),
+      (`"price": 10`, `"price": 10.5`, "towns[0].market.salt.price"),
       (`"days": 2`, `"days": 0`, "roads[0].days"),
       (`"days": 2`, `"days": 1.5`, "roads[0].days"),
     ] {
@@ -59,10 +67,36 @@ test "a game is opened once for each idempotency key, and survives a crash" with
   })
 }
 
+// Signs a member up, and has them join the game.
+fn merchant(name: Str, game: Str, home: Str) -> TestClient {
+  client = sign_up(name)
+  expect client.post("{game}/merchants", json.object().put("home", home).finish()).status() == 201
+  client
+}
+
+test "a new merchant has the starting coins, and knows only the prices at home" with scenarios {
+  with_server(() => {
+    host = sign_up("host")
+    game = open_game(host)
+    ann = merchant("ann", game, "Hill")
+    wait(3m)
+    home = ann.get("{game}/home")
+    expect home.int_at("day") == 3 and home.int_at("coins") == 200 and home.int_at("news.size") == 1
+    expect home.text_at("news.0.town") == "Hill" and home.int_at("news.0.days_old") == 0
+    expect home.json_at("news.0.prices.salt") == `{"stock":0,"buy_at":null,"sell_at":29}`
+
+    // Nobody gets to look at a second town.
+    expect ann.post("{game}/merchants", `{"home": "Ford"}`).text_at("error") == "joined"
+    expect host.get("{game}/home").text_at("error") == "not_joined"
+    expect host.post("{game}/merchants", `{"home": "Dale"}`).text_at("field") == "home"
+  })
+}
+
 // One customer is a single member. The next two tests find each route by themselves.
 fn set_up_customer(name: Str) -> Customer {
   (owner, spare) = (sign_up(name), log_in(name))
-  _ = open_game(owner)
+  game = open_game(owner)
+  _ = owner.post("{game}/merchants", `{"home": "Brine"}`)
   Customer { people: [owner], leavers: [(spare, spare.new_request("POST", "/logout", ""))] }
 }
 
@@ -70,7 +104,10 @@ test "each route keeps customers apart" with scenarios {
   set_time_limit(5m)
 
   // A game's id is its invitation.
-  invited: List<access_test.Exception> = [:shared_input("GET /games/:id", "id")]
+  invited: List<access_test.Exception> = [
+    :shared_input("GET /games/:id", "id"),
+    :shared_input("POST /games/:id/merchants", "id"),
+  ]
   access_test.run(with_server, set_up_customer, invited)
 }
 

@@ -5,11 +5,15 @@ import server/store
 import ./game { Game }
 
 const max_hosted_games = 20
+const max_joined_games = 100
 
-pub data GameIndexes { host: store.Index<Text> }
+pub data GameIndexes { host: store.Index<Text>, player: store.Index<Text> }
 
 pub GameIndexes is store.Indexes<Text, Game> {
-  fn add_keys(edit self, _id: Text, game: Game) { @host.add(game.host) }
+  fn add_keys(edit self, _id: Text, game: Game) {
+    @host.add(game.setup.host)
+    for player in game.players() { @player.add(player) }
+  }
 }
 
 pub type State { pub games: store.Table<Text, Game, store.InMemory, GameIndexes> = store.Table() }
@@ -32,17 +36,23 @@ pub State is saved_state.Stored {
     State { games } = after  // A new table won't compile until it's listed here.
 
     by_host = games.all_changes(before.games, (_, was, now) => match (was, now) {
-      (none, some(game)) | (some(game), none) => game.host == tx.user_id
-      else => was?.host == now?.host
+      (none, some(game)) | (some(game), none) => game.setup.host == tx.user_id
+      else => was?.setup == now?.setup
     })
 
-    tx.guard_rule("only its host opens or ends a game", by_host)
+    tx.guard_rule("only its host opens or ends a game, and its set-up never changes", by_host)
 
     // A request may break a quota. The message makes that a 409, and not a 500.
     tx.guard_rule(
       "a member hosts at most 20 games",
       games.count_by(it => it.host, tx.user_id) <= max_hosted_games,
       message: "You host too many games.",
+    )
+
+    tx.guard_rule(
+      "a member plays in at most 100 games",
+      games.count_by(it => it.player, tx.user_id) <= max_joined_games,
+      message: "You play in too many games.",
     )
   }
 }

@@ -1,12 +1,6 @@
 // These tests break each rule in `State.rules` on purpose. The routes never do, so nothing else
 // would notice if a rule were weakened or removed.
-import ./atlas { Atlas, Road }
-import ./calendar { Calendar }
-
-fn hosted_by(host: Str) -> Game {
-  atlas = Atlas(["Brine", "Ford"], ["salt"], [Road { from: 0, to: 1, days: 2 }])
-  Game("Salt Road", host, Calendar { opened_at: Moment.epoch(), seconds_per_day: 60 }, atlas)
-}
+import ./samples { hosted_by }
 
 // Returns whether the rules let `user_id` make this edit, starting from a State in which Ann hosts
 // the game "g".
@@ -19,7 +13,7 @@ fn is_allowed(user_id: Str, make_edit: fn(edit State)) -> Bool {
   tx.broken_rule is none
 }
 
-test "only its host opens or ends a game" {
+test "only its host opens or ends a game, and its set-up never changes" {
   expect is_allowed("ann", state => state.games.remove("g"))
   expect not is_allowed("bo", state => state.games.remove("g"))
   expect not is_allowed("bo", state => state.games.insert("h", hosted_by("ann")))
@@ -32,6 +26,17 @@ test "a member hosts at most 20 games" {
     is_allowed("bo", state => for i in 0..count { state.games.insert("{i}", hosted_by("bo")) })
 
   expect allowed == (count == 20)
+}
+
+test "a member plays in at most 100 games" {
+  var before = State {}, game = hosted_by("ann")
+  count = each(100, 101)
+  for i in 0..count { before.games.insert("{i}", game) }
+  var after = copy before, tx = saved_state.fake_tx("bo", Moment.epoch())
+  game.join("bo", 0)
+  for i in 0..count { after.games.put("{i}", game) }
+  saved_state.run_rules(before, after, edit tx)
+  expect (tx.broken_rule is none) == (count == 100)
 }
 
 test "a removed member's games are deleted, and nobody else's are" {

@@ -1,0 +1,32 @@
+// The routes for playing a game.
+import error
+import json { Json }
+import server/http { Created, Request, Response, SignedIn }
+import server/verbs { Verbs }
+import ./atlas { Name, find_town }
+import ./state { database }
+import ./views { HomeView, home_view }
+
+pub fn add_routes(edit router: http.Router<Text>) {
+  router.write("POST /games/:id/merchants", join)
+  router.read("GET /games/:id/home", show_home)
+}
+
+data NewMerchant is Json { home: Name }
+
+fn join(caller: SignedIn<Text>, request: Request, id: Str, new: NewMerchant) -> Response {
+  database.write(request, caller, (state, tx) => {
+    var game = error.found(state.games.get(id))
+    game.join(tx.user_id, find_town(game.atlas().towns, "home", new.home))
+    view = home_view(game, tx.user_id, tx.now)
+    state.games.put(id, game)
+    Created(view).respond()
+  })
+}
+
+fn show_home(caller: SignedIn<Text>, request: Request, id: Str) -> HomeView {
+  now = Clock.now()
+  database.read(request, state => {
+    error.found(state.games.read(id, game => home_view(game, caller.id, now)))
+  })
+}

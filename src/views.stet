@@ -1,0 +1,57 @@
+// What a player is sent, with names in place of ids. These have their own types, so that a field
+// that's added to the stored data isn't sent by accident.
+import json { Json }
+import ./atlas { Atlas }
+import ./game { Game }
+import ./market { Quote }
+
+data QuoteView { stock: Int, buy_at: Int?, sell_at: Int? }
+QuoteView is Json { writes_null = true }
+
+fn quote_view(quote: Quote) -> QuoteView {
+  QuoteView { stock: quote.stock, buy_at: quote.buy_at, sell_at: quote.sell_at }
+}
+
+data ReportView is Json { town: Text, day: Int, days_old: Int, prices: Map<Text, QuoteView> }
+
+pub data HomeView is Json {
+  day: Int,
+  next_dawn: Moment,
+  home: Text,
+  coins: Int,
+  warehouse: Map<Text, Int>,
+  news: List<ReportView>,
+}
+
+// Leaves out the goods of which there are none.
+fn goods_view(atlas: Atlas, units_of: fn(Int) -> Int) -> Map<Text, Int> {
+  var goods = Map<Text, Int>()
+  for good, name in atlas.goods {
+    units = units_of(good)
+    if units > 0 { goods[name] = units }
+  }
+
+  goods
+}
+
+pub fn home_view(game: Game, player: Str, now: Moment) -> HomeView {
+  atlas = game.atlas()
+  home = game.home_of(player, now)
+  news = home.news.reports.map((town, report) => ReportView {
+    town: atlas.towns[town],
+    day: report.day,
+    days_old: home.today - report.day,
+    prices: Map.of_pairs(
+      report.quotes.map((good, quote) => (Text(atlas.goods[good]), quote_view(quote)))
+    ),
+  })
+
+  HomeView {
+    day: home.today,
+    next_dawn: game.setup.calendar.dawn_of(home.today + 1),
+    home: atlas.towns[home.merchant.home],
+    coins: home.merchant.coins,
+    warehouse: goods_view(atlas, good => home.merchant.warehouse[good]),
+    news: news.sorted_by(report => (report.days_old, report.town[..])),
+  }
+}
