@@ -6,10 +6,14 @@ import ./atlas { Atlas, TownId }
 import ./calendar { Calendar, Day }
 import ./merchant { Merchant }
 import ./news { News }
-import ./orders { Load }
+import ./orders { Dispatch, Load, Plan }
 import ./world { World }
 
 const max_merchants = 40
+const max_caravans_out = 5  // for each merchant
+
+// After an outage a game catches up a little at a time, so that it doesn't hold up the others.
+const max_days_per_run = 10
 
 pub type Title = Text where 1 <= it.char_count() <= 80
 pub type StartingCoins = Int where 1 <= it <= 1_000_000_000
@@ -51,7 +55,7 @@ pub fn Game.join(edit self, player: Str, home: TownId) {
 fn not_playing() -> error.Error { error.forbidden("you haven't joined", code: "not_joined") }
 
 // All that a player may know.
-pub data Home { today: Day, merchant: Merchant, news: News }
+pub data Home { today: Day, merchant: Merchant, caravans_out: List<Plan>, news: News }
 
 pub fn Game.home_of(self, player: Str, now: Moment) -> Home {
   // A player sees no report sooner than a caravan could have brought it.
@@ -63,5 +67,54 @@ pub fn Game.home_of(self, player: Str, now: Moment) -> Home {
 
   merchant = @merchants.get(player) else fail not_playing()
   today = @today(now)
-  Home { today, merchant, news: @world.news_in(merchant.home, today) }
+  Home {
+    today,
+    merchant,
+    caravans_out: @world.plans_of(player),
+    news: @world.news_in(merchant.home, today),
+  }
+}
+
+// The caravan sets out at the next dawn.
+pub fn Game.dispatch(edit self, player: Str, wanted: Dispatch, now: Moment) -> Plan {
+  edit merchant = @merchants.get(player) else fail not_playing()
+  Dispatch { purse, cargo, orders, trust_days } = wanted
+  load = @setup.caravan_load
+  if cargo.sum() > load {
+    fail error.bad_request("a caravan carries at most {load} units", code: "overloaded")
+  }
+
+  if merchant.dispatched - merchant.returned >= max_caravans_out {
+    fail error.conflict("all {max_caravans_out} of your caravans are out", code: "no_caravan")
+  }
+
+  merchant.outfit(purse, cargo)
+  plan = Plan {
+    owner: player,
+    number: merchant.dispatched,
+    home: merchant.home,
+    leaves_on: max(@setup.calendar.day_at(now), @world.day) + 1,
+    load,
+    purse,
+    cargo,
+    orders,
+    trust_days,
+  }
+
+  @world.dispatch(plan)
+  plan
+}
+
+pub fn Game.next_arrival_at(self) -> Moment? { @setup.calendar.dawn_of(try @world.next_arrival()) }
+
+// Runs the earliest of the arrivals that are due, and pays the owners of the caravans that return.
+pub fn Game.run_arrivals(edit self, now: Moment) {
+  // No caravan arrives early.
+  claim @world.day <= max(old @world.day, @setup.calendar.day_at(now))
+
+  for _ in 0..max_days_per_run {
+    day = @world.next_arrival() else break
+    if day > @setup.calendar.day_at(now) { break }
+    for caravan in @world.run_next_arrivals() { @merchants[caravan.plan.owner].unload(caravan) }
+  }
 }

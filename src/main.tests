@@ -92,11 +92,83 @@ test "a new merchant has the starting coins, and knows only the prices at home" 
   })
 }
 
+// It leaves Brine on day 1, sells at Hill on day 6, and is back on day 11 with 75 coins more.
+const salt_to_hill = `
+  {"purse": 100, "orders": [
+    {"do": "buy", "good": "salt", "units": 5, "max_price": 14, "towns": ["Brine"]},
+    {"do": "sell", "good": "salt", "min_price": 15, "towns": ["Hill", "Ford"]}
+  ]}
+  `
+
+test "a player returns to their profit, and to the news that the caravan brought" with scenarios {
+  with_server(() => {
+    game = open_game(sign_up("host"))
+    ann = merchant("ann", game, "Brine")
+    sent = ann.post("{game}/caravans", salt_to_hill)
+    expect sent.status() == 201 and sent.int_at("leaves_on") == 1
+    expect sent.json_at("orders.1")
+      == `{"do":"sell","good":"salt","min_price":15,"towns":["Hill","Ford"]}`
+
+    wait(10m + 30s)
+    waiting = ann.get("{game}/home")
+    expect waiting.int_at("coins") == 100 and waiting.int_at("news.size") == 1
+    expect waiting.json_at("caravans_out.0") == sent.body
+
+    wait(1m)
+    home = ann.get("{game}/home")
+    expect home.int_at("coins") == 275 and home.int_at("profit") == 75
+    expect home.int_at("caravans_out.size") == 0
+    expect home.text_at("news.2.town") == "Hill" and home.int_at("news.2.days_old") == 5
+    expect home.int_at("news.2.prices.salt.sell_at") == 24
+  })
+}
+
+test "unsold goods wait in the warehouse, and can be sent out again" with scenarios {
+  with_server(() => {
+    game = open_game(sign_up("host"))
+    ann = merchant("ann", game, "Brine")
+    _ = ann.post("{game}/caravans", salt_to_hill.replace(`"min_price": 15`, `"min_price": 28`))
+    wait(12m)
+    expect ann.get("{game}/home").json_at("warehouse") == `{"salt":3}`
+
+    again = `{"cargo": {"salt": 3}, "orders": [{"do": "sell", "good": "salt", "min_price": 1, "towns": ["Ford"]}]}`
+    expect ann.post("{game}/caravans", again).status() == 201
+    expect ann.post("{game}/caravans", again).text_at("error") == "too_few_goods"
+    wait(6m)
+    expect ann.get("{game}/home").int_at("coins") == 200 - 60 + (29 + 28) + (19 + 18 + 17)
+  })
+}
+
+test "a caravan that can't be sent is refused, and costs nothing" with scenarios {
+  with_server(() => {
+    host = sign_up("host")
+    game = open_game(host)
+    ann = merchant("ann", game, "Brine")
+    for (good, bad, status) in [
+      (`"purse": 100`, `"purse": 201`, 409),
+      (`"purse": 100`, `"purse": -1`, 400),
+      (`"purse": 100`, `"purse": 0.5`, 400),
+      (`"purse": 100`, `"cargo": {"salt": 6, "wool": 5}`, 400),
+      (`"purse": 100`, `"cargo": {"silk": 1}`, 400),
+      (`"max_price": 14, `, "", 400),
+      (`["Brine"]`, `[]`, 400),
+      (`"Ford"`, `"Dale"`, 400),
+    ] {
+      expect ann.post("{game}/caravans", salt_to_hill.replace(good, bad)).status() == status
+    }
+
+    expect host.post("{game}/caravans", salt_to_hill).status() == 403
+    home = ann.get("{game}/home")
+    expect home.int_at("coins") == 200 and home.int_at("caravans_out.size") == 0
+  })
+}
+
 // One customer is a single member. The next two tests find each route by themselves.
 fn set_up_customer(name: Str) -> Customer {
   (owner, spare) = (sign_up(name), log_in(name))
   game = open_game(owner)
   _ = owner.post("{game}/merchants", `{"home": "Brine"}`)
+  _ = owner.post("{game}/caravans", salt_to_hill)
   Customer { people: [owner], leavers: [(spare, spare.new_request("POST", "/logout", ""))] }
 }
 

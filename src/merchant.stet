@@ -1,14 +1,61 @@
-// What a player has at home.
+// What a player has at home, and how it goes out with a caravan and comes back.
+import error
 import server/store
 import ./atlas { TownId, max_goods }
+import ./caravan { Caravan }
 import ./market { Coins }
+import ./orders { Cargo }
 
 pub type Merchant {
   pub readonly home: TownId,
   pub readonly coins: Coins,
   pub readonly warehouse: [Size; max_goods] = [0; max_goods],  // the units of each good
+  pub readonly profit: Int = 0,                                // in coins, over all finished trips
+  pub readonly dispatched: Size = 0,
+  pub readonly returned: Size = 0,
 }
+  // A merchant who could move would see a second market.
+  claim every method { @home == old @home }
 
 pub Merchant is store.Row
 
 pub fn Merchant.new(home: TownId, coins: Coins) -> Merchant { Merchant { home, coins } }
+
+// Takes out the coins and goods that a caravan leaves with, or fails with 409.
+pub fn Merchant.outfit(edit self, purse: Coins, cargo: Cargo) {
+  claim succeeds
+    == (purse <= old @coins
+      and every good in 0..max_goods { cargo[good] <= (old @warehouse)[good] })
+  claim if fails { identical(self, old self) }
+  claim if succeeds {
+    @coins == old @coins - purse
+      and every good in 0..max_goods { @warehouse[good] == (old @warehouse)[good] - cargo[good] }
+  }
+
+  if purse > @coins {
+    fail error.conflict("you have only {@coins} coins", code: "too_few_coins")
+  }
+
+  for good, units in cargo {
+    if units > @warehouse[good] {
+      fail error.conflict("your warehouse doesn't have that cargo", code: "too_few_goods")
+    }
+  }
+
+  @coins -= purse
+  for good, units in cargo { @warehouse[good] -= units }
+  @dispatched += 1
+}
+
+pub fn Merchant.unload(edit self, caravan: Caravan) {
+  claim @coins == old @coins + caravan.coins
+  claim @profit == old @profit + caravan.coins - caravan.plan.purse
+  claim every good in 0..max_goods {
+    @warehouse[good] == (old @warehouse)[good] + caravan.hold[good]
+  }
+
+  @coins += caravan.coins
+  @profit += caravan.coins - caravan.plan.purse
+  for good, units in caravan.hold { @warehouse[good] += units }
+  @returned += 1
+}

@@ -20,7 +20,10 @@ pub const max_choices = 5
 // turn until the task is done.
 pub data Order { task: Task, towns: List<TownId> }
 
-// All that a caravan is sent out with. It ignores a report that's more than `trust_days` old.
+// What a merchant chooses for a caravan. It ignores a report that's more than `trust_days` old.
+pub data Dispatch { purse: Coins, cargo: Cargo, orders: List<Order>, trust_days: Day? }
+
+// That, and what the game adds to it.
 pub data Plan {
   owner: Text,
   number: Size,

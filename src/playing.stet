@@ -2,14 +2,21 @@
 import error
 import json { Json }
 import server/http { Created, Request, Response, SignedIn }
+import server/jobs
+import server/saved_state { Tx }
 import server/verbs { Verbs }
 import ./atlas { Name, find_town }
-import ./state { database }
-import ./views { HomeView, home_view }
+import ./named_orders { NewCaravan }
+import ./state { State, database }
+import ./views { HomeView, home_view, plan_view }
 
 pub fn add_routes(edit router: http.Router<Text>) {
   router.write("POST /games/:id/merchants", join)
   router.read("GET /games/:id/home", show_home)
+  router.write("POST /games/:id/caravans", dispatch)
+  router.background(
+    () => jobs.when_due(database, s => s.games.times(it => it.arrivals), run_arrivals)
+  )
 }
 
 data NewMerchant is Json { home: Name }
@@ -29,4 +36,20 @@ fn show_home(caller: SignedIn<Text>, request: Request, id: Str) -> HomeView {
   database.read(request, state => {
     error.found(state.games.read(id, game => home_view(game, caller.id, now)))
   })
+}
+
+fn dispatch(caller: SignedIn<Text>, request: Request, id: Str, new: NewCaravan) -> Response {
+  database.write(request, caller, (state, tx) => {
+    var game = error.found(state.games.get(id))
+    plan = game.dispatch(tx.user_id, new.resolve(game.atlas()), tx.now)
+    view = plan_view(game.atlas(), plan)
+    state.games.put(id, game)
+    Created(view).respond()
+  })
+}
+
+fn run_arrivals(edit state: State, edit tx: Tx, id: Str) {
+  var game = state.games.get(id) else panic("a game that's due is there")
+  game.run_arrivals(tx.now)
+  state.games.put(id, game)
 }

@@ -1,8 +1,9 @@
 // A game for the tests that need no server.
-import ./atlas { Atlas, GoodId, Road }
+import ./atlas { Atlas, GoodId, Road, max_goods }
 import ./calendar { Calendar }
 import ./game { Game, Setup }
-import ./market { Market, Terms }
+import ./market { Coins, Market, Terms }
+import ./orders { Dispatch, Order, Purchase, Sale }
 import ./world { World }
 
 // Salt costs 10 in Brine, which is town 0, and 20 in Ford, two days away. A day lasts a minute.
@@ -15,4 +16,14 @@ pub fn hosted_by(host: Str) -> Game {
   calendar = Calendar { opened_at: Moment.epoch(), seconds_per_day: 60 }
   setup = Setup { title: "Salt Road", host, calendar, starting_coins: 100, caravan_load: 10 }
   Game(setup, World(atlas, markets[..]))
+}
+
+// Buys 5 salt in Brine for 60 coins and sells them in Ford for 85. From Brine it takes four days.
+pub fn salt_to_ford(purse: Coins = 60) -> Dispatch {
+  orders: List<Order> = [
+    Order { task: :buy(Purchase { good: 0, units: 5, max_price: 99 }), towns: [0] },
+    Order { task: :sell(Sale { good: 0, min_price: 1 }), towns: [1] },
+  ]
+
+  Dispatch { purse, cargo: [0; max_goods], orders, trust_days: none }
 }

@@ -7,12 +7,13 @@ import ./game { Game }
 const max_hosted_games = 20
 const max_joined_games = 100
 
-pub data GameIndexes { host: store.Index<Text>, player: store.Index<Text> }
+pub data GameIndexes { host: store.Index<Text>, player: store.Index<Text>, arrivals: store.Due }
 
 pub GameIndexes is store.Indexes<Text, Game> {
   fn add_keys(edit self, _id: Text, game: Game) {
     @host.add(game.setup.host)
     for player in game.players() { @player.add(player) }
+    @arrivals.add(game.next_arrival_at())
   }
 }
 

@@ -4,6 +4,8 @@ import json { Json }
 import ./atlas { Atlas }
 import ./game { Game }
 import ./market { Quote }
+import ./orders { Plan }
+import ./named_orders { NamedOrder, name_order }
 
 data QuoteView { stock: Int, buy_at: Int?, sell_at: Int? }
 QuoteView is Json { writes_null = true }
@@ -14,12 +16,23 @@ fn quote_view(quote: Quote) -> QuoteView {
 
 data ReportView is Json { town: Text, day: Int, days_old: Int, prices: Map<Text, QuoteView> }
 
+pub data PlanView is Json {
+  number: Int,
+  leaves_on: Int,
+  purse: Int,
+  cargo: Map<Text, Int>,
+  trust_days: Int?,
+  orders: List<NamedOrder>,
+}
+
 pub data HomeView is Json {
   day: Int,
   next_dawn: Moment,
   home: Text,
   coins: Int,
+  profit: Int,
   warehouse: Map<Text, Int>,
+  caravans_out: List<PlanView>,
   news: List<ReportView>,
 }
 
@@ -32,6 +45,17 @@ fn goods_view(atlas: Atlas, units_of: fn(Int) -> Int) -> Map<Text, Int> {
   }
 
   goods
+}
+
+pub fn plan_view(atlas: Atlas, plan: Plan) -> PlanView {
+  PlanView {
+    number: plan.number,
+    leaves_on: plan.leaves_on,
+    purse: plan.purse,
+    cargo: goods_view(atlas, good => plan.cargo[good]),
+    trust_days: plan.trust_days,
+    orders: plan.orders.map(order => name_order(atlas, order)),
+  }
 }
 
 pub fn home_view(game: Game, player: Str, now: Moment) -> HomeView {
@@ -51,7 +75,9 @@ pub fn home_view(game: Game, player: Str, now: Moment) -> HomeView {
     next_dawn: game.setup.calendar.dawn_of(home.today + 1),
     home: atlas.towns[home.merchant.home],
     coins: home.merchant.coins,
+    profit: home.merchant.profit,
     warehouse: goods_view(atlas, good => home.merchant.warehouse[good]),
+    caravans_out: home.caravans_out.map(plan => plan_view(atlas, plan)),
     news: news.sorted_by(report => (report.days_old, report.town[..])),
   }
 }
