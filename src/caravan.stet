@@ -85,6 +85,12 @@ pub fn Caravan.new(take plan: Plan) -> Caravan {
   Caravan { coins: plan.purse, hold: plan.cargo, plan }
 }
 
+pub fn Caravan.profit(self) -> Int {
+  claim result == @log.sum(entry => entry.coins_gained())
+
+  @coins - @plan.purse
+}
+
 // Does all that the orders call for in the town `here`. Returns the town to head for next, or none
 // if the orders are finished. All that it knows of any other town is in `news`.
 pub fn Caravan.do_business(

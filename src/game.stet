@@ -4,6 +4,7 @@ import error
 import server/store
 import ./atlas { Atlas, TownId }
 import ./calendar { Calendar, Day }
+import ./caravan { Caravan }
 import ./merchant { Merchant }
 import ./news { News }
 import ./orders { Dispatch, Load, Plan }
@@ -53,6 +54,10 @@ pub fn Game.join(edit self, player: Str, home: TownId) {
 }
 
 fn not_playing() -> error.Error { error.forbidden("you haven't joined", code: "not_joined") }
+
+pub fn Game.check_player(self, player: Str) {
+  if not @merchants.has(player) { fail not_playing() }
+}
 
 // All that a player may know.
 pub data Home { today: Day, merchant: Merchant, caravans_out: List<Plan>, news: News }
@@ -107,14 +112,24 @@ pub fn Game.dispatch(edit self, player: Str, wanted: Dispatch, now: Moment) -> P
 
 pub fn Game.next_arrival_at(self) -> Moment? { @setup.calendar.dawn_of(try @world.next_arrival()) }
 
+// A caravan that's back, and the count of its owner's caravans that have come back so far.
+pub data Trip { caravan: Caravan, returned_on: Day, position: Size }
+
 // Runs the earliest of the arrivals that are due, and pays the owners of the caravans that return.
-pub fn Game.run_arrivals(edit self, now: Moment) {
+pub fn Game.run_arrivals(edit self, now: Moment) -> List<Trip> {
   // No caravan arrives early.
   claim @world.day <= max(old @world.day, @setup.calendar.day_at(now))
 
+  var trips = List<Trip>()
   for _ in 0..max_days_per_run {
     day = @world.next_arrival() else break
     if day > @setup.calendar.day_at(now) { break }
-    for caravan in @world.run_next_arrivals() { @merchants[caravan.plan.owner].unload(caravan) }
+    for caravan in @world.run_next_arrivals() {
+      edit merchant = @merchants[caravan.plan.owner]
+      merchant.unload(caravan)
+      trips.push(Trip { caravan, returned_on: day, position: merchant.returned })
+    }
   }
+
+  trips
 }

@@ -18,22 +18,22 @@ test "a merchant has five caravans, and can send one again once it's back" {
   var game = game_with_ann()
   for _ in 0..5 { _ = game.dispatch("ann", salt_to_ford(20), dawn(0)) }
   expect game.dispatch("ann", salt_to_ford(0), dawn(0)) fails error.Error { status: 409, .. }
-  game.run_arrivals(dawn(5))
+  _ = game.run_arrivals(dawn(5))
   expect game.dispatch("ann", salt_to_ford(0), dawn(5)).number == 6
 }
 
 test "the game's day waits for arrivals that haven't been run" {
   var game = game_with_ann()
   _ = game.dispatch("ann", salt_to_ford(), dawn(0))
-  game.run_arrivals(dawn(3) - 1ms)
+  _ = game.run_arrivals(dawn(3) - 1ms)
   expect game.next_arrival_at() == dawn(3) and game.today(dawn(99)) == 2
-  game.run_arrivals(dawn(99))
+  _ = game.run_arrivals(dawn(99))
   expect game.today(dawn(99)) == 99 and game.home_of("ann", dawn(99)).merchant.profit == 25
 }
 
 test "setting the clock back undoes nothing, and sends no caravan into the past" {
   var game = game_with_ann()
   _ = game.dispatch("ann", salt_to_ford(), dawn(0))
-  game.run_arrivals(dawn(5))
+  _ = game.run_arrivals(dawn(5))
   expect game.today(dawn(1)) == 5 and game.dispatch("ann", salt_to_ford(), dawn(1)).leaves_on == 6
 }

@@ -8,11 +8,15 @@ import server/auth
 import server/config
 import server/http
 import server/members
+import server/private_rows
 import server/saved_state
 import ./accounts
 import ./hosting
 import ./playing
 import ./state { database }
+
+// A finished trip can only be read for its owner, once they've signed in.
+claim never uses private_rows.read_as except [playing.reader_for]
 
 fn add_routes(edit router: http.Router<Text>) {
   accounts.add_routes(edit router)

@@ -139,6 +139,34 @@ test "unsold goods wait in the warehouse, and can be sent out again" with scenar
   })
 }
 
+test "a trip's log tells what the caravan did, once it's home" with scenarios {
+  with_server(() => {
+    game = open_game(sign_up("host"))
+    (ann, bo) = (merchant("ann", game, "Brine"), merchant("bo", game, "Brine"))
+    _ = ann.post("{game}/caravans", salt_to_hill)
+    wait(10m + 30s)
+    expect ann.get("{game}/trips").int_at("trips.size") == 0
+    wait(1m)
+
+    // The first trip's report says that Hill now pays 24.
+    _ = ann.post("{game}/caravans", salt_to_hill.replace(`"min_price": 15`, `"min_price": 25`))
+    wait(6m)
+    latest = ann.get("{game}/trips?limit=1")
+    expect latest.int_at("trips.0.profit") == -60
+      and latest.json_at("trips.0.goods") == `{"salt":5}`
+    expect latest.json_at("trips.0.log.1")
+      == `{"day":12,"town":"Hill","event":"skipped","report_day":6}`
+    expect latest.json_at("trips.0.log.2")
+      == `{"day":12,"town":"Ford","event":"skipped","report_day":9}`
+
+    first = ann.get("{game}/trips?from={latest.text_at("next")}")
+    expect first.int_at("trips.size") == 1 and first.int_at("trips.0.returned_on") == 11
+    expect first.json_at("trips.0.log.1")
+      == `{"day":6,"town":"Hill","event":"sold","good":"salt","units":5,"coins":135,"last_price":25}`
+    expect bo.get("{game}/trips").int_at("trips.size") == 0
+  })
+}
+
 test "a caravan that can't be sent is refused, and costs nothing" with scenarios {
   with_server(() => {
     host = sign_up("host")
@@ -163,11 +191,18 @@ test "a caravan that can't be sent is refused, and costs nothing" with scenarios
   })
 }
 
+// It's back at the next dawn.
+const salt_at_home = `
+  {"purse": 50, "orders": [{"do": "buy", "good": "salt", "units": 2, "max_price": 14, "towns": ["Brine"]}]}
+  `
+
 // One customer is a single member. The next two tests find each route by themselves.
 fn set_up_customer(name: Str) -> Customer {
   (owner, spare) = (sign_up(name), log_in(name))
   game = open_game(owner)
   _ = owner.post("{game}/merchants", `{"home": "Brine"}`)
+  _ = owner.post("{game}/caravans", salt_at_home)
+  wait(1m)
   _ = owner.post("{game}/caravans", salt_to_hill)
   Customer { people: [owner], leavers: [(spare, spare.new_request("POST", "/logout", ""))] }
 }

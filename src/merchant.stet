@@ -55,7 +55,7 @@ pub fn Merchant.unload(edit self, caravan: Caravan) {
   }
 
   @coins += caravan.coins
-  @profit += caravan.coins - caravan.plan.purse
+  @profit += caravan.profit()
   for good, units in caravan.hold { @warehouse[good] += units }
   @returned += 1
 }

@@ -3,19 +3,20 @@ import error
 import json { Json }
 import server/http { Created, Request, Response, SignedIn }
 import server/jobs
-import server/saved_state { Tx }
+import server/private_rows
 import server/verbs { Verbs }
 import ./atlas { Name, find_town }
 import ./named_orders { NewCaravan }
 import ./state { State, database }
-import ./views { HomeView, home_view, plan_view }
+import ./views { HomeView, TripView, home_view, plan_view, trip_view }
 
 pub fn add_routes(edit router: http.Router<Text>) {
   router.write("POST /games/:id/merchants", join)
   router.read("GET /games/:id/home", show_home)
   router.write("POST /games/:id/caravans", dispatch)
+  router.read("GET /games/:id/trips", list_trips)
   router.background(
-    () => jobs.when_due(database, s => s.games.times(it => it.arrivals), run_arrivals)
+    () => jobs.when_due(database, s => s.games.times(it => it.arrivals), State.run_arrivals)
   )
 }
 
@@ -48,8 +49,28 @@ fn dispatch(caller: SignedIn<Text>, request: Request, id: Str, new: NewCaravan) 
   })
 }
 
-fn run_arrivals(edit state: State, edit tx: Tx, id: Str) {
-  var game = state.games.get(id) else panic("a game that's due is there")
-  game.run_arrivals(tx.now)
-  state.games.put(id, game)
+type PageSize = Int where 1 <= it <= 100
+data Paging is http.Query { from: Text = "", limit: PageSize = 20 }
+
+data TripsView { trips: List<TripView>, next: Text? }
+TripsView is Json { writes_null = true }
+
+pub fn reader_for(caller: SignedIn<Text>) -> private_rows.Reader {
+  claim result.owner == caller.id
+
+  private_rows.read_as(caller.id)
+}
+
+// The latest to return comes first.
+fn list_trips(caller: SignedIn<Text>, request: Request, id: Str, paging: Paging) -> TripsView {
+  database.read(request, state => {
+    game = error.found(state.games.get(id))
+    game.check_player(caller.id)
+    rows = state.trips.all().under((id, caller.id)).reversed()
+    page = rows.page(paging.from, paging.limit, (_, stored) => {
+      trip_view(game.atlas(), try stored.read(reader_for(caller)))
+    })
+
+    TripsView { trips: page.items, next: page.next }
+  })
 }

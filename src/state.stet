@@ -1,11 +1,13 @@
 // The stored data, and the rules that it follows. Rows are kept in memory, and each change is
 // synced to a log on disk before its response is sent.
+import server/private_rows { Private }
 import server/saved_state { Tx }
 import server/store
-import ./game { Game }
+import ./game { Game, Trip }
 
 const max_hosted_games = 20
 const max_joined_games = 100
+const trips_kept = 100  // for each merchant
 
 pub data GameIndexes { host: store.Index<Text>, player: store.Index<Text>, arrivals: store.Due }
 
@@ -17,15 +19,35 @@ pub GameIndexes is store.Indexes<Text, Game> {
   }
 }
 
-pub type State { pub games: store.Table<Text, Game, store.InMemory, GameIndexes> = store.Table() }
+pub type State {
+  pub games: store.Table<Text, Game, store.InMemory, GameIndexes> = store.Table(),
+
+  // By game, owner and position.
+  pub trips: store.Table<(Text, Text, Int), Private<Trip>> = store.Table(),
+}
+
 pub State is store.Tables
 
 pub const database = saved_state.Database<State>.new()
 
+// The job that runs when a game has arrivals due.
+pub fn State.run_arrivals(edit self, edit tx: Tx, id: Str) {
+  var game = @games.get(id) else panic("a game that's due is there")
+  for trip in game.run_arrivals(tx.now) {
+    owner = trip.caravan.plan.owner
+    @trips.insert((id, owner, trip.position), Private(owner, trip))
+    @trips.remove((id, owner, trip.position - trips_kept))
+  }
+
+  @games.put(id, game)
+}
+
 // Deletes a removed member's games. The library calls it as that member.
 pub fn State.remove_member(edit self, edit tx: Tx, _member_id: Str) {
-  State { games: _ } = self  // A new table won't compile until it's listed here.
-  _ = @games.remove_range_by(it => it.host, :exactly(tx.user_id))
+  State { games: _, trips: _ } = self  // A new table won't compile until it's listed here.
+  for (id, _) in @games.remove_range_by(it => it.host, :exactly(tx.user_id)) {
+    _ = @trips.remove_range(:under(id))
+  }
 }
 
 pub State is saved_state.Stored {
@@ -34,7 +56,7 @@ pub State is saved_state.Stored {
   // This runs after every change, whichever route or job made it. If a rule is broken, nothing is
   // saved. Test each one in state.tests.
   fn rules(before: State, after: State, edit tx: Tx) {
-    State { games } = after  // A new table won't compile until it's listed here.
+    State { games, trips } = after  // A new table won't compile until it's listed here.
 
     by_host = games.all_changes(before.games, (_, was, now) => match (was, now) {
       (none, some(game)) | (some(game), none) => game.setup.host == tx.user_id
@@ -42,6 +64,13 @@ pub State is saved_state.Stored {
     })
 
     tx.guard_rule("only its host opens or ends a game, and its set-up never changes", by_host)
+
+    // A trip's owner decides who can read it.
+    filed_once = trips.all_changes(before.trips, ((_, owner, _), was, now) => {
+      now is none or (was is none and now?.owner == owner)
+    })
+
+    tx.guard_rule("a trip is filed under its owner, and never edited", filed_once)
 
     // A request may break a quota. The message makes that a 409, and not a 500.
     tx.guard_rule(

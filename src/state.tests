@@ -1,12 +1,13 @@
 // These tests break each rule in `State.rules` on purpose. The routes never do, so nothing else
 // would notice if a rule were weakened or removed.
-import ./samples { hosted_by }
+import ./samples { hosted_by, salt_to_ford }
 
 // Returns whether the rules let `user_id` make this edit, starting from a State in which Ann hosts
-// the game "g".
+// the game "g", and Bo has made one trip in it.
 fn is_allowed(user_id: Str, make_edit: fn(edit State)) -> Bool {
   var before = State {}
   before.games.insert("g", hosted_by("ann"))
+  before.make_trip("bo")
   var after = copy before, tx = saved_state.fake_tx(user_id, Moment.epoch())
   make_edit(edit after)
   saved_state.run_rules(before, after, edit tx)
@@ -18,6 +19,42 @@ test "only its host opens or ends a game, and its set-up never changes" {
   expect not is_allowed("bo", state => state.games.remove("g"))
   expect not is_allowed("bo", state => state.games.insert("h", hosted_by("ann")))
   expect not is_allowed("bo", state => state.games.put("g", hosted_by("bo")))
+}
+
+// Has the player send a caravan in the game "g", and runs the game until it's back.
+fn State.make_trip(edit self, player: Str) {
+  _ = @games.update("g", game => {
+    if not game.players().has(player) { game.join(player, 0) }
+    _ = game.dispatch(player, salt_to_ford(), Moment.epoch())
+  })
+
+  var tx = saved_state.fake_tx("", Moment.from_seconds(1_000_000))
+  @run_arrivals(edit tx, "g")
+}
+
+fn one_trip() -> Trip {
+  var game = hosted_by("ann")
+  game.join("bo", 0)
+  _ = game.dispatch("bo", salt_to_ford(), Moment.epoch())
+  game.run_arrivals(Moment.from_seconds(300))[0]
+}
+
+test "a trip is filed under its owner, and never edited" {
+  trip = one_trip()
+  expect is_allowed("", state => state.trips.insert(("g", "bo", 2), Private("bo", trip)))
+  expect not is_allowed("", state => state.trips.insert(("g", "bo", 2), Private("ann", trip)))
+  edited = Private("bo", Trip { ..trip, returned_on: 9 })
+  expect not is_allowed("", state => state.trips.put(("g", "bo", 1), edited))
+}
+
+test "each merchant's last 100 trips are kept" {
+  var state = State {}
+  state.games.insert("g", hosted_by("ann"))
+  state.make_trip("ann")
+  for _ in 0..102 { state.make_trip("bo") }
+  expect state.trips.count_under(("g", "ann")) == 1
+  expect state.trips.all().under(("g", "bo")).keys().map(key => key.2)
+    == List.filled_by(100, i => i + 3)
 }
 
 test "a member hosts at most 20 games" {

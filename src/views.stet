@@ -2,8 +2,9 @@
 // that's added to the stored data isn't sent by accident.
 import json { Json }
 import ./atlas { Atlas }
-import ./game { Game }
-import ./market { Quote }
+import ./caravan { Entry }
+import ./game { Game, Trip }
+import ./market { Deal, Quote }
 import ./orders { Plan }
 import ./named_orders { NamedOrder, name_order }
 
@@ -79,5 +80,55 @@ pub fn home_view(game: Game, player: Str, now: Moment) -> HomeView {
     warehouse: goods_view(atlas, good => home.merchant.warehouse[good]),
     caravans_out: home.caravans_out.map(plan => plan_view(atlas, plan)),
     news: news.sorted_by(report => (report.days_old, report.town[..])),
+  }
+}
+
+type Outcome = bought | sold | no_deal | visited | skipped
+
+data EntryView is Json {
+  day: Int,
+  town: Text,
+  event: Outcome,
+  good: Text? = none,
+  units: Int? = none,
+  coins: Int? = none,
+  last_price: Int? = none,
+  report_day: Int? = none,
+}
+
+fn entry_view(atlas: Atlas, entry: Entry) -> EntryView {
+  plain = EntryView { day: entry.day, town: atlas.towns[entry.town], event: :visited }
+  match entry.event {
+    :bought(good, deal) => plain.with_deal(:bought, atlas.goods[good], deal)
+    :sold(good, deal) => plain.with_deal(:sold, atlas.goods[good], deal)
+    :visited => plain
+    :skipped(report_day) => EntryView { ..plain, event: :skipped, report_day }
+  }
+}
+
+fn EntryView.with_deal(self, event: Outcome, good: Str, deal: Deal) -> EntryView {
+  Deal { units, coins, last_price } = deal
+  if units == 0 { return EntryView { ..self, event: :no_deal, good } }
+  EntryView { ..self, event, good, units, coins, last_price }
+}
+
+pub data TripView is Json {
+  sent: PlanView,
+  returned_on: Int,
+  coins: Int,
+  profit: Int,
+  goods: Map<Text, Int>,
+  log: List<EntryView>,
+}
+
+pub fn trip_view(atlas: Atlas, trip: Trip) -> TripView {
+  caravan = trip.caravan
+  TripView {
+    sent: plan_view(atlas, caravan.plan),
+    returned_on: trip.returned_on,
+    coins: caravan.coins,
+    profit: caravan.profit(),
+    goods: goods_view(atlas, good => caravan.hold[good]),
+    log: caravan.log.map(entry => entry_view(atlas, entry)),
   }
 }
