@@ -53,6 +53,12 @@ pub fn Game.join(edit self, player: Str, home: TownId) {
   @merchants[player] = Merchant(home, @setup.starting_coins)
 }
 
+// This is only for a member who is gone for good. One who could join again would see a second town.
+pub fn Game.remove_player(edit self, player: Str) {
+  @world.disband(player)
+  @merchants.retain((id, _) => id != player)
+}
+
 fn not_playing() -> error.Error { error.forbidden("you haven't joined", code: "not_joined") }
 
 pub fn Game.check_player(self, player: Str) {

@@ -1,4 +1,4 @@
-// The routes for setting out a game, and for looking at its map.
+// The routes that open, list, show and end games.
 import codec
 import error
 import json { Json }
@@ -16,7 +16,9 @@ import ./world { World }
 
 pub fn add_routes(edit router: http.Router<Text>) {
   router.write("POST /games", open)
+  router.read("GET /games", list)
   router.read("GET /games/:id", show)
+  router.write("DELETE /games/:id", end)
 }
 
 data NewStall is Json {
@@ -120,4 +122,33 @@ fn open(caller: SignedIn<Text>, request: Request, new: NewGame) -> Response {
 
 fn show(_: SignedIn<Text>, request: Request, id: Str) -> GameView {
   database.read(request, state => error.found(state.games.read(id, game => view_of(id, game))))
+}
+
+data ListedGame is Json { id: Text, title: Text, hosting: Bool, playing: Bool }
+data GameList is Json { games: List<ListedGame> }
+
+// The quotas keep this short enough for one page.
+fn list(caller: SignedIn<Text>, request: Request) -> GameList {
+  database.read(request, state => {
+    hosted = Set.of(state.games.all_with_key(it => it.host, caller.id).keys())
+    joined = Set.of(state.games.all_with_key(it => it.player, caller.id).keys())
+    games = hosted.union(joined).map(id => {
+      title = state.games.read(id, game => game.setup.title) else panic("it's in an index")
+      ListedGame { id, title, hosting: hosted.has(id), playing: joined.has(id) }
+    })
+
+    GameList { games: games.sorted_by(game => game.title[..]) }
+  })
+}
+
+fn end(caller: SignedIn<Text>, request: Request, id: Str) -> Response {
+  database.write(request, caller, (state, tx) => {
+    host = error.found(state.games.read(id, game => game.setup.host))
+    if host != tx.user_id {
+      fail error.forbidden("only the host can end a game", code: "not_host")
+    }
+
+    state.end_game(id)
+    http.empty(204)
+  })
 }

@@ -191,6 +191,40 @@ test "a caravan that can't be sent is refused, and costs nothing" with scenarios
   })
 }
 
+test "only the host can end a game, which takes its trips with it" with scenarios {
+  with_server(() => {
+    host = sign_up("host")
+    game = open_game(host)
+    ann = merchant("ann", game, "Brine")
+    for orders in [salt_at_home, salt_to_hill] { _ = ann.post("{game}/caravans", orders) }
+    wait(2m)
+    expect ann.get("/games").contains(`"title":"Salt Road","hosting":false,"playing":true`)
+    expect host.get("/games").contains(`"hosting":true,"playing":false`)
+    expect ann.delete(game).status() == 403 and stored_rows("trips").size == 1
+
+    expect host.delete(game).status() == 204 and stored_rows("trips").is_empty()
+    expect ann.get("{game}/home").status() == 404 and ann.get("/games").int_at("games.size") == 0
+  })
+}
+
+test "a game goes on when a player leaves with a caravan on the road" with scenarios {
+  with_server(() => {
+    game = open_game(sign_up("host"))
+    (ann, bo) = (merchant("ann", game, "Brine"), merchant("bo", game, "Brine"))
+    for player in [ann, bo] {
+      _ = player.post("{game}/caravans", salt_to_hill.replace("14", "99"))
+    }
+
+    wait(2m)
+    expect ann.delete("/me").status() == 204
+    wait(10m)
+
+    // Ann had bought first, but never sold.
+    expect bo.get("{game}/home").int_at("profit") == 135 - (15 + 16 + 17 + 18 + 19)
+    expect stored_rows("trips").size == 1
+  })
+}
+
 // It's back at the next dawn.
 const salt_at_home = `
   {"purse": 50, "orders": [{"do": "buy", "good": "salt", "units": 2, "max_price": 14, "towns": ["Brine"]}]}

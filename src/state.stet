@@ -42,12 +42,25 @@ pub fn State.run_arrivals(edit self, edit tx: Tx, id: Str) {
   @games.put(id, game)
 }
 
-// Deletes a removed member's games. The library calls it as that member.
-pub fn State.remove_member(edit self, edit tx: Tx, _member_id: Str) {
+pub fn State.end_game(edit self, id: Str) {
+  @games.remove(id)
+  _ = @trips.remove_range(:under(id))
+}
+
+// Ends one game that a removed member hosted, or takes them out of one that they played in. Returns
+// false once there are none. The library calls it as that member.
+pub fn State.remove_member(edit self, edit tx: Tx, _member_id: Str) -> Bool {
   State { games: _, trips: _ } = self  // A new table won't compile until it's listed here.
-  for (id, _) in @games.remove_range_by(it => it.host, :exactly(tx.user_id)) {
-    _ = @trips.remove_range(:under(id))
+  member = tx.user_id
+  if @games.all_with_key(it => it.host, member).keys().first() is some(id) {
+    @end_game(id)
+    return true
   }
+
+  id = @games.all_with_key(it => it.player, member).keys().first() else return false
+  _ = @games.update(id, game => game.remove_player(member))
+  _ = @trips.remove_range(:under((id, member)))
+  true
 }
 
 pub State is saved_state.Stored {

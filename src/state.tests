@@ -76,9 +76,12 @@ test "a member plays in at most 100 games" {
   expect (tx.broken_rule is none) == (count == 100)
 }
 
-test "a removed member's games are deleted, and nobody else's are" {
+test "a removed member's games and trips are deleted, and nobody else's are" {
   var state = State {}, tx = saved_state.fake_tx("ann", Moment.epoch())
-  for host in ["ann", "bo"] { state.games.insert(host, hosted_by(host)) }
-  state.remove_member(edit tx, "ann")
-  expect state.games.all().keys() == ["bo"]
+  state.games.insert("g", hosted_by("bo"))
+  state.games.insert("h", hosted_by("ann"))
+  for player in ["ann", "bo"] { state.make_trip(player) }
+  while state.remove_member(edit tx, "ann") {}
+  expect state.games.all().keys() == ["g"] and state.games.get("g")?.players() == some(["bo"])
+  expect state.trips.all().keys() == [("g", "bo", 1)]
 }

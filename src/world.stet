@@ -94,6 +94,11 @@ pub fn World.dispatch(edit self, take plan: Plan) {
   @travelers.push(Traveler { caravan: Caravan(plan), leg, news: News() })
 }
 
+// The owner's caravans vanish, with the news that they carry.
+pub fn World.disband(edit self, owner: Str) {
+  @travelers.retain(traveler => traveler.caravan.plan.owner != owner)
+}
+
 // The plans of the caravans that are out, which their owners knew when they sent them.
 pub fn World.plans_of(self, owner: Str) -> List<Plan> {
   @travelers.filter_map(it => if it.caravan.plan.owner == owner { it.caravan.plan } else { none })
