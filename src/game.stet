@@ -139,3 +139,22 @@ pub fn Game.run_arrivals(edit self, now: Moment) -> List<Trip> {
 
   trips
 }
+
+// Whether each merchant's coins, at home and sent out, are what they began with and their profit.
+pub fn Game.books_balance(self) -> Bool {
+  @merchants.all((player, merchant) => {
+    out = @world.plans_of(player)
+    out.size == merchant.dispatched - merchant.returned
+      and merchant.coins + out.sum(plan => Int(plan.purse))
+        == @setup.starting_coins + merchant.profit
+  })
+}
+
+// Whether every merchant but `spender` has at least the coins and goods that they had `before`.
+pub fn Game.takes_only_from(self, spender: Str, before: Game) -> Bool {
+  before.merchants.all((player, was) => {
+    if player == spender { return true }
+    now = @merchants.get(player) else return false
+    now.coins >= was.coins and every good, units in was.warehouse { now.warehouse[good] >= units }
+  })
+}

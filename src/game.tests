@@ -1,3 +1,5 @@
+import server/saved_state
+import ./state { State }
 import ./samples { hosted_by, salt_to_ford }
 
 test "a game has room for 40 merchants" {
@@ -36,4 +38,26 @@ test "setting the clock back undoes nothing, and sends no caravan into the past"
   _ = game.dispatch("ann", salt_to_ford(), dawn(0))
   _ = game.run_arrivals(dawn(5))
   expect game.today(dawn(1)) == 5 and game.dispatch("ann", salt_to_ford(), dawn(1)).leaves_on == 6
+}
+
+type Slip = nothing | lost_caravan | paid_twice | gift
+
+// This tests one of the rules in state.stet, which takes a Game's private fields to break.
+test "no coins are lost, or paid twice" {
+  var game = game_with_ann()
+  _ = game.dispatch("ann", salt_to_ford(), dawn(0))
+  trip = game.run_arrivals(dawn(5))[0]
+  _ = game.dispatch("ann", salt_to_ford(), dawn(5))
+  slip = each(Slip.all)
+  match slip {
+    :nothing => {}
+    :lost_caravan => game.world.disband("ann")
+    :paid_twice => game.merchants["ann"].unload(trip.caravan)
+    :gift => game.merchants["bo"] = Merchant(0, 101)
+  }
+
+  var after = State {}, tx = saved_state.fake_tx("host", dawn(5))
+  after.games.insert("g", game)
+  saved_state.run_rules(State {}, after, edit tx)
+  expect (tx.broken_rule is none) == (slip is :nothing)
 }

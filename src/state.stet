@@ -78,6 +78,16 @@ pub State is saved_state.Stored {
 
     tx.guard_rule("only its host opens or ends a game, and its set-up never changes", by_host)
 
+    balanced = games.all_changes(before.games, (_, _, now) => now?.books_balance() else true)
+    tx.guard_rule("no coins are lost, or paid twice", balanced)
+
+    spends_own = games.all_changes(before.games, (_, was, now) => match (was, now) {
+      (some(earlier), some(game)) => game.takes_only_from(tx.user_id, earlier)
+      else => true
+    })
+
+    tx.guard_rule("only a merchant spends their own coins and goods", spends_own)
+
     // A trip's owner decides who can read it.
     filed_once = trips.all_changes(before.trips, ((_, owner, _), was, now) => {
       now is none or (was is none and now?.owner == owner)

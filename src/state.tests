@@ -39,6 +39,19 @@ fn one_trip() -> Trip {
   game.run_arrivals(Moment.from_seconds(300))[0]
 }
 
+test "only a merchant spends their own coins and goods" {
+  spender = each("bo", "ann", "")
+  may_spend = is_allowed(spender, state => {
+    _ = state.games.update("g", game => { _ = game.dispatch("bo", salt_to_ford(), Moment.epoch()) })
+  })
+
+  may_remove = is_allowed(spender, state => {
+    _ = state.games.update("g", game => game.remove_player("bo"))
+  })
+
+  expect may_spend == (spender == "bo") and may_remove == (spender == "bo")
+}
+
 test "a trip is filed under its owner, and never edited" {
   trip = one_trip()
   expect is_allowed("", state => state.trips.insert(("g", "bo", 2), Private("bo", trip)))
