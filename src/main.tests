@@ -1,8 +1,12 @@
 // These tests run the real server on a simulated network, disk and clock.
 import json
+import tasks
 import server/access_test { Customer }
 import server/request_search
-import server/scenarios { TestClient, anonymous, as_user, day, kill, start, stored_rows, wait }
+import server/scenarios {
+  TestClient, anonymous, as_user, day, kill, power_loss, start, stored_rows, wait,
+}
+import server/two_worlds
 
 fn with_server(scenario: fn()) { scenarios.run(main, scenario) }
 
@@ -30,7 +34,9 @@ const salt_road = `
   `
 
 // Returns the game's path.
-fn open_game(host: TestClient) -> Text { "/games/{host.post("/games", salt_road).text_at("id")}" }
+fn open_game(host: TestClient, setup: Str = salt_road) -> Text {
+  "/games/{host.post("/games", setup).text_at("id")}"
+}
 
 test "anyone who is given a game's id can see its map" with scenarios {
   with_server(() => {
@@ -230,14 +236,107 @@ const salt_at_home = `
   {"purse": 50, "orders": [{"do": "buy", "good": "salt", "units": 2, "max_price": 14, "towns": ["Brine"]}]}
   `
 
+test "caravans that are sent at the same time can't spend the same coins" with scenarios {
+  with_server(() => {
+    game = open_game(sign_up("host"))
+    players = [merchant("ann", game, "Brine"), merchant("bo", game, "Brine")]
+
+    // Each has the coins for two of their three.
+    statuses = simulate(only: [], () => {
+      tasks.map_index(6, i => players[i / 3].post("{game}/caravans", salt_to_hill).status())
+    })
+
+    for i, player in players {
+      expect statuses[3 * i..3 * i + 3].sorted() == [201, 201, 409]
+      home = player.get("{game}/home")
+      expect home.int_at("coins") == 0 and home.int_at("caravans_out.size") == 2
+    }
+  })
+}
+
+// This runs many times, each with a different crash or disk fault inside `simulate`.
+test "whatever fails, a caravan is sent once and paid for once" with scenarios {
+  set_time_limit(5m)
+  with_server(() => {
+    game = open_game(sign_up("host"))
+    ann = merchant("ann", game, "Brine")
+    once = ann.with_header("idempotency-key", "k")
+    first = simulate(() => {
+      reply = once.post("{game}/caravans", salt_at_home)
+      wait(61s)
+      reply
+    })
+
+    // What was acknowledged is kept, and a client that heard nothing can try again.
+    if first.end is :status(201) { expect ann.get("{game}/home").int_at("coins") < 200 }
+    expect once.post("{game}/caravans", salt_at_home).int_at("number") == 1
+    wait(2m)
+    home = ann.get("{game}/home")
+    expect home.int_at("coins") == 200 - 21 and home.json_at("warehouse") == `{"salt":2}`
+    expect ann.get("{game}/trips").int_at("trips.size") == 1
+  })
+}
+
+test "arrivals that fall in an outage are run afterward, on their own days" with scenarios {
+  with_server(() => {
+    game = open_game(sign_up("host"))
+    ann = merchant("ann", game, "Brine")
+
+    // It has more arrivals than are run at one go.
+    tour = `{"do": "visit", "towns": ["Hill", "Brine", "Hill", "Brine"]}`
+    _ = ann.post("{game}/caravans", salt_to_hill.replace("]}\n]", "]}, {tour}, {tour}, {tour}]"))
+    power_loss()
+    wait(2h)
+    start([])
+    wait(2s)
+    trip = ann.get("{game}/trips")
+    expect trip.int_at("trips.0.returned_on") == 61 and trip.int_at("trips.0.profit") == 75
+    expect ann.get("{game}/home").int_at("day") == 120
+  })
+}
+
+// In one world Ann buys up Hill's wool, and Bo's caravan finds it too dear. In the other she
+// doesn't. Then Bo and the host try every route, and have to be sent the same in both.
+test "nobody can tell what happened far away, even to their own caravan" with scenarios {
+  set_time_limit(5m)
+  two_worlds.run(with_server, worlds => {
+    host = sign_up("host")
+
+    // Trying the routes takes many minutes, and Bo's caravan mustn't get home meanwhile.
+    game = open_game(host, salt_road.replace(`"seconds_per_day": 60`, `"seconds_per_day": 3600`))
+    (ann, bo) = (merchant("ann", game, "Hill"), merchant("bo", game, "Brine"))
+    buy_wool = `{"purse": 99, "orders": [{"do": "buy", "good": "wool", "units": 9, "max_price": 6, "towns": ["Hill"]}]}`
+    _ = bo.post("{game}/caravans", buy_wool)
+    _ = worlds.secretly(
+      owner: ann,
+      outsiders: [bo, host, anonymous()],
+      () => ann.post("{game}/caravans", buy_wool.replace(`"max_price": 6`, `"max_price": 99`)),
+    )
+
+    wait(6h + 1m, jumps: 10)
+  })
+}
+
+const every_option = `
+  {"cargo": {"salt": 1}, "trust_days": 5, "orders": [
+    {"do": "visit", "towns": ["Ford", "Hill"]},
+    {"do": "sell", "good": "salt", "min_price": 1, "towns": ["Ford", "Hill"]},
+    {"do": "buy", "good": "salt", "units": 1, "max_price": 1, "towns": ["Ford", "Hill"]}
+  ]}
+  `
+
 // One customer is a single member. The next two tests find each route by themselves.
 fn set_up_customer(name: Str) -> Customer {
   (owner, spare) = (sign_up(name), log_in(name))
-  game = open_game(owner)
+
+  // A leak of the map or a trip is recognized by the customer's name.
+  game = open_game(owner, salt_road.replace("Salt Road", name).replace("wool", "{name} wool"))
   _ = owner.post("{game}/merchants", `{"home": "Brine"}`)
   _ = owner.post("{game}/caravans", salt_at_home)
+  _ = owner.post("{game}/caravans", salt_at_home.replace("salt", "{name} wool"))
   wait(1m)
   _ = owner.post("{game}/caravans", salt_to_hill)
+  _ = owner.post("{game}/caravans", every_option)
   Customer { people: [owner], leavers: [(spare, spare.new_request("POST", "/logout", ""))] }
 }
 
