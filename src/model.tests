@@ -1,0 +1,304 @@
+// A slow, plain model of the game, which random games are compared with. It walks every caravan
+// along half a day at a time, and shares no code with the real one: only the records that are given
+// to both.
+import random
+import ./atlas { Atlas, GoodId, Road, TownId, max_goods }
+import ./calendar { Calendar }
+import ./caravan { Entry, Event }
+import ./game { Game, Setup }
+import ./market { Deal, Market, Terms }
+import ./orders { Cargo, Dispatch, Order, Purchase, Sale, Task }
+import ./world { World }
+
+const town_count = 5
+const good_count = 2
+const player_count = 4
+const load = 8
+
+// Player i lives in town i. A report is the day, and the stock of each good.
+data Seen { day: Int, stocks: List<Int> }
+type Heard = Map<Int, Seen>
+
+data Walker {
+  player: Int,
+  sent: Dispatch,
+  coins: Int,
+  hold: List<Int>,
+  to_try: List<(Int, Int)>,  // an order's position, and one of its towns
+  bought: Map<Int, Int> = Map(),
+  log: List<Entry> = [],
+  heard: Heard = Map(),
+  from: Int,
+  to: Int,
+  walked: Int = 0,  // in half days
+  length: Int = 0,
+  has_left: Bool = false,
+}
+
+data Model {
+  roads: List<Road>,
+  terms: List<List<Terms>>,
+  stocks: List<List<Int>>,
+  boards: List<Heard> = List.filled(town_count, Heard()),
+  coins: List<Int> = List.filled(player_count, 300),
+  warehouses: List<List<Int>> = List.filled(player_count, List.filled(good_count, 0)),
+  walkers: List<Walker> = [],
+  day: Int = 0,
+  finished: List<(Int, List<Entry>)> = [],
+}
+
+fn tell(teller: Heard, edit listener: Heard) {
+  for town, seen in teller {
+    if seen.day > (listener.get(town)?.day else -1) { listener[town] = seen }
+  }
+}
+
+fn Model.price(self, town: Int, good: Int, stock: Int) -> Int {
+  terms = @terms[town][good]
+  terms.price - terms.step * (stock - terms.stock)
+}
+
+// The next town on the way, and the length of the road there.
+fn Model.road_toward(self, from: Int, goal: Int) -> (Int, Int) {
+  var days_to_goal = List.filled(town_count, 9999)
+  days_to_goal[goal] = 0
+  exits = @roads.flat_map(
+    road => List<(Int, Int, Int)>()
+      + [(road.from, road.to, road.days), (road.to, road.from, road.days)]
+  )
+  for _ in 0..town_count {
+    for (a, b, days) in exits {
+      days_to_goal[a] = min(days_to_goal[a], days + days_to_goal[b])
+    }
+  }
+
+  best = exits.filter(exit => exit.0 == from).min_by(exit => exit.2 + days_to_goal[exit.1])
+  (_, next, days) = best else panic("every town has a road")
+  (next, days)
+}
+
+// Whether the walker would trade one more unit for this order, in a town that has these stocks.
+fn Model.would_trade(self, walker: Walker, task: Task, town: Int, stocks: [Int]) -> Bool {
+  match task {
+    :buy(it) => {
+      price = @price(town, it.good, stocks[it.good])
+      stocks[it.good] > 0 and price <= it.max_price and price <= walker.coins
+    }
+    :sell(it) => @price(town, it.good, stocks[it.good] + 1) >= it.min_price
+    :visit => true
+  }
+}
+
+fn Walker.has_more_to_do(self, order: Int) -> Bool {
+  match @sent.orders[order].task {
+    :buy(it) => (@bought.get(order) else 0) < it.units and @hold.sum() < load and @coins > 0
+    :sell(it) => @hold[it.good] > 0
+    :visit => true
+  }
+}
+
+fn Model.trade(edit self, edit walker: Walker, order: Int, town: Int) -> Event {
+  task = copy walker.sent.orders[order].task
+  (good, change) = match task {
+    :buy(it) => (it.good, 1)
+    :sell(it) => (it.good, -1)
+    :visit => return :visited
+  }
+
+  var deal = Deal {}
+  while walker.has_more_to_do(order) and @would_trade(walker, task, town, @stocks[town]) {
+    stock = @stocks[town][good]
+    price = @price(town, good, max(stock, stock - change))
+    @stocks[town][good] -= change
+    walker.hold[good] += change
+    walker.coins -= change * price
+    walker.bought.increment(order)
+    deal = Deal { units: deal.units + 1, coins: deal.coins + price, last_price: price }
+  }
+
+  if change > 0 { :bought(good, deal) } else { :sold(good, deal) }
+}
+
+fn Model.visit_town(edit self, edit walker: Walker) {
+  here = walker.to
+  var goal = walker.player
+  tell(@boards[here], edit walker.heard)
+  while walker.to_try.first() is some((order, town)) {
+    if walker.has_more_to_do(order) {
+      event: Event = if town == here {
+        @trade(edit walker, order, here)
+      } else if walker.heard.get(town) is some(seen)
+          and @day - seen.day <= (walker.sent.trust_days else 9999)
+          and not @would_trade(walker, walker.sent.orders[order].task, town, seen.stocks) {
+        :skipped(seen.day)
+      } else {
+        goal = town
+        break
+      }
+
+      walker.log.push(Entry { day: @day, order, town, event })
+    }
+
+    _ = walker.to_try.remove(0)
+  }
+
+  (next, days) = if goal == here { (here, 0) } else { @road_toward(here, goal) }
+  walker = Walker { ..walker, from: here, to: next, walked: 0, length: 2 * days, has_left: true }
+}
+
+fn Model.walk_half_a_day(edit self) {
+  for edit walker in @walkers {
+    if walker.has_left { walker.walked += 1 }
+  }
+
+  others = copy @walkers
+  for edit walker in @walkers {
+    for other in others {
+      is_opposite = other.from == walker.to and other.to == walker.from
+      if is_opposite
+          and 0 < walker.walked < walker.length
+          and walker.walked + other.walked == walker.length {
+        tell(other.heard, edit walker.heard)
+      }
+    }
+  }
+}
+
+fn Model.seen_in(self, town: Int) -> Seen { Seen { day: @day, stocks: @stocks[town] } }
+
+fn Model.pass_a_day(edit self) {
+  for _ in 0..2 { @walk_half_a_day() }
+  @day += 1
+  for town, edit stocks in @stocks {
+    for good, edit stock in stocks {
+      for _ in 0..@terms[town][good].recovery { stock += (@terms[town][good].stock - stock).sign() }
+    }
+  }
+
+  var walkers = replace(edit @walkers, [])
+  in_town = walkers.map(walker => walker.walked == walker.length)
+  for i, walker in walkers {
+    if in_town[i] { tell(walker.heard, edit @boards[walker.to]) }
+  }
+
+  for i, edit walker in walkers {
+    if in_town[i] { @visit_town(edit walker) }
+  }
+
+  for i, edit walker in walkers {
+    if not in_town[i] { continue }
+    @boards[walker.from][walker.from] = @seen_in(walker.from)
+    tell(@boards[walker.from], edit walker.heard)
+    if walker.length > 0 { continue }
+    @coins[walker.player] += walker.coins
+    for good, units in walker.hold { @warehouses[walker.player][good] += units }
+    @finished.push((@day, walker.log))
+  }
+
+  @walkers = walkers.filter(walker => walker.length > 0)
+}
+
+fn Model.dispatch(edit self, player: Int, sent: Dispatch) {
+  @coins[player] -= sent.purse
+  hold = List.filled_by(good_count, good => Int(sent.cargo[good]))
+  for good, units in hold { @warehouses[player][good] -= units }
+  var to_try = List<(Int, Int)>()
+  for i, order in sent.orders {
+    for town in order.towns { to_try.push((i, town)) }
+  }
+
+  @walkers.push(Walker { player, sent, coins: sent.purse, hold, to_try, from: player, to: player })
+}
+
+fn random_model(edit rng: random.Rng) -> Model {
+  var roads = List<Road>(), terms = List<List<Terms>>()
+  for town in 1..town_count {
+    roads.push(Road { from: rng.below(town), to: town, days: 1 + rng.below(6) })
+  }
+
+  if not roads.any(road => road.from == 0 and road.to == 4) {
+    roads.push(Road { from: 4, to: 0, days: 1 + rng.below(9) })
+  }
+
+  for _ in 0..town_count {
+    terms.push(List.filled_by(good_count, _ => Terms {
+      stock: rng.below(12),
+      price: 1 + rng.below(15),
+      step: 1 + rng.below(2),
+      recovery: rng.below(3),
+    }))
+  }
+
+  Model { roads, terms, stocks: terms.map(stalls => stalls.map(it => Int(it.stock))) }
+}
+
+fn random_dispatch(edit rng: random.Rng, coins: Int, warehouse: [Int]) -> Dispatch {
+  var cargo: Cargo = [0; max_goods], orders = List<Order>()
+  for good, units in warehouse { cargo[good] = rng.below(min(units, load / good_count) + 1) }
+  for _ in 0..=rng.below(4) {
+    good = rng.below(good_count)
+    task: Task = match rng.below(5) {
+      0 | 1 => :buy(Purchase { good, units: 1 + rng.below(10), max_price: 1 + rng.below(20) })
+      2 | 3 => :sell(Sale { good, min_price: 1 + rng.below(15) })
+      else => :visit
+    }
+
+    choices = 1 + rng.below(3)
+    orders.push(Order { task, towns: List.filled_by(choices, _ => TownId(rng.below(town_count))) })
+  }
+
+  trust_days = if rng.below(3) == 0 { some(rng.below(10)) } else { none }
+  Dispatch { purse: rng.below(min(coins, 80) + 1), cargo, orders, trust_days }
+}
+
+fn real_game(model: Model) -> Game {
+  atlas = Atlas(["a", "b", "c", "d", "e"], ["salt", "wool"], model.roads)
+  markets = model.terms.map(it => Market(Map.of_pairs([(GoodId(0), it[0]), (GoodId(1), it[1])])))
+  calendar = Calendar { opened_at: Moment.epoch(), seconds_per_day: 1 }
+  setup = Setup { title: "t", host: "h", calendar, starting_coins: 300, caravan_load: load }
+  var game = Game(setup, World(atlas, markets))
+  for player in 0..player_count { game.join("{player}", player) }
+  game
+}
+
+fn expect_same_home(game: Game, model: Model, player: Int) {
+  home = game.home_of("{player}", Moment.from_seconds(model.day))
+  expect home.today == model.day and home.merchant.coins == model.coins[player]
+  var heard = copy model.boards[player]
+  heard[player] = model.seen_in(player)
+  expect home.news.reports.size == heard.size
+  for good in 0..good_count {
+    expect home.merchant.warehouse[good] == model.warehouses[player][good]
+    for town, report in home.news.reports {
+      stock = heard[town].stocks[good]
+      quote = report.quotes[good]
+      expect report.day == heard[town].day and quote.stock == stock
+      expect (quote.buy_at else 0) == if stock > 0 { model.price(town, good, stock) } else { 0 }
+      expect (quote.sell_at else 0) == max(0, model.price(town, good, stock + 1))
+    }
+  }
+}
+
+test "a random game goes as the model says" (seed: u64) {
+  var rng = random.new(seed), model = random_model(edit rng), game = real_game(model)
+  var finished = List<(Int, List<Entry>)>()
+  while model.day < 100 {
+    for _ in 0..rng.below(4) {
+      player = rng.below(player_count)
+      if model.walkers.count(walker => walker.player == player) == 5 { continue }
+      sent = random_dispatch(edit rng, model.coins[player], model.warehouses[player])
+      _ = game.dispatch("{player}", sent, Moment.from_seconds(model.day))
+      model.dispatch(player, sent)
+    }
+
+    // Now and then the real game has a lot to catch up on.
+    for _ in 0..if rng.below(30) == 0 { 25 } else { 1 } { model.pass_a_day() }
+    now = Moment.from_seconds(model.day)
+    while game.next_arrival_at() is some(due) and due <= now {
+      for trip in game.run_arrivals(now) { finished.push((trip.returned_on, trip.caravan.log)) }
+    }
+
+    expect finished == model.finished and game.books_balance()
+    for player in 0..player_count { expect_same_home(game, model, player) }
+  }
+}
