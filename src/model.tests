@@ -39,7 +39,7 @@ data Model {
   roads: List<Road>,
   terms: List<List<Terms>>,
   stocks: List<List<Int>>,
-  boards: List<Heard> = List.filled(town_count, Heard()),
+  towns_heard: List<Heard> = List.filled(town_count, Heard()),
   coins: List<Int> = List.filled(player_count, 300),
   warehouses: List<List<Int>> = List.filled(player_count, List.filled(good_count, 0)),
   walkers: List<Walker> = [],
@@ -122,7 +122,6 @@ fn Model.trade(edit self, edit walker: Walker, order: Int, town: Int) -> Event {
 fn Model.visit_town(edit self, edit walker: Walker) {
   here = walker.to
   var goal = walker.player
-  tell(@boards[here], edit walker.heard)
   while walker.to_try.first() is some((order, town)) {
     if walker.has_more_to_do(order) {
       event: Event = if town == here {
@@ -177,18 +176,26 @@ fn Model.pass_a_day(edit self) {
 
   var walkers = replace(edit @walkers, [])
   in_town = walkers.map(walker => walker.walked == walker.length)
-  for i, walker in walkers {
-    if in_town[i] { tell(walker.heard, edit @boards[walker.to]) }
+  for i, edit walker in walkers {
+    if in_town[i] and walker.to == walker.player {
+      tell(@towns_heard[walker.to], edit walker.heard)
+    }
   }
 
+  others = copy walkers
   for i, edit walker in walkers {
-    if in_town[i] { @visit_town(edit walker) }
+    if not in_town[i] { continue }
+    for j, other in others {
+      if in_town[j] and other.to == walker.to { tell(other.heard, edit walker.heard) }
+    }
+
+    @visit_town(edit walker)
   }
 
   for i, edit walker in walkers {
     if not in_town[i] { continue }
-    @boards[walker.from][walker.from] = @seen_in(walker.from)
-    tell(@boards[walker.from], edit walker.heard)
+    walker.heard[walker.from] = @seen_in(walker.from)
+    tell(walker.heard, edit @towns_heard[walker.from])
     if walker.length > 0 { continue }
     @coins[walker.player] += walker.coins
     for good, units in walker.hold { @warehouses[walker.player][good] += units }
@@ -264,7 +271,7 @@ fn real_game(model: Model) -> Game {
 fn expect_same_home(game: Game, model: Model, player: Int) {
   home = game.home_of("{player}", Moment.from_seconds(model.day))
   expect home.today == model.day and home.merchant.coins == model.coins[player]
-  var heard = copy model.boards[player]
+  var heard = copy model.towns_heard[player]
   heard[player] = model.seen_in(player)
   expect home.news.reports.size == heard.size
   for good in 0..good_count {

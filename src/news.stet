@@ -1,5 +1,5 @@
 // Dated price reports, and the rule for keeping them. A caravan carries some News, and so does each
-// town's notice board.
+// town.
 import server/store
 import ./atlas { GoodId, TownId }
 import ./calendar { Day }

@@ -8,12 +8,15 @@ import ./market { Market }
 import ./news { News, Report }
 import ./orders { Plan }
 
-// Every caravan that comes leaves its news on the board, and reads what others have left.
-data Town { market: Market, board: News }
+// A town hears the news of every caravan that comes, but tells only its own. If it told strangers
+// too, a meeting on the road would teach them nothing that wasn't waiting in the next town.
+data Town { market: Market, news: News }
 
-fn Town.post_prices(edit self, id: TownId, today: Day) {
+fn Town.note_prices(edit self, id: TownId, today: Day) -> Report {
   @market.catch_up(today)
-  @board.hear(id, Report { day: today, quotes: Frozen.of(@market.quotes()) })
+  report = Report { day: today, quotes: Frozen.of(@market.quotes()) }
+  @news.hear(id, report)
+  report
 }
 
 // One road, from end to end.
@@ -48,8 +51,12 @@ spec fn could_be_on_road(atlas: Atlas, news: News, leg: Leg, half_day: Int) -> B
   }
 }
 
-spec fn boards_are_possible(atlas: Atlas, towns: Map<TownId, Town>, day: Int) -> Bool {
-  every id, town in towns { could_be_in_town(atlas, town.board, id, day) }
+spec fn towns_are_possible(atlas: Atlas, towns: Map<TownId, Town>, day: Int) -> Bool {
+  every id, town in towns { could_be_in_town(atlas, town.news, id, day) }
+}
+
+spec fn talk_is_possible(atlas: Atlas, talk: Map<TownId, News>, day: Int) -> Bool {
+  every id, said in talk { could_be_in_town(atlas, said, id, day) }
 }
 
 spec fn is_possible(atlas: Atlas, traveler: Traveler, half_day: Int) -> Bool {
@@ -69,7 +76,7 @@ pub type World {
   travelers: List<Traveler> = [],  // in the order that they were dispatched
 }
   // No news is anywhere sooner than a caravan could have brought it.
-  claim boards_are_possible(@atlas, @towns, @day)
+  claim towns_are_possible(@atlas, @towns, @day)
   claim travels_are_possible(@atlas, @travelers, 2 * @day)
 
   // Time goes forward, and never passes an arrival by.
@@ -83,7 +90,7 @@ pub fn World.new(take atlas: Atlas, markets: [Market]) -> World {
   require markets.size == atlas.towns.size
 
   var towns = Map<TownId, Town>()
-  for id, market in markets { towns[id] = Town { market, board: News() } }
+  for id, market in markets { towns[id] = Town { market, news: News() } }
   World { atlas, towns }
 }
 
@@ -113,14 +120,14 @@ pub fn World.next_arrival(self) -> Day? {
   @travelers.map(traveler => traveler.leg.arrives_on).min()
 }
 
-// What somebody who lives in a town knows: its board, and its own prices.
+// What somebody who lives in a town knows: what it has heard, and its own prices.
 pub fn World.news_in(self, id: TownId, today: Day) -> News {
   require today >= @day
   claim could_be_in_town(@atlas, result, id, today)
 
   var town = copy @towns[id]
-  town.post_prices(id, today)
-  town.board
+  _ = town.note_prices(id, today)
+  town.news
 }
 
 // Moves on to the next day on which any caravan arrives. Returns those whose trips end that day.
@@ -130,9 +137,9 @@ pub fn World.run_next_arrivals(edit self) -> List<Caravan> {
 
   today = @next_arrival() else return []
   meet_on_roads(@atlas, @day, today, edit @travelers)
-  post_news(@atlas, today, edit @towns, @travelers)
-  trade_in_turn(@atlas, today, edit @towns, edit @travelers)
-  read_closing_prices(@atlas, today, edit @towns, edit @travelers)
+  talk = meet_in_towns(@atlas, today, @towns, @travelers)
+  trade_in_turn(@atlas, today, talk, edit @towns, edit @travelers)
+  close_markets(@atlas, today, edit @towns, edit @travelers)
 
   var back_home = List<Caravan>(), still_out = List<Traveler>()
   for traveler in replace(edit @travelers, []) {
@@ -205,30 +212,45 @@ spec fn is_possible_at_dawn(
   towns: Map<TownId, Town>,
   travelers: [Traveler],
 ) -> Bool {
-  boards_are_possible(atlas, towns, today)
+  towns_are_possible(atlas, towns, today)
     and travels_are_possible(atlas, travelers, 2 * today)
     and every traveler in travelers { traveler.leg.arrives_on >= today }
 }
 
-// This comes before any trading, so that caravans that arrive together decide on the same news.
-fn post_news(atlas: Atlas, today: Day, edit towns: Map<TownId, Town>, travelers: [Traveler]) {
+// Returns what's said in each town by the caravans that arrive there today, and by the townspeople
+// if one of those is their own. This comes before any trading, so they all decide on the same news.
+fn meet_in_towns(
+  atlas: Atlas,
+  today: Day,
+  towns: Map<TownId, Town>,
+  travelers: [Traveler],
+) -> Map<TownId, News> {
   proved require is_possible_at_dawn(atlas, today, towns, travelers)
-  claim is_possible_at_dawn(atlas, today, towns, travelers)
+  claim talk_is_possible(atlas, result, today)
 
+  var talk = Map<TownId, News>()
   for traveler in travelers {
-    invariant boards_are_possible(atlas, towns, today)
+    invariant talk_is_possible(atlas, talk, today)
 
-    if traveler.leg.arrives_on == today { towns[traveler.leg.to].board.learn_from(traveler.news) }
+    if traveler.leg.arrives_on != today { continue }
+    here = traveler.leg.to
+    edit said = talk.get_or_insert(here, News())
+    said.learn_from(traveler.news)
+    if traveler.caravan.plan.home == here { said.learn_from(towns[here].news) }
   }
+
+  talk
 }
 
 fn trade_in_turn(
   atlas: Atlas,
   today: Day,
+  talk: Map<TownId, News>,
   edit towns: Map<TownId, Town>,
   edit travelers: List<Traveler>,
 ) {
   proved require is_possible_at_dawn(atlas, today, towns, travelers)
+  proved require talk_is_possible(atlas, talk, today)
   claim is_possible_at_dawn(atlas, today, towns, travelers)
   claim travelers.size == (old travelers).size
 
@@ -237,7 +259,7 @@ fn trade_in_turn(
     here = traveler.leg.to
     edit town = towns[here]
     town.market.catch_up(today)
-    traveler.news.learn_from(town.board)
+    traveler.news.learn_from(talk[here])
     traveler.leg =
       call_at(atlas, here, today, edit traveler.caravan, edit town.market, traveler.news)
   }
@@ -264,7 +286,7 @@ fn call_at(
 }
 
 // This comes after all trading, so that a market has only one report for the day.
-fn read_closing_prices(
+fn close_markets(
   atlas: Atlas,
   today: Day,
   edit towns: Map<TownId, Town>,
@@ -276,8 +298,9 @@ fn read_closing_prices(
 
   for edit traveler in travelers {
     if traveler.leg.left_on != today { continue }
-    edit town = towns[traveler.leg.from]
-    town.post_prices(traveler.leg.from, today)
-    traveler.news.learn_from(town.board)
+    here = traveler.leg.from
+    edit town = towns[here]
+    traveler.news.hear(here, town.note_prices(here, today))
+    town.news.learn_from(traveler.news)
   }
 }

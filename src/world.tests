@@ -87,24 +87,35 @@ test "the first to arrive gets the better price, and on a tie the first to be di
   }
 }
 
-test "news that was left in a town turns a caravan to its fallback" {
-  var world = salt_road()
-  world.send("ann", brine, 2, [buy(99, [brine]), sell(20, [hill, moor])])
-  world.send("bo", hill, 1, [visit([ford])])
-  world.send("cy", brine, 2, [buy(99, [brine]), sell(30, [hill, moor])])
-  back_home = world.run_through(99)
-  expect back_home["ann"].1.log[1].town == hill and back_home["ann"].0 == 12
-  expect back_home["cy"].1.log[1].event == :skipped(1) and back_home["cy"].0 == 8
+// Bo leaves Hill on day 1, with the news that it pays only 29. He's in Ford on day 4, and if he
+// goes on, in Brine on day 6. Ann goes from Brine to sell at Hill for 30, with Moor as her
+// fallback.
+test "a caravan turns to its fallback only if the bad news has reached it" {
+  for (bo_goes_to, ann_leaves_on, is_warned) in [
+    (brine, 3, true),   // They pass on the road.
+    (ford, 2, true),    // They're in Ford on the same day.
+    (brine, 6, true),   // They're in Brine on the same day.
+    (brine, 20, true),  // Her home town remembers what he said.
+    (ford, 3, false),   // Ford has heard, but she's a stranger there.
+    (brine, 1, false),  // They pass when she's already on the last road to Hill.
+  ] {
+    var world = salt_road()
+    world.send("ann", brine, ann_leaves_on, [buy(99, [brine]), sell(30, [hill, moor])])
+    world.send("bo", hill, 1, [visit([bo_goes_to])])
+    (day, caravan) = world.run_through(99)["ann"]
+    expect (caravan.log[1].event == :skipped(1)) == is_warned
+    if is_warned { expect day == ann_leaves_on + 6 }
+  }
 }
 
 test "news is passed from one caravan to the next, and takes as long as they do" {
   var world = salt_road()
   world.send("ann", hill, 1, [visit([ford])])
-  world.send("bo", brine, 5, [visit([ford])])
-  _ = world.run_through(8)
-  expect world.report_day(brine, hill, 8) is none
-  _ = world.run_through(9)
-  expect world.report_day(brine, hill, 9) == 1
+  world.send("bo", brine, 2, [visit([ford])])
+  _ = world.run_through(5)
+  expect world.report_day(ford, hill, 5) == 1 and world.report_day(brine, hill, 5) is none
+  _ = world.run_through(6)
+  expect world.report_day(brine, hill, 6) == 1
 }
 
 test "a caravan with business only at home is back the same day" {
