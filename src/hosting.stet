@@ -15,7 +15,8 @@ import ./state { database }
 import ./world { World }
 
 pub fn add_routes(edit router: http.Router<Text>) {
-  router.write("POST /games", open)
+  // The largest map, with the longest names, needs more room than any other request.
+  router.with(http.Options { max_body: 1 << 20 }, group => group.write("POST /games", open))
   router.read("GET /games", list)
   router.read("GET /games/:id", show)
   router.write("DELETE /games/:id", end)

@@ -1,21 +1,87 @@
-// A short check of the built server, on real sockets and files. It's run in an empty folder, with
-// the program's path in PROGRAM, a free port in PORT, and its address in URL.
+// Plays the largest game that the limits allow on the built server, and kills it partway through.
+// It's run in an empty folder, with the program's path in PROGRAM, a free port in PORT, and its
+// address in URL.
 import exec
 import json { Json }
 import settings
+import tasks
 import unix
 import web
 
+const town_count = 32
+const good_count = 12
+const player_count = 40
+const caravans_each = 5
+
 data Login is Json { name: Text, password: Text }
 data Joined is Json { token: Text }
+
+data Stall is Json { stock: Int, price: Int, step: Int, recovery: Int }
+data Town is Json { name: Text, market: Map<Text, Stall> }
+data Road is Json { from: Text, to: Text, days: Int }
 data Opened is Json { id: Text }
 
-const salt_road = `
-  {
-    "title": "Salt Road", "goods": ["salt"], "towns": [{"name": "Brine"}, {"name": "Ford"}],
-    "roads": [{"from": "Brine", "to": "Ford", "days": 2}]
+data Setup is Json {
+  title: Text = "The largest game",
+  seconds_per_day: Int = 1,
+  starting_coins: Int = 1_000_000_000,
+  caravan_load: Int = 1000,
+  goods: List<Text>,
+  towns: List<Town>,
+  roads: List<Road>,
+}
+
+data Order is Json {
+  do: Text,
+  towns: List<Text>,
+  good: Text? = none,
+  units: Int? = none,
+  max_price: Int? = none,
+  min_price: Int? = none,
+}
+
+data Dispatch is Json { purse: Int, orders: List<Order> }
+data Sent is Json { number: Int }
+data Report is Json { town: Text }
+data Home is Json { coins: Int, profit: Int, caravans_out: List<Sent>, news: List<Report> }
+data Trip is Json { profit: Int }
+data Trips is Json { trips: List<Trip> }
+
+// It has 40 characters, most of which take four bytes.
+fn long_name(n: Int) -> Text { "{"🐪".repeat(38)}{n.zero_pad(2)}" }
+
+fn largest_setup() -> Setup {
+  goods = List.filled_by(good_count, long_name)
+  var towns = List<Town>(), roads = List<Road>()
+  for town in 0..town_count {
+    stall = Stall { stock: 10_000, price: 100_000 + 1000 * town, step: 1, recovery: 100 }
+    towns.push(Town { name: long_name(town), market: Map.of(goods, good => (good, stall)) })
+    for other in 0..town {
+      roads.push(Road { from: long_name(other), to: long_name(town), days: 1 })
+    }
   }
-  `
+
+  Setup { goods, towns, roads }
+}
+
+// A tour of 30 towns, one way round or the other, with two full loads traded on the way.
+fn tour(player: Int, caravan: Int) -> Dispatch {
+  direction = if caravan % 2 == 0 { 1 } else { -1 }
+  stops = List.filled_by(30, i => long_name((player + direction * (i + 1)).floor_mod(town_count)))
+  good = long_name((player + caravan) % good_count)
+  var orders = List<Order>()
+  for i in 0..6 {
+    orders.push(Order { do: "visit", towns: stops[5 * i..5 * i + 5] })
+    towns = [stops[5 * i + 4]]
+    if i is 0 | 3 {
+      orders.push(Order { do: "buy", towns, good, units: 1000, max_price: 999_999 })
+    }
+
+    if i is 2 | 5 { orders.push(Order { do: "sell", towns, good, min_price: 1 }) }
+  }
+
+  Dispatch { purse: 200_000_000, orders }
+}
 
 // Starts the server, and waits until it says that it's ready.
 fn start() -> exec.Child {
@@ -26,13 +92,55 @@ fn start() -> exec.Child {
   server
 }
 
-fn main() {
+fn sign_up(name: Str) -> web.Client {
   url = settings.url("URL") else panic("URL isn't set")
-  var api = web.Client { site: web.site(url) }, server = start()
-  login = Login { name: "ann", password: "a long password" }
-  token = api.post_json<Joined>("/join", json.encode(login)).token
+  var api = web.Client { site: web.site(url) }
+  token =
+    api.post_json<Joined>("/join", json.encode(Login { name, password: "a long password" })).token
   api.auth = web.bearer_from_secret(copy token, url)
-  _ = api.post_json<Opened>("/games", salt_road)
+  api
+}
+
+fn wait_for_caravans(player: web.Client, id: Str) -> Home {
+  for _ in 0..120 {
+    home = player.get_json<Home>("/games/{id}/home")
+    if home.caravans_out.is_empty() { return home }
+    _ = tasks.sleep(1s)
+  }
+
+  panic("the caravans never came back")
+}
+
+fn main() {
+  var server = start(), players = List<web.Client>()
+  id = sign_up("host").post_json<Opened>("/games", json.encode(largest_setup())).id
+  for i in 0..player_count {
+    player = sign_up("player{i}")
+    home = json.object().put("home", long_name(i % town_count)).finish()
+    _ = player.post_json<Home>("/games/{id}/merchants", home)
+    players.push(player)
+  }
+
+  for i, player in players {
+    for caravan in 0..caravans_each {
+      _ = player.post_json<Sent>("/games/{id}/caravans", json.encode(tour(i, caravan)))
+    }
+  }
+
+  // The caravans are heavy with news by now, and the server has 12 days to catch up on.
+  _ = tasks.sleep(12s)
+  _ = exec.stop(server, :kill, 0s)
+  _ = tasks.sleep(12s)
+  server = start()
+
+  for player in players {
+    home = wait_for_caravans(player, id)
+    trips = player.get_json<Trips>("/games/{id}/trips?limit=100").trips
+    if trips.size != caravans_each { panic("a trip is lost") }
+    if home.profit != trips.sum(trip => trip.profit) { panic("the profit doesn't add up") }
+    if home.coins != 1_000_000_000 + home.profit { panic("the coins don't add up") }
+    if home.news.size != town_count { panic("some news is lost") }
+  }
 
   // On Windows, :term is a kill.
   stopped = exec.stop(server, :term, 10s)
