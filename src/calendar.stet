@@ -9,6 +9,11 @@ pub data Calendar { opened_at: Moment, seconds_per_day: DayLength }
 
 // If the clock is set back to before the opening, it's still day 0.
 pub fn Calendar.day_at(self, now: Moment) -> Day {
+  claim if now >= @opened_at {
+    length = @seconds_per_day * 1000
+    result * length <= now.ms() - @opened_at.ms() < (result + 1) * length
+  }
+
   if now < @opened_at { return 0 }
   (now.ms() - @opened_at.ms()) / (@seconds_per_day * 1000)
 }

@@ -88,6 +88,11 @@ pub fn Game.home_of(self, player: Str, now: Moment) -> Home {
 
 // The caravan sets out at the next dawn.
 pub fn Game.dispatch(edit self, player: Str, wanted: Dispatch, now: Moment) -> Plan {
+  // The limits that a caravan is proved to keep are its owner's and the host's.
+  claim if succeeds {
+    result.orders == wanted.orders and result.load == @setup.caravan_load
+  }
+
   edit merchant = @merchants.get(player) else fail not_playing()
   Dispatch { purse, cargo, orders, trust_days } = wanted
   load = @setup.caravan_load

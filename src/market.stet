@@ -146,9 +146,12 @@ pub fn Market.quotes(self) -> Map<GoodId, Quote> {
   Map.of_pairs(@stalls.map((good, stall) => (good, stall.quote())))
 }
 
+spec fn Market.stock_of(self, good: GoodId) -> Int { @stalls.get(good)?.stock else 0 }
+
 pub fn Market.buy(edit self, good: GoodId, wanted: Units, limit: Price, purse: Coins) -> Deal {
   claim result.units <= wanted and result.coins <= purse
   claim result.last_price <= limit and result.coins <= result.units * limit
+  claim @stock_of(good) == (old self).stock_of(good) - result.units
 
   edit stall = @stalls.get(good) else return Deal {}
   stall.buy(wanted, limit, purse)
@@ -157,6 +160,7 @@ pub fn Market.buy(edit self, good: GoodId, wanted: Units, limit: Price, purse: C
 pub fn Market.sell(edit self, good: GoodId, offered: Units, limit: Price) -> Deal {
   claim result.units <= offered
   claim (result.units == 0 or result.last_price >= limit) and result.coins >= result.units * limit
+  claim @stock_of(good) == (old self).stock_of(good) + result.units
 
   edit stall = @stalls.get(good) else return Deal {}
   stall.sell(offered, limit)

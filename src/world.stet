@@ -13,6 +13,8 @@ import ./orders { Plan }
 data Town { market: Market, news: News }
 
 fn Town.note_prices(edit self, id: TownId, today: Day) -> Report {
+  claim result.day == today
+
   @market.catch_up(today)
   report = Report { day: today, quotes: Frozen.of(@market.quotes()) }
   @news.hear(id, report)
