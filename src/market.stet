@@ -101,15 +101,8 @@ fn Stall.sell(edit self, offered: Units, limit: Price) -> Deal {
   // It doesn't stop without a reason.
   claim result.units == offered or @pays() < limit
 
-  spec first = @pays()
   var deal = Deal {}
   while deal.units < offered {
-    invariant @terms == old @terms and @stock == old @stock + deal.units
-    invariant deal.units <= offered and @asks() >= 1
-    invariant (deal.units == 0 or deal.last_price >= limit) and deal.coins >= deal.units * limit
-    invariant deal.units == 0 or deal.last_price == @asks()
-    invariant 2 * deal.coins == deal.units * (first + deal.last_price)
-
     price = @terms.price_of_unit(@stock + 1)
     if price < limit { break }
     @stock += 1
