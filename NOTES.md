@@ -16,3 +16,22 @@
    spent twice or paid twice, even if the server crashes.
 5. Arrivals happen in time order, and every unit that's traded moves the price.
 6. I learn nothing of a distant market, or of how my caravan is doing, until the news reaches my home.
+
+## Other rules
+- A merchant's home town is chosen once. There's no leaving a game, short of deleting the account.
+- When a member deletes their account, their caravans vanish with the news that they carry, and the
+  games that they host end for everyone.
+- A game has no winner and no last day. It goes on until its host ends it.
+- A caravan can't be recalled or given new orders, and it changes course only in a town.
+- A caravan trades only in the town that its current order is making for, and not in one that it
+  passes through. A town that it has skipped or tried isn't gone back to for that order.
+- A report rules a town out if the good is sold out, isn't traded there, is outside the limit, or
+  costs more than the caravan has.
+- A report gives a market's prices after that day's trading.
+- Of two ways that are equally quick, a caravan takes the one whose first road the host listed first.
+- Towns never run out of coins, and sending a caravan costs nothing.
+- A trip's profit counts coins only, so one that brings goods home shows a loss until they're sold.
+- Names in requests have to match the host's exactly, though two towns or two goods can't differ only
+  in case.
+- After an outage, arrivals are run on the days that they were due, and the game shows an earlier day
+  until it has caught up.

@@ -1,4 +1,121 @@
 # Old News Caravans
 
-A slow trading game, served over HTTP as JSON. Prices follow local stocks, and news of them travels
-only as fast as the caravans that carry it.
+A slow trading game, served over HTTP as JSON. A host sets out towns, goods and roads. Players send
+caravans from their home towns, with price limits and fallback destinations, and come back later to
+see what they made. Prices follow local stocks, and news of them travels only as fast as the caravans.
+
+## Running it
+
+    stet build
+    tmp/main
+
+It listens on 127.0.0.1:8080 and keeps its data in data/. `HOST`, `PORT` and `DATA` change those.
+
+## A first trip
+
+A day in the example game lasts two seconds. Sign up, open the game, and settle in Brine:
+
+    field() { python3 -c "import json, sys; print(json.load(sys.stdin)['$1'])"; }
+    TOKEN=$(curl -s 127.0.0.1:8080/join --json '{"name": "ann", "password": "a long password"}' | field token)
+    api() { curl -s -w '\n' -H "Authorization: Bearer $TOKEN" "127.0.0.1:8080$@"; }
+    GAME=$(api /games --json @examples/salt-road.json | field id)
+    api /games/$GAME/merchants --json '{"home": "Brine"}'
+
+Salt is cheap here. Send some to Hill, or failing that to Moor, and have wool brought back:
+
+    api /games/$GAME/caravans --json '{"purse": 300, "orders": [
+      {"do": "buy", "good": "salt", "units": 15, "max_price": 22, "towns": ["Brine"]},
+      {"do": "sell", "good": "salt", "min_price": 30, "towns": ["Hill", "Moor"]},
+      {"do": "buy", "good": "wool", "units": 10, "max_price": 25, "towns": ["Hill"]},
+      {"do": "sell", "good": "wool", "min_price": 26, "towns": ["Brine"]}]}'
+    sleep 40
+    api /games/$GAME/trips
+    api /games/$GAME/home
+
+## The game
+
+**Time.** Everything happens at dawn, and goes on while you're away. A caravan sets out at the dawn
+after it's dispatched, and takes the quickest roads. Caravans that reach a town on the same day trade
+in the order that they were dispatched.
+
+**Prices.** A market has a usual `stock` of each good that it trades, and a `price` at that stock.
+Each unit that's bought raises the price by `step`, and each that's sold lowers it. A market pays one
+step less than it asks, and stops buying once that's nothing. Each day its stock moves `recovery`
+units back toward the usual.
+
+**Orders.** A caravan carries out its orders in turn, and then goes home. Each has a list of `towns`:
+the destination, and then its fallbacks.
+
+| `do` | Other fields | What the caravan does |
+|-|-|-|
+| `buy` | `good`, `units`, `max_price` | Tries the towns until it has the units, is full or has no coins |
+| `sell` | `good`, `min_price` | Tries the towns until it has none of the good |
+| `visit` | | Goes to every one of the towns, for their news |
+
+A limit applies to each unit. In every town on its way, the caravan looks at its newest report of
+the town that it's making for. If that says that not one unit could be traded, it skips to the next
+fallback. The report may be out of date, so a caravan with `trust_days` ignores any that's older
+than that. With no report, it goes to see. What it doesn't sell ends up in your warehouse, and can be
+sent out again as `cargo`.
+
+**News.** A caravan notes the prices in each town that it comes to. It swaps reports with every
+caravan that it passes on a road or meets in a town, whoever owns it. A town hears the news of all who
+come, but tells only its own merchants and their caravans. You see your home town's prices, the
+reports that have reached it, and nothing of a caravan until it's back.
+
+## Routes
+
+All but the first two need the header `Authorization: Bearer TOKEN`. A refusal has an `error` code
+and a `message`. To retry a write safely, send an `Idempotency-Key` header.
+
+| Route | What it does |
+|-|-|
+| `POST /join`, `POST /login` | Take a `name` and a `password`, and return a `token` |
+| `POST /logout`, `DELETE /me` | End the session, or the account. An older session has to send the `password` |
+| `POST /games` | Opens a game like examples/salt-road.json. Give its `id` to those you invite |
+| `GET /games` | The games that you host or play in |
+| `GET /games/:id` | Its settings, towns, goods and roads, but nothing of its markets |
+| `DELETE /games/:id` | Ends the game, if you're its host |
+| `POST /games/:id/merchants` | Joins it, with a `home` town |
+| `POST /games/:id/caravans` | Dispatches a caravan with `orders`, and any of `purse`, `cargo` (as in `{"salt": 3}`) and `trust_days` |
+| `GET /games/:id/home` | Your coins, profit, warehouse, caravans that are out, and news |
+| `GET /games/:id/trips` | The logs of your last 100 trips, latest first. It takes `limit`, and `from` a reply's `next` |
+
+| Setting | Range | Default |
+|-|-|-|
+| `seconds_per_day` | 1 to 604,800 | 600 |
+| `starting_coins` | 1 to 1,000,000,000 | 1,000 |
+| `caravan_load` | 1 to 1,000 units | 20 |
+| A road's `days` | 1 to 100 | |
+| A market's `stock` and `price` | 0 to 10,000, and 1 to 1,000,000 | |
+| Its `step` and `recovery` | 1 to 10,000, and 0 to 10,000 | 1 and 1 |
+
+A game has up to 32 towns, 12 goods and 40 merchants, who each have 5 caravans. A caravan takes up to
+10 orders of 5 towns each. A member may host 20 games and play in 100.
+
+## How sure it is
+
+**Proved**
+- No caravan decides by a report, and no home shows one, sooner after its date than it could have
+  come by road. That goes by a table of distances, and that those are the quickest ways is only tested.
+- When a caravan or a town takes in reports, it forgets none, and replaces one only with a newer one
+  of the same market.
+- A caravan never carries more than its load, buys more than was ordered, or trades a unit outside
+  its order's limit. Its coins and goods are whole numbers, never negative, and are exactly what it
+  left with and what its log says that it traded.
+- When a market trades, each unit moves its price by one step and is paid for at its own price.
+  Buying and selling straight back gains nothing.
+- A game's days are run in order, none before its dawn, and no day with an arrival is passed over.
+
+**Checked on every change that's saved**
+- Each merchant's coins, at home and sent out, equal their starting coins and their profit.
+- Nobody else spends a merchant's coins or goods, only its host ends a game, and a trip's log is
+  never edited.
+
+**Only tested**
+- That caravans meet when they should, keep what they heard, choose the right fallback, and trade in
+  the right market and in the right order on a tie. That reports show the true prices, stocks recover
+  as described, and goods reach the right warehouse. Random games are compared with a slow model.
+- That requests and replies name the right towns and goods, and that no route gives away what
+  happened far away.
+- That crashes, outages, retries and requests at the same time lose nothing and repeat nothing.
