@@ -54,7 +54,9 @@ pub fn Game.join(edit self, player: Str, home: TownId) {
 }
 
 // This is only for a member who is gone for good. One who could join again would see a second town.
-pub fn Game.remove_player(edit self, player: Str) {
+pub fn Game.remove_player(edit self, player: Str, now: Moment) {
+  // Meetings on the road are usually left until the next arrival, when these caravans will be gone.
+  @world.travel_until(@setup.calendar.day_at(now))
   @world.disband(player)
   @merchants.retain((id, _) => id != player)
 }

@@ -11,11 +11,11 @@ import ./orders { Cargo, Dispatch, Order, Purchase, Sale, Task }
 import ./world { World }
 
 const town_count = 5
-const good_count = 2
+const good_count = 3
 const player_count = 4
-const load = 8
+const load = 9
 
-// Player i lives in town i. A report is the day, and the stock of each good.
+// A report is the day, and the stock of each good.
 data Seen { day: Int, stocks: List<Int> }
 type Heard = Map<Int, Seen>
 
@@ -37,7 +37,8 @@ data Walker {
 
 data Model {
   roads: List<Road>,
-  terms: List<List<Terms>>,
+  homes: List<Int>,           // each player's town
+  terms: List<List<Terms?>>,  // none where a town doesn't trade a good
   stocks: List<List<Int>>,
   towns_heard: List<Heard> = List.filled(town_count, Heard()),
   coins: List<Int> = List.filled(player_count, 300),
@@ -54,7 +55,7 @@ fn tell(teller: Heard, edit listener: Heard) {
 }
 
 fn Model.price(self, town: Int, good: Int, stock: Int) -> Int {
-  terms = @terms[town][good]
+  terms = @terms[town][good] else panic("only a good that's traded has a price")
   terms.price - terms.step * (stock - terms.stock)
 }
 
@@ -81,10 +82,12 @@ fn Model.road_toward(self, from: Int, goal: Int) -> (Int, Int) {
 fn Model.would_trade(self, walker: Walker, task: Task, town: Int, stocks: [Int]) -> Bool {
   match task {
     :buy(it) => {
+      if @terms[town][it.good] is none { return false }
       price = @price(town, it.good, stocks[it.good])
       stocks[it.good] > 0 and price <= it.max_price and price <= walker.coins
     }
-    :sell(it) => @price(town, it.good, stocks[it.good] + 1) >= it.min_price
+    :sell(it) => @terms[town][it.good] is not none
+      and @price(town, it.good, stocks[it.good] + 1) >= it.min_price
     :visit => true
   }
 }
@@ -121,7 +124,7 @@ fn Model.trade(edit self, edit walker: Walker, order: Int, town: Int) -> Event {
 
 fn Model.visit_town(edit self, edit walker: Walker) {
   here = walker.to
-  var goal = walker.player
+  var goal = @homes[walker.player]
   while walker.to_try.first() is some((order, town)) {
     if walker.has_more_to_do(order) {
       event: Event = if town == here {
@@ -170,14 +173,15 @@ fn Model.pass_a_day(edit self) {
   @day += 1
   for town, edit stocks in @stocks {
     for good, edit stock in stocks {
-      for _ in 0..@terms[town][good].recovery { stock += (@terms[town][good].stock - stock).sign() }
+      terms = @terms[town][good] else continue
+      for _ in 0..terms.recovery { stock += (terms.stock - stock).sign() }
     }
   }
 
   var walkers = replace(edit @walkers, [])
   in_town = walkers.map(walker => walker.walked == walker.length)
   for i, edit walker in walkers {
-    if in_town[i] and walker.to == walker.player {
+    if in_town[i] and walker.to == @homes[walker.player] {
       tell(@towns_heard[walker.to], edit walker.heard)
     }
   }
@@ -214,11 +218,30 @@ fn Model.dispatch(edit self, player: Int, sent: Dispatch) {
     for town in order.towns { to_try.push((i, town)) }
   }
 
-  @walkers.push(Walker { player, sent, coins: sent.purse, hold, to_try, from: player, to: player })
+  home = @homes[player]
+  @walkers.push(Walker { player, sent, coins: sent.purse, hold, to_try, from: home, to: home })
+}
+
+// The player deletes their account, and a newcomer takes their place in the list.
+fn Model.replace_player(edit self, player: Int, home: Int) {
+  @walkers.retain(walker => walker.player != player)
+  @homes[player] = home
+  @coins[player] = 300
+  @warehouses[player] = List.filled(good_count, 0)
+}
+
+fn random_stall(edit rng: random.Rng) -> Terms? {
+  if rng.below(4) == 0 { return none }
+  Terms {
+    stock: rng.below(12),
+    price: 1 + rng.below(15),
+    step: 1 + rng.below(2),
+    recovery: rng.below(3),
+  }
 }
 
 fn random_model(edit rng: random.Rng) -> Model {
-  var roads = List<Road>(), terms = List<List<Terms>>()
+  var roads = List<Road>(), terms = List<List<Terms?>>()
   for town in 1..town_count {
     roads.push(Road { from: rng.below(town), to: town, days: 1 + rng.below(6) })
   }
@@ -228,15 +251,17 @@ fn random_model(edit rng: random.Rng) -> Model {
   }
 
   for _ in 0..town_count {
-    terms.push(List.filled_by(good_count, _ => Terms {
-      stock: rng.below(12),
-      price: 1 + rng.below(15),
-      step: 1 + rng.below(2),
-      recovery: rng.below(3),
-    }))
+    terms.push(List.filled_by(good_count, _ => random_stall(edit rng)))
   }
 
-  Model { roads, terms, stocks: terms.map(stalls => stalls.map(it => Int(it.stock))) }
+  // In four games out of five, some players share a home.
+  homes = List.filled_by(player_count, _ => Int(rng.below(town_count)))
+  Model {
+    roads,
+    homes,
+    terms,
+    stocks: terms.map(stalls => stalls.map(it => Int(it?.stock else 0))),
+  }
 }
 
 fn random_dispatch(edit rng: random.Rng, coins: Int, warehouse: [Int]) -> Dispatch {
@@ -259,27 +284,42 @@ fn random_dispatch(edit rng: random.Rng, coins: Int, warehouse: [Int]) -> Dispat
 }
 
 fn real_game(model: Model) -> Game {
-  atlas = Atlas(["a", "b", "c", "d", "e"], ["salt", "wool"], model.roads)
-  markets = model.terms.map(it => Market(Map.of_pairs([(GoodId(0), it[0]), (GoodId(1), it[1])])))
+  atlas = Atlas(["a", "b", "c", "d", "e"], ["salt", "wool", "tin"], model.roads)
+  markets = model.terms.map(stalls => {
+    var traded = Map<GoodId, Terms>()
+    for good, stall in stalls { traded[good] = stall else continue }
+    Market(traded)
+  })
+
   calendar = Calendar { opened_at: Moment.epoch(), seconds_per_day: 1 }
   setup = Setup { title: "t", host: "h", calendar, starting_coins: 300, caravan_load: load }
   var game = Game(setup, World(atlas, markets))
-  for player in 0..player_count { game.join("{player}", player) }
+  for player, home in model.homes { game.join("{player}", home) }
   game
 }
 
 fn expect_same_home(game: Game, model: Model, player: Int) {
   home = game.home_of("{player}", Moment.from_seconds(model.day))
   expect home.today == model.day and home.merchant.coins == model.coins[player]
-  var heard = copy model.towns_heard[player]
-  heard[player] = model.seen_in(player)
+  expect home.caravans_out.map(plan => Dispatch {
+    purse: plan.purse,
+    cargo: plan.cargo,
+    orders: plan.orders,
+    trust_days: plan.trust_days,
+  }) == model.walkers.filter(walker => walker.player == player).map(walker => walker.sent)
+
+  home_town = model.homes[player]
+  var heard = copy model.towns_heard[home_town]
+  heard[home_town] = model.seen_in(home_town)
   expect home.news.reports.size == heard.size
   for good in 0..good_count {
     expect home.merchant.warehouse[good] == model.warehouses[player][good]
     for town, report in home.news.reports {
+      expect report.day == heard[town].day
+      expect report.quotes.has(good) == (model.terms[town][good] is not none)
+      quote = report.quotes.get(good) else continue
       stock = heard[town].stocks[good]
-      quote = report.quotes[good]
-      expect report.day == heard[town].day and quote.stock == stock
+      expect quote.stock == stock
       expect (quote.buy_at else 0) == if stock > 0 { model.price(town, good, stock) } else { 0 }
       expect (quote.sell_at else 0) == max(0, model.price(town, good, stock + 1))
     }
@@ -296,6 +336,13 @@ test "a random game goes as the model says" (seed: u64) {
       sent = random_dispatch(edit rng, model.coins[player], model.warehouses[player])
       _ = game.dispatch("{player}", sent, Moment.from_seconds(model.day))
       model.dispatch(player, sent)
+    }
+
+    if rng.below(50) == 0 {
+      (player, home) = (rng.below(player_count), rng.below(town_count))
+      game.remove_player("{player}", Moment.from_seconds(model.day))
+      game.join("{player}", home)
+      model.replace_player(player, home)
     }
 
     // Now and then the real game has a lot to catch up on.

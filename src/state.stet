@@ -58,7 +58,7 @@ pub fn State.remove_member(edit self, edit tx: Tx, _member_id: Str) -> Bool {
   }
 
   id = @games.all_with_key(it => it.player, member).keys().first() else return false
-  _ = @games.update(id, game => game.remove_player(member))
+  _ = @games.update(id, game => game.remove_player(member, tx.now))
   _ = @trips.remove_range(:under((id, member)))
   true
 }

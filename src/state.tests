@@ -46,7 +46,7 @@ test "only a merchant spends their own coins and goods" {
   })
 
   may_remove = is_allowed(spender, state => {
-    _ = state.games.update("g", game => game.remove_player("bo"))
+    _ = state.games.update("g", game => game.remove_player("bo", Moment.epoch()))
   })
 
   expect may_spend == (spender == "bo") and may_remove == (spender == "bo")

@@ -73,7 +73,7 @@ spec fn travels_are_possible(atlas: Atlas, travelers: [Traveler], half_day: Int)
 
 pub type World {
   pub readonly atlas: Atlas,
-  pub readonly day: Day = 0,  // the last day whose arrivals have been run
+  pub readonly day: Day = 0,  // the last day whose meetings and arrivals have been run
   towns: Map<TownId, Town>,
   travelers: List<Traveler> = [],  // in the order that they were dispatched
 }
@@ -101,6 +101,17 @@ pub fn World.dispatch(edit self, take plan: Plan) {
 
   leg = Leg.stay(plan.home, plan.leaves_on)
   @travelers.push(Traveler { caravan: Caravan(plan), leg, news: News() })
+}
+
+// Moves on toward `day`, as far as it can without running an arrival. Caravans still meet on the
+// way.
+pub fn World.travel_until(edit self, day: Day) {
+  claim @day <= max(old @day, day)
+
+  until = if @next_arrival() is some(arrival) { min(day, arrival - 1) } else { day }
+  if until <= @day { return }
+  meet_on_roads(@atlas, @day, until, edit @travelers)
+  @day = until
 }
 
 // The owner's caravans vanish, with the news that they carry.

@@ -153,3 +153,16 @@ test "what's heard at one meeting can't be told at an earlier one" {
   _ = world.run_through(4)
   expect world.carried_by("bo").reports.has(moor) and not world.carried_by("ann").reports.has(moor)
 }
+
+// Ann and Bo pass each other on day 3, and nobody arrives anywhere between day 2 and day 4.
+test "what a caravan heard on the road isn't lost when the teller vanishes" {
+  var world = salt_road()
+  world.send("ann", ford, 1, [visit([hill])])
+  world.send("bo", hill, 2, [visit([ford])])
+  _ = world.run_through(3)
+  vanishes_on = each(2, 3, 99)
+  world.travel_until(vanishes_on)
+  world.disband("bo")
+  expect world.day == min(vanishes_on, 3)
+  expect world.carried_by("ann").reports.has(hill) == (vanishes_on >= 3)
+}
