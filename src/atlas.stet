@@ -111,9 +111,15 @@ pub fn Atlas.next_town(self, from: TownId, goal: TownId) -> TownId {
 
 // Finds a name that a request gave in `field`, or fails with 400.
 pub fn find_town(towns: TownNames, field: Str, name: Str) -> TownId {
+  claim succeeds == towns.any(town => town == name)
+  claim if succeeds { result < towns.size and towns[result] == name }
+
   error.check_field(field, towns.find_where(town => town == name), "isn't one of the game's towns")
 }
 
 pub fn find_good(goods: GoodNames, field: Str, name: Str) -> GoodId {
+  claim succeeds == goods.any(good => good == name)
+  claim if succeeds { result < goods.size and goods[result] == name }
+
   error.check_field(field, goods.find_where(good => good == name), "isn't one of the game's goods")
 }

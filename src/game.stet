@@ -90,9 +90,34 @@ pub fn Game.home_of(self, player: Str, now: Moment) -> Home {
 
 // The caravan sets out at the next dawn.
 pub fn Game.dispatch(edit self, player: Str, wanted: Dispatch, now: Moment) -> Plan {
-  // The limits that a caravan is proved to keep are its owner's and the host's.
+  // It's refused only for one of these reasons, and then it costs nothing.
+  claim succeeds
+    == ((old @merchants).get(player) is some(was)
+      and wanted.cargo.sum() <= @setup.caravan_load
+      and was.dispatched - was.returned < max_caravans_out
+      and was.can_afford(wanted.purse, wanted.cargo))
+  claim if fails { identical(self, old self) }
+
+  // The plan that a caravan is proved to keep is its owner's, with the host's load.
   claim if succeeds {
-    result.orders == wanted.orders and result.load == @setup.caravan_load
+    result.purse == wanted.purse
+      and result.cargo == wanted.cargo
+      and result.orders == wanted.orders
+      and result.trust_days == wanted.trust_days
+      and result.load == @setup.caravan_load
+      and result.owner == player
+      and result.home == @merchants[player].home
+      and result.leaves_on > @setup.calendar.day_at(now)
+  }
+
+  // That caravan sets out, and its owner pays just what it carries.
+  claim if succeeds { @world.has_added(old @world, result) }
+  claim if succeeds {
+    @merchants[player].has_paid((old @merchants)[player], wanted.purse, wanted.cargo)
+  }
+
+  claim every other: Text {
+    other == player or identical(@merchants.get(other), (old @merchants).get(other))
   }
 
   edit merchant = @merchants.get(player) else fail not_playing()

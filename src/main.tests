@@ -145,6 +145,47 @@ test "unsold goods wait in the warehouse, and can be sent out again" with scenar
   })
 }
 
+// From Hill, it's back on day 7 with 4 wool for 26 coins and 3 salt for 63.
+const fetch_both_goods = `
+  {"purse": 89, "orders": [
+    {"do": "buy", "good": "wool", "units": 4, "max_price": 99, "towns": ["Hill"]},
+    {"do": "buy", "good": "salt", "units": 3, "max_price": 99, "towns": ["Ford"]}
+  ]}
+  `
+
+test "a caravan leaves with the purse, the two goods and the trust that it was given"
+    with scenarios {
+  with_server(() => {
+    game = open_game(sign_up("host"))
+    ann = merchant("ann", game, "Hill")
+    _ = ann.post("{game}/caravans", fetch_both_goods)
+    wait(7m + 1s)
+    expect ann.get("{game}/home").json_at("warehouse") == `{"salt":3,"wool":4}`
+
+    // By the report of day 4, Ford pays 22, but that's too old to be trusted.
+    sell_both = `
+      {"purse": 7, "cargo": {"wool": 3, "salt": 1}, "trust_days": 3, "orders": [
+        {"do": "sell", "good": "wool", "min_price": 3, "towns": ["Hill"]},
+        {"do": "sell", "good": "salt", "min_price": 23, "towns": ["Ford"]}
+      ]}
+      `
+    expect ann.post("{game}/caravans", sell_both.replace(`"salt": 1`, `"salt": 4`)).status() == 409
+    sent = ann.post("{game}/caravans", sell_both)
+    expect sent.status() == 201 and sent.int_at("purse") == 7 and sent.int_at("trust_days") == 3
+    expect sent.json_at("cargo") == `{"salt":1,"wool":3}`
+    waiting = ann.get("{game}/home")
+    expect waiting.int_at("coins") == 200 - 89 - 7
+    expect waiting.json_at("warehouse") == `{"salt":2,"wool":1}`
+
+    wait(7m)
+    trip = ann.get("{game}/trips")
+    expect trip.json_at("trips.0.sent") == sent.body and trip.int_at("trips.0.coins") == 7 + 4 + 3
+    expect trip.json_at("trips.0.log.1")
+      == `{"day":11,"town":"Ford","event":"no_deal","good":"salt"}`
+    expect ann.get("{game}/home").json_at("warehouse") == `{"salt":3,"wool":2}`
+  })
+}
+
 test "a trip's log tells what the caravan did, once it's home" with scenarios {
   with_server(() => {
     game = open_game(sign_up("host"))
@@ -317,26 +358,45 @@ test "nobody can tell what happened far away, even to their own caravan" with sc
   })
 }
 
-const every_option = `
-  {"cargo": {"salt": 1}, "trust_days": 5, "orders": [
-    {"do": "visit", "towns": ["Ford", "Hill"]},
-    {"do": "sell", "good": "salt", "min_price": 1, "towns": ["Ford", "Hill"]},
-    {"do": "buy", "good": "salt", "units": 1, "max_price": 1, "towns": ["Ford", "Hill"]}
-  ]}
-  `
+const each_kind_of_order = [
+  `{"do": "visit", "towns": ["Brine", "Ford"]}`,
+  `{"do": "sell", "good": "salt", "min_price": 1, "towns": ["Brine", "Ford"]}`,
+  `{"do": "buy", "good": "salt", "units": 1, "max_price": 1, "towns": ["Brine", "Ford"]}`,
+]
 
 // One customer is a single member. The next two tests find each route by themselves.
 fn set_up_customer(name: Str) -> Customer {
   (owner, spare) = (sign_up(name), log_in(name))
 
+  // There are enough coins and goods for a request to work many times over.
+  setup = salt_road
+    .replace(`"seconds_per_day": 60`, `"seconds_per_day": 10`)
+    .replace(
+      `"starting_coins": 200, "caravan_load": 10`,
+      `"starting_coins": 9000, "caravan_load": 99`,
+    )
+    .replace(`"price": 10}`, `"price": 10}, "wool": {"stock": 50, "price": 1}`)
+  stock_up = `
+    {"purse": 3000, "orders": [{"do": "buy", "good": "salt", "units": 40, "max_price": 99, "towns": ["Brine"]}]}
+    `
+
   // A leak of the map or a trip is recognized by the customer's name.
-  game = open_game(owner, salt_road.replace("Salt Road", name).replace("wool", "{name} wool"))
+  game = open_game(owner, setup.replace("Salt Road", name).replace("wool", "{name} wool"))
   _ = owner.post("{game}/merchants", `{"home": "Brine"}`)
-  _ = owner.post("{game}/caravans", salt_at_home)
-  _ = owner.post("{game}/caravans", salt_at_home.replace("salt", "{name} wool"))
-  wait(1m)
+  for good in ["salt", "{name} wool"] {
+    _ = owner.post("{game}/caravans", stock_up.replace("salt", good))
+  }
+
+  wait(10s)
+  for order in each_kind_of_order {
+    body = `{"cargo": {"salt": 1, "wool": 1}, "trust_days": 5, "orders": [ORDER]}`
+    sent =
+      owner.post("{game}/caravans", body.replace("ORDER", order).replace("wool", "{name} wool"))
+    expect sent.status() == 201
+  }
+
+  wait(50s)
   _ = owner.post("{game}/caravans", salt_to_hill)
-  _ = owner.post("{game}/caravans", every_option)
   Customer { people: [owner], leavers: [(spare, spare.new_request("POST", "/logout", ""))] }
 }
 

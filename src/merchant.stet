@@ -21,16 +21,20 @@ pub Merchant is store.Row
 
 pub fn Merchant.new(home: TownId, coins: Coins) -> Merchant { Merchant { home, coins } }
 
+pub spec fn Merchant.can_afford(self, purse: Int, cargo: Cargo) -> Bool {
+  purse <= @coins and every good in 0..max_goods { cargo[good] <= @warehouse[good] }
+}
+
+pub spec fn Merchant.has_paid(self, was: Merchant, purse: Int, cargo: Cargo) -> Bool {
+  @coins == was.coins - purse
+    and every good in 0..max_goods { @warehouse[good] == was.warehouse[good] - cargo[good] }
+}
+
 // Takes out the coins and goods that a caravan leaves with, or fails with 409.
 pub fn Merchant.outfit(edit self, purse: Coins, cargo: Cargo) {
-  claim succeeds
-    == (purse <= old @coins
-      and every good in 0..max_goods { cargo[good] <= (old @warehouse)[good] })
+  claim succeeds == (old self).can_afford(purse, cargo)
   claim if fails { identical(self, old self) }
-  claim if succeeds {
-    @coins == old @coins - purse
-      and every good in 0..max_goods { @warehouse[good] == (old @warehouse)[good] - cargo[good] }
-  }
+  claim if succeeds { @has_paid(old self, purse, cargo) }
 
   if purse > @coins {
     fail error.conflict("you have only {@coins} coins", code: "too_few_coins")

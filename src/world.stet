@@ -96,8 +96,23 @@ pub fn World.new(take atlas: Atlas, markets: [Market]) -> World {
   World { atlas, towns }
 }
 
+// Whether the only change is one more caravan, which waits at home and has done and heard nothing.
+pub spec fn World.has_added(self, was: World, plan: Plan) -> Bool {
+  added = @travelers.last() else return false
+  identical(@atlas, was.atlas)
+    and @day == was.day
+    and identical(@towns, was.towns)
+    and identical(@travelers, was.travelers + [added])
+    and identical(added.caravan.plan, plan)
+    and added.caravan.log.is_empty()
+    and added.news.reports.is_empty()
+    and added.leg.to == plan.home
+    and added.leg.arrives_on == plan.leaves_on
+}
+
 pub fn World.dispatch(edit self, take plan: Plan) {
   require plan.leaves_on > @day
+  claim @has_added(old self, old plan)
 
   leg = Leg.stay(plan.home, plan.leaves_on)
   @travelers.push(Traveler { caravan: Caravan(plan), leg, news: News() })
