@@ -91,6 +91,12 @@ pub fn Caravan.profit(self) -> Int {
   @coins - @plan.purse
 }
 
+pub fn Caravan.units_gained(self, good: GoodId) -> Int {
+  claim result == @log.sum(entry => entry.units_gained(good))
+
+  @hold[good] - @plan.cargo[good]
+}
+
 // Does all that the orders call for in the town `here`. Returns the town to head for next, or none
 // if the orders are finished. All that it knows of any other town is in `news`.
 pub fn Caravan.do_business(

@@ -2,7 +2,7 @@
 // only what these functions give out, which is what has reached a merchant's home.
 import error
 import server/store
-import ./atlas { Atlas, TownId }
+import ./atlas { Atlas, TownId, max_goods }
 import ./calendar { Calendar, Day }
 import ./caravan { Caravan }
 import ./merchant { Merchant }
@@ -173,12 +173,33 @@ pub fn Game.run_arrivals(edit self, now: Moment) -> List<Trip> {
 }
 
 // Whether each merchant's coins, at home and sent out, are what they began with and their profit.
-pub fn Game.books_balance(self) -> Bool {
+pub fn Game.coins_balance(self) -> Bool {
   @merchants.all((player, merchant) => {
     out = @world.plans_of(player)
     out.size == merchant.dispatched - merchant.returned
       and merchant.coins + out.sum(plan => Int(plan.purse))
         == @setup.starting_coins + merchant.profit
+  })
+}
+
+// The units of each good that a player has, at home and sent out, and that no trade accounts for.
+fn Game.unexplained_goods(self, player: Str) -> [Int; max_goods] {
+  var units: [Int; max_goods] = [0; max_goods]
+  merchant = @merchants.get(player) else return units
+  out = @world.plans_of(player)
+  for good in 0..max_goods {
+    held = merchant.warehouse[good] + out.sum(plan => Int(plan.cargo[good]))
+    units[good] = held - merchant.goods_gained[good]
+  }
+
+  units
+}
+
+// Whether each merchant's goods have changed only by their caravans' trades since `before`, which
+// is none for a new game. It compares the two, because a game may be older than `goods_gained`.
+pub fn Game.goods_balance(self, before: read Game?) -> Bool {
+  @merchants.all((player, _) => {
+    @unexplained_goods(player) == (before?.unexplained_goods(player) else [0; max_goods])
   })
 }
 

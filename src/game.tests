@@ -1,4 +1,5 @@
 import server/saved_state
+import ./market { Units }
 import ./state { State }
 import ./samples { hosted_by, salt_to_ford }
 
@@ -60,4 +61,49 @@ test "no coins are lost, or paid twice" {
   after.games.insert("g", game)
   saved_state.run_rules(State {}, after, edit tx)
   expect (tx.broken_rule is none) == (slip is :nothing)
+}
+
+// Ann has 3 salt at home, and has sent 2 more toward Ford. No coins go with them.
+fn game_with_salt_out() -> Game {
+  var game = game_with_ann(), buy = salt_to_ford(), sell = salt_to_ford(0)
+  buy.orders.truncate(1)
+  _ = game.dispatch("ann", buy, dawn(0))
+  _ = game.run_arrivals(dawn(1))
+  sell.cargo[0] = 2
+  _ = game.dispatch("ann", sell, dawn(1))
+  game
+}
+
+// Sends that caravan again, with another cargo, and without going to the warehouse.
+fn Game.change_cargo(edit self, good: Int, units: Units) {
+  var plan = copy @world.plans_of("ann")[0], cargo = plan.cargo
+  cargo[good] = units
+  @world.disband("ann")
+  @world.dispatch(Plan { ..plan, cargo })
+}
+
+// Returns the rule that Ann would break by saving `game` in place of `was`.
+fn rule_broken_by(was: Game, game: Game) -> Text? {
+  var before = State {}, after = State {}, tx = saved_state.fake_tx("ann", dawn(9))
+  before.games.insert("g", was)
+  after = copy before
+  after.games.put("g", game)
+  saved_state.run_rules(before, after, edit tx)
+  tx.broken_rule.map(broken => "{broken}")
+}
+
+test "no goods are lost, or delivered twice" {
+  was = game_with_salt_out()
+  (good, units) = each((0, 2), (0, 1), (0, 3), (11, 1))
+  var game = copy was
+  game.change_cargo(good, units)
+  expect rule_broken_by(was, game)
+    == if (good, units) == (0, 2) { none } else { "no goods are lost, or delivered twice" }
+}
+
+test "a game that's older than the count of goods goes on" {
+  var was = game_with_salt_out()
+  was.change_cargo(0, 4)  // so that Ann has goods that no counted trade brought her
+  var game = copy was
+  expect game.run_arrivals(dawn(9)).size == 1 and rule_broken_by(was, game) is none
 }

@@ -13,6 +13,9 @@ pub type Merchant {
   pub readonly profit: Int = 0,                                // in coins, over all finished trips
   pub readonly dispatched: Size = 0,
   pub readonly returned: Size = 0,
+
+  // The units of each good that were bought, less those that were sold, over all finished trips.
+  pub readonly goods_gained: [Int; max_goods] = [0; max_goods],
 }
   // A merchant who could move would see a second market.
   claim every method { @home == old @home }
@@ -56,10 +59,16 @@ pub fn Merchant.unload(edit self, caravan: Caravan) {
   claim @profit == old @profit + caravan.coins - caravan.plan.purse
   claim every good in 0..max_goods {
     @warehouse[good] == (old @warehouse)[good] + caravan.hold[good]
+      and @goods_gained[good]
+        == (old @goods_gained)[good] + caravan.hold[good] - caravan.plan.cargo[good]
   }
 
   @coins += caravan.coins
   @profit += caravan.profit()
-  for good, units in caravan.hold { @warehouse[good] += units }
+  for good, units in caravan.hold {
+    @warehouse[good] += units
+    @goods_gained[good] += caravan.units_gained(good)
+  }
+
   @returned += 1
 }

@@ -352,7 +352,7 @@ test "a random game goes as the model says" (seed: u64) {
       for trip in game.run_arrivals(now) { finished.push((trip.returned_on, trip.caravan.log)) }
     }
 
-    expect finished == model.finished and game.books_balance()
+    expect finished == model.finished and game.coins_balance() and game.goods_balance(none)
     for player in 0..player_count { expect_same_home(game, model, player) }
   }
 }

@@ -78,8 +78,12 @@ pub State is saved_state.Stored {
 
     tx.guard_rule("only its host opens or ends a game, and its set-up never changes", by_host)
 
-    balanced = games.all_changes(before.games, (_, _, now) => now?.books_balance() else true)
-    tx.guard_rule("no coins are lost, or paid twice", balanced)
+    coins_balance = games.all_changes(before.games, (_, _, now) => now?.coins_balance() else true)
+    tx.guard_rule("no coins are lost, or paid twice", coins_balance)
+
+    goods_balance =
+      games.all_changes(before.games, (_, was, now) => now?.goods_balance(was) else true)
+    tx.guard_rule("no goods are lost, or delivered twice", goods_balance)
 
     spends_own = games.all_changes(before.games, (_, was, now) => match (was, now) {
       (some(earlier), some(game)) => game.takes_only_from(tx.user_id, earlier)
