@@ -16,7 +16,7 @@ pub type News { pub readonly reports: Map<TownId, Report> = Map() }
 
 pub News is store.Row
 
-spec fn keeps_up_with(now: News, was: News) -> Bool {
+pub spec fn keeps_up_with(now: News, was: News) -> Bool {
   every town, report in was.reports {
     now.reports.get(town) is some(kept) and (kept.day > report.day or identical(kept, report))
   }

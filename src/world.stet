@@ -1,11 +1,13 @@
 // The towns and the caravans between them, and how the days pass. The fields are private, so what
 // happens far away can only be learned from a town's news, or from a caravan that's back home.
+part world_steps
+
 import server/store
 import ./atlas { Atlas, TownId }
 import ./calendar { Day }
 import ./caravan { Caravan }
 import ./market { Market }
-import ./news { News, Report }
+import ./news { News, Report, keeps_up_with }
 import ./orders { Plan }
 
 // A town hears the news of every caravan that comes, but tells only its own. If it told strangers
@@ -85,6 +87,14 @@ pub type World {
   claim every traveler in @travelers { traveler.leg.arrives_on > @day }
   claim every method { @day >= old @day }
 
+  // No town or caravan forgets a report, and only a newer one replaces it.
+  claim every method { towns_remember(@towns, old @towns) }
+  claim every method except [dispatch] {
+    every traveler in @travelers {
+      any was in old @travelers { traveler.continues(was) }
+    }
+  }
+
 pub World is store.Row
 
 // There's a market for each of the atlas's towns, in the same order.
@@ -152,6 +162,7 @@ pub fn World.next_arrival(self) -> Day? {
 pub fn World.news_in(self, id: TownId, today: Day) -> News {
   require today >= @day
   claim could_be_in_town(@atlas, result, id, today)
+  claim keeps_up_with(result, @towns[id].news)
 
   var town = copy @towns[id]
   _ = town.note_prices(id, today)
@@ -164,22 +175,47 @@ pub fn World.run_next_arrivals(edit self) -> List<Caravan> {
   claim @travelers.size + result.size == (old @travelers).size
 
   today = @next_arrival() else return []
-  meet_on_roads(@atlas, @day, today, edit @travelers)
-  talk = meet_in_towns(@atlas, today, @towns, @travelers)
-  trade_in_turn(@atlas, today, talk, edit @towns, edit @travelers)
-  close_markets(@atlas, today, edit @towns, edit @travelers)
+  run_day(@atlas, @day, today, edit @towns, edit @travelers)
+  @day = today
+  end_trips(today, edit @travelers)
+}
 
-  var back_home = List<Caravan>(), still_out = List<Traveler>()
-  for traveler in replace(edit @travelers, []) {
+// No caravan arrives anywhere between `since` and `today`.
+fn run_day(
+  atlas: Atlas,
+  since: Day,
+  today: Day,
+  edit towns: Map<TownId, Town>,
+  edit travelers: List<Traveler>,
+) {
+  proved require since < today and every traveler in travelers { traveler.leg.arrives_on >= today }
+  proved require towns_are_possible(atlas, towns, since)
+  proved require travels_are_possible(atlas, travelers, 2 * since)
+  claim is_possible_at_dawn(atlas, today, towns, travelers)
+  claim all_continue(travelers, old travelers) and towns_remember(towns, old towns)
+
+  meet_on_roads(atlas, since, today, edit travelers)
+  talk = meet_in_towns(atlas, today, towns, travelers)
+  trade_in_turn(atlas, today, talk, edit towns, edit travelers)
+  close_markets(atlas, today, edit towns, edit travelers)
+}
+
+// Takes out the caravans that arrived today and haven't set out again.
+fn end_trips(today: Day, edit travelers: List<Traveler>) -> List<Caravan> {
+  claim travelers.size + result.size == (old travelers).size
+  claim every traveler in travelers {
+    traveler.leg.arrives_on != today and any was in old travelers { identical(traveler, was) }
+  }
+
+  var back_home = List<Caravan>()
+  for traveler in replace(edit travelers, []) {
     if traveler.leg.arrives_on == today {
       back_home.push(traveler.caravan)
     } else {
-      still_out.push(traveler)
+      travelers.push(traveler)
     }
   }
 
-  @travelers = still_out
-  @day = today
   back_home
 }
 
@@ -212,13 +248,13 @@ fn meetings_between(since: Day, until: Day, legs: [Leg]) -> List<Meeting> {
 fn meet_on_roads(atlas: Atlas, since: Day, until: Day, edit travelers: List<Traveler>) {
   proved require since <= until and travels_are_possible(atlas, travelers, 2 * since)
   claim travels_are_possible(atlas, travelers, 2 * until)
-  claim travelers.size == (old travelers).size
+  claim all_continue(travelers, old travelers)
   claim every i, traveler in travelers { traveler.leg == (old travelers)[i].leg }
 
   legs = travelers.map(traveler => traveler.leg)
   meetings = meetings_between(since, until, legs)
   for at, meeting in meetings {
-    invariant travelers.size == legs.size
+    invariant all_continue(travelers, old travelers)
     invariant every i, traveler in travelers { traveler.leg == legs[i] }
     invariant travels_are_possible(
       atlas,
@@ -280,7 +316,7 @@ fn trade_in_turn(
   proved require is_possible_at_dawn(atlas, today, towns, travelers)
   proved require talk_is_possible(atlas, talk, today)
   claim is_possible_at_dawn(atlas, today, towns, travelers)
-  claim travelers.size == (old travelers).size
+  claim all_continue(travelers, old travelers) and towns_remember(towns, old towns)
 
   for edit traveler in travelers {
     if traveler.leg.arrives_on != today { continue }
@@ -322,7 +358,7 @@ fn close_markets(
 ) {
   proved require is_possible_at_dawn(atlas, today, towns, travelers)
   claim is_possible_at_dawn(atlas, today, towns, travelers)
-  claim travelers.size == (old travelers).size
+  claim all_continue(travelers, old travelers) and towns_remember(towns, old towns)
 
   for edit traveler in travelers {
     if traveler.leg.left_on != today { continue }
