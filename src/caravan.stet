@@ -108,6 +108,11 @@ pub fn Caravan.do_business(
 ) -> TownId? {
   claim result != some(here)
 
+  // Each unit that it gains is one that this market loses, and the other way round.
+  claim every good in 0..max_goods {
+    @hold[good] + market.stock_of(good) == (old @hold)[good] + (old market).stock_of(good)
+  }
+
   while @order < @plan.orders.size {
     order = @plan.orders[@order]
     if @choice >= order.towns.size or @has_done(order.task) {

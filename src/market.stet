@@ -43,10 +43,24 @@ pub fn Stall.new(terms: Terms) -> Stall { Stall { terms, stock: terms.stock } }
 spec fn Stall.asks(self) -> Int { @terms.price + @terms.step * (@terms.stock - @stock) }
 spec fn Stall.pays(self) -> Int { @asks() - @terms.step }
 
+// The stock once `days` have passed with no trade.
+spec fn Stall.stock_after(self, days: Int) -> Int {
+  if @stock < @terms.stock {
+    min(@stock + days * @terms.recovery, @terms.stock)
+  } else {
+    max(@stock - days * @terms.recovery, @terms.stock)
+  }
+}
+
+// Whether `quote` has the prices that go with its stock.
+spec fn Terms.agree_with(self, quote: Quote) -> Bool {
+  asks = @price + @step * (@stock - quote.stock)
+  (if quote.buy_at is some(price) { quote.stock > 0 and price == asks } else { quote.stock == 0 })
+    and if quote.sell_at is some(price) { price == asks - @step } else { asks - @step < 1 }
+}
+
 fn Stall.quote(self) -> Quote {
-  claim result.stock == @stock
-  claim if result.buy_at is some(price) { price == @asks() } else { @stock == 0 }
-  claim if result.sell_at is some(price) { price == @pays() } else { @pays() < 1 }
+  claim result.stock == @stock and @terms.agree_with(result)
 
   Quote {
     stock: @stock,
@@ -115,6 +129,7 @@ fn Stall.sell(edit self, offered: Units, limit: Price) -> Deal {
 // The town makes up a shortage, or uses up a glut.
 fn Stall.recover(edit self, days: Day) {
   claim min(old @stock, @terms.stock) <= @stock <= max(old @stock, @terms.stock)
+  claim @terms == old @terms and @stock == (old self).stock_after(days)
 
   change = days * @terms.recovery
   @stock += (@terms.stock - @stock).clamp(-change, change)
@@ -128,23 +143,52 @@ pub fn Market.new(terms: Map<GoodId, Terms>) -> Market {
   Market { stalls: Map.of_pairs(terms.map((good, each_terms) => (good, Stall(each_terms)))) }
 }
 
+// Whether `quotes` are this market's true prices on `day`, if nobody trades in it before then.
+pub spec fn Market.is_quoted_by(self, quotes: Map<GoodId, Quote>, day: Int) -> Bool {
+  day >= @day and (every good, _ in quotes { @stalls.has(good) }) and every good, stall in @stalls {
+    quotes.get(good) is some(quote)
+      and quote.stock == stall.stock_after(day - @day)
+      and stall.terms.agree_with(quote)
+  }
+}
+
+// Whether this is what `was` comes to on `day`, with no trade.
+pub spec fn Market.is_caught_up(self, was: Market, day: Int) -> Bool {
+  @day == day >= was.day
+    and (every good, _ in @stalls { was.stalls.has(good) })
+    and every good, earlier in was.stalls {
+      @stalls.get(good) is some(stall)
+        and stall.terms == earlier.terms
+        and stall.stock == earlier.stock_after(day - was.day)
+    }
+}
+
 pub fn Market.catch_up(edit self, today: Day) {
   require today >= @day
+  claim @is_caught_up(old self, today)
 
   for _, edit stall in @stalls { stall.recover(today - @day) }
   @day = today
 }
 
 pub fn Market.quotes(self) -> Map<GoodId, Quote> {
+  claim @is_quoted_by(result, @day)
+
   Map.of_pairs(@stalls.map((good, stall) => (good, stall.quote())))
 }
 
-spec fn Market.stock_of(self, good: GoodId) -> Int { @stalls.get(good)?.stock else 0 }
+pub spec fn Market.stock_of(self, good: GoodId) -> Int { @stalls.get(good)?.stock else 0 }
+
+spec fn Market.differs_only_in(self, good: GoodId, was: Market) -> Bool {
+  @day == was.day
+    and every other: GoodId { other == good or @stalls.get(other) == was.stalls.get(other) }
+}
 
 pub fn Market.buy(edit self, good: GoodId, wanted: Units, limit: Price, purse: Coins) -> Deal {
   claim result.units <= wanted and result.coins <= purse
   claim result.last_price <= limit and result.coins <= result.units * limit
   claim @stock_of(good) == (old self).stock_of(good) - result.units
+  claim @differs_only_in(good, old self)
 
   edit stall = @stalls.get(good) else return Deal {}
   stall.buy(wanted, limit, purse)
@@ -154,6 +198,7 @@ pub fn Market.sell(edit self, good: GoodId, offered: Units, limit: Price) -> Dea
   claim result.units <= offered
   claim (result.units == 0 or result.last_price >= limit) and result.coins >= result.units * limit
   claim @stock_of(good) == (old self).stock_of(good) + result.units
+  claim @differs_only_in(good, old self)
 
   edit stall = @stalls.get(good) else return Deal {}
   stall.sell(offered, limit)

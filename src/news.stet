@@ -22,6 +22,10 @@ pub spec fn keeps_up_with(now: News, was: News) -> Bool {
   }
 }
 
+pub spec fn News.has(self, town: TownId, report: Report) -> Bool {
+  identical(@reports.get(town), some(report))
+}
+
 pub fn News.new() -> News { News {} }
 
 pub fn News.hear(edit self, town: TownId, report: Report) {
@@ -29,7 +33,7 @@ pub fn News.hear(edit self, town: TownId, report: Report) {
 
   // Nothing is made up.
   claim every other, kept in @reports {
-    identical((old @reports).get(other), some(kept)) or (other == town and identical(kept, report))
+    (old self).has(other, kept) or (other == town and identical(kept, report))
   }
 
   if @reports.get(town) is some(known) and known.day >= report.day { return }
@@ -43,10 +47,7 @@ pub fn News.learn_from(edit self, teller: News) {
   }
 
   // Nothing is made up.
-  claim every town, kept in @reports {
-    identical((old @reports).get(town), some(kept))
-      or identical(teller.reports.get(town), some(kept))
-  }
+  claim every town, kept in @reports { (old self).has(town, kept) or teller.has(town, kept) }
 
   for town, report in teller.reports { @hear(town, report) }
 }

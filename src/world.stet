@@ -15,7 +15,7 @@ import ./orders { Plan }
 data Town { market: Market, news: News }
 
 fn Town.note_prices(edit self, id: TownId, today: Day) -> Report {
-  claim result.day == today
+  claim result.day == today and (old @market).is_quoted_by(result.quotes, today)
 
   @market.catch_up(today)
   report = Report { day: today, quotes: Frozen.of(@market.quotes()) }
@@ -163,6 +163,12 @@ pub fn World.news_in(self, id: TownId, today: Day) -> News {
   require today >= @day
   claim could_be_in_town(@atlas, result, id, today)
   claim keeps_up_with(result, @towns[id].news)
+  claim every source, report in result.reports {
+    @towns[id].news.has(source, report)
+      or (source == id
+        and report.day == today
+        and @towns[id].market.is_quoted_by(report.quotes, today))
+  }
 
   var town = copy @towns[id]
   _ = town.note_prices(id, today)
