@@ -145,6 +145,7 @@ pub fn Market.new(terms: Map<GoodId, Terms>) -> Market {
 
 // Whether `quotes` are this market's true prices on `day`, if nobody trades in it before then.
 pub spec fn Market.is_quoted_by(self, quotes: Map<GoodId, Quote>, day: Int) -> Bool {
+  opaque
   day >= @day and (every good, _ in quotes { @stalls.has(good) }) and every good, stall in @stalls {
     quotes.get(good) is some(quote)
       and quote.stock == stall.stock_after(day - @day)
@@ -153,7 +154,7 @@ pub spec fn Market.is_quoted_by(self, quotes: Map<GoodId, Quote>, day: Int) -> B
 }
 
 // Whether this is what `was` comes to on `day`, with no trade.
-pub spec fn Market.is_caught_up(self, was: Market, day: Int) -> Bool {
+spec fn Market.is_caught_up(self, was: Market, day: Int) -> Bool {
   @day == day >= was.day
     and (every good, _ in @stalls { was.stalls.has(good) })
     and every good, earlier in was.stalls {
@@ -175,6 +176,15 @@ pub fn Market.quotes(self) -> Map<GoodId, Quote> {
   claim @is_quoted_by(result, @day)
 
   Map.of_pairs(@stalls.map((good, stall) => (good, stall.quote())))
+}
+
+pub fn Market.quotes_on(self, today: Day) -> Map<GoodId, Quote> {
+  require today >= @day
+  claim @is_quoted_by(result, today)
+
+  var market = copy self
+  market.catch_up(today)
+  market.quotes()
 }
 
 pub spec fn Market.stock_of(self, good: GoodId) -> Int { @stalls.get(good)?.stock else 0 }

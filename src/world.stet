@@ -1,6 +1,6 @@
 // The towns and the caravans between them, and how the days pass. The fields are private, so what
 // happens far away can only be learned from a town's news, or from a caravan that's back home.
-part world_steps
+part world_steps, proofs/world
 
 import server/store
 import ./atlas { Atlas, TownId }
@@ -15,10 +15,9 @@ import ./orders { Plan }
 data Town { market: Market, news: News }
 
 fn Town.note_prices(edit self, id: TownId, today: Day) -> Report {
-  claim result.day == today and (old @market).is_quoted_by(result.quotes, today)
+  claim result.day == today and @market.is_quoted_by(result.quotes, today)
 
-  @market.catch_up(today)
-  report = Report { day: today, quotes: Frozen.of(@market.quotes()) }
+  report = Report { day: today, quotes: Frozen.of(@market.quotes_on(today)) }
   @news.hear(id, report)
   report
 }
@@ -85,6 +84,7 @@ pub type World {
 
   // Time goes forward, and never passes an arrival by.
   claim every traveler in @travelers { traveler.leg.arrives_on > @day }
+  claim all_have_left(@travelers, @day)
   claim every method { @day >= old @day }
 
   // No town or caravan forgets a report, and only a newer one replaces it.
@@ -92,6 +92,14 @@ pub type World {
   claim every method except [dispatch] {
     every traveler in @travelers {
       any was in old @travelers { traveler.continues(was) }
+    }
+  }
+
+  // A report begins as a market's true prices on its date, and moves only with the caravans.
+  claim every method { towns_were_told(@towns, span_between(old self, self)) }
+  claim every method except [dispatch] {
+    every traveler in @travelers {
+      any was in old @travelers { traveler.was_told(was, span_between(old self, self), @towns) }
     }
   }
 
@@ -195,15 +203,24 @@ fn run_day(
   edit travelers: List<Traveler>,
 ) {
   proved require since < today and every traveler in travelers { traveler.leg.arrives_on >= today }
-  proved require towns_are_possible(atlas, towns, since)
+  proved require towns_are_possible(atlas, towns, since) and all_have_left(travelers, since)
   proved require travels_are_possible(atlas, travelers, 2 * since)
   claim is_possible_at_dawn(atlas, today, towns, travelers)
   claim all_continue(travelers, old travelers) and towns_remember(towns, old towns)
+  claim all_have_left(travelers, today)
+
+  spec span = Span { since, until: today, towns: old towns, travelers: old travelers }
+  claim towns_were_told(towns, span)
+  claim every i, traveler in travelers { traveler.was_told((old travelers)[i], span, towns) }
 
   meet_on_roads(atlas, since, today, edit travelers)
   talk = meet_in_towns(atlas, today, towns, travelers)
+  spec arrived = travelers
   trade_in_turn(atlas, today, talk, edit towns, edit travelers)
+  spec leaving = travelers
+  spec traded = towns
   close_markets(atlas, today, edit towns, edit travelers)
+  proof day_adds_up(span, arrived, talk, leaving, traded, travelers, towns)
 }
 
 // Takes out the caravans that arrived today and haven't set out again.
@@ -256,11 +273,13 @@ fn meet_on_roads(atlas: Atlas, since: Day, until: Day, edit travelers: List<Trav
   claim travels_are_possible(atlas, travelers, 2 * until)
   claim all_continue(travelers, old travelers)
   claim every i, traveler in travelers { traveler.leg == (old travelers)[i].leg }
+  claim heard_only_on_roads(travelers, old travelers, since, until)
 
   legs = travelers.map(traveler => traveler.leg)
   meetings = meetings_between(since, until, legs)
   for at, meeting in meetings {
     invariant all_continue(travelers, old travelers)
+    invariant heard_only_on_roads(travelers, old travelers, since, until)
     invariant every i, traveler in travelers { traveler.leg == legs[i] }
     invariant travels_are_possible(
       atlas,
@@ -268,11 +287,21 @@ fn meet_on_roads(atlas: Atlas, since: Day, until: Day, edit travelers: List<Trav
       if at == 0 { 2 * since } else { meetings[at - 1].half_day },
     )
 
-    travelers.edit_two(meeting.first, meeting.second, (first, second) => {
-      first.news.learn_from(second.news)
-      second.news.learn_from(first.news)
-    })
+    spec before = travelers
+    swap_news(meeting, edit travelers)
+    proof meeting_is_possible(atlas, meeting, travelers, before)
+    proof meeting_adds_nothing(meeting, travelers, before, old travelers, since, until)
   }
+}
+
+fn swap_news(meeting: Meeting, edit travelers: List<Traveler>) {
+  claim have_met(meeting, travelers, old travelers)
+  claim all_continue(travelers, old travelers)
+
+  travelers.edit_two(meeting.first, meeting.second, (first, second) => {
+    first.news.learn_from(second.news)
+    second.news.learn_from(first.news)
+  })
 }
 
 // What holds between the parts of a day's business.
@@ -297,6 +326,7 @@ fn meet_in_towns(
 ) -> Map<TownId, News> {
   proved require is_possible_at_dawn(atlas, today, towns, travelers)
   claim talk_is_possible(atlas, result, today)
+  claim is_talk_of(result, today, towns, travelers)
 
   var talk = Map<TownId, News>()
   for traveler in travelers {
@@ -323,6 +353,7 @@ fn trade_in_turn(
   proved require talk_is_possible(atlas, talk, today)
   claim is_possible_at_dawn(atlas, today, towns, travelers)
   claim all_continue(travelers, old travelers) and towns_remember(towns, old towns)
+  claim have_traded(today, talk, towns, travelers, old towns, old travelers)
 
   for edit traveler in travelers {
     if traveler.leg.arrives_on != today { continue }
@@ -365,6 +396,7 @@ fn close_markets(
   proved require is_possible_at_dawn(atlas, today, towns, travelers)
   claim is_possible_at_dawn(atlas, today, towns, travelers)
   claim all_continue(travelers, old travelers) and towns_remember(towns, old towns)
+  claim have_closed(today, towns, travelers, old towns, old travelers)
 
   for edit traveler in travelers {
     if traveler.leg.left_on != today { continue }

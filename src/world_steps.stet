@@ -15,3 +15,129 @@ spec fn Traveler.continues(self, was: Traveler) -> Bool {
 spec fn all_continue(travelers: [Traveler], was: [Traveler]) -> Bool {
   travelers.size == was.size and every i, traveler in travelers { traveler.continues(was[i]) }
 }
+
+spec fn Leg.leaves(self, town: TownId, day: Int) -> Bool { @from == town and @left_on == day }
+spec fn Leg.reaches(self, town: TownId, day: Int) -> Bool { @to == town and @arrives_on == day }
+
+spec fn Leg.shares_road(self, other: Leg) -> Bool {
+  (@from == other.from and @to == other.to) or (@from == other.to and @to == other.from)
+}
+
+spec fn Leg.is_face_to_face(self, other: Leg, half_day: Int) -> Bool {
+  length = 2 * (@arrives_on - @left_on)
+  walked = half_day - 2 * @left_on
+  @from != @to
+    and @from == other.to
+    and @to == other.from
+    and 0 < walked < length
+    and walked + (half_day - 2 * other.left_on) == length
+}
+
+// Two caravans pass just when both are out on one road, and have walked all of it between them.
+pub proof fn passing_is_meeting(leg: Leg, other: Leg, half_day: Int) {
+  require leg.arrives_on - leg.left_on == other.arrives_on - other.left_on
+  claim (leg.passes(other) == some(half_day)) == leg.is_face_to_face(other, half_day)
+}
+
+// Only a caravan that's waiting at home has a leg that begins after `day`.
+spec fn all_have_left(travelers: [Traveler], day: Int) -> Bool {
+  every traveler in travelers {
+    traveler.leg.left_on <= day or traveler.leg.left_on == traveler.leg.arrives_on
+  }
+}
+
+// Some days with no arrival before the last, and how things stood when they began.
+spec data Span { since: Int, until: Int, towns: Map<TownId, Town>, travelers: [Traveler] }
+
+spec fn span_between(was: World, now: World) -> Span {
+  Span { since: was.day, until: now.day, towns: was.towns, travelers: was.travelers }
+}
+
+// Whether this caravan has the report already, or else passes another during these days, on a road
+// where some caravan has it.
+spec fn Traveler.may_carry(
+  self,
+  travelers: [Traveler],
+  since: Int,
+  until: Int,
+  source: TownId,
+  report: Report,
+) -> Bool {
+  @news.has(source, report)
+    or (passes_another(@leg, travelers, since, until)
+      and is_on_road(@leg, travelers, source, report))
+}
+
+spec fn passes_another(leg: Leg, travelers: [Traveler], since: Int, until: Int) -> Bool {
+  any other in travelers {
+    leg.passes(other.leg) is some(half_day) and 2 * since < half_day <= 2 * until
+  }
+}
+
+spec fn is_on_road(leg: Leg, travelers: [Traveler], source: TownId, report: Report) -> Bool {
+  any carrier in travelers {
+    carrier.leg.shares_road(leg) and carrier.news.has(source, report)
+  }
+}
+
+// Whether the report is of `here`, is dated today, and has the prices that its market has now.
+spec fn is_seen_in(
+  here: TownId,
+  today: Int,
+  towns: Map<TownId, Town>,
+  source: TownId,
+  report: Report,
+) -> Bool {
+  source == here
+    and report.day == today
+    and towns.get(here) is some(town)
+    and town.market.is_quoted_by(report.quotes, today)
+}
+
+spec fn Span.brings(self, here: TownId, source: TownId, report: Report) -> Bool {
+  any traveler in @travelers {
+    traveler.leg.reaches(here, @until)
+      and traveler.may_carry(@travelers, @since, @until, source, report)
+  }
+}
+
+// Whether the town has the report, and one of its own caravans comes today to be told.
+spec fn is_told_by(
+  here: TownId,
+  today: Int,
+  towns: Map<TownId, Town>,
+  travelers: [Traveler],
+  source: TownId,
+  report: Report,
+) -> Bool {
+  towns.get(here) is some(town) and town.news.has(source, report) and any traveler in travelers {
+    traveler.leg.reaches(here, today) and traveler.caravan.plan.home == here
+  }
+}
+
+// Whether each report in each town was there already, was made there today, or came with a caravan.
+spec fn towns_were_told(towns: Map<TownId, Town>, span: Span) -> Bool {
+  opaque
+  every id, town in towns {
+    span.towns.get(id) is some(was) and every source, report in town.news.reports {
+      was.news.has(source, report)
+        or is_seen_in(id, span.until, towns, source, report)
+        or span.brings(id, source, report)
+    }
+  }
+}
+
+// Whether this caravan has gone on from where it `was`, and got each of its reports on the way.
+spec fn Traveler.was_told(self, was: Traveler, span: Span, towns: Map<TownId, Town>) -> Bool {
+  here = was.leg.to
+  has_arrived = was.leg.arrives_on == span.until
+  identical(@caravan.plan, was.caravan.plan)
+    and (if has_arrived { @leg.leaves(here, span.until) } else { @leg == was.leg })
+    and every source, report in @news.reports {
+      was.may_carry(span.travelers, span.since, span.until, source, report)
+        or (has_arrived
+          and (is_seen_in(here, span.until, towns, source, report)
+            or span.brings(here, source, report)
+            or is_told_by(here, span.until, span.towns, span.travelers, source, report)))
+    }
+}
