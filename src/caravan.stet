@@ -4,7 +4,7 @@ import ./atlas { GoodId, TownId, max_goods }
 import ./calendar { Day }
 import ./market { Coins, Deal, Market, Units }
 import ./news { News }
-import ./orders { Cargo, Order, Plan, Purchase, Sale, Task }
+import ./orders { Asset, Cargo, Order, Plan, Purchase, Sale, Task }
 
 // A deal has no units if the caravan came and found that it couldn't trade.
 pub type Event = bought(GoodId, Deal) | sold(GoodId, Deal) | visited | skipped(report_day: Day)
@@ -83,6 +83,15 @@ pub fn Caravan.new(take plan: Plan) -> Caravan {
   claim identical(result.plan, old plan) and result.log.is_empty()
 
   Caravan { coins: plan.purse, hold: plan.cargo, plan }
+}
+
+// How much of an asset its log says that its trades have gained for `owner`.
+pub spec fn Caravan.has_gained(self, owner: Str, asset: Asset) -> Int {
+  if @plan.owner != owner { return 0 }
+  match asset {
+    :coins => @log.sum(entry => entry.coins_gained())
+    :good(good) => @log.sum(entry => entry.units_gained(good))
+  }
 }
 
 pub fn Caravan.profit(self) -> Int {

@@ -1,5 +1,7 @@
 // One game: its world, and the merchants who play in it. The world is private, so a route can show
 // only what these functions give out, which is what has reached a merchant's home.
+part books
+
 import error
 import server/store
 import ./atlas { Atlas, TownId, max_goods }
@@ -7,7 +9,7 @@ import ./calendar { Calendar, Day }
 import ./caravan { Caravan }
 import ./merchant { Merchant }
 import ./news { News }
-import ./orders { Dispatch, Load, Plan }
+import ./orders { Asset, Dispatch, Load, Plan }
 import ./world { World }
 
 const max_merchants = 40
@@ -29,9 +31,22 @@ pub data Setup {
 }
 
 pub type Game { pub readonly setup: Setup, world: World, merchants: Map<Text, Merchant> = Map() }
+  claim every method { identical(@setup, old @setup) }
+
+  // No coins or goods are lost, spent twice or paid twice, and only a finished trip gains any.
+  claim every method {
+    if (old self).is_balanced() { @is_balanced() }
+  }
+  claim every method except [run_arrivals, run_next_arrivals] { @has_gained_by(old self, []) }
+
 pub Game is store.Row
 
-pub fn Game.new(take setup: Setup, take world: World) -> Game { Game { setup, world } }
+pub fn Game.new(take setup: Setup, take world: World) -> Game {
+  require world.next_arrival() is none
+  claim result.is_balanced()
+
+  Game { setup, world }
+}
 
 pub fn Game.atlas(self) -> read Atlas { @world.atlas }
 
@@ -59,6 +74,13 @@ pub fn Game.remove_player(edit self, player: Str, now: Moment) {
   @world.travel_until(@setup.calendar.day_at(now))
   @world.disband(player)
   @merchants.retain((id, _) => id != player)
+  prove every plan in @world.plans() {
+    plan.owner != player and any was in (old @world).plans() { identical(plan, was) }
+  }
+
+  prove every other: Text {
+    other == player or identical(@merchants.get(other), (old @merchants).get(other))
+  }
 }
 
 fn not_playing() -> error.Error { error.forbidden("you haven't joined", code: "not_joined") }
@@ -157,57 +179,44 @@ pub data Trip { caravan: Caravan, returned_on: Day, position: Size }
 pub fn Game.run_arrivals(edit self, now: Moment) -> List<Trip> {
   // No caravan arrives early.
   claim @world.day <= max(old @world.day, @setup.calendar.day_at(now))
+  claim @has_gained_by(old self, result)
 
   var trips = List<Trip>()
   for _ in 0..max_days_per_run {
+    invariant @has_gained_by(old self, trips)
+    invariant if (old self).is_balanced() { @is_balanced() }
+
     day = @world.next_arrival() else break
     if day > @setup.calendar.day_at(now) { break }
-    for caravan in @world.run_next_arrivals() {
-      edit merchant = @merchants[caravan.plan.owner]
-      merchant.unload(caravan)
-      trips.push(Trip { caravan, returned_on: day, position: merchant.returned })
-    }
+    trips.append(@run_next_arrivals())
   }
 
   trips
 }
 
-// Whether each merchant's coins, at home and sent out, are what they began with and their profit.
-pub fn Game.coins_balance(self) -> Bool {
-  @merchants.all((player, merchant) => {
-    out = @world.plans_of(player)
-    out.size == merchant.dispatched - merchant.returned
-      and merchant.coins + out.sum(plan => Int(plan.purse))
-        == @setup.starting_coins + merchant.profit
-  })
+fn Game.run_next_arrivals(edit self) -> List<Trip> {
+  claim @world.day == ((old @world).next_arrival() else old @world.day)
+  claim @has_gained_by(old self, result)
+
+  back_home = @world.run_next_arrivals()
+  pay_owners(back_home, @world.day, edit @merchants)
 }
 
-// The units of each good that a player has, at home and sent out, and that no trade accounts for.
-fn Game.unexplained_goods(self, player: Str) -> [Int; max_goods] {
-  var units: [Int; max_goods] = [0; max_goods]
-  merchant = @merchants.get(player) else return units
-  out = @world.plans_of(player)
-  for good in 0..max_goods {
-    held = merchant.warehouse[good] + out.sum(plan => Int(plan.cargo[good]))
-    units[good] = held - merchant.goods_gained[good]
+fn pay_owners(back_home: [Caravan], today: Day, edit merchants: Map<Text, Merchant>) -> List<Trip> {
+  claim result.size == back_home.size and every i, trip in result {
+    identical(trip.caravan, back_home[i]) and trip.returned_on == today
   }
 
-  units
-}
+  claim have_been_paid(merchants, old merchants, back_home)
 
-// Whether each merchant's goods have changed only by their caravans' trades since `before`, which
-// is none for a new game. It compares the two, because a game may be older than `goods_gained`.
-pub fn Game.goods_balance(self, before: read Game?) -> Bool {
-  @merchants.all((player, _) => {
-    @unexplained_goods(player) == (before?.unexplained_goods(player) else [0; max_goods])
-  })
-}
+  var trips = List<Trip>()
+  for at, caravan in back_home {
+    invariant have_been_paid(merchants, old merchants, back_home[..at])
 
-// Whether every merchant but `spender` has at least the coins and goods that they had `before`.
-pub fn Game.takes_only_from(self, spender: Str, before: Game) -> Bool {
-  before.merchants.all((player, was) => {
-    if player == spender { return true }
-    now = @merchants.get(player) else return false
-    now.coins >= was.coins and every good, units in was.warehouse { now.warehouse[good] >= units }
-  })
+    edit merchant = merchants[caravan.plan.owner]
+    merchant.unload(caravan)
+    trips.push(Trip { caravan, returned_on: today, position: merchant.returned })
+  }
+
+  trips
 }

@@ -4,7 +4,7 @@ import server/store
 import ./atlas { TownId, max_goods }
 import ./caravan { Caravan }
 import ./market { Coins }
-import ./orders { Cargo }
+import ./orders { Asset, Cargo }
 
 pub type Merchant {
   pub readonly home: TownId,
@@ -23,6 +23,21 @@ pub type Merchant {
 pub Merchant is store.Row
 
 pub fn Merchant.new(home: TownId, coins: Coins) -> Merchant { Merchant { home, coins } }
+
+pub spec fn Merchant.has_at_home(self, asset: Asset) -> Int {
+  match asset {
+    :coins => @coins
+    :good(good) => @warehouse[good]
+  }
+}
+
+// Over all finished trips.
+pub spec fn Merchant.has_gained(self, asset: Asset) -> Int {
+  match asset {
+    :coins => @profit
+    :good(good) => @goods_gained[good]
+  }
+}
 
 pub spec fn Merchant.can_afford(self, purse: Int, cargo: Cargo) -> Bool {
   purse <= @coins and every good in 0..max_goods { cargo[good] <= @warehouse[good] }
@@ -61,6 +76,13 @@ pub fn Merchant.unload(edit self, caravan: Caravan) {
     @warehouse[good] == (old @warehouse)[good] + caravan.hold[good]
       and @goods_gained[good]
         == (old @goods_gained)[good] + caravan.hold[good] - caravan.plan.cargo[good]
+  }
+
+  claim every asset: Asset {
+    gain = caravan.has_gained(caravan.plan.owner, asset)
+    @has_gained(asset) == (old self).has_gained(asset) + gain
+      and @has_at_home(asset)
+        == (old self).has_at_home(asset) + caravan.plan.took(caravan.plan.owner, asset) + gain
   }
 
   @coins += caravan.coins

@@ -36,6 +36,17 @@ pub data Plan {
   trust_days: Day?,
 } where cargo.sum() <= load
 
+pub type Asset = coins | good(GoodId)
+
+// How much of an asset of `owner`'s this caravan left home with.
+pub spec fn Plan.took(self, owner: Str, asset: Asset) -> Int {
+  if @owner != owner { return 0 }
+  match asset {
+    :coins => @purse
+    :good(good) => @cargo[good]
+  }
+}
+
 pub fn Plan.trusts(self, report: Report, today: Day) -> Bool {
   today - report.day <= (@trust_days else return true)
 }

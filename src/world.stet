@@ -8,7 +8,7 @@ import ./calendar { Day }
 import ./caravan { Caravan }
 import ./market { Market }
 import ./news { News, Report, keeps_up_with }
-import ./orders { Plan }
+import ./orders { Asset, Plan }
 
 // A town hears the news of every caravan that comes, but tells only its own. If it told strangers
 // too, a meeting on the road would teach them nothing that wasn't waiting in the next town.
@@ -87,6 +87,12 @@ pub type World {
   claim all_have_left(@travelers, @day)
   claim every method { @day >= old @day }
 
+  // The map never changes, and a town changes only on a day when a caravan comes to it.
+  claim every method { identical(@atlas, old @atlas) }
+  claim every method {
+    every id: TownId { (old self).expects(id, @day) or @has_same_town(id, old self) }
+  }
+
   // No town or caravan forgets a report, and only a newer one replaces it.
   claim every method { towns_remember(@towns, old @towns) }
   claim every method except [dispatch] {
@@ -108,6 +114,8 @@ pub World is store.Row
 // There's a market for each of the atlas's towns, in the same order.
 pub fn World.new(take atlas: Atlas, markets: [Market]) -> World {
   require markets.size == atlas.towns.size
+  claim result.plans().is_empty()
+  claim every _, town in result.towns { town.news.reports.is_empty() }
 
   var towns = Map<TownId, Town>()
   for id, market in markets { towns[id] = Town { market, news: News() } }
@@ -130,7 +138,7 @@ pub spec fn World.has_added(self, was: World, plan: Plan) -> Bool {
 
 pub fn World.dispatch(edit self, take plan: Plan) {
   require plan.leaves_on > @day
-  claim @has_added(old self, old plan)
+  claim @has_added(old self, old plan) and identical(@plans(), (old self).plans() + [old plan])
 
   leg = Leg.stay(plan.home, plan.leaves_on)
   @travelers.push(Traveler { caravan: Caravan(plan), leg, news: News() })
@@ -139,7 +147,7 @@ pub fn World.dispatch(edit self, take plan: Plan) {
 // Moves on toward `day`, as far as it can without running an arrival. Caravans still meet on the
 // way.
 pub fn World.travel_until(edit self, day: Day) {
-  claim @day <= max(old @day, day)
+  claim @day <= max(old @day, day) and identical(@plans(), (old self).plans())
 
   until = if @next_arrival() is some(arrival) { min(day, arrival - 1) } else { day }
   if until <= @day { return }
@@ -149,11 +157,15 @@ pub fn World.travel_until(edit self, day: Day) {
 
 // The owner's caravans vanish, with the news that they carry.
 pub fn World.disband(edit self, owner: Str) {
+  claim identical(@plans(), (old self).plans().filter(plan => plan.owner != owner))
+
   @travelers.retain(traveler => traveler.caravan.plan.owner != owner)
 }
 
 // The plans of the caravans that are out, which their owners knew when they sent them.
 pub fn World.plans_of(self, owner: Str) -> List<Plan> {
+  claim identical(result, @plans().filter(plan => plan.owner == owner))
+
   @travelers.filter_map(it => if it.caravan.plan.owner == owner { it.caravan.plan } else { none })
 }
 
@@ -188,6 +200,10 @@ pub fn World.run_next_arrivals(edit self) -> List<Caravan> {
   claim @day == ((old self).next_arrival() else old @day)
   claim @travelers.size + result.size == (old @travelers).size
 
+  // A trip ends only at home, and no caravan is lost or comes back twice.
+  claim every caravan in result { (old self).expects(caravan.plan.home, @day) }
+  claim are_split((old self).plans(), @plans(), result)
+
   today = @next_arrival() else return []
   run_day(@atlas, @day, today, edit @towns, edit @travelers)
   @day = today
@@ -208,6 +224,7 @@ fn run_day(
   claim is_possible_at_dawn(atlas, today, towns, travelers)
   claim all_continue(travelers, old travelers) and towns_remember(towns, old towns)
   claim all_have_left(travelers, today)
+  claim only_arrivals_act(atlas, today, towns, travelers, old towns, old travelers)
 
   spec span = Span { since, until: today, towns: old towns, travelers: old travelers }
   claim towns_were_told(towns, span)
@@ -226,6 +243,13 @@ fn run_day(
 // Takes out the caravans that arrived today and haven't set out again.
 fn end_trips(today: Day, edit travelers: List<Traveler>) -> List<Caravan> {
   claim travelers.size + result.size == (old travelers).size
+  claim are_split(plans_in(old travelers), plans_in(travelers), result)
+  claim every caravan in result {
+    any was in old travelers {
+      identical(caravan, was.caravan) and was.leg.arrives_on == today
+    }
+  }
+
   claim every traveler in travelers {
     traveler.leg.arrives_on != today and any was in old travelers { identical(traveler, was) }
   }
@@ -353,6 +377,7 @@ fn trade_in_turn(
   proved require talk_is_possible(atlas, talk, today)
   claim is_possible_at_dawn(atlas, today, towns, travelers)
   claim all_continue(travelers, old travelers) and towns_remember(towns, old towns)
+  claim only_arrivals_act(atlas, today, towns, travelers, old towns, old travelers)
   claim have_traded(today, talk, towns, travelers, old towns, old travelers)
 
   for edit traveler in travelers {
@@ -379,6 +404,7 @@ fn call_at(
   proved require could_be_in_town(atlas, news, here, today)
   claim result.from == here and result.left_on == today
   claim result.arrives_on == today + atlas.distance(here, result.to)
+  claim result.goes_on(atlas, caravan.plan)
 
   goal = caravan.do_business(here, today, edit market, news) else caravan.plan.home
   if goal == here { return Leg.stay(here, today) }
@@ -396,6 +422,11 @@ fn close_markets(
   proved require is_possible_at_dawn(atlas, today, towns, travelers)
   claim is_possible_at_dawn(atlas, today, towns, travelers)
   claim all_continue(travelers, old travelers) and towns_remember(towns, old towns)
+  claim every id: TownId {
+    identical(towns.get(id), (old towns).get(id))
+      or any traveler in old travelers { traveler.leg.leaves(id, today) }
+  }
+
   claim have_closed(today, towns, travelers, old towns, old travelers)
 
   for edit traveler in travelers {

@@ -141,3 +141,75 @@ spec fn Traveler.was_told(self, was: Traveler, span: Span, towns: Map<TownId, To
             or is_told_by(here, span.until, span.towns, span.travelers, source, report)))
     }
 }
+
+// Whether a caravan is due in the town on that day.
+pub spec fn World.expects(self, id: TownId, day: Int) -> Bool {
+  any traveler in @travelers { traveler.leg.reaches(id, day) }
+}
+
+pub spec fn World.has_same_town(self, id: TownId, other: World) -> Bool {
+  identical(@towns.get(id), other.towns.get(id))
+}
+
+spec fn plans_in(travelers: [Traveler]) -> [Plan] {
+  travelers.map(traveler => traveler.caravan.plan)
+}
+
+// Those of all the caravans that are out.
+pub spec fn World.plans(self) -> [Plan] { plans_in(@travelers) }
+
+// Whether the caravans that were out are just those that still are, and those that are back.
+pub spec fn are_split(were_out: [Plan], still_out: [Plan], back: [Caravan]) -> Bool {
+  (every caravan in back {
+    any plan in were_out { identical(plan, caravan.plan) }
+  })
+    and (every plan in still_out {
+      any was in were_out { identical(plan, was) }
+    })
+    and (every owner: Text {
+      back.any(caravan => caravan.plan.owner == owner)
+        or identical(
+          still_out.filter(plan => plan.owner == owner),
+          were_out.filter(plan => plan.owner == owner),
+        )
+    })
+    and every owner: Text {
+      every asset: Asset {
+        were_out.sum(plan => plan.took(owner, asset))
+          == still_out.sum(plan => plan.took(owner, asset))
+            + back.sum(caravan => caravan.plan.took(owner, asset))
+      }
+    }
+}
+
+// Whether the leg is along one of the host's roads and takes its days, or else ends the trip at
+// home.
+spec fn Leg.goes_on(self, atlas: Atlas, plan: Plan) -> Bool {
+  if @arrives_on == @left_on { return @from == plan.home }
+  any road in atlas.roads {
+    road.joins(@from, @to) and road.days == @arrives_on - @left_on
+  }
+}
+
+spec fn only_arrivals_act(
+  atlas: Atlas,
+  today: Int,
+  towns: Map<TownId, Town>,
+  travelers: [Traveler],
+  old_towns: Map<TownId, Town>,
+  old_travelers: [Traveler],
+) -> Bool {
+  (every id: TownId {
+    identical(towns.get(id), old_towns.get(id))
+      or any traveler in old_travelers { traveler.leg.reaches(id, today) }
+  })
+    and travelers.size == old_travelers.size
+    and every i, traveler in travelers {
+      was = old_travelers[i]
+      if was.leg.arrives_on == today {
+        traveler.leg.leaves(was.leg.to, today) and traveler.leg.goes_on(atlas, was.caravan.plan)
+      } else {
+        traveler.leg == was.leg
+      }
+    }
+}

@@ -1,0 +1,90 @@
+// A game's books. Game's claims use the spec functions, and `State.rules` runs the others on each
+// save.
+part of game
+
+// Whether each caravan is from its owner's home, and each merchant's coins and goods, at home and
+// sent out, are what they began with and what their trips have gained.
+spec fn Game.is_balanced(self) -> Bool {
+  (every plan in @world.plans() {
+    @merchants.get(plan.owner) is some(owner) and owner.home == plan.home
+  })
+    and every player, merchant in @merchants {
+      every asset: Asset {
+        began_with = if asset is :coins { @setup.starting_coins } else { 0 }
+        merchant.has_at_home(asset) + @world.plans().sum(plan => plan.took(player, asset))
+          == began_with + merchant.has_gained(asset)
+      }
+    }
+}
+
+// Whether what each merchant has gained since `was` is just what these trips' logs say.
+spec fn Game.has_gained_by(self, was: Game, trips: [Trip]) -> Bool {
+  every player, merchant in @merchants {
+    every asset: Asset {
+      merchant.has_gained(asset)
+        == (was.merchants.get(player)?.has_gained(asset) else 0)
+          + trips.sum(trip => trip.caravan.has_gained(player, asset))
+    }
+  }
+}
+
+// Whether each caravan has been unloaded once, for its owner, and nothing else has changed.
+spec fn have_been_paid(
+  merchants: Map<Text, Merchant>,
+  was: Map<Text, Merchant>,
+  caravans: [Caravan],
+) -> Bool {
+  (every player, _ in was { merchants.has(player) }) and every player, merchant in merchants {
+    was.get(player) is some(earlier)
+      and merchant.home == earlier.home
+      and (identical(merchant, earlier) or caravans.any(caravan => caravan.plan.owner == player))
+      and every asset: Asset {
+        gain = caravans.sum(caravan => caravan.has_gained(player, asset))
+        merchant.has_gained(asset) == earlier.has_gained(asset) + gain
+          and merchant.has_at_home(asset)
+            == earlier.has_at_home(asset)
+              + caravans.sum(caravan => caravan.plan.took(player, asset))
+              + gain
+      }
+  }
+}
+
+// Whether each merchant's coins, at home and sent out, are what they began with and their profit.
+pub fn Game.coins_balance(self) -> Bool {
+  @merchants.all((player, merchant) => {
+    out = @world.plans_of(player)
+    out.size == merchant.dispatched - merchant.returned
+      and merchant.coins + out.sum(plan => Int(plan.purse))
+        == @setup.starting_coins + merchant.profit
+  })
+}
+
+// The units of each good that a player has, at home and sent out, and that no trade accounts for.
+fn Game.unexplained_goods(self, player: Str) -> [Int; max_goods] {
+  var units: [Int; max_goods] = [0; max_goods]
+  merchant = @merchants.get(player) else return units
+  out = @world.plans_of(player)
+  for good in 0..max_goods {
+    held = merchant.warehouse[good] + out.sum(plan => Int(plan.cargo[good]))
+    units[good] = held - merchant.goods_gained[good]
+  }
+
+  units
+}
+
+// Whether each merchant's goods have changed only by their caravans' trades since `before`, which
+// is none for a new game. It compares the two, because a game may be older than `goods_gained`.
+pub fn Game.goods_balance(self, before: read Game?) -> Bool {
+  @merchants.all((player, _) => {
+    @unexplained_goods(player) == (before?.unexplained_goods(player) else [0; max_goods])
+  })
+}
+
+// Whether every merchant but `spender` has at least the coins and goods that they had `before`.
+pub fn Game.takes_only_from(self, spender: Str, before: Game) -> Bool {
+  before.merchants.all((player, was) => {
+    if player == spender { return true }
+    now = @merchants.get(player) else return false
+    now.coins >= was.coins and every good, units in was.warehouse { now.warehouse[good] >= units }
+  })
+}
