@@ -33,5 +33,5 @@
 - A trip's profit counts coins only, so one that brings goods home shows a loss until they're sold.
 - Names in requests have to match the host's exactly, though two towns or two goods can't differ only
   in case.
-- After an outage, arrivals are run on the days that they were due, and the game shows an earlier day
-  until it has caught up.
+- After an outage, arrivals are run on the days that they were due, and a merchant's home shows an
+  earlier day until all that could have reached it have been run.

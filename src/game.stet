@@ -52,14 +52,22 @@ pub fn Game.atlas(self) -> read Atlas { @world.atlas }
 
 pub fn Game.players(self) -> List<Text> { @merchants.keys() }
 
-// The game never shows a day whose arrivals haven't been run, as after an outage, or goes back on
-// one whose arrivals have, as when the clock is set back.
-pub fn Game.today(self, now: Moment) -> Day {
-  claim result >= @world.day
-  claim if @world.next_arrival() is some(day) { result < day }
+// The day that's shown to those who live in `home`. It waits for any arrival that hasn't been run
+// and could have changed that town. It mustn't wait for the others, or it would tell of them.
+fn Game.today_in(self, home: TownId, now: Moment) -> Day {
+  // It doesn't go back on a day whose arrivals have been run, as when the clock is set back.
+  claim result >= @world.day and not @world.could_visit(home, result)
+  claim if @is_up_to_date(home, now) { result == @setup.calendar.day_at(now) }
 
   by_clock = max(@setup.calendar.day_at(now), @world.day)
-  if @world.next_arrival() is some(day) { min(by_clock, day - 1) } else { by_clock }
+  if @world.earliest_visit(home) is some(day) { min(by_clock, day - 1) } else { by_clock }
+}
+
+// This is false after an outage, when the clock is set back, and for a moment at a dawn when a
+// caravan comes to `home`.
+spec fn Game.is_up_to_date(self, home: TownId, now: Moment) -> Bool {
+  today = @setup.calendar.day_at(now)
+  @world.day <= today and not @world.could_visit(home, today)
 }
 
 pub fn Game.join(edit self, player: Str, home: TownId) {
@@ -101,7 +109,7 @@ pub fn Game.home_of(self, player: Str, now: Moment) -> Home {
   }
 
   merchant = @merchants.get(player) else fail not_playing()
-  today = @today(now)
+  today = @today_in(merchant.home, now)
   Home {
     today,
     merchant,

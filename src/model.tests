@@ -1,13 +1,15 @@
 // A slow, plain model of the game, which random games are compared with. It walks every caravan
 // along half a day at a time, and shares no code with the real one: only the records that are given
 // to both.
+import json
 import random
 import ./atlas { Atlas, GoodId, Road, TownId, max_goods }
 import ./calendar { Calendar }
 import ./caravan { Entry, Event }
-import ./game { Game, Setup }
+import ./game { Game, Setup, Trip }
 import ./market { Deal, Market, Terms }
 import ./orders { Cargo, Dispatch, Order, Purchase, Sale, Task }
+import ./views { home_view, plan_view, trip_view }
 import ./world { World }
 
 const town_count = 5
@@ -298,8 +300,8 @@ fn real_game(model: Model) -> Game {
   game
 }
 
-fn expect_same_home(game: Game, model: Model, player: Int) {
-  home = game.home_of("{player}", Moment.from_seconds(model.day))
+fn expect_same_home(game: Game, model: Model, player: Int, now: Moment) {
+  home = game.home_of("{player}", now)
   expect home.today == model.day and home.merchant.coins == model.coins[player]
   expect home.caravans_out.map(plan => Dispatch {
     purse: plan.purse,
@@ -346,13 +348,81 @@ test "a random game goes as the model says" (seed: u64) {
     }
 
     // Now and then the real game has a lot to catch up on.
-    for _ in 0..if rng.below(30) == 0 { 25 } else { 1 } { model.pass_a_day() }
+    var days = Map.of_pairs([(model.day, model)])
+    for _ in 0..if rng.below(30) == 0 { 25 } else { 1 } {
+      model.pass_a_day()
+      days[model.day] = model
+    }
+
     now = Moment.from_seconds(model.day)
+
+    // What a player is shown before the arrivals are run is already true of the day that it's for.
+    for player in 0..player_count {
+      expect_same_home(game, days[game.home_of("{player}", now).today], player, now)
+    }
+
     while game.next_arrival_at() is some(due) and due <= now {
       for trip in game.run_arrivals(now) { finished.push((trip.returned_on, trip.caravan.log)) }
     }
 
     expect finished == model.finished and game.coins_balance() and game.goods_balance(none)
-    for player in 0..player_count { expect_same_home(game, model, player) }
+    for player in 0..player_count { expect_same_home(game, model, player, now) }
+  }
+}
+
+// What a player is sent for their home, or for a dispatch, whether that's refused or not.
+fn home_reply(game: Game, player: Int, now: Moment) -> Text {
+  json.encode(home_view(game, "{player}", now))
+}
+
+fn dispatch_reply(edit game: Game, player: Int, sent: Dispatch, now: Moment) -> Text {
+  plan = game.dispatch("{player}", sent, now) catch refusal { return "{refusal}" }
+  json.encode(plan_view(game.atlas(), plan))
+}
+
+fn trips_reply(game: Game, trips: [Trip], player: Int) -> List<Text> {
+  own = trips.filter(trip => trip.caravan.plan.owner == "{player}")
+  own.map(trip => json.encode(trip_view(game.atlas(), trip)))
+}
+
+// From one day on, two games differ: a newcomer to one of them sends caravans from the town `far`.
+// The players look at dawn, both before and after that day's arrivals have been run.
+test "nobody can tell two games apart before news of the difference could reach them" (seed: u64) {
+  var rng = random.new(seed), model = random_model(edit rng)
+  var plain = real_game(model), busy = real_game(model)
+  (far, differs_from) = (rng.below(town_count), 1 + rng.below(20))
+  busy.join("{player_count}", far)
+  for day in 0..differs_from + 12 {
+    now = Moment.from_seconds(day)
+    unaware = List.filled_by(player_count, player => Int(player)).filter(player => {
+      day < differs_from + plain.atlas().distance(far, model.homes[player])
+    })
+
+    for player in unaware {
+      expect home_reply(plain, player, now) == home_reply(busy, player, now)
+    }
+
+    (plain_trips, busy_trips) = (plain.run_arrivals(now), busy.run_arrivals(now))
+    for player in unaware {
+      expect home_reply(plain, player, now) == home_reply(busy, player, now)
+      expect trips_reply(plain, plain_trips, player) == trips_reply(busy, busy_trips, player)
+    }
+
+    if day + 1 >= differs_from {
+      _ = dispatch_reply(edit busy, player_count, random_dispatch(edit rng, 80, []), now)
+    }
+
+    // The plain game needs days with no arrivals, for the busy one's to stand out against.
+    if rng.below(3) > 0 { continue }
+    player = rng.below(player_count)
+    merchant = plain.home_of("{player}", now).merchant
+    sent = random_dispatch(
+      edit rng,
+      merchant.coins + 5,
+      merchant.warehouse[..good_count].map(it => Int(it)),
+    )
+    replies =
+      (dispatch_reply(edit plain, player, sent, now), dispatch_reply(edit busy, player, sent, now))
+    if unaware.has(player) { expect replies.0 == replies.1 }
   }
 }
