@@ -65,7 +65,7 @@ fn Game.today_in(self, home: TownId, now: Moment) -> Day {
 
 // This is false after an outage, when the clock is set back, and for a moment at a dawn when a
 // caravan comes to `home`.
-spec fn Game.is_up_to_date(self, home: TownId, now: Moment) -> Bool {
+pub spec fn Game.is_up_to_date(self, home: TownId, now: Moment) -> Bool {
   today = @setup.calendar.day_at(now)
   @world.day <= today and not @world.could_visit(home, today)
 }
@@ -96,6 +96,24 @@ fn not_playing() -> error.Error { error.forbidden("you haven't joined", code: "n
 pub fn Game.check_player(self, player: Str) {
   if not @merchants.has(player) { fail not_playing() }
 }
+
+// Whether all that `player` could know in `town` is the same in both games: the set-up, the map,
+// how full the game is, that town, their own coins and goods, and the orders that they gave. Every
+// other town and merchant may differ, and so may where any caravan is, and what it has done and
+// heard.
+pub spec fn Game.is_same_at_home(self, other: Game, player: Str, town: TownId) -> Bool {
+  identical(@setup, other.setup)
+    and identical(@world.atlas, other.world.atlas)
+    and @merchants.size == other.merchants.size
+    and @world.has_same_town(town, other.world)
+    and identical(@merchants.get(player), other.merchants.get(player))
+    and identical(
+      @world.plans().filter(plan => plan.owner == player),
+      other.world.plans().filter(plan => plan.owner == player),
+    )
+}
+
+pub spec fn Game.home_town(self, player: Str) -> TownId? { @merchants.get(player)?.home }
 
 // All that a player may know.
 pub data Home { today: Day, merchant: Merchant, caravans_out: List<Plan>, news: News }
@@ -206,6 +224,16 @@ fn Game.run_next_arrivals(edit self) -> List<Trip> {
   claim @world.day == ((old @world).next_arrival() else old @world.day)
   claim @has_gained_by(old self, result)
 
+  // Nothing that a player can know changes, and no trip of theirs ends, unless a caravan comes to
+  // their home.
+  claim if (old self).is_balanced() {
+    every player, merchant in old @merchants {
+      (old @world).expects(merchant.home, @world.day)
+        or (@is_same_at_home(old self, player, merchant.home)
+          and every trip in result { trip.caravan.plan.owner != player })
+    }
+  }
+
   back_home = @world.run_next_arrivals()
   pay_owners(back_home, @world.day, edit @merchants)
 }
@@ -216,6 +244,7 @@ fn pay_owners(back_home: [Caravan], today: Day, edit merchants: Map<Text, Mercha
   }
 
   claim have_been_paid(merchants, old merchants, back_home)
+    and merchants.size == (old merchants).size
 
   var trips = List<Trip>()
   for at, caravan in back_home {

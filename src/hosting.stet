@@ -32,7 +32,7 @@ data NewStall is Json {
 data NewTown is Json { name: Name, market: Map<Text, NewStall> = Map() }
 type NewTowns = List<NewTown> where 2 <= it.size <= max_towns
 
-data NamedRoad is Json { from: Name, to: Name, days: RoadDays }
+pub data NamedRoad is Json { from: Name, to: Name, days: RoadDays }
 type NamedRoads = List<NamedRoad> where it.size <= max_towns * (max_towns - 1) / 2
 
 data NewGame is Json {
@@ -70,7 +70,7 @@ fn NewGame.to_markets(self) -> List<Market> {
 }
 
 // It has nothing about the markets, even for the host.
-data GameView is Json {
+pub data GameView is Json {
   id: Text,
   title: Text,
   opened_at: Moment,
@@ -82,7 +82,7 @@ data GameView is Json {
   roads: List<NamedRoad>,
 }
 
-fn view_of(id: Str, game: Game) -> GameView {
+pub fn view_of(id: Str, game: Game) -> GameView {
   setup = game.setup
   atlas = game.atlas()
   towns = atlas.towns

@@ -13,6 +13,7 @@ import server/saved_state
 import ./accounts
 import ./hosting
 import ./playing
+import ./privacy
 import ./state { database }
 
 // A finished trip can only be read for its owner, once they've signed in.

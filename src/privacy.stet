@@ -1,0 +1,114 @@
+// Proves that no reply gives away what happened far from a player's home. Nothing calls this code.
+//
+// Each function makes a reply, swaps the game for any other that's the same at the player's home,
+// and makes the reply again. Refusals are compared too. Add one for each new route that reads a
+// game.
+import server/private_rows { Reader }
+import ./atlas { Name, TownId }
+import ./game { Game }
+import ./hosting
+import ./named_orders { NewCaravan }
+import ./replies { PageSize }
+import ./state { State }
+
+type Outcome<T, E> = replied(T) | refused(E)
+
+fn outcome<T, E>(reply: fn() -> T fails E) -> Outcome<T, E> {
+  :replied(reply() catch refusal { return :refused(refusal) })
+}
+
+// A player who hasn't joined has no home, so then `town` may be any.
+spec fn differ_far_away(game: Game, other: Game, player: Str, town: TownId, now: Moment) -> Bool {
+  (game.home_town(player) else town) == town
+    and game.is_same_at_home(other, player, town)
+    and game.is_up_to_date(town, now)
+    and other.is_up_to_date(town, now)
+}
+
+pub fn home_tells_nothing(
+  edit state: State,
+  id: Str,
+  other: Game,
+  player: Str,
+  town: TownId,
+  now: Moment,
+) -> ProofOnly<Bool> fails nothing {
+  claim result
+
+  game = state.games.get(id) else return proof_only(true)
+  before = outcome(() => replies.home(state, id, player, now))
+  state.games.put(id, other)
+  after = outcome(() => replies.home(state, id, player, now))
+  proof_only(if differ_far_away(game, other, player, town, now) { identical(before, after) })
+}
+
+pub fn trips_tell_nothing(
+  edit state: State,
+  id: Str,
+  other: Game,
+  player: Reader,
+  town: TownId,
+  from: Str,
+  limit: PageSize,
+) -> ProofOnly<Bool> fails nothing {
+  claim result
+
+  game = state.games.get(id) else return proof_only(true)
+  before = outcome(() => replies.trips(state, id, player, from, limit))
+  state.games.put(id, other)
+  after = outcome(() => replies.trips(state, id, player, from, limit))
+  proof_only(if game.is_same_at_home(other, player.owner, town) { identical(before, after) })
+}
+
+// A write needs a second State to run on. What `twin` holds at first is ignored.
+pub fn dispatching_tells_nothing(
+  edit state: State,
+  edit twin: State,
+  id: Str,
+  other: Game,
+  player: Str,
+  town: TownId,
+  new: NewCaravan,
+  now: Moment,
+) -> ProofOnly<Bool> fails nothing {
+  claim result
+
+  game = state.games.get(id) else return proof_only(true)
+  twin = copy state
+  twin.games.put(id, other)
+  before = outcome(() => replies.dispatch(edit state, id, player, new, now))
+  after = outcome(() => replies.dispatch(edit twin, id, player, new, now))
+  proof_only(if differ_far_away(game, other, player, town, now) { identical(before, after) })
+}
+
+// The newcomer learns only of the town that they settle in.
+pub fn joining_tells_nothing(
+  edit state: State,
+  edit twin: State,
+  id: Str,
+  other: Game,
+  player: Str,
+  town: TownId,
+  home: Name,
+  now: Moment,
+) -> ProofOnly<Bool> fails nothing {
+  claim result
+
+  game = state.games.get(id) else return proof_only(true)
+  twin = copy state
+  twin.games.put(id, other)
+  before = outcome(() => replies.join(edit state, id, player, home, now))
+  after = outcome(() => replies.join(edit twin, id, player, home, now))
+  asked_for = game.atlas().towns.find_where(name => name == home) else town
+  proof_only(
+    if asked_for == town and differ_far_away(game, other, player, town, now) {
+      identical(before, after)
+    }
+  )
+}
+
+// Here even the player's own town may differ.
+pub proof fn map_tells_nothing(id: Str, game: Game, other: Game) {
+  require identical(game.setup, other.setup) and identical(game.atlas(), other.atlas())
+  claim identical(hosting.view_of(id, game), hosting.view_of(id, other))
+}

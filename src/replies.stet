@@ -1,0 +1,56 @@
+// What each route of play does and replies, as a function of the stored data, the player and the
+// time. privacy.stet proves that none of these gives away what happened far away.
+import error
+import json { Json }
+import server/private_rows { Private, Reader }
+import server/store
+import ./atlas { Atlas, Name, find_town }
+import ./game { Trip }
+import ./named_orders { NewCaravan }
+import ./state { State }
+import ./views { HomeView, PlanView, TripView, home_view, plan_view, trip_view }
+
+pub fn join(edit state: State, id: Str, player: Str, home: Name, now: Moment) -> HomeView {
+  var game = error.found(state.games.get(id))
+  game.join(player, find_town(game.atlas().towns, "home", home))
+  view = home_view(game, player, now)
+  state.games.put(id, game)
+  view
+}
+
+pub fn home(state: State, id: Str, player: Str, now: Moment) -> HomeView {
+  error.found(state.games.read(id, game => home_view(game, player, now)))
+}
+
+pub fn dispatch(edit state: State, id: Str, player: Str, new: NewCaravan, now: Moment) -> PlanView {
+  var game = error.found(state.games.get(id))
+  plan = game.dispatch(player, new.resolve(game.atlas()), now)
+  view = plan_view(game.atlas(), plan)
+  state.games.put(id, game)
+  view
+}
+
+pub type PageSize = Int where 1 <= it <= 100
+
+pub data TripsView { trips: List<TripView>, next: Text? }
+pub TripsView is Json { writes_null = true }
+
+// The latest to return comes first.
+pub fn trips(state: State, id: Str, player: Reader, from: Str, limit: PageSize) -> TripsView {
+  game = error.found(state.games.get(id))
+  game.check_player(player.owner)
+  page_of_trips(state.trips, game.atlas(), id, player, from, limit)
+}
+
+fn page_of_trips(
+  stored: store.Table<(Text, Text, Int), Private<Trip>>,
+  atlas: Atlas,
+  id: Str,
+  player: Reader,
+  from: Str,
+  limit: PageSize,
+) -> TripsView {
+  rows = stored.all().under((id, player.owner)).reversed()
+  page = rows.page(from, limit, (_, row) => trip_view(atlas, try row.read(player)))
+  TripsView { trips: page.items, next: page.next }
+}
