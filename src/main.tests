@@ -358,6 +358,49 @@ test "nobody can tell what happened far away, even to their own caravan" with sc
   })
 }
 
+// In one world Ford's salt is cheap, and on day 3 Bo's caravan buys it and turns for home. In
+// the other it buys nothing, and goes on to Hill.
+test "nobody can tell a distant market's prices, or which way their caravan has gone"
+    with scenarios {
+  set_time_limit(5m)
+  two_worlds.run(with_server, worlds => {
+    (host, bo) = (sign_up("host"), sign_up("bo"))
+    cheap = salt_road.replace(`"seconds_per_day": 60`, `"seconds_per_day": 3600`)
+    opened = worlds.secretly_either(
+      owner: host,
+      outsiders: [bo, anonymous()],
+      () => host.post("/games", cheap),
+      () => host.post("/games", cheap.replace(`"price": 20`, `"price": 90`)),
+    )
+
+    game = "/games/{opened.text_at("id")}"
+    _ = host.post("{game}/merchants", `{"home": "Ford"}`)
+    _ = bo.post("{game}/merchants", `{"home": "Brine"}`)
+    buy_salt = `{"purse": 99, "orders": [{"do": "buy", "good": "salt", "units": 2, "max_price": 40, "towns": ["Ford", "Hill"]}]}`
+    expect bo.post("{game}/caravans", buy_salt).status() == 201
+    wait(3h + 1m, jumps: 10)
+  })
+}
+
+// Ann's caravan passes Bo's on day 7, and tells it that Hill has no salt, so on day 10 it turns
+// back in Ford. Hers is in Brine on day 13.
+test "nobody can tell that a rival has joined, or has met their caravan" with scenarios {
+  set_time_limit(5m)
+  two_worlds.run(with_server, worlds => {
+    slow = salt_road.replace(`"seconds_per_day": 60`, `"seconds_per_day": 3600`)
+    game = open_game(sign_up("host"), slow.replace(`"days": 2`, `"days": 9`))
+    (ann, bo) = (sign_up("ann"), merchant("bo", game, "Brine"))
+    buy_salt = `{"purse": 99, "orders": [{"do": "buy", "good": "salt", "units": 2, "max_price": 40, "towns": ["Hill"]}]}`
+    _ = bo.post("{game}/caravans", buy_salt)
+    _ = worlds.secretly(owner: ann, outsiders: [bo, anonymous()], () => {
+      _ = ann.post("{game}/merchants", `{"home": "Hill"}`)
+      ann.post("{game}/caravans", `{"orders": [{"do": "visit", "towns": ["Brine"]}]}`)
+    })
+
+    wait(10h + 1m, jumps: 10)
+  })
+}
+
 const each_kind_of_order = [
   `{"do": "visit", "towns": ["Brine", "Ford"]}`,
   `{"do": "sell", "good": "salt", "min_price": 1, "towns": ["Brine", "Ford"]}`,
