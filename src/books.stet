@@ -37,6 +37,8 @@ spec fn have_been_paid(
   (every player, _ in was { merchants.has(player) }) and every player, merchant in merchants {
     was.get(player) is some(earlier)
       and merchant.home == earlier.home
+      and merchant.coins >= earlier.coins
+      and (every good in 0..max_goods { merchant.warehouse[good] >= earlier.warehouse[good] })
       and (identical(merchant, earlier) or caravans.any(caravan => caravan.plan.owner == player))
       and every asset: Asset {
         gain = caravans.sum(caravan => caravan.has_gained(player, asset))
@@ -80,8 +82,19 @@ pub fn Game.goods_balance(self, before: read Game?) -> Bool {
   })
 }
 
+// Whether the player has at least the coins and goods at home that they had `before`.
+spec fn Game.has_kept(self, player: Str, before: Game) -> Bool {
+  was = before.merchants.get(player) else return true
+  now = @merchants.get(player) else return false
+  now.coins >= was.coins
+    and every good in 0..max_goods { now.warehouse[good] >= was.warehouse[good] }
+}
+
 // Whether every merchant but `spender` has at least the coins and goods that they had `before`.
 pub fn Game.takes_only_from(self, spender: Str, before: Game) -> Bool {
+  claim result
+    == every player, _ in before.merchants { player == spender or @has_kept(player, before) }
+
   before.merchants.all((player, was) => {
     if player == spender { return true }
     now = @merchants.get(player) else return false

@@ -39,6 +39,11 @@ pub type Game { pub readonly setup: Setup, world: World, merchants: Map<Text, Me
   }
   claim every method except [run_arrivals, run_next_arrivals] { @has_gained_by(old self, []) }
 
+  // Only a merchant's own dispatch, or their leaving, takes anything from them.
+  claim every method except [dispatch, remove_player] {
+    every player, _ in old @merchants { @has_kept(player, old self) }
+  }
+
 pub Game is store.Row
 
 pub fn Game.new(take setup: Setup, take world: World) -> Game {
@@ -78,6 +83,10 @@ pub fn Game.join(edit self, player: Str, home: TownId) {
 
 // This is only for a member who is gone for good. One who could join again would see a second town.
 pub fn Game.remove_player(edit self, player: Str, now: Moment) {
+  claim every other: Text {
+    other == player or identical(@merchants.get(other), (old @merchants).get(other))
+  }
+
   // Meetings on the road are usually left until the next arrival, when these caravans will be gone.
   @world.travel_until(@setup.calendar.day_at(now))
   @world.disband(player)
@@ -210,6 +219,7 @@ pub fn Game.run_arrivals(edit self, now: Moment) -> List<Trip> {
   var trips = List<Trip>()
   for _ in 0..max_days_per_run {
     invariant @has_gained_by(old self, trips)
+    invariant every player, _ in old @merchants { @has_kept(player, old self) }
     invariant if (old self).is_balanced() { @is_balanced() }
 
     day = @world.next_arrival() else break

@@ -13,6 +13,10 @@ pub data GameIndexes { host: store.Index<Text>, player: store.Index<Text>, arriv
 
 pub GameIndexes is store.Indexes<Text, Game> {
   fn add_keys(edit self, _id: Text, game: Game) {
+    claim every key: Text {
+      @host.has(key) == ((old @host).has(key) or key == game.setup.host)
+    }
+
     @host.add(game.setup.host)
     for player in game.players() { @player.add(player) }
     @arrivals.add(game.next_arrival_at())
@@ -76,7 +80,9 @@ pub State is saved_state.Stored {
       else => was?.setup == now?.setup
     })
 
-    tx.guard_rule("only its host opens or ends a game, and its set-up never changes", by_host)
+    kept_by_host =
+      tx.keeps_rule("only its host opens or ends a game, and its set-up never changes", by_host)
+    proved require kept_by_host
 
     coins_balance = games.all_changes(before.games, (_, _, now) => now?.coins_balance() else true)
     tx.guard_rule("no coins are lost, or paid twice", coins_balance)
@@ -90,7 +96,8 @@ pub State is saved_state.Stored {
       else => true
     })
 
-    tx.guard_rule("only a merchant spends their own coins and goods", spends_own)
+    kept_spends_own = tx.keeps_rule("only a merchant spends their own coins and goods", spends_own)
+    proved require kept_spends_own
 
     // A trip's owner decides who can read it.
     filed_once = trips.all_changes(before.trips, ((_, owner, _), was, now) => {
