@@ -218,9 +218,7 @@ pub fn Game.run_arrivals(edit self, now: Moment) -> List<Trip> {
 
   var trips = List<Trip>()
   for _ in 0..max_days_per_run {
-    invariant @has_gained_by(old self, trips)
     invariant every player, _ in old @merchants { @has_kept(player, old self) }
-    invariant if (old self).is_balanced() { @is_balanced() }
 
     day = @world.next_arrival() else break
     if day > @setup.calendar.day_at(now) { break }

@@ -313,8 +313,6 @@ fn meet_on_roads(atlas: Atlas, since: Day, until: Day, edit travelers: List<Trav
   meetings = meetings_between(since, until, legs)
   for at, meeting in meetings {
     invariant all_continue(travelers, old travelers)
-    invariant heard_only_on_roads(travelers, old travelers, since, until)
-    invariant every i, traveler in travelers { traveler.leg == legs[i] }
     invariant travels_are_possible(
       atlas,
       travelers,

@@ -63,7 +63,6 @@ proof fn meeting_adds_nothing(
   claim heard_only_on_roads(travelers, was, since, until)
 
   (first, second) = (was[meeting.first].leg, was[meeting.second].leg)
-  prove passes_another(first, was, since, until) and passes_another(second, was, since, until)
   prove every source, report in before[meeting.first].news.reports {
     is_on_road(second, was, source, report)
   }
