@@ -211,7 +211,12 @@ pub fn World.run_next_arrivals(edit self) -> List<Caravan> {
   claim @travelers.size + result.size == (old @travelers).size
 
   // A trip ends only at home, and no caravan is lost or comes back twice.
-  claim every caravan in result { (old self).expects(caravan.plan.home, @day) }
+  claim every caravan in result {
+    any was in old @travelers {
+      identical(was.caravan.plan, caravan.plan) and was.leg.reaches(caravan.plan.home, @day)
+    }
+  }
+
   claim are_split((old self).plans(), @plans(), result)
 
   today = @next_arrival() else return []
