@@ -7,9 +7,14 @@
   merchant sees only their own.
 - **Who may join?** For now, anyone who is signed in and has the game's id, which can't be guessed.
   Nothing stops one person from joining under two names, or two players from talking to each other.
+- **Should a game refuse requests while it catches up after an outage?** For now it answers, and the
+  day that a home shows meanwhile depends on where the caravans are. That bends rule 6: it shows no
+  prices, but can hint at which way a caravan went. Setting the server's clock back can likewise show
+  the day of the game's latest arrival.
 
 ## What must always hold
 1. No news outruns a caravan: my caravan decides only by reports that could have reached it by road.
+   A report has its market's true prices on its date, and moves only with the caravans.
 2. An older report never replaces a newer one about the same market.
 3. My caravan never carries more than its load, and never trades a unit outside my price limit.
 4. My coins and goods are whole numbers that change only by my caravans' trades. None are lost,

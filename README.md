@@ -95,27 +95,61 @@ A game has up to 32 towns, 12 goods and 40 merchants, who each have 5 caravans. 
 
 ## How sure it is
 
-**Proved**
+### Proved
+
+**News**
 - No caravan decides by a report, and no home shows one, sooner after its date than it could have
   come by road. That goes by a table of distances, and that those are the quickest ways is only tested.
-- When a caravan or a town takes in reports, it forgets none, and replaces one only with a newer one
-  of the same market.
-- A caravan never carries more than its load, buys more than was ordered, or trades a unit outside
-  its order's limit. Its coins and goods are whole numbers, never negative, and are exactly what it
-  left with and what its log says that it traded.
-- When a market trades, each unit moves its price by one step and is paid for at its own price.
-  Buying and selling straight back gains nothing.
+- A report begins in its own town, with that day's date and the market's true prices after trading.
+  It reaches another town only with a caravan that arrives there.
+- A caravan gets a report only in a town that it has come to, or by passing another on a road where
+  some caravan has it. A town tells its news only when one of its own caravans is there. Who has
+  told whom, when several meet on one road between two arrivals, is only tested.
+- No town or caravan forgets a report, or replaces it with any but a newer one of the same market.
+
+**Caravans**
+- A request's purse, cargo, `trust_days` and orders are read as the towns, goods and numbers that it
+  names. A caravan sets out with just what it's given, and its owner pays just that. The game refuses
+  it only if it's overloaded, or its owner hasn't joined, can't afford it or has five out, and then it
+  costs nothing.
+- A caravan keeps to the host's roads, ends its trip only at home, and comes back once.
+- It never carries more than its load, buys more than was ordered, or trades a unit outside its order's
+  limit. Its coins and goods are whole numbers, never negative, and are exactly what it left with and
+  what its log says that it traded.
+
+**Markets and time**
+- When a market trades, each unit moves its price by one step and is paid for at its own price. Each
+  unit that a caravan gains is one that the market loses. Buying and selling straight back gains nothing.
+- A stock recovers at the host's rate, and stops at the usual.
 - A game's days are run in order, none before its dawn, and no day with an arrival is passed over.
 
-**Checked on every change that's saved**
-- Each merchant's coins, at home and sent out, equal their starting coins and their profit.
-- Nobody else spends a merchant's coins or goods, only its host ends a game, and a trip's log is
-  never edited.
+**Coins and goods**
+- A merchant's coins and goods, at home and sent out, are what they began with and what the logs of
+  their finished trips say that they gained. The proof starts from a new game. A game that was saved
+  before goods were counted has only the checks below.
+- No route or job lets anyone else spend a merchant's coins or goods, lets anyone but its host end a
+  game, or changes a game's set-up.
 
-**Only tested**
-- That caravans meet when they should, keep what they heard, choose the right fallback, and trade in
-  the right market and in the right order on a tie. That reports show the true prices, stocks recover
-  as described, and goods reach the right warehouse. Random games are compared with a slow model.
-- That requests and replies name the right towns and goods, and that no route gives away what
-  happened far away.
+**What's far away**
+- The replies and refusals for joining, dispatching, your home and your trips are the same in any two
+  games that agree on the set-up, the map, the number of merchants, your town, your own books and the
+  orders that you gave. A game's page depends only on its set-up and its map.
+- A day's arrivals change none of that, and end no trip of yours, unless a caravan comes to your town.
+- The proof, in src/privacy.stet, trusts each handler to pass the real caller and time. It says nothing
+  of timing or panics. It leaves out the time while the clock is set back, and while a caravan could
+  have reached your town but the arrivals haven't been run, which is a moment at dawn or the catching
+  up after an outage. NOTES.md says what can be learned then.
+
+### Checked on every change that's saved
+- Each merchant's coins, at home and sent out, equal their starting coins and their profit, and their
+  goods have changed only by what their caravans traded.
+- A trip's log is filed under its owner and never edited, and a member's quotas of games are kept.
+
+### Only tested
+- That news is passed on whenever it should be, and that caravans choose the right fallback, and trade
+  in the right market and in the right order on a tie. Random games are compared with a slow model. In
+  those, towns may not trade a good, merchants may share a home, and players leave.
+- That handlers pass on what they're sent, and that replies show the right names and numbers.
+- That listing and ending games give away nothing of what's far away. Every route is tried on three
+  pairs of games, and the replies of play on random pairs too.
 - That crashes, outages, retries and requests at the same time lose nothing and repeat nothing.
