@@ -4,7 +4,7 @@ import tasks
 import server/access_test { Customer }
 import server/request_search
 import server/scenarios {
-  TestClient, anonymous, as_user, day, kill, power_loss, start, stored_rows, wait,
+  TestClient, anonymous, as_user, day, kill, power_loss, set_disk_fault, start, stored_rows, wait,
 }
 import server/two_worlds
 
@@ -333,6 +333,28 @@ test "arrivals that fall in an outage are run afterward, on their own days" with
     trip = ann.get("{game}/trips")
     expect trip.int_at("trips.0.returned_on") == 61 and trip.int_at("trips.0.profit") == 75
     expect ann.get("{game}/home").int_at("day") == 120
+  })
+}
+
+// Ford's stock never recovers, so it shows whether Ann's caravan got there on day 63.
+test "a member who leaves while a game catches up doesn't undo what was due before then"
+    with scenarios {
+  with_server(() => {
+    game = open_game(sign_up("host"))
+    (ann, bo) = (merchant("ann", game, "Brine"), merchant("bo", game, "Ford"))
+    tour = `{"do": "visit", "towns": ["Hill", "Brine", "Hill", "Brine"]}`
+    buy = `{"do": "buy", "good": "salt", "units": 3, "max_price": 99, "towns": ["Ford"]}`
+    _ = ann.post("{game}/caravans", `{"purse": 99, "orders": [` + "{tour}, {tour}, {tour}, {buy}]}")
+    power_loss()
+    wait(2h)
+
+    // The disk is slow, so that she leaves before the game has caught up.
+    set_disk_fault(:slow(100ms))
+    start([])
+    expect ann.call("DELETE", "/me", `{"password":"ann password"}`).status() == 204
+    wait(10s)
+    expect bo.get("{game}/home").int_at("news.0.prices.salt.stock") == 50 - 3
+    expect stored_rows("trips").is_empty()
   })
 }
 
