@@ -83,6 +83,8 @@ pub fn Game.join(edit self, player: Str, home: TownId) {
 
 // This is only for a member who is gone for good. One who could join again would see a second town.
 pub fn Game.remove_player(edit self, player: Str, now: Moment) {
+  // Their caravans vanish today, after all that they were due to trade and tell, and no later.
+  claim @world.day == max(old @world.day, @setup.calendar.day_at(now))
   claim every other: Text {
     other == player or identical(@merchants.get(other), (old @merchants).get(other))
   }
