@@ -25,7 +25,8 @@
 ## Other rules
 - A merchant's home town is chosen once. There's no leaving a game, short of deleting the account.
 - When a member deletes their account, their caravans vanish with the news that they carry, and the
-  games that they host end for everyone. What those caravans had already told others is kept.
+  games that they host end for everyone. What those caravans had already told others is kept. A
+  game that's behind catches up first, so their caravans do all that they were due to do by then.
 - A game has no winner and no last day. It goes on until its host ends it.
 - A caravan can't be recalled or given new orders, and it changes course only in a town.
 - A caravan trades only in the town that its current order is making for, and not in one that it

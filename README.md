@@ -122,6 +122,7 @@ A game has up to 32 towns, 12 goods and 40 merchants, who each have 5 caravans. 
   unit that a caravan gains is one that the market loses. Buying and selling straight back gains nothing.
 - A stock recovers at the host's rate, and stops at the usual.
 - A game's days are run in order, none before its dawn, and no day with an arrival is passed over.
+  A leaver's caravans vanish only once the game has been run up to that day.
 
 **Coins and goods**
 - A merchant's coins and goods, at home and sent out, are what they began with and what the logs of

@@ -83,6 +83,8 @@ pub fn Game.join(edit self, player: Str, home: TownId) {
 
 // This is only for a member who is gone for good. One who could join again would see a second town.
 pub fn Game.remove_player(edit self, player: Str, now: Moment) {
+  proved require not @is_behind(now)
+
   // Their caravans vanish today, after all that they were due to trade and tell, and no later.
   claim @world.day == max(old @world.day, @setup.calendar.day_at(now))
   claim every other: Text {
@@ -209,6 +211,11 @@ pub fn Game.dispatch(edit self, player: Str, wanted: Dispatch, now: Moment) -> P
 
 pub fn Game.next_arrival_at(self) -> Moment? { @setup.calendar.dawn_of(try @world.next_arrival()) }
 
+// Whether an arrival is due that hasn't been run.
+pub fn Game.is_behind(self, now: Moment) -> Bool {
+  @world.next_arrival() is some(day) and day <= @setup.calendar.day_at(now)
+}
+
 // A caravan that's back, and the count of its owner's caravans that have come back so far.
 pub data Trip { caravan: Caravan, returned_on: Day, position: Size }
 
@@ -222,8 +229,7 @@ pub fn Game.run_arrivals(edit self, now: Moment) -> List<Trip> {
   for _ in 0..max_days_per_run {
     invariant every player, _ in old @merchants { @has_kept(player, old self) }
 
-    day = @world.next_arrival() else break
-    if day > @setup.calendar.day_at(now) { break }
+    if not @is_behind(now) { break }
     trips.append(@run_next_arrivals())
   }
 

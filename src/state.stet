@@ -34,7 +34,7 @@ pub State is store.Tables
 
 pub const database = saved_state.Database<State>.new()
 
-// The job that runs when a game has arrivals due.
+// The job that runs when a game has arrivals due. It runs the earliest of them, if there are any.
 pub fn State.run_arrivals(edit self, edit tx: Tx, id: Str) {
   var game = @games.get(id) else panic("a game that's due is there")
   for trip in game.run_arrivals(tx.now) {
@@ -51,8 +51,8 @@ pub fn State.end_game(edit self, id: Str) {
   _ = @trips.remove_range(:under(id))
 }
 
-// Ends one game that a removed member hosted, or takes them out of one that they played in. Returns
-// false once there are none. The library calls it as that member.
+// Ends one game that a removed member hosted, or works on taking them out of one that they played
+// in. Returns false once there are none. The library calls it as that member.
 pub fn State.remove_member(edit self, edit tx: Tx, _member_id: Str) -> Bool {
   State { games: _, trips: _ } = self  // A new table won't compile until it's listed here.
   member = tx.user_id
@@ -62,7 +62,13 @@ pub fn State.remove_member(edit self, edit tx: Tx, _member_id: Str) -> Bool {
   }
 
   id = @games.all_with_key(it => it.player, member).keys().first() else return false
-  _ = @games.update(id, game => game.remove_player(member, tx.now))
+
+  // What was due before they left has to happen first, which after an outage takes several calls.
+  @run_arrivals(edit tx, id)
+  var game = @games.get(id) else panic("it's in an index")
+  if game.is_behind(tx.now) { return true }
+  game.remove_player(member, tx.now)
+  @games.put(id, game)
   _ = @trips.remove_range(:under((id, member)))
   true
 }

@@ -148,6 +148,7 @@ pub fn World.dispatch(edit self, take plan: Plan) {
 // way.
 pub fn World.travel_until(edit self, day: Day) {
   claim @day <= max(old @day, day) and identical(@plans(), (old self).plans())
+  claim @day >= day or (old self).next_arrival() == some(@day + 1)
 
   until = if @next_arrival() is some(arrival) { min(day, arrival - 1) } else { day }
   if until <= @day { return }
