@@ -43,6 +43,15 @@ spec fn Entry.obeys(self, task: Task) -> Bool {
   }
 }
 
+// Whether a trade was at the prices that this market had when it began.
+spec fn Entry.is_priced_by(self, market: Market) -> Bool {
+  match @event {
+    :bought(good, deal) => market.charges(good, deal)
+    :sold(good, deal) => market.pays(good, deal)
+    :visited | :skipped(_) => true
+  }
+}
+
 fn Entry.units_bought_for(self, order: Int) -> Units {
   if @order == order and @event is :bought(_, deal) { deal.units } else { 0 }
 }
@@ -115,6 +124,8 @@ pub fn Caravan.do_business(
   edit market: Market,
   news: News,
 ) -> TownId? {
+  // It trades at today's stocks, and not at those that the last caravan left.
+  proved require market.is_as_of(today)
   claim result != some(here)
 
   // Each unit that it gains is one that this market loses, and the other way round.
@@ -163,6 +174,7 @@ fn Caravan.units_wanted(self, purchase: Purchase) -> Units {
 
 fn Caravan.trade(edit self, here: TownId, today: Day, edit market: Market) {
   require @order < @plan.orders.size
+  claim @log.last() is some(entry) and @log == old @log + [entry] and entry.is_priced_by(old market)
 
   event: Event = match @plan.orders[@order].task {
     :buy(purchase) => {

@@ -164,6 +164,8 @@ spec fn Market.is_caught_up(self, was: Market, day: Int) -> Bool {
     }
 }
 
+pub spec fn Market.is_as_of(self, day: Int) -> Bool { @day == day }
+
 pub fn Market.catch_up(edit self, today: Day) {
   require today >= @day
   claim @is_caught_up(old self, today)
@@ -191,14 +193,31 @@ pub spec fn Market.stock_of(self, good: GoodId) -> Int { @stalls.get(good)?.stoc
 
 spec fn Market.differs_only_in(self, good: GoodId, was: Market) -> Bool {
   @day == was.day
+    and @stalls.get(good)?.terms == was.stalls.get(good)?.terms
     and every other: GoodId { other == good or @stalls.get(other) == was.stalls.get(other) }
+}
+
+// Whether the deal's first unit is at this market's price, and each of the others a step dearer.
+pub spec fn Market.charges(self, good: GoodId, deal: Deal) -> Bool {
+  if deal.units == 0 { return deal.coins == 0 }
+  @stalls.get(good) is some(stall)
+    and deal.last_price == stall.asks() + (deal.units - 1) * stall.terms.step
+    and 2 * deal.coins == deal.units * (stall.asks() + deal.last_price)
+}
+
+// The same for a sale, in which each unit brings a step less.
+pub spec fn Market.pays(self, good: GoodId, deal: Deal) -> Bool {
+  if deal.units == 0 { return deal.coins == 0 }
+  @stalls.get(good) is some(stall)
+    and deal.last_price == stall.pays() - (deal.units - 1) * stall.terms.step
+    and 2 * deal.coins == deal.units * (stall.pays() + deal.last_price)
 }
 
 pub fn Market.buy(edit self, good: GoodId, wanted: Units, limit: Price, purse: Coins) -> Deal {
   claim result.units <= wanted and result.coins <= purse
   claim result.last_price <= limit and result.coins <= result.units * limit
   claim @stock_of(good) == (old self).stock_of(good) - result.units
-  claim @differs_only_in(good, old self)
+  claim (old self).charges(good, result) and @differs_only_in(good, old self)
 
   edit stall = @stalls.get(good) else return Deal {}
   stall.buy(wanted, limit, purse)
@@ -208,7 +227,7 @@ pub fn Market.sell(edit self, good: GoodId, offered: Units, limit: Price) -> Dea
   claim result.units <= offered
   claim (result.units == 0 or result.last_price >= limit) and result.coins >= result.units * limit
   claim @stock_of(good) == (old self).stock_of(good) + result.units
-  claim @differs_only_in(good, old self)
+  claim (old self).pays(good, result) and @differs_only_in(good, old self)
 
   edit stall = @stalls.get(good) else return Deal {}
   stall.sell(offered, limit)

@@ -416,6 +416,7 @@ fn call_at(
 ) -> Leg {
   // A caravan decides only by reports that could have reached it.
   proved require could_be_in_town(atlas, news, here, today)
+  proved require market.is_as_of(today)
   claim result.from == here and result.left_on == today
   claim result.arrives_on == today + atlas.distance(here, result.to)
   claim result.goes_on(atlas, caravan.plan)
