@@ -1,8 +1,9 @@
 // Proves that no reply gives away what happened far from a player's home. Nothing calls this code.
 //
 // Each function makes a reply, swaps the game for any other that's the same at the player's home,
-// and makes the reply again. Refusals are compared too. Add one for each new route that reads a
-// game.
+// and makes the reply again. Refusals are compared too. Where there's a `twin`, the second reply is
+// made from that, so every other game and every trip's log may differ too. Add one for each new
+// route that reads a game.
 import server/private_rows { Reader }
 import ./atlas { Name, TownId }
 import ./game { Game }
@@ -26,7 +27,8 @@ spec fn differ_far_away(game: Game, other: Game, player: Str, town: TownId, now:
 }
 
 pub fn home_tells_nothing(
-  edit state: State,
+  state: State,
+  edit twin: State,
   id: Str,
   other: Game,
   player: Str,
@@ -36,12 +38,13 @@ pub fn home_tells_nothing(
   claim result
 
   game = state.games.get(id) else return proof_only(true)
+  twin.games.put(id, other)
   before = outcome(() => replies.home(state, id, player, now))
-  state.games.put(id, other)
-  after = outcome(() => replies.home(state, id, player, now))
+  after = outcome(() => replies.home(twin, id, player, now))
   proof_only(if differ_far_away(game, other, player, town, now) { identical(before, after) })
 }
 
+// Both replies are made from the same logs, so this doesn't show that a rival's are kept out.
 pub fn trips_tell_nothing(
   edit state: State,
   id: Str,
@@ -60,7 +63,6 @@ pub fn trips_tell_nothing(
   proof_only(if game.is_same_at_home(other, player.owner, town) { identical(before, after) })
 }
 
-// A write needs a second State to run on. What `twin` holds at first is ignored.
 pub fn dispatching_tells_nothing(
   edit state: State,
   edit twin: State,
@@ -74,7 +76,6 @@ pub fn dispatching_tells_nothing(
   claim result
 
   game = state.games.get(id) else return proof_only(true)
-  twin = copy state
   twin.games.put(id, other)
   before = outcome(() => replies.dispatch(edit state, id, player, new, now))
   after = outcome(() => replies.dispatch(edit twin, id, player, new, now))
@@ -95,7 +96,6 @@ pub fn joining_tells_nothing(
   claim result
 
   game = state.games.get(id) else return proof_only(true)
-  twin = copy state
   twin.games.put(id, other)
   before = outcome(() => replies.join(edit state, id, player, home, now))
   after = outcome(() => replies.join(edit twin, id, player, home, now))
