@@ -7,10 +7,22 @@
   merchant sees only their own.
 - **Who may join?** For now, anyone who is signed in and has the game's id, which can't be guessed.
   Nothing stops one person from joining under two names, or two players from talking to each other.
-- **Should a game refuse requests while it catches up after an outage?** For now it answers, and the
-  day that a home shows meanwhile depends on where the caravans are. That bends rule 6: it shows no
-  prices, but can hint at which way a caravan went. Setting the server's clock back can likewise show
-  the day of the game's latest arrival.
+  Signing up is free, so one player can watch every market live, with a name in each town, or take all
+  40 places. The host can't remove anyone. The alternative is an invitation that works once.
+- **Should a game refuse requests while it's behind?** It's behind for some seconds after an outage,
+  and for as long as the disk is full or the server is overloaded. For now it answers, and the day that
+  a home shows meanwhile depends on where the caravans are. That bends rule 6: it shows no prices, but
+  can tell which way a caravan went, and so whether a distant price was within its limit. The
+  alternative is a 503 from every game until all have caught up.
+- **Should a game's time be able to go back?** If the server's clock is set back, so is a home's day,
+  as far as the game's latest arrival anywhere, which bends rule 6. The home town's own prices are
+  then shown for that earlier day, which bends rule 2. The alternative is to save each dawn, even in a
+  game where nothing is happening.
+- **How much of the server may one member use?** Each day with an arrival saves the whole game, and all
+  games share one writer. A member with 20 of the largest maps and one-second days takes about a tenth
+  of a core and writes 9 MB a second, and 30 such members delay other games' arrivals by seconds.
+  Replies that are kept for retries let one member fill half of the memory for a day, and a retry whose
+  reply was large then gets 409 `already_done`. The alternatives are longer days, and smaller quotas.
 
 ## What must always hold
 1. No news outruns a caravan: my caravan decides only by reports that could have reached it by road.

@@ -112,15 +112,18 @@ A game has up to 32 towns, 12 goods and 40 merchants, who each have 5 caravans. 
   names. A caravan sets out with just what it's given, and its owner pays just that. The game refuses
   it only if it's overloaded, or its owner hasn't joined, can't afford it or has five out, and then it
   costs nothing.
-- A caravan keeps to the host's roads, ends its trip only at home, and comes back once.
+- A caravan keeps to the host's roads, ends its trip only at home, and never comes back twice. That it
+  does come back is only tested.
 - It never carries more than its load, buys more than was ordered, or trades a unit outside its order's
   limit. Its coins and goods are whole numbers, never negative, and are exactly what it left with and
   what its log says that it traded.
 
 **Markets and time**
-- When a market trades, each unit moves its price by one step and is paid for at its own price. Each
-  unit that a caravan gains is one that the market loses. Buying and selling straight back gains nothing.
-- A stock recovers at the host's rate, and stops at the usual.
+- A caravan trades at the market's prices of that day. Each unit moves the price by one step and is
+  paid for at its own price. Each unit that a caravan gains is one that the market loses. Buying and
+  selling straight back gains nothing.
+- A stock recovers at the host's rate, and stops at the usual. That nothing but trade and recovery
+  changes a market on a day when a caravan is there is only tested.
 - A game's days are run in order, none before its dawn, and no day with an arrival is passed over.
   A leaver's caravans vanish only once the game has been run up to that day.
 
@@ -134,12 +137,13 @@ A game has up to 32 towns, 12 goods and 40 merchants, who each have 5 caravans. 
 **What's far away**
 - The replies and refusals for joining, dispatching, your home and your trips are the same in any two
   games that agree on the set-up, the map, the number of merchants, your town, your own books and the
-  orders that you gave. A game's page depends only on its set-up and its map.
+  orders that you gave. A game's page depends only on its set-up and its map. That your list of trips
+  tells nothing of other merchants' trips is only tested.
 - A day's arrivals change none of that, and end no trip of yours, unless a caravan comes to your town.
 - The proof, in src/privacy.stet, trusts each handler to pass the real caller and time. It says nothing
   of timing or panics. It leaves out the time while the clock is set back, and while a caravan could
-  have reached your town but the arrivals haven't been run, which is a moment at dawn or the catching
-  up after an outage. NOTES.md says what can be learned then.
+  have reached your town but the arrivals haven't been run, which is a moment at dawn, or longer
+  if the game is behind. NOTES.md says what can be learned then.
 
 ### Checked on every change that's saved
 - Each merchant's coins, at home and sent out, equal their starting coins and their profit, and their

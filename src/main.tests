@@ -423,6 +423,8 @@ test "nobody can tell that a rival has joined, or has met their caravan" with sc
   })
 }
 
+// The access test notes that none of its own requests worked with two `towns`. It makes up a name,
+// which the game rightly refuses, and sending these doesn't stop that.
 const each_kind_of_order = [
   `{"do": "visit", "towns": ["Brine", "Ford"]}`,
   `{"do": "sell", "good": "salt", "min_price": 1, "towns": ["Brine", "Ford"]}`,
