@@ -1,10 +1,12 @@
 // These tests run the real server on a simulated network, disk and clock.
 import json
 import tasks
+import time
 import server/access_test { Customer }
 import server/request_search
 import server/scenarios {
-  TestClient, anonymous, as_user, day, kill, power_loss, set_disk_fault, start, stored_rows, wait,
+  Reply, TestClient, anonymous, as_user, checkpoint, day, kill, main_host, power_loss,
+  set_disk_fault, start, stored_rows, wait,
 }
 import server/two_worlds
 
@@ -355,6 +357,141 @@ test "a member who leaves while a game catches up doesn't undo what was due befo
     wait(10s)
     expect bo.get("{game}/home").int_at("news.0.prices.salt.stock") == 50 - 3
     expect stored_rows("trips").is_empty()
+  })
+}
+
+// A --2-- B --2-- C, and a day lasts a second.
+const three_towns = `
+  {
+    "title": "Three towns", "seconds_per_day": 1, "goods": ["salt"],
+    "towns": [
+      {"name": "A", "market": {"salt": {"stock": 10, "price": 20}}},
+      {"name": "B", "market": {"salt": {"stock": 10, "price": 10}}},
+      {"name": "C", "market": {"salt": {"stock": 10, "price": 5}}}
+    ],
+    "roads": [{"from": "A", "to": "B", "days": 2}, {"from": "B", "to": "C", "days": 2}]
+  }
+  `
+
+// A game's path, and how Ann's first trip in it ends.
+data Twin { game: Text, opened_at: Moment, returns_on: Int, coins: Int }
+
+// The two games differ only in B's price. In the first, Ann's caravan buys there on day 3. In the
+// second it goes on to C.
+fn open_twins(ann: TestClient) -> List<Twin> {
+  buy = `{"purse": 1000, "orders": [{"do": "buy", "good": "salt", "units": 1, "max_price": 10, "towns": ["B", "C"]}]}`
+  [(10, 5, 990), (11, 9, 995)].map(((price, returns_on, coins)) => {
+    game = open_game(ann, three_towns.replace(`"price": 10`, `"price": ` + "{price}"))
+    opened_at = time.parse(ann.get(game).text_at("opened_at")) else panic("it's a time")
+    expect ann.post("{game}/merchants", `{"home": "A"}`).status() == 201
+    expect ann.post("{game}/caravans", buy).int_at("leaves_on") == 1
+    Twin { game, opened_at, returns_on, coins }
+  })
+}
+
+fn Twin.clock_day(self) -> Int { (checkpoint().at - @opened_at.ms()) / 1000 }
+
+fn is_catching_up(reply: Reply) -> Bool {
+  reply.status() == 503 and reply.text_at("error") == "catching_up"
+}
+
+fn until_answered(send: fn() -> Reply) -> Reply {
+  for _ in 0..1000 {
+    reply = send()
+    if not is_catching_up(reply) { return reply }
+    wait(100ms)
+  }
+
+  panic("the server never caught up")
+}
+
+fn Twin.expect_trip_is_over(self, ann: TestClient) {
+  home = until_answered(() => ann.get("{@game}/home"))
+  expect home.int_at("day") == @clock_day() and home.int_at("coins") == @coins
+  expect home.json_at("warehouse") == `{"salt":1}` and home.int_at("caravans_out.size") == 0
+  trips = ann.get("{@game}/trips")
+  expect trips.int_at("trips.size") == 1 and trips.int_at("trips.0.returned_on") == @returns_on
+}
+
+// No arrivals are run from day 4 to day 20. The disk is then slow, so that requests come first.
+fn hold_up_until_day_20() {
+  wait(4s)
+  main_host().pause(16s)
+  set_disk_fault(:slow(20ms))
+  wait(16s)
+}
+
+test "after a hold-up, a home shows the clock's day, wherever its caravan went" with scenarios {
+  with_server(() => {
+    ann = sign_up("ann")
+    twins = open_twins(ann)
+    hold_up_until_day_20()
+    homes = tasks.map(twins, twin => until_answered(() => ann.get("{twin.game}/home")))
+    expect homes.map(home => home.int_at("day")) == [20, 20]
+    for twin in twins { twin.expect_trip_is_over(ann) }
+  })
+}
+
+test "after a hold-up, a merchant can spend what was due home during it" with scenarios {
+  with_server(() => {
+    ann = sign_up("ann")
+    twins = open_twins(ann)
+    hold_up_until_day_20()
+    visit = `{"purse": 990, "cargo": {"salt": 1}, "orders": [{"do": "visit", "towns": ["B"]}]}`
+    tasks.each_index(2, i => {
+      (game, once) = (twins[i].game, ann.with_header("idempotency-key", "k{i}"))
+      sent = until_answered(() => once.post("{game}/caravans", visit))
+      expect sent.status() == 201 and sent.int_at("number") == 2 and sent.int_at("leaves_on") == 21
+      home = until_answered(() => ann.get("{game}/home"))
+      expect home.int_at("caravans_out.size") == 1 and home.int_at("coins") == [0, 5][i]
+    })
+  })
+}
+
+// Asks for both homes and both lists of trips. All are refused, or all are right for the clock's
+// day. Returns whether they were answered.
+fn expect_twins_alike(ann: TestClient, twins: [Twin]) -> Bool {
+  days = twins.map(twin => twin.clock_day())
+  replies = tasks.map_index(4, i => ann.get("{twins[i / 2].game}/{["home", "trips"][i % 2]}"))
+  if replies.all(is_catching_up) { return false }
+  for i, twin in twins {
+    (home, trips) = (replies[2 * i], replies[2 * i + 1])
+    today = home.int_at("day")
+    expect days[i] <= today <= twin.clock_day()
+    expect home.int_at("coins") == if today >= twin.returns_on { twin.coins } else { 0 }
+    if days[i] >= twin.returns_on { expect trips.int_at("trips.size") == 1 }
+    if twin.clock_day() < twin.returns_on { expect trips.int_at("trips.size") == 0 }
+  }
+
+  true
+}
+
+test "while the disk is full, two games both show the clock's day or both refuse" with scenarios {
+  with_server(() => {
+    ann = sign_up("ann")
+    twins = open_twins(ann)
+    wait(4500ms)
+    set_disk_fault(:full)
+    for _ in 4..20 {
+      _ = expect_twins_alike(ann, twins)
+      wait(1s)
+    }
+
+    set_disk_fault(:ok)
+    for twin in twins { twin.expect_trip_is_over(ann) }
+  })
+}
+
+test "at an ordinary dawn nobody is refused, or shown the day before" with scenarios {
+  set_time_limit(2m)
+  with_server(() => {
+    ann = sign_up("ann")
+    twins = open_twins(ann)
+    set_disk_fault(:slow(20ms))
+    while twins[0].clock_day() <= 10 {
+      expect expect_twins_alike(ann, twins)
+      wait(10ms)
+    }
   })
 }
 
