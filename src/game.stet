@@ -106,7 +106,10 @@ pub fn Game.remove_player(edit self, player: Str, now: Moment) {
 
 fn not_playing() -> error.Error { error.forbidden("you haven't joined", code: "not_joined") }
 
-pub fn Game.check_player(self, player: Str) {
+// Call this before showing a player anything that's kept outside the game, such as their trips.
+pub fn Game.check_player(self, player: Str, now: Moment) {
+  proved require not @is_behind(now)
+
   if not @merchants.has(player) { fail not_playing() }
 }
 
@@ -132,6 +135,11 @@ pub spec fn Game.home_town(self, player: Str) -> TownId? { @merchants.get(player
 pub data Home { today: Day, merchant: Merchant, caravans_out: List<Plan>, news: News }
 
 pub fn Game.home_of(self, player: Str, now: Moment) -> Home {
+  proved require not @is_behind(now)
+
+  // It's the clock's day, wherever the caravans are, unless the game has been run past that.
+  claim if succeeds { result.today == max(@setup.calendar.day_at(now), @world.day) }
+
   // A player sees no report sooner than a caravan could have brought it.
   claim if succeeds {
     every source, report in result.news.reports {
@@ -151,6 +159,8 @@ pub fn Game.home_of(self, player: Str, now: Moment) -> Home {
 
 // The caravan sets out at the next dawn.
 pub fn Game.dispatch(edit self, player: Str, wanted: Dispatch, now: Moment) -> Plan {
+  proved require not @is_behind(now)
+
   // It's refused only for one of these reasons, and then it costs nothing.
   claim succeeds
     == ((old @merchants).get(player) is some(was)

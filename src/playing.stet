@@ -49,8 +49,9 @@ pub fn reader_for(caller: SignedIn<Text>) -> private_rows.Reader {
 }
 
 fn list_trips(caller: SignedIn<Text>, request: Request, id: Str, paging: Paging) -> TripsView {
+  now = Clock.now()
   database.read(
     request,
-    state => replies.trips(state, id, reader_for(caller), paging.from, paging.limit),
+    state => replies.trips(state, id, reader_for(caller), paging.from, paging.limit, now),
   )
 }

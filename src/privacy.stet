@@ -53,13 +53,14 @@ pub fn trips_tell_nothing(
   town: TownId,
   from: Str,
   limit: PageSize,
+  now: Moment,
 ) -> ProofOnly<Bool> fails nothing {
   claim result
 
   game = state.games.get(id) else return proof_only(true)
-  before = outcome(() => replies.trips(state, id, player, from, limit))
+  before = outcome(() => replies.trips(state, id, player, from, limit, now))
   state.games.put(id, other)
-  after = outcome(() => replies.trips(state, id, player, from, limit))
+  after = outcome(() => replies.trips(state, id, player, from, limit, now))
   proof_only(if game.is_same_at_home(other, player.owner, town) { identical(before, after) })
 }
 

@@ -36,9 +36,16 @@ pub data TripsView { trips: List<TripView>, next: Text? }
 pub TripsView is Json { writes_null = true }
 
 // The latest to return comes first.
-pub fn trips(state: State, id: Str, player: Reader, from: Str, limit: PageSize) -> TripsView {
+pub fn trips(
+  state: State,
+  id: Str,
+  player: Reader,
+  from: Str,
+  limit: PageSize,
+  now: Moment,
+) -> TripsView {
   game = error.found(state.games.get(id))
-  game.check_player(player.owner)
+  game.check_player(player.owner, now)
   page_of_trips(state.trips, game.atlas(), id, player, from, limit)
 }
 
