@@ -9,11 +9,6 @@
   Nothing stops one person from joining under two names, or two players from talking to each other.
   Signing up is free, so one player can watch every market live, with a name in each town, or take all
   40 places. The host can't remove anyone. The alternative is an invitation that works once.
-- **Should a game refuse requests while it's behind?** It's behind for some seconds after an outage,
-  and for as long as the disk is full or the server is overloaded. For now it answers, and the day that
-  a home shows meanwhile depends on where the caravans are. That bends rule 6: it shows no prices, but
-  can tell which way a caravan went, and so whether a distant price was within its limit. The
-  alternative is a 503 from every game until all have caught up.
 - **Should a game's time be able to go back?** If the server's clock is set back, so is a home's day,
   as far as the game's latest arrival anywhere, which bends rule 6. The home town's own prices are
   then shown for that earlier day, which bends rule 2. The alternative is to save each dawn, even in a
@@ -33,6 +28,8 @@
    spent twice or paid twice, even if the server crashes.
 5. Arrivals happen in time order, and every unit that's traded moves the price.
 6. I learn nothing of a distant market, or of how my caravan is doing, until the news reaches my home.
+7. Falling behind never shows me an earlier day, or a day that depends on where any caravan is. I'm
+   answered for the clock's day, or refused as I would be in every other game at that moment.
 
 ## Other rules
 - A merchant's home town is chosen once. There's no leaving a game, short of deleting the account.
@@ -51,5 +48,4 @@
 - A trip's profit counts coins only, so one that brings goods home shows a loss until they're sold.
 - Names in requests have to match the host's exactly, though two towns or two goods can't differ only
   in case.
-- After an outage, arrivals are run on the days that they were due, and a merchant's home shows an
-  earlier day until all that could have reached it have been run.
+- After an outage, arrivals are run on the days that they were due.

@@ -93,6 +93,23 @@ and a `message`. To retry a write safely, send an `Idempotency-Key` header.
 A game has up to 32 towns, 12 goods and 40 merchants, who each have 5 caravans. A caravan takes up to
 10 orders of 5 towns each. A member may host 20 games and play in 100.
 
+## When the server falls behind
+
+Joining, dispatching, your home and your trips answer for the clock's day, as if every arrival had been
+run at its dawn. A request that finds arrivals due in its game runs them first. But once an arrival in
+any game on the server is five seconds late, those four routes refuse in every game, with 503
+`catching_up`, until none is. That can happen after an outage, under overload or on a full disk. The
+refusal changes nothing, so send the request again, with the same `Idempotency-Key`.
+
+Timing can still tell a little:
+- A reply is slower if it has arrivals to run. That can tell that caravans in your game reached some town
+  at the last dawn or few, and roughly how many.
+- Refusals begin five seconds after some caravan on the server was due somewhere, and last longer the more
+  there is to run. If none follow an outage, no caravan was due in it, except in its last five seconds.
+
+Neither names a caravan or a town. But if few others are out, it can tell which way yours went, and so
+whether a distant price was within your limit.
+
 ## How sure it is
 
 ### Proved

@@ -57,23 +57,11 @@ pub fn Game.atlas(self) -> read Atlas { @world.atlas }
 
 pub fn Game.players(self) -> List<Text> { @merchants.keys() }
 
-// The day that's shown to those who live in `home`. It waits for any arrival that hasn't been run
-// and could have changed that town. It mustn't wait for the others, or it would tell of them.
-fn Game.today_in(self, home: TownId, now: Moment) -> Day {
-  // It doesn't go back on a day whose arrivals have been run, as when the clock is set back.
-  claim result >= @world.day and not @world.could_visit(home, result)
-  claim if @is_up_to_date(home, now) { result == @setup.calendar.day_at(now) }
+// It doesn't go back on a day whose arrivals have been run, as when the clock is set back.
+fn Game.today(self, now: Moment) -> Day { max(@setup.calendar.day_at(now), @world.day) }
 
-  by_clock = max(@setup.calendar.day_at(now), @world.day)
-  if @world.earliest_visit(home) is some(day) { min(by_clock, day - 1) } else { by_clock }
-}
-
-// This is false after an outage, when the clock is set back, and for a moment at a dawn when a
-// caravan comes to `home`.
-pub spec fn Game.is_up_to_date(self, home: TownId, now: Moment) -> Bool {
-  today = @setup.calendar.day_at(now)
-  @world.day <= today and not @world.could_visit(home, today)
-}
+// Whether the game has been run past the clock's day, which takes a clock that was set back.
+pub spec fn Game.is_ahead(self, now: Moment) -> Bool { @world.day > @setup.calendar.day_at(now) }
 
 pub fn Game.join(edit self, player: Str, home: TownId) {
   if @merchants.has(player) { fail error.conflict("you already play here", code: "joined") }
@@ -148,7 +136,7 @@ pub fn Game.home_of(self, player: Str, now: Moment) -> Home {
   }
 
   merchant = @merchants.get(player) else fail not_playing()
-  today = @today_in(merchant.home, now)
+  today = @today(now)
   Home {
     today,
     merchant,
@@ -178,7 +166,7 @@ pub fn Game.dispatch(edit self, player: Str, wanted: Dispatch, now: Moment) -> P
       and result.load == @setup.caravan_load
       and result.owner == player
       and result.home == @merchants[player].home
-      and result.leaves_on > @setup.calendar.day_at(now)
+      and result.leaves_on == max(@setup.calendar.day_at(now), @world.day) + 1
   }
 
   // That caravan sets out, and its owner pays just what it carries.
@@ -207,7 +195,7 @@ pub fn Game.dispatch(edit self, player: Str, wanted: Dispatch, now: Moment) -> P
     owner: player,
     number: merchant.dispatched,
     home: merchant.home,
-    leaves_on: max(@setup.calendar.day_at(now), @world.day) + 1,
+    leaves_on: @today(now) + 1,
     load,
     purse,
     cargo,

@@ -25,24 +25,11 @@ test "a merchant has five caravans, and can send one again once it's back" {
   expect game.dispatch("ann", salt_to_ford(0), dawn(5)).number == 6
 }
 
-// The caravan is in Ford on day 3, and back in Brine on day 5.
-test "a town's day waits for the arrivals that could reach it, and for no others" {
-  var game = game_with_ann()
-  _ = game.dispatch("ann", salt_to_ford(), dawn(0))
-  _ = game.run_arrivals(dawn(3) - 1ms)
-  expect game.next_arrival_at() == dawn(3)
-  expect game.today_in(1, dawn(3)) == 2 and game.today_in(1, dawn(99)) == 2
-  expect game.home_of("ann", dawn(3)).today == 3 and game.home_of("ann", dawn(99)).today == 4
-  _ = game.run_arrivals(dawn(99))
-  expect game.today_in(each(0, 1), dawn(99)) == 99
-    and game.home_of("ann", dawn(99)).merchant.profit == 25
-}
-
 test "setting the clock back undoes nothing, and sends no caravan into the past" {
   var game = game_with_ann()
   _ = game.dispatch("ann", salt_to_ford(), dawn(0))
   _ = game.run_arrivals(dawn(5))
-  expect game.today_in(0, dawn(1)) == 5
+  expect game.home_of("ann", dawn(1)).today == 5
     and game.dispatch("ann", salt_to_ford(), dawn(1)).leaves_on == 6
 }
 

@@ -1,6 +1,7 @@
 // A slow, plain model of the game, which random games are compared with. It walks every caravan
 // along half a day at a time, and shares no code with the real one: only the records that are given
 // to both.
+import error
 import json
 import random
 import ./atlas { Atlas, GoodId, Road, TownId, max_goods }
@@ -9,6 +10,7 @@ import ./caravan { Entry, Event }
 import ./game { Game, Setup, Trip }
 import ./market { Deal, Market, Terms }
 import ./orders { Cargo, Dispatch, Order, Purchase, Sale, Task }
+import ./state { State }
 import ./views { home_view, plan_view, trip_view }
 import ./world { World }
 
@@ -300,6 +302,14 @@ fn real_game(model: Model) -> Game {
   game
 }
 
+// The game as a request finds it, on a server that has no other.
+fn as_requested(game: Game, now: Moment) -> Game {
+  var state = State {}
+  state.games.insert("g", game)
+  state.catch_up("g", now)
+  state.games.get("g") else panic("it was just added")
+}
+
 fn expect_same_home(game: Game, model: Model, player: Int, now: Moment) {
   home = game.home_of("{player}", now)
   expect home.today == model.day and home.merchant.coins == model.coins[player]
@@ -348,17 +358,17 @@ test "a random game goes as the model says" (seed: u64) {
     }
 
     // Now and then the real game has a lot to catch up on.
-    var days = Map.of_pairs([(model.day, model)])
-    for _ in 0..if rng.below(30) == 0 { 25 } else { 1 } {
-      model.pass_a_day()
-      days[model.day] = model
-    }
-
+    days = if rng.below(10) == 0 { 1 + rng.below(25) } else { 1 }
+    for _ in 0..days { model.pass_a_day() }
     now = Moment.from_seconds(model.day)
 
-    // What a player is shown before the arrivals are run is already true of the day that it's for.
-    for player in 0..player_count {
-      expect_same_home(game, days[game.home_of("{player}", now).today], player, now)
+    // A player who asks before the job has run is shown today, unless an arrival is 5 s late.
+    is_late = game.next_arrival_at() is some(due) and now - due >= 5s
+    if is_late {
+      expect as_requested(game, now) fails error.Error { status: 503, .. }
+    } else {
+      current = as_requested(game, now)
+      for player in 0..player_count { expect_same_home(current, model, player, now) }
     }
 
     while game.next_arrival_at() is some(due) and due <= now {
@@ -372,7 +382,7 @@ test "a random game goes as the model says" (seed: u64) {
 
 // What a player is sent for their home, or for a dispatch, whether that's refused or not.
 fn home_reply(game: Game, player: Int, now: Moment) -> Text {
-  json.encode(home_view(game, "{player}", now))
+  json.encode(home_view(as_requested(game, now), "{player}", now))
 }
 
 fn dispatch_reply(edit game: Game, player: Int, sent: Dispatch, now: Moment) -> Text {

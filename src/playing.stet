@@ -1,9 +1,11 @@
-// The routes for playing a game. Each only passes its inputs to replies.stet, which the proof in
-// privacy.stet covers, so put any new logic there.
+// The routes for playing a game. Each only catches the game up and passes its inputs to
+// replies.stet, which the proof in privacy.stet covers, so put any new logic there.
+import error
 import json { Json }
 import server/http { Created, Request, Response, SignedIn }
 import server/jobs
 import server/private_rows
+import server/saved_state
 import server/verbs { Verbs }
 import ./atlas { Name }
 import ./named_orders { NewCaravan }
@@ -17,25 +19,48 @@ pub fn add_routes(edit router: http.Router<Text>) {
   router.write("POST /games/:id/caravans", dispatch)
   router.read("GET /games/:id/trips", list_trips)
   router.background(
-    () => jobs.when_due(database, s => s.games.times(it => it.arrivals), State.run_arrivals)
+    () => jobs.when_due(
+      database,
+      s => s.games.times(it => it.arrivals),
+      (state, tx, id) => state.run_arrivals(id, tx.now),
+    )
   )
+}
+
+// Replies from a copy of the state in which the game has caught up.
+fn read_caught_up<T: Copy + Owned>(
+  request: Request,
+  id: Str,
+  reply: pure fn(State, Moment) -> T fails error.Error,
+) -> T {
+  // The time is read second, so that the game can't have been run past it.
+  saved = database.state()
+  now = Clock.now()
+  saved_state.read(request, saved, state => {
+    var current = copy state
+
+    // allow(lost-edit): the job saves these arrivals, and a read has to work on a full disk.
+    current.catch_up(id, now)
+    reply(current, now)
+  })
 }
 
 data NewMerchant is Json { home: Name }
 
 fn join(caller: SignedIn<Text>, request: Request, id: Str, new: NewMerchant) -> Response {
   database.write(request, caller, (state, tx) => {
+    state.catch_up(id, tx.now)
     Created(replies.join(edit state, id, tx.user_id, new.home, tx.now)).respond()
   })
 }
 
 fn show_home(caller: SignedIn<Text>, request: Request, id: Str) -> HomeView {
-  now = Clock.now()
-  database.read(request, state => replies.home(state, id, caller.id, now))
+  read_caught_up(request, id, (state, now) => replies.home(state, id, caller.id, now))
 }
 
 fn dispatch(caller: SignedIn<Text>, request: Request, id: Str, new: NewCaravan) -> Response {
   database.write(request, caller, (state, tx) => {
+    state.catch_up(id, tx.now)
     Created(replies.dispatch(edit state, id, tx.user_id, new, tx.now)).respond()
   })
 }
@@ -49,9 +74,7 @@ pub fn reader_for(caller: SignedIn<Text>) -> private_rows.Reader {
 }
 
 fn list_trips(caller: SignedIn<Text>, request: Request, id: Str, paging: Paging) -> TripsView {
-  now = Clock.now()
-  database.read(
-    request,
-    state => replies.trips(state, id, reader_for(caller), paging.from, paging.limit, now),
-  )
+  read_caught_up(request, id, (state, now) => {
+    replies.trips(state, id, reader_for(caller), paging.from, paging.limit, now)
+  })
 }

@@ -4,6 +4,9 @@
 // and makes the reply again. Refusals are compared too. Where there's a `twin`, the second reply is
 // made from that, so every other game and every trip's log may differ too. Add one for each new
 // route that reads a game.
+//
+// Both games have caught up, as every reply requires. `State.catch_up` claims that it refuses all
+// games alike.
 import server/private_rows { Reader }
 import ./atlas { Name, TownId }
 import ./game { Game }
@@ -22,8 +25,8 @@ fn outcome<T, E>(reply: fn() -> T fails E) -> Outcome<T, E> {
 spec fn differ_far_away(game: Game, other: Game, player: Str, town: TownId, now: Moment) -> Bool {
   (game.home_town(player) else town) == town
     and game.is_same_at_home(other, player, town)
-    and game.is_up_to_date(town, now)
-    and other.is_up_to_date(town, now)
+    and not game.is_ahead(now)
+    and not other.is_ahead(now)
 }
 
 pub fn home_tells_nothing(
@@ -35,6 +38,7 @@ pub fn home_tells_nothing(
   town: TownId,
   now: Moment,
 ) -> ProofOnly<Bool> fails nothing {
+  proved require state.has_caught_up(id, now) and not other.is_behind(now)
   claim result
 
   game = state.games.get(id) else return proof_only(true)
@@ -55,6 +59,7 @@ pub fn trips_tell_nothing(
   limit: PageSize,
   now: Moment,
 ) -> ProofOnly<Bool> fails nothing {
+  proved require state.has_caught_up(id, now) and not other.is_behind(now)
   claim result
 
   game = state.games.get(id) else return proof_only(true)
@@ -74,6 +79,7 @@ pub fn dispatching_tells_nothing(
   new: NewCaravan,
   now: Moment,
 ) -> ProofOnly<Bool> fails nothing {
+  proved require state.has_caught_up(id, now) and not other.is_behind(now)
   claim result
 
   game = state.games.get(id) else return proof_only(true)
@@ -94,6 +100,7 @@ pub fn joining_tells_nothing(
   home: Name,
   now: Moment,
 ) -> ProofOnly<Bool> fails nothing {
+  proved require state.has_caught_up(id, now) and not other.is_behind(now)
   claim result
 
   game = state.games.get(id) else return proof_only(true)

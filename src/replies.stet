@@ -11,6 +11,8 @@ import ./state { State }
 import ./views { HomeView, PlanView, TripView, home_view, plan_view, trip_view }
 
 pub fn join(edit state: State, id: Str, player: Str, home: Name, now: Moment) -> HomeView {
+  proved require state.has_caught_up(id, now)
+
   var game = error.found(state.games.get(id))
   game.join(player, find_town(game.atlas().towns, "home", home))
   view = home_view(game, player, now)
@@ -19,10 +21,14 @@ pub fn join(edit state: State, id: Str, player: Str, home: Name, now: Moment) ->
 }
 
 pub fn home(state: State, id: Str, player: Str, now: Moment) -> HomeView {
+  proved require state.has_caught_up(id, now)
+
   error.found(state.games.read(id, game => home_view(game, player, now)))
 }
 
 pub fn dispatch(edit state: State, id: Str, player: Str, new: NewCaravan, now: Moment) -> PlanView {
+  proved require state.has_caught_up(id, now)
+
   var game = error.found(state.games.get(id))
   plan = game.dispatch(player, new.resolve(game.atlas()), now)
   view = plan_view(game.atlas(), plan)
@@ -44,6 +50,8 @@ pub fn trips(
   limit: PageSize,
   now: Moment,
 ) -> TripsView {
+  proved require state.has_caught_up(id, now)
+
   game = error.found(state.games.get(id))
   game.check_player(player.owner, now)
   page_of_trips(state.trips, game.atlas(), id, player, from, limit)

@@ -1,5 +1,6 @@
 // The stored data, and the rules that it follows. Rows are kept in memory, and each change is
 // synced to a log on disk before its response is sent.
+import error
 import server/private_rows { Private }
 import server/saved_state { Tx }
 import server/store
@@ -8,6 +9,10 @@ import ./game { Game, Trip }
 const max_hosted_games = 20
 const max_joined_games = 100
 const trips_kept = 100  // for each merchant
+
+// A request runs its own game's arrivals, so long as none on the server is this late. That's fewer
+// of the shortest days than a game runs at one go.
+const max_lateness = 5s
 
 pub data GameIndexes { host: store.Index<Text>, player: store.Index<Text>, arrivals: store.Due }
 
@@ -34,16 +39,48 @@ pub State is store.Tables
 
 pub const database = saved_state.Database<State>.new()
 
-// The job that runs when a game has arrivals due. It runs the earliest of them, if there are any.
-pub fn State.run_arrivals(edit self, edit tx: Tx, id: Str) {
+// Runs the earliest of a game's arrivals that are due, if there are any.
+pub fn State.run_arrivals(edit self, id: Str, now: Moment) {
   var game = @games.get(id) else panic("a game that's due is there")
-  for trip in game.run_arrivals(tx.now) {
+  for trip in game.run_arrivals(now) {
     owner = trip.caravan.plan.owner
     @trips.insert((id, owner, trip.position), Private(owner, trip))
     @trips.remove((id, owner, trip.position - trips_kept))
   }
 
   @games.put(id, game)
+}
+
+// This asks about every game, since whether one game is behind tells where its caravans are.
+fn State.is_far_behind(self, now: Moment) -> Bool {
+  @games.all_by(it => it.arrivals.index).through(now - max_lateness).count() > 0
+}
+
+pub spec fn State.has_caught_up(self, id: Str, now: Moment) -> Bool {
+  @games.get(id) is some(game) and not game.is_behind(now)
+}
+
+// Runs all of a game's arrivals that are due, so that a player can be answered. It fails with 404
+// or 503.
+pub fn State.catch_up(edit self, id: Str, now: Moment) {
+  claim if succeeds { @has_caught_up(id, now) }
+
+  // At any moment, either every game is refused or none is.
+  claim succeeds == ((old @games).has(id) and not (old self).is_far_behind(now))
+  claim if fails { identical(self, old self) }
+
+  is_behind = error.found(@games.read(id, game => game.is_behind(now)))
+  if @is_far_behind(now) { fail catching_up() }
+  if not is_behind { return }
+  @run_arrivals(id, now)
+  if @games.read(id, game => game.is_behind(now)) == some(true) {
+    panic("one run covers max_lateness")
+  }
+}
+
+fn catching_up() -> error.Error {
+  refusal = error.with_retry_after(error.unavailable(code: "catching_up"), 1s)
+  error.with_client_message(refusal, "the server is catching up, so try again in a moment")
 }
 
 pub fn State.end_game(edit self, id: Str) {
@@ -64,7 +101,7 @@ pub fn State.remove_member(edit self, edit tx: Tx, _member_id: Str) -> Bool {
   id = @games.all_with_key(it => it.player, member).keys().first() else return false
 
   // What was due before they left has to happen first, which after an outage takes several calls.
-  @run_arrivals(edit tx, id)
+  @run_arrivals(id, tx.now)
   var game = @games.get(id) else panic("it's in an index")
   if game.is_behind(tx.now) { return true }
   game.remove_player(member, tx.now)

@@ -28,8 +28,7 @@ fn State.make_trip(edit self, player: Str) {
     _ = game.dispatch(player, salt_to_ford(), Moment.epoch())
   })
 
-  var tx = saved_state.fake_tx("", Moment.from_seconds(1_000_000))
-  @run_arrivals(edit tx, "g")
+  @run_arrivals("g", Moment.from_seconds(1_000_000))
 }
 
 fn one_trip() -> Trip {
@@ -68,6 +67,18 @@ test "each merchant's last 100 trips are kept" {
   expect state.trips.count_under(("g", "ann")) == 1
   expect state.trips.all().under(("g", "bo")).keys().map(key => key.2)
     == List.filled_by(100, i => i + 3)
+}
+
+test "every game is refused once an arrival in any of them is five seconds late" {
+  var state = State {}, busy = hosted_by("ann")
+  busy.join("bo", 0)
+  _ = busy.dispatch("bo", salt_to_ford(), Moment.epoch())
+  state.games.insert("busy", busy)
+  state.games.insert("quiet", hosted_by("ann"))
+  (id, late) = (each("busy", "quiet"), Moment.from_seconds(60 + 5))
+  expect state.catch_up(id, late) fails error.Error { status: 503, .. }
+  expect state.catch_up("other", late) fails error.Error { status: 404, .. }
+  state.catch_up(id, late - 1ms)
 }
 
 test "a member hosts at most 20 games" {

@@ -60,6 +60,8 @@ pub fn plan_view(atlas: Atlas, plan: Plan) -> PlanView {
 }
 
 pub fn home_view(game: Game, player: Str, now: Moment) -> HomeView {
+  proved require not game.is_behind(now)
+
   atlas = game.atlas()
   home = game.home_of(player, now)
   news = home.news.reports.map((town, report) => ReportView {

@@ -179,16 +179,6 @@ pub fn World.next_arrival(self) -> Day? {
   @travelers.map(traveler => traveler.leg.arrives_on).min()
 }
 
-// The soonest that any caravan could be in this town, whatever it decides on the way.
-pub fn World.earliest_visit(self, id: TownId) -> Int? {
-  claim (result is none) == @travelers.is_empty()
-  claim if result is some(day) {
-    day > @day and not @could_visit(id, day - 1) and @could_visit(id, day)
-  }
-
-  @travelers.map(it => it.leg.arrives_on + Int(@atlas.distance(it.leg.to, id))).min()
-}
-
 // What somebody who lives in a town knows: what it has heard, and its own prices.
 pub fn World.news_in(self, id: TownId, today: Day) -> News {
   require today >= @day

@@ -147,13 +147,6 @@ pub spec fn World.expects(self, id: TownId, day: Int) -> Bool {
   any traveler in @travelers { traveler.leg.reaches(id, day) }
 }
 
-// Whether a caravan could be there by that day, if it made straight for it from its next town.
-pub spec fn World.could_visit(self, id: TownId, day: Int) -> Bool {
-  any traveler in @travelers {
-    traveler.leg.arrives_on + @atlas.distance(traveler.leg.to, id) <= day
-  }
-}
-
 pub spec fn World.has_same_town(self, id: TownId, other: World) -> Bool {
   identical(@towns.get(id), other.towns.get(id))
 }
