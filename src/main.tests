@@ -5,7 +5,7 @@ import time
 import server/access_test { Customer }
 import server/request_search
 import server/scenarios {
-  Reply, TestClient, anonymous, as_user, checkpoint, day, kill, main_host, power_loss,
+  Reply, TestClient, anonymous, as_user, checkpoint, day, kill, main_host, move_clock, power_loss,
   set_disk_fault, start, stored_rows, wait,
 }
 import server/two_worlds
@@ -491,6 +491,36 @@ test "at an ordinary dawn nobody is refused, or shown the day before" with scena
     while twins[0].clock_day() <= 10 {
       expect expect_twins_alike(ann, twins)
       wait(10ms)
+    }
+  })
+}
+
+const visit_b = `{"orders": [{"do": "visit", "towns": ["B"]}]}`
+
+test "a game's time stands still until the clock has made up a small step back" with scenarios {
+  with_server(() => {
+    ann = sign_up("ann")
+    twins = open_twins(ann)
+    wait(4s)
+    for twin in twins { expect ann.get("{twin.game}/home").int_at("day") == 4 }
+    move_clock(-30s)
+    for twin in twins {
+      expect ann.post("{twin.game}/caravans", visit_b).int_at("leaves_on") == 5
+    }
+
+    for _ in 0..30 {
+      for twin in twins {
+        home = ann.get("{twin.game}/home")
+        expect home.int_at("day") == 4
+        expect home.text_at("news.0.town") == "A" and home.int_at("news.0.day") == 4
+      }
+
+      wait(1s)
+    }
+
+    wait(6s)
+    for twin in twins {
+      expect ann.get("{twin.game}/home").int_at("coins") == twin.coins
     }
   })
 }
