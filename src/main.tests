@@ -1,5 +1,6 @@
 // These tests run the real server on a simulated network, disk and clock.
 import json
+import random
 import tasks
 import time
 import server/access_test { Customer }
@@ -389,7 +390,8 @@ fn open_twins(ann: TestClient) -> List<Twin> {
   })
 }
 
-fn Twin.clock_day(self) -> Int { (checkpoint().at - @opened_at.ms()) / 1000 }
+fn Twin.day_at(self, ms: Int) -> Int { (ms - @opened_at.ms()) / 1000 }
+fn Twin.clock_day(self) -> Int { @day_at(checkpoint().at) }
 
 fn is_catching_up(reply: Reply) -> Bool {
   reply.status() == 503 and reply.text_at("error") == "catching_up"
@@ -521,6 +523,44 @@ test "a game's time stands still until the clock has made up a small step back" 
     wait(6s)
     for twin in twins {
       expect ann.get("{twin.game}/home").int_at("coins") == twin.coins
+    }
+  })
+}
+
+// The day that a home, a dispatch or a newcomer's join says that it is.
+fn day_shown(edit rng: random.Rng, ann: TestClient, newcomer: TestClient, game: Str) -> Int {
+  match rng.below(4) {
+    0 => {
+      sent = ann.post("{game}/caravans", visit_b)
+      if sent.status() != 409 { return sent.int_at("leaves_on") - 1 }
+    }
+    1 => {
+      joined = newcomer.post("{game}/merchants", `{"home": "C"}`)
+      if joined.status() != 409 { return joined.int_at("day") }
+    }
+    else => {}
+  }
+
+  ann.get("{game}/home").int_at("day")
+}
+
+// The server may have missed the last tenth of a second before a step, unless somebody asked then.
+test "through any small steps back, the day is the latest that the clock has reached" (seed: u64)
+    with scenarios {
+  with_server(() => {
+    (ann, bo) = (sign_up("ann"), sign_up("bo"))
+    twins = open_twins(ann)
+    var rng = random.new(seed), reached = 0, seen = [0, 0]
+    for _ in 0..12 {
+      wait(1ms * rng.below(if rng.below(4) == 0 { 40_000 } else { 3000 }))
+      reached = max(reached, checkpoint().at)
+      if rng.below(3) == 0 { move_clock(-[1ms, 700ms, 3s, 40s, 60s][rng.below(5)]) }
+      for i, twin in twins {
+        if rng.below(3) == 0 { continue }
+        earliest = max(seen[i], twin.day_at(reached - 101))
+        seen[i] = day_shown(edit rng, ann, bo, twin.game)
+        expect earliest <= seen[i] <= twin.day_at(max(reached, checkpoint().at))
+      }
     }
   })
 }
