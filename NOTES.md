@@ -9,10 +9,6 @@
   Nothing stops one person from joining under two names, or two players from talking to each other.
   Signing up is free, so one player can watch every market live, with a name in each town, or take all
   40 places. The host can't remove anyone. The alternative is an invitation that works once.
-- **Should a game's time be able to go back?** If the server's clock is set back, so is a home's day,
-  as far as the game's latest arrival anywhere, which bends rule 6. The home town's own prices are
-  then shown for that earlier day, which bends rule 2. The alternative is to save each dawn, even in a
-  game where nothing is happening.
 - **How much of the server may one member use?** Each day with an arrival saves the whole game, and all
   games share one writer. A member with 20 of the largest maps and one-second days takes about a tenth
   of a core and writes 9 MB a second, and 30 such members delay other games' arrivals by seconds.
@@ -28,8 +24,9 @@
    spent twice or paid twice, even if the server crashes.
 5. Arrivals happen in time order, and every unit that's traded moves the price.
 6. I learn nothing of a distant market, or of how my caravan is doing, until the news reaches my home.
-7. Falling behind never shows me an earlier day, or a day that depends on where any caravan is. I'm
-   answered for the clock's day, or refused as I would be in every other game at that moment.
+7. Falling behind, or a small step back of the clock, never shows me an earlier day, or a day that
+   depends on where any caravan is. I'm answered for the clock's day, or refused as I would be in every
+   other game at that moment.
 
 ## Other rules
 - A merchant's home town is chosen once. There's no leaving a game, short of deleting the account.

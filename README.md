@@ -110,6 +110,17 @@ Timing can still tell a little:
 Neither names a caravan or a town. But if few others are out, it can tell which way yours went, and so
 whether a distant price was within your limit.
 
+## When the clock is set back
+
+While the server runs, a step back of up to a minute makes its time stand still, in every game, until
+the clock has made it up. It stands at its last reading, and reads the clock ten times a second. So if
+the step comes within a tenth of a second after a dawn, the day that stands is the new one only if a
+request or an arrival, in any game, made the server look in between.
+
+A larger step, or one while the server is stopped, is followed. Nothing that has happened is undone, but
+a home's day goes back, as far as the game's latest arrival anywhere, and so can tell when that was. The
+home town's own prices are then shown for that earlier day.
+
 ## How sure it is
 
 ### Proved

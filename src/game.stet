@@ -57,10 +57,10 @@ pub fn Game.atlas(self) -> read Atlas { @world.atlas }
 
 pub fn Game.players(self) -> List<Text> { @merchants.keys() }
 
-// It doesn't go back on a day whose arrivals have been run, as when the clock is set back.
+// It doesn't go back on a day whose arrivals have been run, as when the clock is set far back.
 fn Game.today(self, now: Moment) -> Day { max(@setup.calendar.day_at(now), @world.day) }
 
-// Whether the game has been run past the clock's day, which takes a clock that was set back.
+// Whether the game has been run past the clock's day, as when the clock is set far back.
 pub spec fn Game.is_ahead(self, now: Moment) -> Bool { @world.day > @setup.calendar.day_at(now) }
 
 pub fn Game.join(edit self, player: Str, home: TownId) {

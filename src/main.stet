@@ -15,6 +15,7 @@ import ./hosting
 import ./playing
 import ./privacy
 import ./state { database }
+import ./steady_clock { SteadyClock }
 
 // A finished trip can only be read for its owner, once they've signed in.
 claim never uses private_rows.read_as except [playing.reader_for]
@@ -23,6 +24,7 @@ fn add_routes(edit router: http.Router<Text>) {
   accounts.add_routes(edit router)
   hosting.add_routes(edit router)
   playing.add_routes(edit router)
+  router.background(steady_clock.keep_reading)
   router.health("/healthz", () => true)
 }
 
@@ -40,7 +42,7 @@ fn main() {
 
   // Check the settings first, since opening the data may upgrade it, and that can't be undone.
   http_config.validate(host)
-  with saved_state.Store = database.open() {
+  with Clock = SteadyClock {}, saved_state.Store = database.open() {
     // Up to four cores serve requests. They share what's provided above, and each has its own
     // copy of anything that's created inside this call.
     cores.each(config.core_count(port), _ => {

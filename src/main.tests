@@ -527,6 +527,23 @@ test "a game's time stands still until the clock has made up a small step back" 
   })
 }
 
+test "a step back of over a minute, or while the server is stopped, is followed" with scenarios {
+  with_server(() => {
+    ann = sign_up("ann")
+    twin = open_twins(ann)[0]
+    wait(200s)
+    move_clock(-61s)
+    expect ann.get("{twin.game}/home").int_at("day") == 139
+    wait(2s)
+    move_clock(-60s)
+    expect ann.get("{twin.game}/home").int_at("day") == 141
+    kill()
+    move_clock(-10s)
+    start([])
+    expect ann.get("{twin.game}/home").int_at("day") == 71
+  })
+}
+
 // The day that a home, a dispatch or a newcomer's join says that it is.
 fn day_shown(edit rng: random.Rng, ann: TestClient, newcomer: TestClient, game: Str) -> Int {
   match rng.below(4) {
