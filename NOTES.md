@@ -1,19 +1,7 @@
 # Notes
 
 ## Open questions
-- **May the host play?** The host wrote the markets' usual prices, and so knows more than the others.
-  For now the host may play, and sees no more of the running game than any other merchant.
-- **Should there be standings?** A rival's profit says something about distant prices, so for now a
-  merchant sees only their own.
-- **Who may join?** For now, anyone who is signed in and has the game's id, which can't be guessed.
-  Nothing stops one person from joining under two names, or two players from talking to each other.
-  Signing up is free, so one player can watch every market live, with a name in each town, or take all
-  40 places. The host can't remove anyone. The alternative is an invitation that works once.
-- **How much of the server may one member use?** Each day with an arrival saves the whole game, and all
-  games share one writer. A member with 20 of the largest maps and one-second days takes about a tenth
-  of a core and writes 9 MB a second, and 30 such members delay other games' arrivals by seconds.
-  Replies that are kept for retries let one member fill half of the memory for a day, and a retry whose
-  reply was large then gets 409 `already_done`. The alternatives are longer days, and smaller quotas.
+None.
 
 ## What must always hold
 1. No news outruns a caravan: my caravan decides only by reports that could have reached it by road.
@@ -27,8 +15,16 @@
 7. Falling behind, or a small step back of the clock, never shows me an earlier day, or a day that
    depends on where any caravan is. I'm answered for the clock's day, or refused as I would be in every
    other game at that moment.
+8. An invitation admits one merchant, once, even through crashes, retries and requests at the same time.
+   Nobody joins a game that has invitations without one, and only its host's list shows a code.
 
 ## Other rules
+- The host may play, and sees no more of the running game than any other merchant.
+- Nobody sees a rival's profit while a game runs.
+- The quotas and the shortest day are all that limit a member's use of the server.
+- A game's invitations are all made when it's opened. The host can't add any, or remove a merchant.
+- An `invitations` or `invitation` that's null counts as left out. An `invitation` that isn't text gets
+  400, like any field of the wrong type, even in an open game.
 - A merchant's home town is chosen once. There's no leaving a game, short of deleting the account.
 - When a member deletes their account, their caravans vanish with the news that they carry, and the
   games that they host end for everyone. What those caravans had already told others is kept. A
