@@ -34,6 +34,11 @@ Salt is cheap here. Send some to Hill, or failing that to Moor, and have wool br
 
 ## The game
 
+**Joining.** Anyone who has an open game's id can join it, under as many names as they care to sign up,
+and so watch several markets. To stop that, open the game with `invitations`, and hand out its codes.
+Everyone needs one to join, even the host, or gets 403 `not_invited`. Only a join that succeeds uses a
+code up, and it stays used if that member deletes their account.
+
 **Time.** Everything happens at dawn, and goes on while you're away. A caravan sets out at the dawn
 after it's dispatched, and takes the quickest roads. Caravans that reach a town on the same day trade
 in the order that they were dispatched.
@@ -75,8 +80,9 @@ and a `message`. To retry a write safely, send an `Idempotency-Key` header.
 | `POST /games` | Opens a game like examples/salt-road.json. Give its `id` to those you invite |
 | `GET /games` | The games that you host or play in |
 | `GET /games/:id` | Its settings, towns, goods and roads, but nothing of its markets |
+| `GET /games/:id/invitations` | Its `unused` codes, if you're its host |
 | `DELETE /games/:id` | Ends the game, if you're its host |
-| `POST /games/:id/merchants` | Joins it, with a `home` town |
+| `POST /games/:id/merchants` | Joins it, with a `home` town, and an `invitation` if it has them |
 | `POST /games/:id/caravans` | Dispatches a caravan with `orders`, and any of `purse`, `cargo` (as in `{"salt": 3}`) and `trust_days` |
 | `GET /games/:id/home` | Your coins, profit, warehouse, caravans that are out, and news |
 | `GET /games/:id/trips` | The logs of your last 100 trips, latest first. It takes `limit`, and `from` a reply's `next` |
@@ -86,6 +92,7 @@ and a `message`. To retry a write safely, send an `Idempotency-Key` header.
 | `seconds_per_day` | 1 to 604,800 | 600 |
 | `starting_coins` | 1 to 1,000,000,000 | 1,000 |
 | `caravan_load` | 1 to 1,000 units | 20 |
+| `invitations` | 1 to 40 | None, so the game is open |
 | A road's `days` | 1 to 100 | |
 | A market's `stock` and `price` | 0 to 10,000, and 1 to 1,000,000 | |
 | Its `step` and `recovery` | 1 to 10,000, and 0 to 10,000 | 1 and 1 |

@@ -10,3 +10,6 @@ limits src/main.stet
   // These tell of what happens far from a player's home, so they're only for the job and the rules.
   only src/state may use src/game.Game.next_arrival_at, src/game.Game.is_behind, src/game.Game.run_arrivals
   only src/state may use src/game.Game.coins_balance, src/game.Game.goods_balance, src/game.Game.takes_only_from
+
+  // Only the host's list shows a code.
+  only src/hosting may use src/game.Game.unused_invitations

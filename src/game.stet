@@ -30,8 +30,19 @@ pub data Setup {
   caravan_load: Load,
 }
 
-pub type Game { pub readonly setup: Setup, world: World, merchants: Map<Text, Merchant> = Map() }
+pub type Game {
+  pub readonly setup: Setup,
+  world: World,
+  merchants: Map<Text, Merchant> = Map(),
+  invitations: Set<Text>? = none,  // the unused codes, or none if the game is open to anyone
+}
   claim every method { identical(@setup, old @setup) }
+
+  // Only a join lets anyone in, or changes which codes are unused.
+  claim every method except [join] {
+    identical(@invitations, old @invitations)
+      and every player, _ in @merchants { (old @merchants).has(player) }
+  }
 
   // No coins or goods are lost, spent twice or paid twice, and only a finished trip gains any.
   claim every method {
@@ -46,11 +57,12 @@ pub type Game { pub readonly setup: Setup, world: World, merchants: Map<Text, Me
 
 pub Game is store.Row
 
-pub fn Game.new(take setup: Setup, take world: World) -> Game {
+pub fn Game.new(take setup: Setup, take world: World, take invitations: Set<Text>?) -> Game {
   require world.next_arrival() is none
   claim result.is_balanced()
+  claim result.merchants.is_empty() and identical(result.invitations, old invitations)
 
-  Game { setup, world }
+  Game { setup, world, invitations }
 }
 
 pub fn Game.atlas(self) -> read Atlas { @world.atlas }
@@ -63,10 +75,55 @@ fn Game.today(self, now: Moment) -> Day { max(@setup.calendar.day_at(now), @worl
 // Whether the game has been run past the clock's day, as when the clock is set far back.
 pub spec fn Game.is_ahead(self, now: Moment) -> Bool { @world.day > @setup.calendar.day_at(now) }
 
-pub fn Game.join(edit self, player: Str, home: TownId) {
+pub fn Game.unused_invitations(self, member: Str) -> List<Text> {
+  claim succeeds == (member == @setup.host)
+
+  if member != @setup.host {
+    fail error.forbidden("only the host can see the invitations", code: "not_host")
+  }
+
+  @invitations?.keys() else []
+}
+
+pub spec fn Game.admits(self, invitation: Text?) -> Bool {
+  unused = @invitations else return true
+  invitation is some(code) and unused.has(code)
+}
+
+pub fn Game.join(edit self, player: Str, home: TownId, invitation: Text? = none) {
+  claim succeeds
+    == (not (old @merchants).has(player)
+      and (old @merchants).size < max_merchants
+      and (old self).admits(invitation))
+  claim if fails { identical(self, old self) }
+
+  // It lets in just that player, and uses up just their code, which then admits nobody.
+  claim if succeeds {
+    every id: Text {
+      @merchants.has(id) == (id == player or (old @merchants).has(id))
+    }
+  }
+
+  claim (@invitations is none) == (old @invitations is none)
+  claim if succeeds and @invitations is not none {
+    every code: Text {
+      @admits(code) == ((old self).admits(code) and invitation != code)
+    }
+  }
+
   if @merchants.has(player) { fail error.conflict("you already play here", code: "joined") }
   if @merchants.size >= max_merchants { fail error.conflict("the game is full", code: "full") }
+  if edit @invitations is some(unused) {
+    code = invitation else fail not_invited()
+    if not unused.has(code) { fail not_invited() }
+    unused.retain(other => other != code)
+  }
+
   @merchants[player] = Merchant(home, @setup.starting_coins)
+}
+
+fn not_invited() -> error.Error {
+  error.forbidden("you need an unused invitation to this game", code: "not_invited")
 }
 
 // This is only for a member who is gone for good. One who could join again would see a second town.

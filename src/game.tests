@@ -9,6 +9,12 @@ test "a game has room for 40 merchants" {
   expect game.join("late", 0) fails error.Error { status: 409, .. }
 }
 
+test "a game that's full says so before it asks for an invitation" {
+  var game = hosted_by("ann", Set.of(List.filled_by(40, i => "code {i}")))
+  for i in 0..40 { game.join("{i}", 0, "code {i}") }
+  expect game.join("late", 0) fails error.Error { status: 409, .. }
+}
+
 fn dawn(day: Day) -> Moment { Moment.from_seconds(60 * day) }
 
 fn game_with_ann() -> Game {

@@ -1,4 +1,4 @@
-// The routes that open, list, show and end games.
+// The routes that open, list, show and end games, and list their invitations.
 import codec
 import error
 import json { Json }
@@ -19,6 +19,7 @@ pub fn add_routes(edit router: http.Router<Text>) {
   router.with(http.Options { max_body: 1 << 20 }, group => group.write("POST /games", open))
   router.read("GET /games", list)
   router.read("GET /games/:id", show)
+  router.read("GET /games/:id/invitations", list_invitations)
   router.write("DELETE /games/:id", end)
 }
 
@@ -35,11 +36,14 @@ type NewTowns = List<NewTown> where 2 <= it.size <= max_towns
 pub data NamedRoad is Json { from: Name, to: Name, days: RoadDays }
 type NamedRoads = List<NamedRoad> where it.size <= max_towns * (max_towns - 1) / 2
 
+type InvitationCount = Int where 1 <= it <= 40
+
 data NewGame is Json {
   title: Title,
   seconds_per_day: DayLength = 600,
   starting_coins: StartingCoins = 1000,
   caravan_load: Load = 20,
+  invitations: InvitationCount? = none,
   goods: GoodNames,
   towns: NewTowns,
   roads: NamedRoads,
@@ -101,11 +105,21 @@ pub fn view_of(id: Str, game: Game) -> GameView {
   }
 }
 
+// A game's id is all that it takes to join an open game, so it's as hard to guess as an invitation.
+fn random_code() -> Text { codec.hex(Random.bytes(16)) }
+
+fn new_invitations(count: InvitationCount) -> Set<Text> {
+  claim result.size == count
+
+  var codes = Set<Text>()
+  while codes.size < count { codes.add(random_code()) }
+  codes
+}
+
 fn open(caller: SignedIn<Text>, request: Request, new: NewGame) -> Response {
   world = World(new.to_atlas(), new.to_markets())
-
-  // The id is also the invitation, so it's wholly random.
-  id = codec.hex(Random.bytes(16))
+  id = random_code()
+  invitations = new.invitations.map(new_invitations)
   database.write(request, caller, (state, tx) => {
     setup = Setup {
       title: new.title,
@@ -115,7 +129,7 @@ fn open(caller: SignedIn<Text>, request: Request, new: NewGame) -> Response {
       caravan_load: new.caravan_load,
     }
 
-    game = Game(setup, world)
+    game = Game(setup, world, invitations)
     state.games.insert(id, game)
     Created(view_of(id, game)).respond()
   })
@@ -123,6 +137,15 @@ fn open(caller: SignedIn<Text>, request: Request, new: NewGame) -> Response {
 
 fn show(_: SignedIn<Text>, request: Request, id: Str) -> GameView {
   database.read(request, state => error.found(state.games.read(id, game => view_of(id, game))))
+}
+
+data InvitationList is Json { unused: List<Text> }
+
+fn list_invitations(caller: SignedIn<Text>, request: Request, id: Str) -> InvitationList {
+  database.read(request, state => {
+    unused = error.found(state.games.read(id, game => game.unused_invitations(caller.id)))
+    InvitationList { unused }
+  })
 }
 
 data ListedGame is Json { id: Text, title: Text, hosting: Bool, playing: Bool }

@@ -297,7 +297,7 @@ fn real_game(model: Model) -> Game {
 
   calendar = Calendar { opened_at: Moment.epoch(), seconds_per_day: 1 }
   setup = Setup { title: "t", host: "h", calendar, starting_coins: 300, caravan_load: load }
-  var game = Game(setup, World(atlas, markets))
+  var game = Game(setup, World(atlas, markets), none)
   for player, home in model.homes { game.join("{player}", home) }
   game
 }

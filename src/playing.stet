@@ -1,15 +1,13 @@
 // The routes for playing a game. Each only catches the game up and passes its inputs to
 // replies.stet, which the proof in privacy.stet covers, so put any new logic there.
 import error
-import json { Json }
 import server/http { Created, Request, Response, SignedIn }
 import server/jobs
 import server/private_rows
 import server/saved_state
 import server/verbs { Verbs }
-import ./atlas { Name }
 import ./named_orders { NewCaravan }
-import ./replies { PageSize, TripsView }
+import ./replies { NewMerchant, PageSize, TripsView }
 import ./state { State, database }
 import ./views { HomeView }
 
@@ -45,12 +43,10 @@ fn read_caught_up<T: Copy + Owned>(
   })
 }
 
-data NewMerchant is Json { home: Name }
-
 fn join(caller: SignedIn<Text>, request: Request, id: Str, new: NewMerchant) -> Response {
   database.write(request, caller, (state, tx) => {
     state.catch_up(id, tx.now)
-    Created(replies.join(edit state, id, tx.user_id, new.home, tx.now)).respond()
+    Created(replies.join(edit state, id, tx.user_id, new, tx.now)).respond()
   })
 }
 

@@ -8,11 +8,11 @@
 // Both games have caught up, as every reply requires. `State.catch_up` claims that it refuses all
 // games alike.
 import server/private_rows { Reader }
-import ./atlas { Name, TownId }
+import ./atlas { TownId }
 import ./game { Game }
 import ./hosting
 import ./named_orders { NewCaravan }
-import ./replies { PageSize }
+import ./replies { NewMerchant, PageSize }
 import ./state { State }
 
 type Outcome<T, E> = replied(T) | refused(E)
@@ -89,7 +89,7 @@ pub fn dispatching_tells_nothing(
   proof_only(if differ_far_away(game, other, player, town, now) { identical(before, after) })
 }
 
-// The newcomer learns only of the town that they settle in.
+// The newcomer learns only of the town that they settle in, and whether their own code is good.
 pub fn joining_tells_nothing(
   edit state: State,
   edit twin: State,
@@ -97,7 +97,7 @@ pub fn joining_tells_nothing(
   other: Game,
   player: Str,
   town: TownId,
-  home: Name,
+  new: NewMerchant,
   now: Moment,
 ) -> ProofOnly<Bool> fails nothing {
   proved require state.has_caught_up(id, now) and not other.is_behind(now)
@@ -105,11 +105,12 @@ pub fn joining_tells_nothing(
 
   game = state.games.get(id) else return proof_only(true)
   twin.games.put(id, other)
-  before = outcome(() => replies.join(edit state, id, player, home, now))
-  after = outcome(() => replies.join(edit twin, id, player, home, now))
-  asked_for = game.atlas().towns.find_where(name => name == home) else town
+  before = outcome(() => replies.join(edit state, id, player, new, now))
+  after = outcome(() => replies.join(edit twin, id, player, new, now))
+  asked_for = game.atlas().towns.find_where(name => name == new.home) else town
+  spec invited_alike = game.admits(new.invitation) == other.admits(new.invitation)
   proof_only(
-    if asked_for == town and differ_far_away(game, other, player, town, now) {
+    if asked_for == town and invited_alike and differ_far_away(game, other, player, town, now) {
       identical(before, after)
     }
   )

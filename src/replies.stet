@@ -10,11 +10,13 @@ import ./named_orders { NewCaravan }
 import ./state { State }
 import ./views { HomeView, PlanView, TripView, home_view, plan_view, trip_view }
 
-pub fn join(edit state: State, id: Str, player: Str, home: Name, now: Moment) -> HomeView {
+pub data NewMerchant is Json { home: Name, invitation: Text? = none }
+
+pub fn join(edit state: State, id: Str, player: Str, new: NewMerchant, now: Moment) -> HomeView {
   proved require state.has_caught_up(id, now)
 
   var game = error.found(state.games.get(id))
-  game.join(player, find_town(game.atlas().towns, "home", home))
+  game.join(player, find_town(game.atlas().towns, "home", new.home), new.invitation)
   view = home_view(game, player, now)
   state.games.put(id, game)
   view

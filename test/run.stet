@@ -1,7 +1,9 @@
-// Plays the largest game that the limits allow on the built server, and kills it partway through.
+// Starts the built server on older data, plays the largest game that the limits allow, and kills
+// the server partway through.
 // It's run in an empty folder, with the program's path in PROGRAM, a free port in PORT, and its
 // address in URL.
 import exec
+import io
 import json { Json }
 import settings
 import tasks
@@ -13,6 +15,10 @@ const good_count = 12
 const player_count = 40
 const caravans_each = 5
 
+// A server that had no invitations wrote these. Ann hosts one game there, with the towns A to C.
+const old_data = embed "before_invitations/"
+const old_game = "9ebda43ee2b53dcd63ed1aaceec46848"
+
 data Login is Json { name: Text, password: Text }
 data Joined is Json { token: Text }
 
@@ -20,12 +26,14 @@ data Stall is Json { stock: Int, price: Int, step: Int, recovery: Int }
 data Town is Json { name: Text, market: Map<Text, Stall> }
 data Road is Json { from: Text, to: Text, days: Int }
 data Opened is Json { id: Text }
+data Invitations is Json { unused: List<Text> }
 
 data Setup is Json {
   title: Text = "The largest game",
   seconds_per_day: Int = 1,
   starting_coins: Int = 1_000_000_000,
   caravan_load: Int = 1000,
+  invitations: Int = player_count,
   goods: List<Text>,
   towns: List<Town>,
   roads: List<Road>,
@@ -92,31 +100,57 @@ fn start() -> exec.Child {
   server
 }
 
-fn sign_up(name: Str) -> web.Client {
+// `path` is /join or /login.
+fn sign_in(path: Url, name: Str) -> web.Client {
   url = settings.url("URL") else panic("URL isn't set")
   var api = web.Client { site: web.site(url) }
   token =
-    api.post_json<Joined>("/join", json.encode(Login { name, password: "a long password" })).token
+    api.post_json<Joined>(path, json.encode(Login { name, password: "{name} password" })).token
   api.auth = web.bearer_from_secret(copy token, url)
   api
 }
 
+fn home_unless_catching_up(player: web.Client, id: Str) -> Home? {
+  :response(reply) = player.send("/games/{id}/home", web.Request {}) else panic("no reply came")
+  if reply.status == 503 and reply.json().at("error").text() == "catching_up" { return none }
+  reply.parse_json<Home>()
+}
+
 fn wait_for_caravans(player: web.Client, id: Str) -> Home {
   for _ in 0..120 {
-    home = player.get_json<Home>("/games/{id}/home")
-    if home.caravans_out.is_empty() { return home }
+    if home_unless_catching_up(player, id) is some(home) and home.caravans_out.is_empty() {
+      return home
+    }
+
     _ = tasks.sleep(1s)
   }
 
   panic("the caravans never came back")
 }
 
+fn unused_codes(host: web.Client, id: Str) -> List<Text> {
+  host.get_json<Invitations>("/games/{id}/invitations").unused
+}
+
+fn join_old_game(ann: web.Client) {
+  if not unused_codes(ann, old_game).is_empty() { panic("an old game has invitations") }
+  for i, body in [`{"home": "B"}`, `{"home": "B", "invitation": "x"}`] {
+    _ = sign_in("/join", "guest{i}").post_json<Home>("/games/{old_game}/merchants", body)
+  }
+}
+
 fn main() {
+  io.make_folders("data")
+  for (name, contents) in old_data { io.save("data/{name}", contents) }
   var server = start(), players = List<web.Client>()
-  id = sign_up("host").post_json<Opened>("/games", json.encode(largest_setup())).id
+  host = sign_in("/login", "ann")
+  join_old_game(host)
+
+  id = host.post_json<Opened>("/games", json.encode(largest_setup())).id
+  codes = unused_codes(host, id)
   for i in 0..player_count {
-    player = sign_up("player{i}")
-    home = json.object().put("home", long_name(i % town_count)).finish()
+    player = sign_in("/join", "player{i}")
+    home = json.object().put("home", long_name(i % town_count)).put("invitation", codes[i]).finish()
     _ = player.post_json<Home>("/games/{id}/merchants", home)
     players.push(player)
   }

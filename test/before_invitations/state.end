@@ -1,0 +1,2 @@
+
+1719721288 10671 9 2 4781
