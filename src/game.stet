@@ -90,6 +90,11 @@ pub spec fn Game.admits(self, invitation: Text?) -> Bool {
   invitation is some(code) and unused.has(code)
 }
 
+pub fn Game.check_room_for(self, player: Str) {
+  if @merchants.has(player) { fail error.conflict("you already play here", code: "joined") }
+  if @merchants.size >= max_merchants { fail error.conflict("the game is full", code: "full") }
+}
+
 pub fn Game.join(edit self, player: Str, home: TownId, invitation: Text? = none) {
   claim succeeds
     == (not (old @merchants).has(player)
@@ -111,8 +116,7 @@ pub fn Game.join(edit self, player: Str, home: TownId, invitation: Text? = none)
     }
   }
 
-  if @merchants.has(player) { fail error.conflict("you already play here", code: "joined") }
-  if @merchants.size >= max_merchants { fail error.conflict("the game is full", code: "full") }
+  @check_room_for(player)
   if edit @invitations is some(unused) {
     code = invitation else fail not_invited()
     if not unused.has(code) { fail not_invited() }

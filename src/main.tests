@@ -686,6 +686,28 @@ test "whatever fails, an invitation admits one merchant, once" with scenarios {
   })
 }
 
+test "a member who plays in 100 games is told so, with or without an invitation" with scenarios {
+  with_server(() => {
+    ann = sign_up("ann")
+    for i in 0..5 {
+      host = sign_up("host{i}")
+      for _ in 0..20 {
+        expect join_with(ann, open_game(host, three_towns), "").status() == 201
+      }
+    }
+
+    game = open_game(ann, with_invitations(1))
+    codes = unused_codes(ann, game)
+    for code in [codes[0], "x"] {
+      refused = join_with(ann, game, code)
+      expect refused.status() == 409
+      expect refused.body == `{"error":"conflict","message":"You play in too many games."}`
+    }
+
+    expect unused_codes(ann, game) == codes
+  })
+}
+
 test "an open game has no invitations, and ignores a code" with scenarios {
   with_server(() => {
     ann = sign_up("ann")

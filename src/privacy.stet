@@ -89,7 +89,7 @@ pub fn dispatching_tells_nothing(
   proof_only(if differ_far_away(game, other, player, town, now) { identical(before, after) })
 }
 
-// The newcomer learns only of the town that they settle in, and whether their own code is good.
+// The newcomer learns only of the town that they settle in, their own quota and their own code.
 pub fn joining_tells_nothing(
   edit state: State,
   edit twin: State,
@@ -105,12 +105,16 @@ pub fn joining_tells_nothing(
 
   game = state.games.get(id) else return proof_only(true)
   twin.games.put(id, other)
+  quota_alike = state.may_join_another(player) == twin.may_join_another(player)
   before = outcome(() => replies.join(edit state, id, player, new, now))
   after = outcome(() => replies.join(edit twin, id, player, new, now))
   asked_for = game.atlas().towns.find_where(name => name == new.home) else town
   spec invited_alike = game.admits(new.invitation) == other.admits(new.invitation)
   proof_only(
-    if asked_for == town and invited_alike and differ_far_away(game, other, player, town, now) {
+    if asked_for == town
+        and invited_alike
+        and quota_alike
+        and differ_far_away(game, other, player, town, now) {
       identical(before, after)
     }
   )

@@ -16,7 +16,12 @@ pub fn join(edit state: State, id: Str, player: Str, new: NewMerchant, now: Mome
   proved require state.has_caught_up(id, now)
 
   var game = error.found(state.games.get(id))
-  game.join(player, find_town(game.atlas().towns, "home", new.home), new.invitation)
+  town = find_town(game.atlas().towns, "home", new.home)
+
+  // Every other refusal comes before the one for a bad invitation.
+  game.check_room_for(player)
+  if not state.may_join_another(player) { fail error.conflict("You play in too many games.") }
+  game.join(player, town, new.invitation)
   view = home_view(game, player, now)
   state.games.put(id, game)
   view

@@ -83,6 +83,11 @@ fn catching_up() -> error.Error {
   error.with_client_message(refusal, "the server is catching up, so try again in a moment")
 }
 
+// `rules` keeps this quota too, but only after a join that has otherwise worked.
+pub fn State.may_join_another(self, member: Str) -> Bool {
+  @games.count_by(it => it.player, member) < max_joined_games
+}
+
 pub fn State.end_game(edit self, id: Str) {
   @games.remove(id)
   _ = @trips.remove_range(:under(id))
