@@ -101,3 +101,11 @@ pub fn Game.takes_only_from(self, spender: Str, before: Game) -> Bool {
     now.coins >= was.coins and every good, units in was.warehouse { now.warehouse[good] >= units }
   })
 }
+
+// Whether one code has been used up for each newcomer since `before`, and none has been added.
+pub fn Game.invitations_balance(self, before: Game) -> Bool {
+  were_unused = before.invitations else return @invitations is none
+  unused = @invitations else return false
+  newcomers = @merchants.count((player, _) => not before.merchants.has(player))
+  were_unused.has_all(unused) and were_unused.size - unused.size == newcomers
+}

@@ -105,3 +105,24 @@ test "a game that's older than the count of goods goes on" {
   var game = copy was
   expect game.run_arrivals(dawn(9)).size == 1 and rule_broken_by(was, game) is none
 }
+
+type Admission = invited | uninvited | two_on_one | code_lost | code_back | swapped | thrown_open
+
+test "an invitation admits one merchant, once" {
+  var was = hosted_by("host", Set.of([Text("a"), "b"]))
+  was.join("ann", 0, "a")
+  var game = copy was
+  admission = each(Admission.all)
+  if admission is :invited | :two_on_one { game.join("bo", 0, "b") }
+  match admission {
+    :invited => {}
+    :uninvited | :two_on_one => game.merchants["cy"] = Merchant(0, 100)
+    :code_lost => game.invitations = Set<Text>()
+    :code_back => game.invitations = Set.of([Text("a"), "b"])
+    :swapped => game.invitations = Set.of([Text("a")])
+    :thrown_open => game.invitations = none
+  }
+
+  expect rule_broken_by(was, game)
+    == if admission is :invited { none } else { "an invitation admits one merchant, once" }
+}

@@ -147,6 +147,13 @@ pub State is saved_state.Stored {
     kept_spends_own = tx.keeps_rule("only a merchant spends their own coins and goods", spends_own)
     proved require kept_spends_own
 
+    invited = games.all_changes(before.games, (_, was, now) => match (was, now) {
+      (some(earlier), some(game)) => game.invitations_balance(earlier)
+      else => true
+    })
+
+    tx.guard_rule("an invitation admits one merchant, once", invited)
+
     // A trip's owner decides who can read it.
     filed_once = trips.all_changes(before.trips, ((_, owner, _), was, now) => {
       now is none or (was is none and now?.owner == owner)
