@@ -25,22 +25,14 @@ pub fn add_routes(edit router: http.Router<Text>) {
   )
 }
 
-// Replies from a copy of the state in which the game has caught up.
-fn read_caught_up<T: Copy + Owned>(
+// The time is read after the state, so that no game there has been run past it.
+fn read_with_time<T: Copy + Owned>(
   request: Request,
-  id: Str,
   reply: pure fn(State, Moment) -> T fails error.Error,
 ) -> T {
-  // The time is read second, so that the game can't have been run past it.
   saved = database.state()
   now = Clock.now()
-  saved_state.read(request, saved, state => {
-    var current = copy state
-
-    // allow(lost-edit): the job saves these arrivals, and a read has to work on a full disk.
-    current.catch_up(id, now)
-    reply(current, now)
-  })
+  saved_state.read(request, saved, state => reply(state, now))
 }
 
 fn join(caller: SignedIn<Text>, request: Request, id: Str, new: NewMerchant) -> Response {
@@ -51,7 +43,10 @@ fn join(caller: SignedIn<Text>, request: Request, id: Str, new: NewMerchant) -> 
 }
 
 fn show_home(caller: SignedIn<Text>, request: Request, id: Str) -> HomeView {
-  read_caught_up(request, id, (state, now) => replies.home(state, id, caller.id, now))
+  read_with_time(
+    request,
+    (state, now) => replies.home(state.caught_up(id, now), id, caller.id, now),
+  )
 }
 
 fn dispatch(caller: SignedIn<Text>, request: Request, id: Str, new: NewCaravan) -> Response {
@@ -70,7 +65,7 @@ pub fn reader_for(caller: SignedIn<Text>) -> private_rows.Reader {
 }
 
 fn list_trips(caller: SignedIn<Text>, request: Request, id: Str, paging: Paging) -> TripsView {
-  read_caught_up(request, id, (state, now) => {
-    replies.trips(state, id, reader_for(caller), paging.from, paging.limit, now)
+  read_with_time(request, (state, now) => {
+    replies.trips(state.caught_up(id, now), id, reader_for(caller), paging.from, paging.limit, now)
   })
 }

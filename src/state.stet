@@ -78,6 +78,15 @@ pub fn State.catch_up(edit self, id: Str, now: Moment) {
   }
 }
 
+// The same on a copy, for a read, which has to work on a full disk. The job saves those arrivals.
+pub fn State.caught_up(self, id: Str, now: Moment) -> State {
+  claim if succeeds { result.has_caught_up(id, now) }
+
+  var current = copy self
+  current.catch_up(id, now)
+  current
+}
+
 fn catching_up() -> error.Error {
   refusal = error.with_retry_after(error.unavailable(code: "catching_up"), 1s)
   error.with_client_message(refusal, "the server is catching up, so try again in a moment")

@@ -2,8 +2,9 @@
 // that's added to the stored data isn't sent by accident.
 import json { Json }
 import ./atlas { Atlas }
+import ./calendar { Calendar }
 import ./caravan { Entry }
-import ./game { Game, Trip }
+import ./game { Game, Home, Trip }
 import ./market { Deal, Quote }
 import ./orders { Plan }
 import ./named_orders { NamedOrder, name_order }
@@ -62,8 +63,11 @@ pub fn plan_view(atlas: Atlas, plan: Plan) -> PlanView {
 pub fn home_view(game: Game, player: Str, now: Moment) -> HomeView {
   proved require not game.is_behind(now)
 
-  atlas = game.atlas()
-  home = game.home_of(player, now)
+  describe_home(game.atlas(), game.setup.calendar, game.home_of(player, now))
+}
+
+// This isn't given the Game, so it can show only what has reached the home.
+fn describe_home(atlas: Atlas, calendar: Calendar, home: Home) -> HomeView {
   news = home.news.reports.map((town, report) => ReportView {
     town: atlas.towns[town],
     day: report.day,
@@ -75,7 +79,7 @@ pub fn home_view(game: Game, player: Str, now: Moment) -> HomeView {
 
   HomeView {
     day: home.today,
-    next_dawn: game.setup.calendar.dawn_of(home.today + 1),
+    next_dawn: calendar.dawn_of(home.today + 1),
     home: atlas.towns[home.merchant.home],
     coins: home.merchant.coins,
     profit: home.merchant.profit,
