@@ -18,6 +18,9 @@ None.
 8. An invitation admits one merchant, once, even through crashes, retries and requests at the same time.
    Nobody joins a game that has invitations without one, and only its host's list shows a code.
 
+Rule 6 doesn't cover the timing of a reply or a refusal, or a larger step back. README.md says what
+those can tell.
+
 ## Other rules
 - The host may play, and sees no more of the running game than any other merchant.
 - Nobody sees a rival's profit while a game runs.

@@ -11,6 +11,9 @@ see what they made. Prices follow local stocks, and news of them travels only as
 
 It listens on 127.0.0.1:8080 and keeps its data in data/. `HOST`, `PORT` and `DATA` change those.
 
+A server is meant for a club whose members won't try to overload it. One who does can hold up the
+others' games, even within the quotas.
+
 ## A first trip
 
 A day in the example game lasts two seconds. Sign up, open the game, and settle in Brine:
@@ -110,7 +113,8 @@ refusal changes nothing, so send the request again, with the same `Idempotency-K
 
 Timing can still tell a little:
 - A reply is slower if it has arrivals to run. That can tell that caravans in your game reached some town
-  at the last dawn or few, and roughly how many.
+  at the last dawn or few, and roughly how many. An overloaded server that has to turn requests away, with
+  a 503 of another code, is likelier to drop such a reply.
 - Refusals begin five seconds after some caravan on the server was due somewhere, and last longer the more
   there is to run. If none follow an outage, no caravan was due in it, except in its last five seconds.
 
@@ -169,20 +173,32 @@ home town's own prices are then shown for that earlier day.
 - No route or job lets anyone else spend a merchant's coins or goods, lets anyone but its host end a
   game, or changes a game's set-up.
 
+**Invitations**
+- A game gets as many different codes as were asked for, and gives its list only to its host.
+- A game with invitations admits a newcomer just if it has room and they bring one of its unused codes.
+  That uses up that code and no other. A refused join changes nothing, and nothing else that a game does
+  lets anyone in or brings a code back.
+
 **What's far away**
-- The replies and refusals for joining, dispatching, your home and your trips are the same in any two
-  games that agree on the set-up, the map, the number of merchants, your town, your own books and the
-  orders that you gave. A game's page depends only on its set-up and its map. That your list of trips
-  tells nothing of other merchants' trips is only tested.
+- No join, dispatch, home or list of trips is answered from a game with an arrival that's due and hasn't
+  been run. (That one run is enough to catch it up is checked on every call.) A home shows the clock's
+  day, and a caravan leaves on the next, unless the game has been run past that day.
+- Whether a request is refused with `catching_up` doesn't depend on which game it's for, and the refusal
+  changes nothing. That it comes when an arrival is five seconds late is only tested.
+- The other replies and refusals for joining, dispatching, your home and your trips are the same in any
+  two games that, once caught up, agree on the set-up, the map, the number of merchants, your town, your
+  own books and the orders that you gave. A join also depends on your quota, and on whether your code is
+  good. A game's page depends only on its set-up and its map. So none of these shows a code. That your
+  list of trips tells nothing of other merchants' trips is only tested.
 - A day's arrivals change none of that, and end no trip of yours, unless a caravan comes to your town.
 - The proof, in src/privacy.stet, trusts each handler to pass the real caller and time. It says nothing
-  of timing or panics. It leaves out the time while the clock is set back, and while a caravan could
-  have reached your town but the arrivals haven't been run, which is a moment at dawn, or longer
-  if the game is behind. NOTES.md says what can be learned then.
+  of timing or panics. It leaves out a game that has been run past the clock's day, as after a large step
+  back. That a small step never causes that is only tested.
 
 ### Checked on every change that's saved
 - Each merchant's coins, at home and sent out, equal their starting coins and their profit, and their
   goods have changed only by what their caravans traded.
+- In a game with invitations, one code is used up for each newcomer, and none is added.
 - A trip's log is filed under its owner and never edited, and a member's quotas of games are kept.
 
 ### Only tested
@@ -192,4 +208,7 @@ home town's own prices are then shown for that earlier day.
 - That handlers pass on what they're sent, and that replies show the right names and numbers.
 - That listing and ending games give away nothing of what's far away. Every route is tried on three
   pairs of games, and the replies of play on random pairs too.
-- That crashes, outages, retries and requests at the same time lose nothing and repeat nothing.
+- That crashes, outages, retries and requests at the same time lose nothing and repeat nothing, and
+  never let an invitation work twice.
+- That time stands still through a small step back, on a simulated clock.
+- That a game that was saved before there were invitations is open.
