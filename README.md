@@ -109,7 +109,8 @@ Joining, dispatching, your home and your trips answer for the clock's day, as if
 run at its dawn. A request that finds arrivals due in its game runs them first. But once an arrival in
 any game on the server is five seconds late, those four routes refuse in every game, with 503
 `catching_up`, until none is. That can happen after an outage, under overload or on a full disk. The
-refusal changes nothing, so send the request again, with the same `Idempotency-Key`.
+refusal changes nothing, so send the request again, with the same `Idempotency-Key`. Once a full disk has
+room again, it can be up to a minute before the arrivals are tried again.
 
 Timing can still tell a little:
 - A reply is slower if it has arrivals to run. That can tell that caravans in your game reached some town
@@ -188,8 +189,8 @@ home town's own prices are then shown for that earlier day.
 - The other replies and refusals for joining, dispatching, your home and your trips are the same in any
   two games that, once caught up, agree on the set-up, the map, the number of merchants, your town, your
   own books and the orders that you gave. A join also depends on your quota, and on whether your code is
-  good. A game's page depends only on its set-up and its map. So none of these shows a code. That your
-  list of trips tells nothing of other merchants' trips is only tested.
+  good. A game's page depends only on its set-up and its map. So none of these gives away a code. That
+  your list of trips tells nothing of other merchants' trips is only tested.
 - A day's arrivals change none of that, and end no trip of yours, unless a caravan comes to your town.
 - The proof, in src/privacy.stet, trusts each handler to pass the real caller and time. It says nothing
   of timing or panics. It leaves out a game that has been run past the clock's day, as after a large step
