@@ -17,6 +17,11 @@ None.
    other game at that moment.
 8. An invitation admits one merchant, once, even through crashes, retries and requests at the same time.
    Nobody joins a game that has invitations without one, and only its host's list shows a code.
+9. A repeating caravan never takes another coin or unit from my home after its dispatch. It never sets out
+   with more coins than its first purse, more often than `trips`, or after I've stopped it.
+10. Each trip is paid and logged exactly once, and a stop refunds at most once, even through crashes,
+    retries and requests at the same time.
+11. Neither repeating nor stopping tells me anything of a trip before it has ended.
 
 Rule 6 doesn't cover the timing of a reply or a refusal, or a larger step back. README.md says what
 those can tell.
@@ -33,7 +38,13 @@ those can tell.
   games that they host end for everyone. What those caravans had already told others is kept. A
   game that's behind catches up first, so their caravans do all that they were due to do by then.
 - A game has no winner and no last day. It goes on until its host ends it.
-- A caravan can't be recalled or given new orders, and it changes course only in a town.
+- A caravan can't be given new orders, or recalled from a trip, and it changes course only in a town.
+- A stop can't be taken back. Once it has brought a caravan's purse back, another stop gets 404, unless it
+  repeats the `Idempotency-Key`.
+- A stop whose `:number` can't be read as a whole number gets 404 even before `catching_up` and
+  `not_joined`, as a dispatch that can't be read gets its 400.
+- A `repeat` or `give_up_after` that's null counts as left out. `give_up_after` may be more than `trips`.
+- Each trip of a repeating caravan counts as one of the 100 whose logs are kept.
 - A caravan trades only in the town that its current order is making for, and not in one that it
   passes through. A town that it has skipped or tried isn't gone back to for that order.
 - A report rules a town out if the good is sold out, isn't traded there, is outside the limit, or
