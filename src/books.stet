@@ -55,7 +55,7 @@ spec fn have_been_paid(
 pub fn Game.coins_balance(self) -> Bool {
   @merchants.all((player, merchant) => {
     out = @world.plans_of(player)
-    out.size == merchant.dispatched - merchant.returned
+    out.size == merchant.caravans_out()
       and merchant.coins + out.sum(plan => Int(plan.purse))
         == @setup.starting_coins + merchant.profit
   })

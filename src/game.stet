@@ -9,7 +9,8 @@ import ./calendar { Calendar, Day }
 import ./caravan { Caravan }
 import ./merchant { Merchant }
 import ./news { News }
-import ./orders { Asset, Dispatch, Load, Plan }
+import ./orders { Asset, Dispatch, Load, Plan, Series }
+import ./repeating { Ending }
 import ./world { World }
 
 const max_merchants = 40
@@ -201,7 +202,7 @@ pub fn Game.home_of(self, player: Str, now: Moment) -> Home {
   Home {
     today,
     merchant,
-    caravans_out: @world.plans_of(player),
+    caravans_out: @world.plans_of(player).sorted_by(plan => plan.number),
     news: @world.news_in(merchant.home, today),
   }
 }
@@ -214,7 +215,7 @@ pub fn Game.dispatch(edit self, player: Str, wanted: Dispatch, now: Moment) -> P
   claim succeeds
     == ((old @merchants).get(player) is some(was)
       and wanted.cargo.sum() <= @setup.caravan_load
-      and was.dispatched - was.returned < max_caravans_out
+      and was.caravans_out() < max_caravans_out
       and was.can_afford(wanted.purse, wanted.cargo))
   claim if fails { identical(self, old self) }
 
@@ -241,13 +242,13 @@ pub fn Game.dispatch(edit self, player: Str, wanted: Dispatch, now: Moment) -> P
   }
 
   edit merchant = @merchants.get(player) else fail not_playing()
-  Dispatch { purse, cargo, orders, trust_days } = wanted
+  Dispatch { purse, cargo, orders, trust_days, repeat } = wanted
   load = @setup.caravan_load
   if cargo.sum() > load {
     fail error.bad_request("a caravan carries at most {load} units", code: "overloaded")
   }
 
-  if merchant.dispatched - merchant.returned >= max_caravans_out {
+  if merchant.caravans_out() >= max_caravans_out {
     fail error.conflict("all {max_caravans_out} of your caravans are out", code: "no_caravan")
   }
 
@@ -262,6 +263,7 @@ pub fn Game.dispatch(edit self, player: Str, wanted: Dispatch, now: Moment) -> P
     cargo,
     orders,
     trust_days,
+    series: repeat.map(it => Series { repeat: it, first_purse: purse }),
   }
 
   @world.dispatch(plan)
@@ -275,8 +277,8 @@ pub fn Game.is_behind(self, now: Moment) -> Bool {
   @world.next_arrival() is some(day) and day <= @setup.calendar.day_at(now)
 }
 
-// A caravan that's back, and the count of its owner's caravans that have come back so far.
-pub data Trip { caravan: Caravan, returned_on: Day, position: Size }
+// A caravan that's back, and the count of its owner's trips that have ended so far.
+pub data Trip { caravan: Caravan, returned_on: Day, position: Size, ended: Ending? = none }
 
 // Runs the earliest of the arrivals that are due, and pays the owners of the caravans that return.
 pub fn Game.run_arrivals(edit self, now: Moment) -> List<Trip> {
@@ -310,12 +312,17 @@ fn Game.run_next_arrivals(edit self) -> List<Trip> {
   }
 
   back_home = @world.run_next_arrivals()
-  pay_owners(back_home, @world.day, edit @merchants)
+  pay_owners(back_home, edit @merchants, edit @world)
 }
 
-fn pay_owners(back_home: [Caravan], today: Day, edit merchants: Map<Text, Merchant>) -> List<Trip> {
+// Those that repeat are dispatched again, in the order that they had.
+fn pay_owners(
+  back_home: [Caravan],
+  edit merchants: Map<Text, Merchant>,
+  edit world: World,
+) -> List<Trip> {
   claim result.size == back_home.size and every i, trip in result {
-    identical(trip.caravan, back_home[i]) and trip.returned_on == today
+    identical(trip.caravan, back_home[i]) and trip.returned_on == world.day
   }
 
   claim have_been_paid(merchants, old merchants, back_home)
@@ -326,9 +333,16 @@ fn pay_owners(back_home: [Caravan], today: Day, edit merchants: Map<Text, Mercha
     invariant have_been_paid(merchants, old merchants, back_home[..at])
 
     edit merchant = merchants[caravan.plan.owner]
-    merchant.unload(caravan)
-    trips.push(Trip { caravan, returned_on: today, position: merchant.returned })
+    trips.push(end_trip(caravan, edit merchant, edit world))
   }
 
   trips
+}
+
+fn end_trip(caravan: Caravan, edit owner: Merchant, edit world: World) -> Trip {
+  ended = repeating.ending(caravan)
+  next = repeating.next_plan(caravan, world.day)
+  owner.unload(caravan, next)
+  if next is some(plan) { world.dispatch(plan) }
+  Trip { caravan, returned_on: world.day, position: owner.returned, ended }
 }

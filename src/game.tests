@@ -51,7 +51,7 @@ test "no coins are lost, or paid twice" {
   match slip {
     :nothing => {}
     :lost_caravan => game.world.disband("ann")
-    :paid_twice => game.merchants["ann"].unload(trip.caravan)
+    :paid_twice => game.merchants["ann"].unload(trip.caravan, none)
     :gift => game.merchants["bo"] = Merchant(0, 101)
   }
 

@@ -4,7 +4,7 @@ import server/store
 import ./atlas { TownId, max_goods }
 import ./caravan { Caravan }
 import ./market { Coins }
-import ./orders { Asset, Cargo }
+import ./orders { Asset, Cargo, Plan }
 
 pub type Merchant {
   pub readonly home: TownId,
@@ -12,10 +12,11 @@ pub type Merchant {
   pub readonly warehouse: [Size; max_goods] = [0; max_goods],  // the units of each good
   pub readonly profit: Int = 0,                                // in coins, over all finished trips
   pub readonly dispatched: Size = 0,
-  pub readonly returned: Size = 0,
+  pub readonly returned: Size = 0,  // the trips that have ended
 
   // The units of each good that were bought, less those that were sold, over all finished trips.
   pub readonly goods_gained: [Int; max_goods] = [0; max_goods],
+  pub readonly repeated: Size = 0,  // the returns after which a caravan stayed out for another trip
 }
   // A merchant who could move would see a second market.
   claim every method { @home == old @home }
@@ -23,6 +24,8 @@ pub type Merchant {
 pub Merchant is store.Row
 
 pub fn Merchant.new(home: TownId, coins: Coins) -> Merchant { Merchant { home, coins } }
+
+pub fn Merchant.caravans_out(self) -> Int { @dispatched + @repeated - @returned }
 
 pub spec fn Merchant.has_at_home(self, asset: Asset) -> Int {
   match asset {
@@ -69,11 +72,12 @@ pub fn Merchant.outfit(edit self, purse: Coins, cargo: Cargo) {
   @dispatched += 1
 }
 
-pub fn Merchant.unload(edit self, caravan: Caravan) {
-  claim @coins == old @coins + caravan.coins
+// Takes in all that a caravan has brought home, but for what it keeps for its `next` trip.
+pub fn Merchant.unload(edit self, caravan: Caravan, next: Plan?) {
+  claim @coins == old @coins + caravan.coins - (next?.purse else 0)
   claim @profit == old @profit + caravan.coins - caravan.plan.purse
   claim every good in 0..max_goods {
-    @warehouse[good] == (old @warehouse)[good] + caravan.hold[good]
+    @warehouse[good] == (old @warehouse)[good] + caravan.hold[good] - (next?.cargo[good] else 0)
       and @goods_gained[good]
         == (old @goods_gained)[good] + caravan.hold[good] - caravan.plan.cargo[good]
   }
@@ -81,16 +85,17 @@ pub fn Merchant.unload(edit self, caravan: Caravan) {
   claim every asset: Asset {
     gain = caravan.has_gained(caravan.plan.owner, asset)
     @has_gained(asset) == (old self).has_gained(asset) + gain
-      and @has_at_home(asset)
+      and @has_at_home(asset) + (next?.took(caravan.plan.owner, asset) else 0)
         == (old self).has_at_home(asset) + caravan.plan.took(caravan.plan.owner, asset) + gain
   }
 
-  @coins += caravan.coins
+  @coins += caravan.coins - (next?.purse else 0)
   @profit += caravan.profit()
   for good, units in caravan.hold {
-    @warehouse[good] += units
+    @warehouse[good] += units - (next?.cargo[good] else 0)
     @goods_gained[good] += caravan.units_gained(good)
   }
 
   @returned += 1
+  if next is not none { @repeated += 1 }
 }

@@ -9,7 +9,8 @@ import ./calendar { Calendar }
 import ./caravan { Entry, Event }
 import ./game { Game, Setup, Trip }
 import ./market { Deal, Market, Terms }
-import ./orders { Cargo, Dispatch, Order, Purchase, Sale, Task }
+import ./orders { Cargo, Dispatch, Order, Purchase, Repeat, Sale, Task, TripCount }
+import ./repeating { Ending }
 import ./state { State }
 import ./views { home_view, plan_view, trip_view }
 import ./world { World }
@@ -25,7 +26,12 @@ type Heard = Map<Int, Seen>
 
 data Walker {
   player: Int,
-  sent: Dispatch,
+  number: Int,
+  sent: Dispatch,  // with this trip's purse and cargo
+  first_purse: Int,
+  leaves_on: Int,
+  profits: List<Int> = [],  // of its finished trips
+  came_back_on: Int = -1,
   coins: Int,
   hold: List<Int>,
   to_try: List<(Int, Int)>,  // an order's position, and one of its towns
@@ -49,7 +55,8 @@ data Model {
   warehouses: List<List<Int>> = List.filled(player_count, List.filled(good_count, 0)),
   walkers: List<Walker> = [],
   day: Int = 0,
-  finished: List<(Int, List<Entry>)> = [],
+  numbers_used: List<Int> = List.filled(player_count, 0),
+  finished: List<(Int, List<Entry>, Ending?)> = [],
 }
 
 fn tell(teller: Heard, edit listener: Heard) {
@@ -134,6 +141,7 @@ fn Model.visit_town(edit self, edit walker: Walker) {
       event: Event = if town == here {
         @trade(edit walker, order, here)
       } else if walker.heard.get(town) is some(seen)
+          and seen.day > walker.came_back_on
           and @day - seen.day <= (walker.sent.trust_days else 9999)
           and not @would_trade(walker, walker.sent.orders[order].task, town, seen.stocks) {
         :skipped(seen.day)
@@ -183,7 +191,7 @@ fn Model.pass_a_day(edit self) {
   }
 
   var walkers = replace(edit @walkers, [])
-  in_town = walkers.map(walker => walker.walked == walker.length)
+  in_town = walkers.map(walker => walker.leaves_on <= @day and walker.walked == walker.length)
   for i, edit walker in walkers {
     if in_town[i] and walker.to == @homes[walker.player] {
       tell(@towns_heard[walker.to], edit walker.heard)
@@ -204,32 +212,86 @@ fn Model.pass_a_day(edit self) {
     if not in_town[i] { continue }
     walker.heard[walker.from] = @seen_in(walker.from)
     tell(walker.heard, edit @towns_heard[walker.from])
-    if walker.length > 0 { continue }
-    @coins[walker.player] += walker.coins
-    for good, units in walker.hold { @warehouses[walker.player][good] += units }
-    @finished.push((@day, walker.log))
   }
 
-  @walkers = walkers.filter(walker => walker.length > 0)
+  @walkers = walkers.filter(walker => not walker.is_back())
+  for walker in walkers.filter(walker => walker.is_back()) { @welcome(walker) }
+}
+
+fn Walker.is_back(self) -> Bool { @has_left and @length == 0 }
+
+fn Walker.reason_to_end(self) -> Ending? {
+  repeat = try @sent.repeat
+  if @profits.size == repeat.trips { return :finished }
+  n = try repeat.give_up_after
+  if @profits.last_items(n).count(profit => profit <= 0) == n { :gave_up } else { none }
+}
+
+fn Model.unload(edit self, walker: Walker) {
+  @coins[walker.player] += walker.coins
+  for good, units in walker.hold { @warehouses[walker.player][good] += units }
+}
+
+// One that repeats keeps all that it has heard, and goes to the end of the list.
+fn Model.welcome(edit self, take walker: Walker) {
+  walker.profits.push(walker.coins - walker.sent.purse)
+  ended = walker.reason_to_end()
+  @finished.push((@day, walker.log, ended))
+  repeat = walker.sent.repeat else return @unload(walker)
+  if ended is not none { return @unload(walker) }
+
+  while walker.coins > walker.first_purse {
+    walker.coins -= 1
+    @coins[walker.player] += 1
+  }
+
+  walker.sent.purse = walker.coins
+  for good, units in walker.hold { walker.sent.cargo[good] = units }
+  @walkers.push(Walker {
+    ..walker,
+    leaves_on: @day + 1 + repeat.rest_days,
+    came_back_on: @day,
+    to_try: towns_to_try(walker.sent),
+    bought: Map(),
+    log: [],
+    has_left: false,
+  })
+}
+
+fn towns_to_try(sent: Dispatch) -> List<(Int, Int)> {
+  var to_try = List<(Int, Int)>()
+  for i, order in sent.orders {
+    for town in order.towns { to_try.push((i, town)) }
+  }
+
+  to_try
 }
 
 fn Model.dispatch(edit self, player: Int, sent: Dispatch) {
   @coins[player] -= sent.purse
   hold = List.filled_by(good_count, good => Int(sent.cargo[good]))
   for good, units in hold { @warehouses[player][good] -= units }
-  var to_try = List<(Int, Int)>()
-  for i, order in sent.orders {
-    for town in order.towns { to_try.push((i, town)) }
-  }
-
+  @numbers_used[player] += 1
   home = @homes[player]
-  @walkers.push(Walker { player, sent, coins: sent.purse, hold, to_try, from: home, to: home })
+  @walkers.push(Walker {
+    player,
+    number: @numbers_used[player],
+    sent,
+    first_purse: sent.purse,
+    leaves_on: @day + 1,
+    coins: sent.purse,
+    hold,
+    to_try: towns_to_try(sent),
+    from: home,
+    to: home,
+  })
 }
 
 // The player deletes their account, and a newcomer takes their place in the list.
 fn Model.replace_player(edit self, player: Int, home: Int) {
   @walkers.retain(walker => walker.player != player)
   @homes[player] = home
+  @numbers_used[player] = 0
   @coins[player] = 300
   @warehouses[player] = List.filled(good_count, 0)
 }
@@ -268,6 +330,15 @@ fn random_model(edit rng: random.Rng) -> Model {
   }
 }
 
+fn random_repeat(edit rng: random.Rng) -> Repeat? {
+  if rng.below(2) == 0 { return none }
+  Repeat {
+    trips: 2 + rng.below(5),
+    rest_days: if rng.below(2) == 0 { 0 } else { rng.below(9) },
+    give_up_after: if rng.below(2) == 0 { none } else { TripCount(1 + rng.below(3)) },
+  }
+}
+
 fn random_dispatch(edit rng: random.Rng, coins: Int, warehouse: [Int]) -> Dispatch {
   var cargo: Cargo = [0; max_goods], orders = List<Order>()
   for good, units in warehouse { cargo[good] = rng.below(min(units, load / good_count) + 1) }
@@ -284,7 +355,8 @@ fn random_dispatch(edit rng: random.Rng, coins: Int, warehouse: [Int]) -> Dispat
   }
 
   trust_days = if rng.below(3) == 0 { some(rng.below(10)) } else { none }
-  Dispatch { purse: rng.below(min(coins, 80) + 1), cargo, orders, trust_days }
+  repeat = random_repeat(edit rng)
+  Dispatch { purse: rng.below(min(coins, 80) + 1), cargo, orders, trust_days, repeat }
 }
 
 fn real_game(model: Model) -> Game {
@@ -313,12 +385,20 @@ fn as_requested(game: Game, now: Moment) -> Game {
 fn expect_same_home(game: Game, model: Model, player: Int, now: Moment) {
   home = game.home_of("{player}", now)
   expect home.today == model.day and home.merchant.coins == model.coins[player]
+  own = model.walkers.filter(walker => walker.player == player).sorted_by(walker => walker.number)
   expect home.caravans_out.map(plan => Dispatch {
     purse: plan.purse,
     cargo: plan.cargo,
     orders: plan.orders,
     trust_days: plan.trust_days,
-  }) == model.walkers.filter(walker => walker.player == player).map(walker => walker.sent)
+    repeat: plan.series?.repeat,
+  }) == own.map(walker => walker.sent)
+
+  for i, plan in home.caravans_out {
+    expect plan.number == own[i].number and plan.leaves_on == own[i].leaves_on
+    series = plan.series else continue
+    expect series.trip == own[i].profits.size + 1 and series.profit_so_far == own[i].profits.sum()
+  }
 
   home_town = model.homes[player]
   var heard = copy model.towns_heard[home_town]
@@ -340,7 +420,7 @@ fn expect_same_home(game: Game, model: Model, player: Int, now: Moment) {
 
 test "a random game goes as the model says" (seed: u64) {
   var rng = random.new(seed), model = random_model(edit rng), game = real_game(model)
-  var finished = List<(Int, List<Entry>)>()
+  var finished = List<(Int, List<Entry>, Ending?)>()
   while model.day < 100 {
     for _ in 0..rng.below(4) {
       player = rng.below(player_count)
@@ -372,7 +452,9 @@ test "a random game goes as the model says" (seed: u64) {
     }
 
     while game.next_arrival_at() is some(due) and due <= now {
-      for trip in game.run_arrivals(now) { finished.push((trip.returned_on, trip.caravan.log)) }
+      for trip in game.run_arrivals(now) {
+        finished.push((trip.returned_on, trip.caravan.log, trip.ended))
+      }
     }
 
     expect finished == model.finished and game.coins_balance() and game.goods_balance(none)

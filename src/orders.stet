@@ -20,10 +20,33 @@ pub const max_choices = 5
 // turn until the task is done.
 pub data Order { task: Task, towns: List<TownId> }
 
-// What a merchant chooses for a caravan. It ignores a report that's more than `trust_days` old.
-pub data Dispatch { purse: Coins, cargo: Cargo, orders: List<Order>, trust_days: Day? }
+pub type TripCount = Int where 1 <= it <= 100
+pub type MostTrips = Int where 2 <= it <= 100
+pub type RestDays = Int where 0 <= it <= 1000
 
-// That, and what the game adds to it.
+// A player sends this, and is shown it, just as it is.
+pub data Repeat { trips: MostTrips, rest_days: RestDays = 0, give_up_after: TripCount? = none }
+
+// How far a repeating caravan has got, as of the start of a trip.
+pub data Series {
+  repeat: Repeat,
+  first_purse: Coins,
+  trip: TripCount = 1,
+  last_return: Day? = none,
+  profit_so_far: Int = 0,
+  bad_trips: Size = 0,  // how many of the latest, in a row, made no profit
+} where trip <= repeat.trips
+
+// What a merchant chooses for a caravan. It ignores a report that's more than `trust_days` old.
+pub data Dispatch {
+  purse: Coins,
+  cargo: Cargo,
+  orders: List<Order>,
+  trust_days: Day?,
+  repeat: Repeat? = none,
+}
+
+// That, and what the game adds to it, for one trip.
 pub data Plan {
   owner: Text,
   number: Size,
@@ -34,7 +57,8 @@ pub data Plan {
   cargo: Cargo,
   orders: List<Order>,
   trust_days: Day?,
-} where cargo.sum() <= load
+  series: Series? = none,
+} where cargo.sum() <= load and purse <= (series?.first_purse else purse)
 
 pub type Asset = coins | good(GoodId)
 
@@ -48,6 +72,8 @@ pub spec fn Plan.took(self, owner: Str, asset: Asset) -> Int {
 }
 
 pub fn Plan.trusts(self, report: Report, today: Day) -> Bool {
+  // Otherwise a repeating caravan's own last sale could put it off a market for good.
+  if @series?.last_return is some(returned_on) and report.day <= returned_on { return false }
   today - report.day <= (@trust_days else return true)
 }
 

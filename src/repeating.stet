@@ -1,0 +1,36 @@
+// Whether a caravan that's back home goes out again, and with what.
+import ./calendar { Day }
+import ./caravan { Caravan }
+import ./orders { Plan, Series }
+
+pub type Ending = finished | gave_up
+
+fn bad_trips_after(series: Series, profit: Int) -> Size {
+  if profit > 0 { 0 } else { series.bad_trips + 1 }
+}
+
+// Why this trip is a repeating caravan's last. It's none for any other trip.
+pub fn ending(caravan: Caravan) -> Ending? {
+  series = try caravan.plan.series
+  if series.trip == series.repeat.trips { return :finished }
+  give_up_after = try series.repeat.give_up_after
+  if bad_trips_after(series, caravan.profit()) >= give_up_after { :gave_up } else { none }
+}
+
+pub fn next_plan(caravan: Caravan, today: Day) -> Plan? {
+  series = try caravan.plan.series
+  if ending(caravan) is not none { return none }
+  Plan {
+    ..caravan.plan,
+    leaves_on: today + 1 + series.repeat.rest_days,
+    purse: min(caravan.coins, series.first_purse),
+    cargo: caravan.hold,
+    series: Series {
+      ..series,
+      trip: series.trip + 1,
+      last_return: today,
+      profit_so_far: series.profit_so_far + caravan.profit(),
+      bad_trips: bad_trips_after(series, caravan.profit()),
+    },
+  }
+}
