@@ -718,6 +718,228 @@ test "an open game has no invitations, and ignores a code" with scenarios {
   })
 }
 
+// A --2-- B --4-- C, and a day lasts a second.
+const salt_coast = `
+  {
+    "title": "Salt Coast", "seconds_per_day": 1, "goods": ["salt"],
+    "towns": [
+      {"name": "A", "market": {"salt": {"stock": 50, "price": 10, "recovery": 10}}},
+      {"name": "B", "market": {"salt": {"stock": 10, "price": 30, "recovery": 1}}},
+      {"name": "C", "market": {"salt": {"stock": 50, "price": 10, "recovery": 10}}}
+    ],
+    "roads": [{"from": "A", "to": "B", "days": 2}, {"from": "B", "to": "C", "days": 4}]
+  }
+  `
+
+// B's stock never recovers.
+const dry_coast = salt_coast.replace(`"recovery": 1}`, `"recovery": 0}`)
+
+// `more` is any other fields, with a comma after each.
+fn salt_run(more: Str = "", home: Str = "A") -> Text {
+  run = `
+    {MORE "purse": 100, "orders": [
+      {"do": "buy", "good": "salt", "units": 5, "max_price": 20, "towns": ["HOME"]},
+      {"do": "sell", "good": "salt", "min_price": 25, "towns": ["B"]}
+    ]}
+    `
+  run.replace("MORE", more).replace("HOME", home)
+}
+
+fn repeated_run(repeat: Str) -> Text { salt_run(`"repeat": ` + "{repeat},") }
+
+// A merchant in a game whose days last a second.
+data Player { client: TestClient, game: Text, opened_at: Moment }
+
+// Opens a game, and settles in A.
+fn settle(client: TestClient, setup: Str = salt_coast) -> Player {
+  game = open_game(client, setup)
+  opened_at = time.parse(client.get(game).text_at("opened_at")) else panic("it's a time")
+  expect client.post("{game}/merchants", `{"home": "A"}`).status() == 201
+  Player { client, game, opened_at }
+}
+
+// The same, and then dispatches the salt run on day 0.
+fn start_repeating(client: TestClient, repeat: Str, setup: Str = salt_coast) -> Player {
+  player = settle(client, setup)
+  expect player.dispatch(repeated_run(repeat)).int_at("leaves_on") == 1
+  player
+}
+
+fn Player.rival(self, name: Str, home: Str) -> Player {
+  Player { ..self, client: merchant(name, @game, home) }
+}
+
+fn Player.dispatch(self, body: Str) -> Reply { @client.post("{@game}/caravans", body) }
+fn Player.home(self) -> Reply { until_answered(() => @client.get("{@game}/home")) }
+fn Player.trips(self) -> Reply { until_answered(() => @client.get("{@game}/trips?limit=100")) }
+
+fn Player.wait_for_day(self, wanted: Int) {
+  wait(@opened_at + 1s * wanted - Moment.from_ms(checkpoint().at))
+}
+
+fn Player.expect_at_home(self, coins: Int, salt: Int = 0) {
+  home = @home()
+  expect home.int_at("coins") == coins
+  expect home.json_at("warehouse") == if salt == 0 { `{}` } else { `{"salt":` + "{salt}}" }
+}
+
+fn entry_story(entry: json.Node) -> Text {
+  event = entry.at("event").text()
+  if entry.at("report_day").opt_int() is some(dated) { return "{event} by {dated}" }
+  units = entry.at("units").opt_int() else return event
+  "{event} {units} for {entry.at("coins").int()}"
+}
+
+// A line for each trip, earliest first.
+fn Player.story(self) -> List<Text> {
+  var lines = List<Text>()
+  reply = json.parse(@trips().body)
+  for trip in reply.at("trips").items() {
+    var line = "{trip.at("sent").at("leaves_on").int()} to {trip.at("returned_on").int()}"
+    for entry in trip.at("log").items() { line.add(", {entry_story(entry)}") }
+    if trip.at("ended").opt_text() is some(ended) { line.add(", {ended}") }
+    lines.insert(0, line)
+  }
+
+  lines
+}
+
+const three_good_trips: List<Text> = [
+  "1 to 5, bought 5 for 60, sold 5 for 135",
+  "6 to 10, bought 5 for 60, sold 5 for 135",
+  "11 to 15, bought 5 for 60, sold 5 for 135, finished",
+]
+
+test "a caravan repeats its trip, and isn't put off by its own last sale" with scenarios {
+  with_server(() => {
+    ann = settle(sign_up("ann"))
+    sent = ann.dispatch(repeated_run(`{"trips": 3}`))
+    expect sent.json_at("repeat") == `{"trips":3,"rest_days":0}` and sent.int_at("trip") == 1
+    expect not sent.contains("profit_so_far")
+
+    ann.wait_for_day(5)
+    home = ann.home()
+    expect home.int_at("coins") == 975 and home.int_at("profit") == 75
+    expect home.int_at("news.1.prices.salt.sell_at") == 24
+    shown = ["trip", "leaves_on", "purse", "profit_so_far"]
+    expect shown.map(field => home.int_at("caravans_out.0.{field}")) == [2, 6, 100, 75]
+
+    ann.wait_for_day(15)
+    ann.expect_at_home(1225)
+    expect ann.home().int_at("caravans_out.size") == 0 and ann.story() == three_good_trips
+    trips = ann.trips()
+    expect trips.json_at("trips.2.sent") == sent.body and trips.body.count("ended") == 1
+    for i in 0..3 {
+      expect trips.int_at("trips.{i}.sent.number") == 1
+      expect trips.int_at("trips.{i}.sent.trip") == 3 - i
+    }
+  })
+}
+
+test "a caravan repeats its trip through an outage" with scenarios {
+  with_server(() => {
+    ann = start_repeating(sign_up("ann"), `{"trips": 3}`)
+    ann.wait_for_day(4)
+    kill()
+    ann.wait_for_day(20)
+    start([])
+    ann.expect_at_home(1225)
+    expect ann.story() == three_good_trips
+  })
+}
+
+test "a repeating caravan keeps what it couldn't sell, and gives up unless it has finished"
+    with scenarios {
+  (repeat, ended) = each(
+    (`{"trips":9,"rest_days":0,"give_up_after":2}`, "gave_up"),
+    (`{"trips":3,"rest_days":0,"give_up_after":2}`, "finished"),
+  )
+
+  with_server(() => {
+    ann = start_repeating(sign_up("ann"), repeat, dry_coast)
+    ann.wait_for_day(10)
+    ann.expect_at_home(975)
+    home = ann.home()
+    expect home.int_at("profit") == 15 and home.json_at("caravans_out.0.repeat") == repeat
+    expect home.int_at("caravans_out.0.purse") == 40
+    expect home.json_at("caravans_out.0.cargo") == `{"salt":5}`
+    trips = ann.trips()
+    expect trips.int_at("trips.0.coins") == 40 and trips.json_at("trips.0.goods") == `{"salt":5}`
+
+    ann.wait_for_day(15)
+    ann.expect_at_home(982, salt: 8)
+    expect ann.home().int_at("profit") == -18
+    expect ann.story() == [
+      three_good_trips[0],
+      "6 to 10, bought 5 for 60, no_deal",
+      "11 to 15, bought 3 for 33, no_deal, {ended}",
+    ]
+  })
+}
+
+test "for ties, a repeating caravan was dispatched at the dawn when it returned" with scenarios {
+  with_server(() => {
+    ann = start_repeating(sign_up("ann"), `{"trips": 2}`)
+    (bob, cat) = (ann.rival("bob", "C"), ann.rival("cat", "A"))
+    ann.wait_for_day(3)
+    _ = bob.dispatch(salt_run(home: "C"))
+    ann.wait_for_day(5)
+    _ = cat.dispatch(salt_run())
+    ann.wait_for_day(10)
+    ann.expect_at_home(1015, salt: 5)
+    ann.wait_for_day(12)
+    expect ann.story()[1] == "6 to 10, bought 5 for 60, no_deal, finished"
+    expect cat.story() == ["6 to 6, bought 5 for 85, skipped by 3"]
+    expect bob.story() == ["4 to 12, bought 5 for 60, sold 5 for 135"]
+  })
+}
+
+test "a report from after its last return turns a repeating caravan away, once" with scenarios {
+  with_server(() => {
+    ann = start_repeating(sign_up("ann"), `{"trips": 3, "rest_days": 5}`)
+    cat = ann.rival("cat", "A")
+    ann.wait_for_day(4)
+    _ = cat.dispatch(salt_run(`"trust_days": 0,`))
+    ann.wait_for_day(21)
+    expect cat.story() == ["5 to 9, bought 5 for 60, sold 4 for 106"]
+    expect ann.story() == [
+      three_good_trips[0],
+      "11 to 11, bought 5 for 60, skipped by 7",
+      "17 to 21, bought 3 for 33, sold 5 for 135, finished",
+    ]
+
+    trips = ann.trips()
+    expect trips.int_at("trips.0.sent.purse") == 40
+    expect trips.json_at("trips.0.sent.cargo") == `{"salt":5}`
+    ann.expect_at_home(1117, salt: 3)
+  })
+}
+
+test "a repeat that's out of range is refused, and costs nothing" with scenarios {
+  with_server(() => {
+    ann = settle(sign_up("ann"))
+    for (repeat, field) in [
+      (`{}`, "trips"),
+      (`{"trips": 1}`, "trips"),
+      (`{"trips": 101}`, "trips"),
+      (`{"trips": 2, "rest_days": -1}`, "rest_days"),
+      (`{"trips": 2, "rest_days": 1001}`, "rest_days"),
+      (`{"trips": 2, "give_up_after": 0}`, "give_up_after"),
+      (`{"trips": 2, "give_up_after": 101}`, "give_up_after"),
+    ] {
+      refused = ann.dispatch(repeated_run(repeat))
+      expect refused.status() == 400 and refused.text_at("field") == "repeat.{field}"
+    }
+
+    ann.expect_at_home(1000)
+    largest = `{"trips":100,"rest_days":1000,"give_up_after":100}`
+    sent = ann.dispatch(repeated_run(largest))
+    expect sent.int_at("number") == 1 and sent.json_at("repeat") == largest
+    once = ann.dispatch(repeated_run("null"))
+    expect once.status() == 201 and not once.body.contains("repeat")
+  })
+}
+
 // In one world Ann buys up Hill's wool, and Bo's caravan finds it too dear. In the other she
 // doesn't. Then Bo and the host try every route, and have to be sent the same in both.
 test "nobody can tell what happened far away, even to their own caravan" with scenarios {

@@ -3,7 +3,9 @@ import json { Json }
 import ./atlas { Atlas, Name, TownId, find_good, find_town, max_goods }
 import ./calendar { Day }
 import ./market { Coins, Price, Units }
-import ./orders { Cargo, Dispatch, Load, Order, Purchase, Sale, Task, max_choices, max_orders }
+import ./orders {
+  Cargo, Dispatch, Load, Order, Purchase, Repeat, Sale, Task, max_choices, max_orders,
+}
 
 pub type Choices = List<Name> where 1 <= it.size <= max_choices
 
@@ -21,6 +23,7 @@ pub data NewCaravan is Json {
   cargo: Map<Text, Units> = Map(),
   trust_days: Day?,
   orders: NamedOrders,
+  repeat: Repeat?,
 }
 
 spec fn are_named(atlas: Atlas, towns: [TownId], names: [Name]) -> Bool {
@@ -55,7 +58,10 @@ spec fn is_loaded_as(atlas: Atlas, cargo: Cargo, named: Map<Text, Units>) -> Boo
 
 // Fails with 400 at a name that the game doesn't have.
 pub fn NewCaravan.resolve(self, atlas: Atlas) -> Dispatch {
-  claim if succeeds { result.purse == @purse and result.trust_days == @trust_days }
+  claim if succeeds {
+    result.purse == @purse and result.trust_days == @trust_days and result.repeat == @repeat
+  }
+
   claim if succeeds { is_loaded_as(atlas, result.cargo, @cargo) }
   claim if succeeds {
     result.orders.size == @orders.size
@@ -65,7 +71,7 @@ pub fn NewCaravan.resolve(self, atlas: Atlas) -> Dispatch {
   var cargo: Cargo = [0; max_goods], orders = List<Order>()
   for good, units in @cargo { cargo[find_good(atlas.goods, "cargo", good)] = units }
   for i, order in @orders { orders.push(order.resolve(atlas, "orders[{i}]")) }
-  Dispatch { purse: @purse, cargo, orders, trust_days: @trust_days }
+  Dispatch { purse: @purse, cargo, orders, trust_days: @trust_days, repeat: @repeat }
 }
 
 fn NamedOrder.resolve(self, atlas: Atlas, field: Str) -> Order {

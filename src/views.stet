@@ -6,8 +6,9 @@ import ./calendar { Calendar }
 import ./caravan { Entry }
 import ./game { Game, Home, Trip }
 import ./market { Deal, Quote }
-import ./orders { Plan }
+import ./orders { Plan, Repeat }
 import ./named_orders { NamedOrder, name_order }
+import ./repeating { Ending }
 
 data QuoteView { stock: Int, buy_at: Int?, sell_at: Int? }
 QuoteView is Json { writes_null = true }
@@ -25,6 +26,11 @@ pub data PlanView is Json {
   cargo: Map<Text, Int>,
   trust_days: Int?,
   orders: List<NamedOrder>,
+
+  // Only a repeating caravan has these, and the last only in `caravans_out`.
+  repeat: Repeat?,
+  trip: Int?,
+  profit_so_far: Int? = none,
 }
 
 pub data HomeView is Json {
@@ -57,7 +63,15 @@ pub fn plan_view(atlas: Atlas, plan: Plan) -> PlanView {
     cargo: goods_view(atlas, good => plan.cargo[good]),
     trust_days: plan.trust_days,
     orders: plan.orders.map(order => name_order(atlas, order)),
+    repeat: plan.series?.repeat,
+    trip: plan.series?.trip,
   }
+}
+
+fn caravan_out_view(atlas: Atlas, plan: Plan) -> PlanView {
+  view = plan_view(atlas, plan)
+  series = plan.series else return view
+  PlanView { ..view, profit_so_far: series.profit_so_far }
 }
 
 pub fn home_view(game: Game, player: Str, now: Moment) -> HomeView {
@@ -84,7 +98,7 @@ fn describe_home(atlas: Atlas, calendar: Calendar, home: Home) -> HomeView {
     coins: home.merchant.coins,
     profit: home.merchant.profit,
     warehouse: goods_view(atlas, good => home.merchant.warehouse[good]),
-    caravans_out: home.caravans_out.map(plan => plan_view(atlas, plan)),
+    caravans_out: home.caravans_out.map(plan => caravan_out_view(atlas, plan)),
     news: news.sorted_by(report => (report.days_old, report.town[..])),
   }
 }
@@ -125,6 +139,7 @@ pub data TripView is Json {
   profit: Int,
   goods: Map<Text, Int>,
   log: List<EntryView>,
+  ended: Ending?,
 }
 
 pub fn trip_view(atlas: Atlas, trip: Trip) -> TripView {
@@ -136,5 +151,6 @@ pub fn trip_view(atlas: Atlas, trip: Trip) -> TripView {
     profit: caravan.profit(),
     goods: goods_view(atlas, good => caravan.hold[good]),
     log: caravan.log.map(entry => entry_view(atlas, entry)),
+    ended: trip.ended,
   }
 }
