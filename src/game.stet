@@ -270,6 +270,27 @@ pub fn Game.dispatch(edit self, player: Str, wanted: Dispatch, now: Moment) -> P
   plan
 }
 
+// Ends a caravan's repeating, and returns how many trips it will have made in all.
+pub fn Game.stop(edit self, player: Str, number: Int, now: Moment) -> Int {
+  proved require not @is_behind(now)
+
+  today = @today(now)
+  edit merchant = @merchants.get(player) else fail not_playing()
+  out = @world.plans_of(player)
+  plan = out.first_where(it => it.number == number) else fail error.not_found()
+  series =
+    plan.series else fail error.conflict("that caravan doesn't repeat", code: "not_repeating")
+
+  if plan.leaves_on <= today {
+    merchant.stop_on_return(plan.number)
+    return series.trip
+  }
+
+  merchant.refund(plan.purse, plan.cargo)
+  @world.withdraw(plan)
+  series.trip - 1
+}
+
 pub fn Game.next_arrival_at(self) -> Moment? { @setup.calendar.dawn_of(try @world.next_arrival()) }
 
 // Whether an arrival is due that hasn't been run.
@@ -340,8 +361,9 @@ fn pay_owners(
 }
 
 fn end_trip(caravan: Caravan, edit owner: Merchant, edit world: World) -> Trip {
-  ended = repeating.ending(caravan)
-  next = repeating.next_plan(caravan, world.day)
+  is_stopped = owner.stopping.has(caravan.plan.number)
+  ended = repeating.ending(caravan, is_stopped)
+  next = repeating.next_plan(caravan, is_stopped, world.day)
   owner.unload(caravan, next)
   if next is some(plan) { world.dispatch(plan) }
   Trip { caravan, returned_on: world.day, position: owner.returned, ended }

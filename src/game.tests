@@ -1,5 +1,6 @@
 import server/saved_state
 import ./market { Units }
+import ./orders { Repeat }
 import ./state { State }
 import ./samples { hosted_by, salt_to_ford }
 
@@ -37,6 +38,34 @@ test "setting the clock back undoes nothing, and sends no caravan into the past"
   _ = game.run_arrivals(dawn(5))
   expect game.home_of("ann", dawn(1)).today == 5
     and game.dispatch("ann", salt_to_ford(), dawn(1)).leaves_on == 6
+}
+
+// Its trips leave on days 1, 6 and 11, and take four days.
+fn game_with_repeat() -> Game {
+  var game = game_with_ann()
+  _ = game.dispatch("ann", Dispatch { ..salt_to_ford(), repeat: Repeat { trips: 3 } }, dawn(0))
+  game
+}
+
+test "setting the clock back doesn't let a stop refund a caravan that has set out" {
+  var game = game_with_repeat()
+  _ = game.run_arrivals(dawn(6))
+  coins = game.merchants["ann"].coins
+  expect game.stop("ann", 1, dawn(0)) == 2 and game.merchants["ann"].coins == coins
+}
+
+test "a stopped caravan finishes its trip, even if it passes through home on the way" {
+  var game = game_with_ann(), twice = Dispatch { ..salt_to_ford(), repeat: Repeat { trips: 3 } }
+  twice.orders += salt_to_ford().orders
+  _ = game.dispatch("ann", twice, dawn(0))
+  today = dawn(each(1..9))
+  _ = game.run_arrivals(today)
+  var left_alone = copy game
+  expect game.stop("ann", 1, today) == 1
+
+  [trip] = game.run_arrivals(dawn(99)) else panic("it makes one trip")
+  expect trip.returned_on == 9 and trip.ended == :stopped and game.next_arrival_at() is none
+  expect trip.caravan.log == left_alone.run_arrivals(dawn(9))[0].caravan.log
 }
 
 type Slip = nothing | lost_caravan | paid_twice | gift

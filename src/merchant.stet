@@ -17,6 +17,11 @@ pub type Merchant {
   // The units of each good that were bought, less those that were sold, over all finished trips.
   pub readonly goods_gained: [Int; max_goods] = [0; max_goods],
   pub readonly repeated: Size = 0,  // the returns after which a caravan stayed out for another trip
+  pub readonly refunded: Size = 0,  // the caravans that were stopped before they set out
+
+  // The numbers of the caravans whose current trip is to be their last. The order waits for them
+  // here.
+  pub readonly stopping: Set<Size> = Set(),
 }
   // A merchant who could move would see a second market.
   claim every method { @home == old @home }
@@ -25,7 +30,7 @@ pub Merchant is store.Row
 
 pub fn Merchant.new(home: TownId, coins: Coins) -> Merchant { Merchant { home, coins } }
 
-pub fn Merchant.caravans_out(self) -> Int { @dispatched + @repeated - @returned }
+pub fn Merchant.caravans_out(self) -> Int { @dispatched + @repeated - @returned - @refunded }
 
 pub spec fn Merchant.has_at_home(self, asset: Asset) -> Int {
   match asset {
@@ -98,4 +103,16 @@ pub fn Merchant.unload(edit self, caravan: Caravan, next: Plan?) {
 
   @returned += 1
   if next is not none { @repeated += 1 }
+  @stopping.retain(number => number != caravan.plan.number)
+}
+
+pub fn Merchant.stop_on_return(edit self, number: Size) { @stopping.add(number) }
+
+// Takes back the coins and goods of a caravan that won't set out after all.
+pub fn Merchant.refund(edit self, purse: Coins, cargo: Cargo) {
+  claim (old self).has_paid(self, purse, cargo)
+
+  @coins += purse
+  for good, units in cargo { @warehouse[good] += units }
+  @refunded += 1
 }

@@ -43,6 +43,7 @@ data Walker {
   walked: Int = 0,  // in half days
   length: Int = 0,
   has_left: Bool = false,
+  is_stopped: Bool = false,
 }
 
 data Model {
@@ -222,6 +223,7 @@ fn Walker.is_back(self) -> Bool { @has_left and @length == 0 }
 
 fn Walker.reason_to_end(self) -> Ending? {
   repeat = try @sent.repeat
+  if @is_stopped { return :stopped }
   if @profits.size == repeat.trips { return :finished }
   n = try repeat.give_up_after
   if @profits.last_items(n).count(profit => profit <= 0) == n { :gave_up } else { none }
@@ -285,6 +287,22 @@ fn Model.dispatch(edit self, player: Int, sent: Dispatch) {
     from: home,
     to: home,
   })
+}
+
+type StopReply = last_trip(Int) | refused(status: Int)
+
+fn Model.stop(edit self, player: Int, number: Int) -> StopReply {
+  at = @walkers.find_where(it => it.player == player and it.number == number)
+    else return :refused(404)
+  if @walkers[at].sent.repeat is none { return :refused(409) }
+  if @walkers[at].has_left {
+    @walkers[at].is_stopped = true
+    return :last_trip(@walkers[at].profits.size + 1)
+  }
+
+  walker = @walkers.remove(at)
+  @unload(walker)
+  :last_trip(walker.profits.size)
 }
 
 // The player deletes their account, and a newcomer takes their place in the list.
@@ -382,6 +400,10 @@ fn as_requested(game: Game, now: Moment) -> Game {
   state.games.get("g") else panic("it was just added")
 }
 
+fn stop_reply(edit game: Game, player: Int, number: Int, now: Moment) -> StopReply {
+  :last_trip(game.stop("{player}", number, now) catch refusal { return :refused(refusal.status) })
+}
+
 fn expect_same_home(game: Game, model: Model, player: Int, now: Moment) {
   home = game.home_of("{player}", now)
   expect home.today == model.day and home.merchant.coins == model.coins[player]
@@ -394,6 +416,8 @@ fn expect_same_home(game: Game, model: Model, player: Int, now: Moment) {
     repeat: plan.series?.repeat,
   }) == own.map(walker => walker.sent)
 
+  stopped = own.filter(walker => walker.is_stopped)
+  expect home.merchant.stopping == Set.of(stopped.map(walker => Size(walker.number)))
   for i, plan in home.caravans_out {
     expect plan.number == own[i].number and plan.leaves_on == own[i].leaves_on
     series = plan.series else continue
@@ -428,6 +452,13 @@ test "a random game goes as the model says" (seed: u64) {
       sent = random_dispatch(edit rng, model.coins[player], model.warehouses[player])
       _ = game.dispatch("{player}", sent, Moment.from_seconds(model.day))
       model.dispatch(player, sent)
+    }
+
+    if rng.below(2) == 0 {
+      player = rng.below(player_count)
+      number = model.numbers_used[player] + 1 - rng.below(6)
+      reply = stop_reply(edit game, player, number, Moment.from_seconds(model.day))
+      expect reply == model.stop(player, number)
     }
 
     if rng.below(50) == 0 {
@@ -503,6 +534,11 @@ test "nobody can tell two games apart before news of the difference could reach 
     if day + 1 >= differs_from {
       _ = dispatch_reply(edit busy, player_count, random_dispatch(edit rng, 80, []), now)
     }
+
+    (stopper, number) = (rng.below(player_count), 1 + rng.below(3))
+    stops =
+      (stop_reply(edit plain, stopper, number, now), stop_reply(edit busy, stopper, number, now))
+    if unaware.has(stopper) { expect stops.0 == stops.1 }
 
     // The plain game needs days with no arrivals, for the busy one's to stand out against.
     if rng.below(3) > 0 { continue }

@@ -3,23 +3,24 @@ import ./calendar { Day }
 import ./caravan { Caravan }
 import ./orders { Plan, Series }
 
-pub type Ending = finished | gave_up
+pub type Ending = stopped | finished | gave_up
 
 fn bad_trips_after(series: Series, profit: Int) -> Size {
   if profit > 0 { 0 } else { series.bad_trips + 1 }
 }
 
 // Why this trip is a repeating caravan's last. It's none for any other trip.
-pub fn ending(caravan: Caravan) -> Ending? {
+pub fn ending(caravan: Caravan, is_stopped: Bool) -> Ending? {
   series = try caravan.plan.series
+  if is_stopped { return :stopped }
   if series.trip == series.repeat.trips { return :finished }
   give_up_after = try series.repeat.give_up_after
   if bad_trips_after(series, caravan.profit()) >= give_up_after { :gave_up } else { none }
 }
 
-pub fn next_plan(caravan: Caravan, today: Day) -> Plan? {
+pub fn next_plan(caravan: Caravan, is_stopped: Bool, today: Day) -> Plan? {
   series = try caravan.plan.series
-  if ending(caravan) is not none { return none }
+  if ending(caravan, is_stopped) is not none { return none }
   Plan {
     ..caravan.plan,
     leaves_on: today + 1 + series.repeat.rest_days,

@@ -163,6 +163,14 @@ pub fn World.disband(edit self, owner: Str) {
   @travelers.retain(traveler => traveler.caravan.plan.owner != owner)
 }
 
+// Takes out a caravan that's still waiting at home.
+pub fn World.withdraw(edit self, plan: Plan) {
+  require plan.leaves_on > @day
+
+  at = @travelers.find_where(it => it.caravan.plan == plan) else panic("it has been dispatched")
+  _ = @travelers.remove(at)
+}
+
 // The plans of the caravans that are out, which their owners knew when they sent them.
 pub fn World.plans_of(self, owner: Str) -> List<Plan> {
   claim identical(result, @plans().filter(plan => plan.owner == owner))
