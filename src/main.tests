@@ -815,7 +815,7 @@ test "a caravan repeats its trip, and isn't put off by its own last sale" with s
     ann = settle(sign_up("ann"))
     sent = ann.dispatch(repeated_run(`{"trips": 3}`))
     expect sent.json_at("repeat") == `{"trips":3,"rest_days":0}` and sent.int_at("trip") == 1
-    expect not sent.contains("profit_so_far")
+    expect not sent.contains("profit_so_far") and not sent.contains("stopping")
 
     ann.wait_for_day(5)
     home = ann.home()
@@ -940,18 +940,155 @@ test "a repeat that's out of range is refused, and costs nothing" with scenarios
   })
 }
 
+fn Player.stop(self, number: Int = 1) -> Reply {
+  @client.post("{@game}/caravans/{number}/stop", "")
+}
+
+test "a caravan that's stopped on the road finishes its trip, and tells nothing until then"
+    with scenarios {
+  with_server(() => {
+    client = sign_up("ann")
+    games = [salt_coast, dry_coast[..]].map(setup => start_repeating(client, `{"trips": 3}`, setup))
+    games[1].wait_for_day(9)
+    for ann in games {
+      for _ in 0..2 {
+        stopped = ann.stop()
+        expect stopped.status() == 200 and stopped.body == `{"last_trip":2}`
+      }
+
+      ann.expect_at_home(975)
+      home = ann.home()
+      shown = ["trip", "profit_so_far", "stopping"]
+      expect shown.map(field => home.json_at("caravans_out.0.{field}")) == ["2", "75", "true"]
+    }
+
+    games[1].wait_for_day(10)
+    games[0].expect_at_home(1150)
+    games[1].expect_at_home(1015, salt: 5)
+    for ann in games {
+      expect ann.trips().text_at("trips.0.ended") == "stopped" and ann.stop().status() == 404
+    }
+  })
+}
+
+const three_with_rests = `{"trips": 3, "rest_days": 3}`
+
+test "a caravan that's stopped while it rests is refunded at once" with scenarios {
+  with_server(() => {
+    ann = start_repeating(sign_up("ann"), three_with_rests)
+    ann.wait_for_day(5)
+    expect ann.home().int_at("caravans_out.0.leaves_on") == 9
+    ann.wait_for_day(8)
+    expect ann.stop().body == `{"last_trip":1}`
+    for _ in 0..2 {
+      ann.expect_at_home(1075)
+      expect ann.home().int_at("caravans_out.size") == 0 and ann.story() == three_good_trips[..1]
+      wait(30s)
+    }
+  })
+}
+
+test "a caravan that's stopped on the day that it leaves makes that trip" with scenarios {
+  with_server(() => {
+    ann = start_repeating(sign_up("ann"), three_with_rests)
+    ann.wait_for_day(9)
+    expect ann.stop().body == `{"last_trip":2}`
+    ann.wait_for_day(13)
+    ann.expect_at_home(1150)
+  })
+}
+
+test "a caravan that's stopped before its first trip frees its place, but not its number"
+    with scenarios {
+  with_server(() => {
+    ann = start_repeating(sign_up("ann"), three_with_rests)
+    expect ann.stop().body == `{"last_trip":0}` and ann.story().is_empty()
+    ann.expect_at_home(1000)
+    for number in 2..=6 { expect ann.dispatch(salt_run()).int_at("number") == number }
+  })
+}
+
+test "a resting caravan is one of five, and only its owner can stop it" with scenarios {
+  with_server(() => {
+    ann = start_repeating(sign_up("ann"), `{"trips": 3, "rest_days": 20}`)
+    (cat, stranger) = (ann.rival("cat", "A"), Player { ..ann, client: sign_up("dan") })
+    ann.wait_for_day(6)
+    visit_c = visit_b.replace("B", "C")
+    for i in 1..=4 {
+      sent = ann.dispatch(visit_c)
+      expect sent.status() == 201 and ann.home().json_at("caravans_out.{i}") == sent.body
+      expect not sent.body.contains("repeat") and not sent.body.contains("trip")
+    }
+
+    for (refused, status, code) in [
+      (ann.dispatch(visit_c), 409, "no_caravan"),
+      (ann.stop(2), 409, "not_repeating"),
+      (ann.stop(6), 404, "not_found"),
+      (ann.stop(-1), 404, "not_found"),
+      (cat.stop(1), 404, "not_found"),
+      (stranger.stop(1), 403, "not_joined"),
+      (stranger.stop(0), 403, "not_joined"),
+    ] {
+      expect refused.status() == status and refused.text_at("error") == code
+    }
+
+    expect ann.home().json_at("caravans_out.0.stopping") == "false"
+  })
+}
+
+// On day 3 Ann's caravans reach B, where one turns for home and the other goes on to C. So on day 5
+// only the first game has an arrival to save.
+test "while the disk is full, a stop gets the same reply wherever the caravan is" with scenarios {
+  was_stopped = each(false, true)
+  with_server(() => {
+    client = sign_up("ann")
+    buy = `
+      {"purse": 99, "repeat": {"trips": 2}, "orders": [
+        {"do": "buy", "good": "salt", "units": 1, "max_price": 30, "towns": ["B", "C"]},
+        {"do": "visit", "towns": ["A", "C"]}
+      ]}
+      `
+    games = ["30", "31"].map(price => settle(client, salt_coast.replace("30", price)))
+    for ann in games { _ = ann.dispatch(buy) }
+    games[1].wait_for_day(4)
+    if was_stopped {
+      for ann in games { _ = ann.stop() }
+    }
+
+    set_disk_fault(:full)
+    for today in 5..=10 {
+      games[1].wait_for_day(today)
+      expect games[0].stop().body == games[1].stop().body
+    }
+
+    expect games.all(ann => is_catching_up(ann.stop(9)))
+  })
+}
+
+// Trying the routes takes many minutes, and Bo's caravans mustn't get home meanwhile.
+const slow_road = salt_road.replace(`60, "starting_coins": 200`, `3600, "starting_coins": 300`)
+
+// Sends two caravans with the same orders, of which number 2 repeats.
+fn send_pair(player: TestClient, game: Str, body: Str) {
+  for sent in [Text(body), body.replace(`"purse"`, `"repeat": {"trips": 2}, "purse"`)] {
+    expect player.post("{game}/caravans", sent).status() == 201
+  }
+}
+
+fn try_to_stop(game: Str, players: [TestClient]) -> List<Int> {
+  players.map(player => player.post("{game}/caravans/2/stop", "").status())
+}
+
 // In one world Ann buys up Hill's wool, and Bo's caravan finds it too dear. In the other she
 // doesn't. Then Bo and the host try every route, and have to be sent the same in both.
 test "nobody can tell what happened far away, even to their own caravan" with scenarios {
   set_time_limit(5m)
   two_worlds.run(with_server, worlds => {
     host = sign_up("host")
-
-    // Trying the routes takes many minutes, and Bo's caravan mustn't get home meanwhile.
-    game = open_game(host, salt_road.replace(`"seconds_per_day": 60`, `"seconds_per_day": 3600`))
+    game = open_game(host, slow_road)
     (ann, bo) = (merchant("ann", game, "Hill"), merchant("bo", game, "Brine"))
     buy_wool = `{"purse": 99, "orders": [{"do": "buy", "good": "wool", "units": 9, "max_price": 6, "towns": ["Hill"]}]}`
-    _ = bo.post("{game}/caravans", buy_wool)
+    send_pair(bo, game, buy_wool)
     _ = worlds.secretly(
       owner: ann,
       outsiders: [bo, host, anonymous()],
@@ -959,6 +1096,7 @@ test "nobody can tell what happened far away, even to their own caravan" with sc
     )
 
     wait(6h + 1m, jumps: 10)
+    expect try_to_stop(game, [bo, host, anonymous()]) == [200, 403, 401]
   })
 }
 
@@ -969,20 +1107,20 @@ test "nobody can tell a distant market's prices, or which way their caravan has 
   set_time_limit(5m)
   two_worlds.run(with_server, worlds => {
     (host, bo) = (sign_up("host"), sign_up("bo"))
-    cheap = salt_road.replace(`"seconds_per_day": 60`, `"seconds_per_day": 3600`)
     opened = worlds.secretly_either(
       owner: host,
       outsiders: [bo, anonymous()],
-      () => host.post("/games", cheap),
-      () => host.post("/games", cheap.replace(`"price": 20`, `"price": 90`)),
+      () => host.post("/games", slow_road),
+      () => host.post("/games", slow_road.replace(`"price": 20`, `"price": 90`)),
     )
 
     game = "/games/{opened.text_at("id")}"
     _ = host.post("{game}/merchants", `{"home": "Ford"}`)
     _ = bo.post("{game}/merchants", `{"home": "Brine"}`)
     buy_salt = `{"purse": 99, "orders": [{"do": "buy", "good": "salt", "units": 2, "max_price": 40, "towns": ["Ford", "Hill"]}]}`
-    expect bo.post("{game}/caravans", buy_salt).status() == 201
+    send_pair(bo, game, buy_salt)
     wait(3h + 1m, jumps: 10)
+    expect try_to_stop(game, [bo, anonymous()]) == [200, 401]
   })
 }
 
@@ -991,17 +1129,17 @@ test "nobody can tell a distant market's prices, or which way their caravan has 
 test "nobody can tell that a rival has joined, or has met their caravan" with scenarios {
   set_time_limit(5m)
   two_worlds.run(with_server, worlds => {
-    slow = salt_road.replace(`"seconds_per_day": 60`, `"seconds_per_day": 3600`)
-    game = open_game(sign_up("host"), slow.replace(`"days": 2`, `"days": 9`))
+    game = open_game(sign_up("host"), slow_road.replace(`"days": 2`, `"days": 9`))
     (ann, bo) = (sign_up("ann"), merchant("bo", game, "Brine"))
     buy_salt = `{"purse": 99, "orders": [{"do": "buy", "good": "salt", "units": 2, "max_price": 40, "towns": ["Hill"]}]}`
-    _ = bo.post("{game}/caravans", buy_salt)
+    send_pair(bo, game, buy_salt)
     _ = worlds.secretly(owner: ann, outsiders: [bo, anonymous()], () => {
       _ = ann.post("{game}/merchants", `{"home": "Hill"}`)
       ann.post("{game}/caravans", `{"orders": [{"do": "visit", "towns": ["Brine"]}]}`)
     })
 
     wait(10h + 1m, jumps: 10)
+    expect try_to_stop(game, [bo, anonymous()]) == [200, 401]
   })
 }
 
@@ -1046,6 +1184,10 @@ fn set_up_customer(name: Str) -> Customer {
 
   wait(50s)
   _ = owner.post("{game}/caravans", salt_to_hill)
+  repeat = `"repeat": {"trips": 100, "rest_days": 1, "give_up_after": 100}, "purse"`
+  number = owner.post("{game}/caravans", salt_to_hill.replace(`"purse"`, repeat)).int_at("number")
+  wait(10s)
+  expect owner.post("{game}/caravans/{number}/stop", "").status() == 200
   invited = open_game(owner, with_invitations(3).replace("Three towns", name))
   expect join_with(owner, invited, unused_codes(owner, invited)[0]).status() == 201
   Customer { people: [owner], leavers: [(spare, spare.new_request("POST", "/logout", ""))] }

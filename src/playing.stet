@@ -15,6 +15,7 @@ pub fn add_routes(edit router: http.Router<Text>) {
   router.write("POST /games/:id/merchants", join)
   router.read("GET /games/:id/home", show_home)
   router.write("POST /games/:id/caravans", dispatch)
+  router.write("POST /games/:id/caravans/:number/stop", stop)
   router.read("GET /games/:id/trips", list_trips)
   router.background(
     () => jobs.when_due(
@@ -53,6 +54,13 @@ fn dispatch(caller: SignedIn<Text>, request: Request, id: Str, new: NewCaravan) 
   database.write(request, caller, (state, tx) => {
     state.catch_up(id, tx.now)
     Created(replies.dispatch(edit state, id, tx.user_id, new, tx.now)).respond()
+  })
+}
+
+fn stop(caller: SignedIn<Text>, request: Request, id: Str, number: Int) -> Response {
+  database.write(request, caller, (state, tx) => {
+    state.catch_up(id, tx.now)
+    http.json_of(200, replies.stop(edit state, id, tx.user_id, number, tx.now))
   })
 }
 

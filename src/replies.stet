@@ -43,6 +43,17 @@ pub fn dispatch(edit state: State, id: Str, player: Str, new: NewCaravan, now: M
   view
 }
 
+pub data StopView is Json { last_trip: Int }
+
+pub fn stop(edit state: State, id: Str, player: Str, number: Int, now: Moment) -> StopView {
+  proved require state.has_caught_up(id, now)
+
+  var game = error.found(state.games.get(id))
+  last_trip = game.stop(player, number, now)
+  state.games.put(id, game)
+  StopView { last_trip }
+}
+
 pub type PageSize = Int where 1 <= it <= 100
 
 pub data TripsView { trips: List<TripView>, next: Text? }

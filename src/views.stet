@@ -6,6 +6,7 @@ import ./calendar { Calendar }
 import ./caravan { Entry }
 import ./game { Game, Home, Trip }
 import ./market { Deal, Quote }
+import ./merchant { Merchant }
 import ./orders { Plan, Repeat }
 import ./named_orders { NamedOrder, name_order }
 import ./repeating { Ending }
@@ -27,9 +28,10 @@ pub data PlanView is Json {
   trust_days: Int?,
   orders: List<NamedOrder>,
 
-  // Only a repeating caravan has these, and the last only in `caravans_out`.
+  // Only a repeating caravan has these, and the last two only in `caravans_out`.
   repeat: Repeat?,
   trip: Int?,
+  stopping: Bool? = none,
   profit_so_far: Int? = none,
 }
 
@@ -68,10 +70,14 @@ pub fn plan_view(atlas: Atlas, plan: Plan) -> PlanView {
   }
 }
 
-fn caravan_out_view(atlas: Atlas, plan: Plan) -> PlanView {
+fn caravan_out_view(atlas: Atlas, plan: Plan, owner: Merchant) -> PlanView {
   view = plan_view(atlas, plan)
   series = plan.series else return view
-  PlanView { ..view, profit_so_far: series.profit_so_far }
+  PlanView {
+    ..view,
+    stopping: owner.stopping.has(plan.number),
+    profit_so_far: series.profit_so_far,
+  }
 }
 
 pub fn home_view(game: Game, player: Str, now: Moment) -> HomeView {
@@ -98,7 +104,7 @@ fn describe_home(atlas: Atlas, calendar: Calendar, home: Home) -> HomeView {
     coins: home.merchant.coins,
     profit: home.merchant.profit,
     warehouse: goods_view(atlas, good => home.merchant.warehouse[good]),
-    caravans_out: home.caravans_out.map(plan => caravan_out_view(atlas, plan)),
+    caravans_out: home.caravans_out.map(plan => caravan_out_view(atlas, plan, home.merchant)),
     news: news.sorted_by(report => (report.days_old, report.town[..])),
   }
 }
