@@ -1036,6 +1036,71 @@ test "a resting caravan is one of five, and only its owner can stop it" with sce
   })
 }
 
+// In the game Salt Road, a trip takes no time, and buys 2 salt. The first three cost 21, 23 and 25.
+fn salt_at_home_with(repeat: Str) -> Text {
+  salt_at_home.replace(`"purse": 50`, `"purse": 100, "repeat": ` + repeat)
+}
+
+test "whatever fails, each trip of a repeating caravan is paid and logged once" with scenarios {
+  set_time_limit(5m)
+  with_server(() => {
+    game = open_game(sign_up("host"))
+    ann = merchant("ann", game, "Brine")
+    _ = ann.post("{game}/caravans", salt_at_home_with(`{"trips": 3}`))
+    simulate(() => wait(2m + 1s))
+    wait(3m)
+    home = ann.get("{game}/home")
+    expect home.int_at("coins") == 200 - 69 and home.json_at("warehouse") == `{"salt":6}`
+    trips = ann.get("{game}/trips")
+    expect trips.int_at("trips.size") == 3
+    expect [2, 1, 0].map(i => trips.int_at("trips.{i}.profit")) == [-21, -23, -25]
+  })
+}
+
+test "whatever fails, a stop refunds once" with scenarios {
+  set_time_limit(5m)
+  with_server(() => {
+    game = open_game(sign_up("host"))
+    ann = merchant("ann", game, "Brine")
+    _ = ann.post("{game}/caravans", salt_at_home_with(`{"trips": 3, "rest_days": 1000}`))
+    wait(61s)
+    once = ann.with_header("idempotency-key", "k")
+    first = simulate(() => once.post("{game}/caravans/1/stop", ""))
+
+    if first.end is :status(200) { expect ann.get("{game}/home").int_at("coins") == 200 - 21 }
+    expect once.post("{game}/caravans/1/stop", "").body == `{"last_trip":1}`
+    expect ann.post("{game}/caravans/1/stop", "").status() == 404
+    home = ann.get("{game}/home")
+    expect home.int_at("coins") == 200 - 21 and home.json_at("warehouse") == `{"salt":2}`
+  })
+}
+
+test "of several stops at the same time, one refunds the caravan" with scenarios {
+  with_server(() => {
+    ann = start_repeating(sign_up("ann"), `{"trips": 3, "rest_days": 1000}`)
+    ann.wait_for_day(5)
+    statuses = simulate(only: [], () => tasks.map_index(3, _ => ann.stop().status()))
+    expect statuses.sorted() == [200, 404, 404]
+    ann.expect_at_home(1075)
+  })
+}
+
+// The caravan is back on day 5, and leaves again on day 6. The disk is slow, so the job is too.
+test "a stop that races a dawn says how many trips are made" with scenarios {
+  (dawn, early) = (each(5, 6), each(0ms, 10ms, 50ms))
+  with_server(() => {
+    ann = start_repeating(sign_up("ann"), `{"trips": 3}`)
+    ann.wait_for_day(dawn - 1)
+    set_disk_fault(:slow(20ms))
+    wait(1s - early)
+    replies = tasks.map_index(2, _ => ann.stop()).filter(reply => reply.status() != 404)
+    ann.wait_for_day(20)
+    made = ann.story().size
+    expect not replies.is_empty() and replies.all(reply => reply.int_at("last_trip") == made)
+    ann.expect_at_home(1000 + 75 * made)
+  })
+}
+
 // On day 3 Ann's caravans reach B, where one turns for home and the other goes on to C. So on day 5
 // only the first game has an arrival to save.
 test "while the disk is full, a stop gets the same reply wherever the caravan is" with scenarios {
