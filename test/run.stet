@@ -9,15 +9,18 @@ import tasks
 import unix
 import web
 import ./harness {
-  Home, Sent, caravans_each, open_largest_game, sign_in, start, tour, town_count, unused_codes,
-  wait_for_caravans,
+  Home, Repeat, Sent, caravans_each, open_largest_game, sign_in, start, tour, town_count,
+  unused_codes, wait_for_caravans,
 }
+
+// Each player's caravans with these numbers repeat, and are stopped on their first trip.
+const repeating = [4, 5]
 
 // A server that had no invitations wrote these. Ann hosts one game there, with the towns A to C.
 const old_data = embed "before_invitations/"
 const old_game = "9ebda43ee2b53dcd63ed1aaceec46848"
 
-data Trip is Json { profit: Int }
+data Trip is Json { profit: Int, ended: Text? }
 data Trips is Json { trips: List<Trip> }
 
 fn join_old_game(ann: web.Client) {
@@ -37,7 +40,17 @@ fn main() {
   (id, players) = open_largest_game(host)
   for i, player in players {
     for caravan in 0..caravans_each {
-      _ = player.post_json<Sent>("/games/{id}/caravans", json.encode(tour(i, caravan)))
+      var sent = tour(i, caravan)
+      if repeating.has(caravan + 1) { sent.repeat = Repeat { trips: 100 } }
+      _ = player.post_json<Sent>("/games/{id}/caravans", json.encode(sent))
+    }
+  }
+
+  _ = tasks.sleep(1s)
+  for player in players {
+    for number in repeating {
+      stopped = player.request("/games/{id}/caravans/{number}/stop", web.Request { method: "POST" })
+      if stopped.json().at("last_trip").int() != 1 { panic("a stop has the wrong count") }
     }
   }
 
@@ -51,6 +64,7 @@ fn main() {
     home = wait_for_caravans(player, id)
     trips = player.get_json<Trips>("/games/{id}/trips?limit=100").trips
     if trips.size != caravans_each { panic("a trip is lost") }
+    if trips.count(trip => trip.ended == "stopped") != repeating.size { panic("a stop is lost") }
     if home.profit != trips.sum(trip => trip.profit) { panic("the profit doesn't add up") }
     if home.coins != 1_000_000_000 + home.profit { panic("the coins don't add up") }
     if home.news.size != town_count { panic("some news is lost") }
