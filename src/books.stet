@@ -102,6 +102,20 @@ pub fn Game.takes_only_from(self, spender: Str, before: Game) -> Bool {
   })
 }
 
+// Whether each caravan that had been stopped `before` is gone, or is still stopped on the same
+// trip, and none that was gone has come out again.
+pub fn Game.keeps_stops(self, before: Game) -> Bool {
+  before.merchants.all((player, was) => {
+    now = @merchants.get(player) else return true
+    were_out = before.world.plans_of(player)
+    @world.plans_of(player).all(plan => {
+      if plan.number > was.dispatched { return true }
+      earlier = were_out.first_where(it => it.number == plan.number) else return false
+      not was.stopping.has(plan.number) or (now.stopping.has(plan.number) and plan == earlier)
+    })
+  })
+}
+
 // Whether one code has been used up for each newcomer since `before`, and none has been added.
 pub fn Game.invitations_balance(self, before: Game) -> Bool {
   were_unused = before.invitations else return @invitations is none

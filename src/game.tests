@@ -135,6 +135,35 @@ test "a game that's older than the count of goods goes on" {
   expect game.run_arrivals(dawn(9)).size == 1 and rule_broken_by(was, game) is none
 }
 
+type Relapse = nothing | trip_ends | stop_forgotten | next_trip | back_from_the_end
+
+test "a caravan that's stopped never sets out again" {
+  var running = game_with_repeat()
+  _ = running.run_arrivals(dawn(1))
+  var was = copy running
+  _ = was.stop("ann", 1, dawn(1))
+  var game = copy was
+  relapse = each(Relapse.all)
+  match relapse {
+    :nothing => {}
+    :trip_ends => _ = game.run_arrivals(dawn(5))
+    :stop_forgotten => game = running
+    :next_trip => {
+      game = running
+      _ = game.run_arrivals(dawn(6))
+      _ = game.stop("ann", 1, dawn(6))
+    }
+    :back_from_the_end => _ = was.run_arrivals(dawn(5))
+  }
+
+  expect rule_broken_by(was, game)
+    == if relapse is :nothing | :trip_ends {
+      none
+    } else {
+      "a caravan that's stopped never sets out again"
+    }
+}
+
 type Admission = invited | uninvited | two_on_one | code_lost | code_back | swapped | thrown_open
 
 test "an invitation admits one merchant, once" {

@@ -156,6 +156,13 @@ pub State is saved_state.Stored {
     kept_spends_own = tx.keeps_rule("only a merchant spends their own coins and goods", spends_own)
     proved require kept_spends_own
 
+    stops_kept = games.all_changes(before.games, (_, was, now) => match (was, now) {
+      (some(earlier), some(game)) => game.keeps_stops(earlier)
+      else => true
+    })
+
+    tx.guard_rule("a caravan that's stopped never sets out again", stops_kept)
+
     invited = games.all_changes(before.games, (_, was, now) => match (was, now) {
       (some(earlier), some(game)) => game.invitations_balance(earlier)
       else => true
