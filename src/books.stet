@@ -17,6 +17,16 @@ spec fn Game.is_balanced(self) -> Bool {
     }
 }
 
+proof fn others_keep_their_shares(plans: [Plan], leaver: Str) {
+  claim every player: Text {
+    every asset: Asset {
+      player == leaver
+        or plans.filter(plan => plan.owner != leaver).sum(plan => plan.took(player, asset))
+          == plans.sum(plan => plan.took(player, asset))
+    }
+  }
+}
+
 // Whether what each merchant has gained since `was` is just what these trips' logs say.
 spec fn Game.has_gained_by(self, was: Game, trips: [Trip]) -> Bool {
   every player, merchant in @merchants {
@@ -28,26 +38,43 @@ spec fn Game.has_gained_by(self, was: Game, trips: [Trip]) -> Bool {
   }
 }
 
-// Whether each caravan has been unloaded once, for its owner, and nothing else has changed.
+// Whether each caravan has been unloaded once, for its owner, but for what it has taken out again,
+// and nothing else has changed.
 spec fn have_been_paid(
   merchants: Map<Text, Merchant>,
   was: Map<Text, Merchant>,
   caravans: [Caravan],
+  out: [Plan],
+  were_out: [Plan],
 ) -> Bool {
   (every player, _ in was { merchants.has(player) }) and every player, merchant in merchants {
     was.get(player) is some(earlier)
       and merchant.home == earlier.home
       and merchant.coins >= earlier.coins
       and (every good in 0..max_goods { merchant.warehouse[good] >= earlier.warehouse[good] })
-      and (identical(merchant, earlier) or caravans.any(caravan => caravan.plan.owner == player))
+      and (caravans.any(caravan => caravan.plan.owner == player)
+        or (identical(merchant, earlier)
+          and identical(
+            out.filter(plan => plan.owner == player),
+            were_out.filter(plan => plan.owner == player),
+          )))
       and every asset: Asset {
         gain = caravans.sum(caravan => caravan.has_gained(player, asset))
         merchant.has_gained(asset) == earlier.has_gained(asset) + gain
-          and merchant.has_at_home(asset)
+          and merchant.has_at_home(asset) + out.sum(plan => plan.took(player, asset))
             == earlier.has_at_home(asset)
+              + were_out.sum(plan => plan.took(player, asset))
               + caravans.sum(caravan => caravan.plan.took(player, asset))
               + gain
       }
+  }
+}
+
+// Whether each trip that's `out` was already, or is the next for a caravan that's back.
+spec fn are_old_or_repeated(out: [Plan], were_out: [Plan], back: [Caravan]) -> Bool {
+  every plan in out {
+    (any was in were_out { identical(plan, was) })
+      or any caravan in back { plan.follows(caravan.plan) }
   }
 }
 

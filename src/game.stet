@@ -143,6 +143,7 @@ pub fn Game.remove_player(edit self, player: Str, now: Moment) {
 
   // Meetings on the road are usually left until the next arrival, when these caravans will be gone.
   @world.travel_until(@setup.calendar.day_at(now))
+  proof others_keep_their_shares(@world.plans(), player)
   @world.disband(player)
   @merchants.retain((id, _) => id != player)
   prove every plan in @world.plans() {
@@ -184,6 +185,8 @@ pub spec fn Game.home_town(self, player: Str) -> TownId? { @merchants.get(player
 // All that a player may know.
 pub data Home { today: Day, merchant: Merchant, caravans_out: List<Plan>, news: News }
 
+fn by_number(plans: [Plan]) -> List<Plan> { plans.sorted_by(plan => plan.number) }
+
 pub fn Game.home_of(self, player: Str, now: Moment) -> Home {
   proved require not @is_behind(now)
 
@@ -202,7 +205,7 @@ pub fn Game.home_of(self, player: Str, now: Moment) -> Home {
   Home {
     today,
     merchant,
-    caravans_out: @world.plans_of(player).sorted_by(plan => plan.number),
+    caravans_out: by_number(@world.plans_of(player)),
     news: @world.news_in(merchant.home, today),
   }
 }
@@ -346,12 +349,22 @@ fn pay_owners(
     identical(trip.caravan, back_home[i]) and trip.returned_on == world.day
   }
 
-  claim have_been_paid(merchants, old merchants, back_home)
+  claim have_been_paid(merchants, old merchants, back_home, world.plans(), (old world).plans())
     and merchants.size == (old merchants).size
+  claim are_old_or_repeated(world.plans(), (old world).plans(), back_home)
+  claim world.differs_only_in_caravans(old world)
 
   var trips = List<Trip>()
   for at, caravan in back_home {
-    invariant have_been_paid(merchants, old merchants, back_home[..at])
+    invariant have_been_paid(
+      merchants,
+      old merchants,
+      back_home[..at],
+      world.plans(),
+      (old world).plans(),
+    )
+    invariant are_old_or_repeated(world.plans(), (old world).plans(), back_home)
+    invariant world.differs_only_in_caravans(old world)
 
     edit merchant = merchants[caravan.plan.owner]
     trips.push(end_trip(caravan, edit merchant, edit world))
@@ -361,6 +374,33 @@ fn pay_owners(
 }
 
 fn end_trip(caravan: Caravan, edit owner: Merchant, edit world: World) -> Trip {
+  claim identical(result.caravan, caravan) and result.returned_on == world.day
+  claim world.differs_only_in_caravans(old world) and owner.home == old owner.home
+
+  // It takes nothing from home, and pays in all that it doesn't take out again.
+  claim owner.coins >= old owner.coins
+  claim every good in 0..max_goods { owner.warehouse[good] >= (old owner.warehouse)[good] }
+  claim every asset: Asset {
+    player = caravan.plan.owner
+    gain = caravan.has_gained(player, asset)
+    owner.has_gained(asset) == (old owner).has_gained(asset) + gain
+      and owner.has_at_home(asset) + world.plans().sum(plan => plan.took(player, asset))
+        == (old owner).has_at_home(asset)
+          + (old world).plans().sum(plan => plan.took(player, asset))
+          + caravan.plan.took(player, asset)
+          + gain
+  }
+
+  // It goes out again just if it repeats and hasn't ended, and never once it's been stopped.
+  claim if caravan.plan.series is none or result.ended is not none {
+    identical(world.plans(), (old world).plans())
+  } else {
+    world.plans().last() is some(next)
+      and identical(world.plans(), (old world).plans() + [next])
+      and next.follows(caravan.plan)
+      and not (old owner.stopping).has(next.number)
+  }
+
   is_stopped = owner.stopping.has(caravan.plan.number)
   ended = repeating.ending(caravan, is_stopped)
   next = repeating.next_plan(caravan, is_stopped, world.day)

@@ -21,7 +21,7 @@ pub type Merchant {
 
   // The numbers of the caravans whose current trip is to be their last. The order waits for them
   // here.
-  pub readonly stopping: Set<Size> = Set(),
+  pub readonly stopping: List<Size> = [],
 }
   // A merchant who could move would see a second market.
   claim every method { @home == old @home }
@@ -79,6 +79,7 @@ pub fn Merchant.outfit(edit self, purse: Coins, cargo: Cargo) {
 
 // Takes in all that a caravan has brought home, but for what it keeps for its `next` trip.
 pub fn Merchant.unload(edit self, caravan: Caravan, next: Plan?) {
+  proved require if next is some(plan) { plan.owner == caravan.plan.owner }
   claim @coins == old @coins + caravan.coins - (next?.purse else 0)
   claim @profit == old @profit + caravan.coins - caravan.plan.purse
   claim every good in 0..max_goods {
@@ -106,7 +107,7 @@ pub fn Merchant.unload(edit self, caravan: Caravan, next: Plan?) {
   @stopping.retain(number => number != caravan.plan.number)
 }
 
-pub fn Merchant.stop_on_return(edit self, number: Size) { @stopping.add(number) }
+pub fn Merchant.stop_on_return(edit self, number: Size) { @stopping.push_unique(number) }
 
 // Takes back the coins and goods of a caravan that won't set out after all.
 pub fn Merchant.refund(edit self, purse: Coins, cargo: Cargo) {

@@ -417,7 +417,7 @@ fn expect_same_home(game: Game, model: Model, player: Int, now: Moment) {
   }) == own.map(walker => walker.sent)
 
   stopped = own.filter(walker => walker.is_stopped)
-  expect home.merchant.stopping == Set.of(stopped.map(walker => Size(walker.number)))
+  expect home.merchant.stopping.sorted() == stopped.map(walker => Size(walker.number))
   for i, plan in home.caravans_out {
     expect plan.number == own[i].number and plan.leaves_on == own[i].leaves_on
     series = plan.series else continue

@@ -71,6 +71,23 @@ pub spec fn Plan.took(self, owner: Str, asset: Asset) -> Int {
   }
 }
 
+// Whether this is the same caravan's next trip, on the same terms and within their limits.
+pub spec fn Plan.follows(self, last: Plan) -> Bool {
+  @series is some(series)
+    and last.series is some(earlier)
+    and series.repeat == earlier.repeat
+    and series.first_purse == earlier.first_purse
+    and series.trip == earlier.trip + 1
+    and series.trip <= earlier.repeat.trips
+    and @purse <= earlier.first_purse
+    and @owner == last.owner
+    and @number == last.number
+    and @home == last.home
+    and @load == last.load
+    and @orders == last.orders
+    and @trust_days == last.trust_days
+}
+
 pub fn Plan.trusts(self, report: Report, today: Day) -> Bool {
   // Otherwise a repeating caravan's own last sale could put it off a market for good.
   if @series?.last_return is some(returned_on) and report.day <= returned_on { return false }

@@ -19,6 +19,13 @@ pub fn ending(caravan: Caravan, is_stopped: Bool) -> Ending? {
 }
 
 pub fn next_plan(caravan: Caravan, is_stopped: Bool, today: Day) -> Plan? {
+  claim if result is some(next) {
+    not is_stopped
+      and next.follows(caravan.plan)
+      and next.purse <= caravan.coins
+      and next.cargo == caravan.hold
+  }
+
   series = try caravan.plan.series
   if ending(caravan, is_stopped) is not none { return none }
   Plan {

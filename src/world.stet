@@ -166,6 +166,8 @@ pub fn World.disband(edit self, owner: Str) {
 // Takes out a caravan that's still waiting at home.
 pub fn World.withdraw(edit self, plan: Plan) {
   require plan.leaves_on > @day
+  claim @differs_only_in_caravans(old self)
+  claim is_without(@plans(), (old self).plans(), plan)
 
   at = @travelers.find_where(it => it.caravan.plan == plan) else panic("it has been dispatched")
   _ = @travelers.remove(at)

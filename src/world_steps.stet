@@ -151,6 +151,10 @@ pub spec fn World.has_same_town(self, id: TownId, other: World) -> Bool {
   identical(@towns.get(id), other.towns.get(id))
 }
 
+pub spec fn World.differs_only_in_caravans(self, other: World) -> Bool {
+  identical(@atlas, other.atlas) and @day == other.day and identical(@towns, other.towns)
+}
+
 spec fn plans_in(travelers: [Traveler]) -> [Plan] {
   travelers.map(traveler => traveler.caravan.plan)
 }
@@ -180,6 +184,13 @@ pub spec fn are_split(were_out: [Plan], still_out: [Plan], back: [Caravan]) -> B
             + back.sum(caravan => caravan.plan.took(owner, asset))
       }
     }
+}
+
+// Whether the caravans that were out are just those that still are, and the one that's `gone`.
+pub spec fn is_without(still_out: [Plan], were_out: [Plan], gone: Plan) -> Bool {
+  any at, plan in were_out {
+    identical(plan, gone) and identical(still_out, were_out[..at] + were_out[at + 1..])
+  }
 }
 
 // Whether the leg is along one of the host's roads and takes its days, or else ends the trip at
