@@ -11,7 +11,7 @@ import ./merchant { Merchant }
 import ./news { News }
 import ./orders { Asset, Dispatch, Load, Plan, Series }
 import ./repeating { Ending }
-import ./world { World }
+import ./world { World, is_without }
 
 const max_merchants = 40
 const max_caravans_out = 5  // for each merchant
@@ -54,6 +54,14 @@ pub type Game {
   // Only a merchant's own dispatch, or their leaving, takes anything from them.
   claim every method except [dispatch, remove_player] {
     every player, _ in old @merchants { @has_kept(player, old self) }
+  }
+
+  // Without a dispatch, a trip only follows one of the same caravan's, on the same terms.
+  // `run_arrivals` takes several such steps.
+  claim every method except [dispatch, run_arrivals] {
+    every plan in @world.plans() {
+      any was in (old @world).plans() { identical(plan, was) or plan.follows(was) }
+    }
   }
 
 pub Game is store.Row
@@ -234,6 +242,11 @@ pub fn Game.dispatch(edit self, player: Str, wanted: Dispatch, now: Moment) -> P
       and result.leaves_on == max(@setup.calendar.day_at(now), @world.day) + 1
   }
 
+  claim if succeeds { result.series?.repeat == wanted.repeat }
+  claim if succeeds and result.series is some(series) {
+    series.trip == 1 and series.first_purse == wanted.purse
+  }
+
   // That caravan sets out, and its owner pays just what it carries.
   claim if succeeds { @world.has_added(old @world, result) }
   claim if succeeds {
@@ -273,9 +286,40 @@ pub fn Game.dispatch(edit self, player: Str, wanted: Dispatch, now: Moment) -> P
   plan
 }
 
+spec fn Game.plan_numbered(self, player: Str, number: Int) -> Plan? {
+  @world.plans().filter(plan => plan.owner == player).first_where(plan => plan.number == number)
+}
+
 // Ends a caravan's repeating, and returns how many trips it will have made in all.
 pub fn Game.stop(edit self, player: Str, number: Int, now: Moment) -> Int {
   proved require not @is_behind(now)
+
+  claim succeeds
+    == ((old @merchants).has(player)
+      and (old self).plan_numbered(player, number)?.series is not none)
+  claim if fails { identical(self, old self) }
+
+  // If it has set out, nothing changes but the order that waits for it. If not, it's gone, and its
+  // owner has just what it carried.
+  claim if succeeds
+      and (old self).plan_numbered(player, number) is some(sent)
+      and sent.series is some(it) {
+    (owner, was) = (@merchants[player], (old @merchants)[player])
+    if sent.leaves_on <= max(@setup.calendar.day_at(now), @world.day) {
+      result == it.trip
+        and identical(@world, old @world)
+        and owner.stopping.has(sent.number)
+        and every asset: Asset { owner.has_at_home(asset) == was.has_at_home(asset) }
+    } else {
+      result == it.trip - 1
+        and is_without(@world.plans(), (old @world).plans(), sent)
+        and was.has_paid(owner, sent.purse, sent.cargo)
+    }
+  }
+
+  claim every other: Text {
+    other == player or identical(@merchants.get(other), (old @merchants).get(other))
+  }
 
   today = @today(now)
   edit merchant = @merchants.get(player) else fail not_playing()

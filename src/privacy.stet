@@ -89,6 +89,26 @@ pub fn dispatching_tells_nothing(
   proof_only(if differ_far_away(game, other, player, town, now) { identical(before, after) })
 }
 
+pub fn stopping_tells_nothing(
+  edit state: State,
+  edit twin: State,
+  id: Str,
+  other: Game,
+  player: Str,
+  town: TownId,
+  number: Int,
+  now: Moment,
+) -> ProofOnly<Bool> fails nothing {
+  proved require state.has_caught_up(id, now) and not other.is_behind(now)
+  claim result
+
+  game = state.games.get(id) else return proof_only(true)
+  twin.games.put(id, other)
+  before = outcome(() => replies.stop(edit state, id, player, number, now))
+  after = outcome(() => replies.stop(edit twin, id, player, number, now))
+  proof_only(if differ_far_away(game, other, player, town, now) { identical(before, after) })
+}
+
 // The newcomer learns only of the town that they settle in, their own quota and their own code.
 pub fn joining_tells_nothing(
   edit state: State,

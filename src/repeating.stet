@@ -11,6 +11,18 @@ fn bad_trips_after(series: Series, profit: Int) -> Size {
 
 // Why this trip is a repeating caravan's last. It's none for any other trip.
 pub fn ending(caravan: Caravan, is_stopped: Bool) -> Ending? {
+  claim if caravan.plan.series is some(it) {
+    has_finished = it.trip == it.repeat.trips
+    gives_up = caravan.coins <= caravan.plan.purse
+      and it.repeat.give_up_after is some(n)
+      and it.bad_trips + 1 >= n
+    (result == :stopped) == is_stopped
+      and (result == :finished) == (has_finished and not is_stopped)
+      and (result is none) == not (is_stopped or has_finished or gives_up)
+  } else {
+    result is none
+  }
+
   series = try caravan.plan.series
   if is_stopped { return :stopped }
   if series.trip == series.repeat.trips { return :finished }
@@ -19,6 +31,7 @@ pub fn ending(caravan: Caravan, is_stopped: Bool) -> Ending? {
 }
 
 pub fn next_plan(caravan: Caravan, is_stopped: Bool, today: Day) -> Plan? {
+  claim (result is none) == (caravan.plan.series is none or ending(caravan, is_stopped) is not none)
   claim if result is some(next) {
     not is_stopped
       and next.follows(caravan.plan)
