@@ -35,6 +35,18 @@ Salt is cheap here. Send some to Hill, or failing that to Moor, and have wool br
     api /games/$GAME/trips
     api /games/$GAME/home
 
+To have a caravan make its trip three times while you're away, add `repeat`. This one is stopped on its
+second trip, so that's its last:
+
+    api /games/$GAME/caravans --json '{"purse": 200, "trust_days": 0,
+      "repeat": {"trips": 3, "rest_days": 1, "give_up_after": 2}, "orders": [
+      {"do": "buy", "good": "salt", "units": 8, "max_price": 22, "towns": ["Brine"]},
+      {"do": "sell", "good": "salt", "min_price": 25, "towns": ["Hill"]}]}'
+    sleep 35
+    api /games/$GAME/caravans/2/stop -X POST
+    sleep 20
+    api /games/$GAME/trips
+
 ## The game
 
 **Joining.** Anyone who has an open game's id can join it, under as many names as they care to sign up,
@@ -71,6 +83,28 @@ caravan that it passes on a road or meets in a town, whoever owns it. A town hea
 come, but tells only its own merchants and their caravans. You see your home town's prices, the
 reports that have reached it, and nothing of a caravan until it's back.
 
+**Repeating.** A caravan with `repeat` begins the same orders afresh after each trip.
+
+| Field | Range | Meaning |
+|-|-|-|
+| `trips` | 2 to 100 | The most that it makes in all |
+| `rest_days` | 0 to 1,000, default 0 | It leaves again on `returned_on` + 1 + `rest_days` |
+| `give_up_after` | 1 to 100, optional | It ends after this many trips in a row with a profit of 0 or less |
+
+Each trip is logged, and counts toward your profit. Between trips the caravan keeps its goods, and its
+coins up to its first purse, and you're paid the rest. It keeps its `number`, stays one of your five, and
+meets nobody while it rests. For ties, it counts as dispatched at the dawn when it returned. From its
+second trip on, only a report dated after its previous return can rule a town out.
+
+Wherever it's shown, it has `repeat` and `trip`, and that trip's `leaves_on`, `purse` and `cargo`. In
+`caravans_out` it also has `stopping` and `profit_so_far`. Its last trip unloads everything, and has
+`ended`: the first of `stopped`, `finished` and `gave_up` that applies.
+
+**Stopping.** A repeating caravan that has set out finishes its trip. One that hasn't gives back its purse
+and cargo at once, and no trip is added or edited. The reply's `last_trip` is how many trips it will have
+made in all. A number that isn't among your caravans out gets 404, and one without `repeat` gets 409
+`not_repeating`.
+
 ## Routes
 
 All but the first two need the header `Authorization: Bearer TOKEN`. A refusal has an `error` code
@@ -86,7 +120,8 @@ and a `message`. To retry a write safely, send an `Idempotency-Key` header.
 | `GET /games/:id/invitations` | Its `unused` codes, if you're its host |
 | `DELETE /games/:id` | Ends the game, if you're its host |
 | `POST /games/:id/merchants` | Joins it, with a `home` town, and an `invitation` if it has them |
-| `POST /games/:id/caravans` | Dispatches a caravan with `orders`, and any of `purse`, `cargo` (as in `{"salt": 3}`) and `trust_days` |
+| `POST /games/:id/caravans` | Dispatches a caravan with `orders`, and any of `purse`, `cargo` (as in `{"salt": 3}`), `trust_days` and `repeat` |
+| `POST /games/:id/caravans/:number/stop` | Stops a repeating caravan. It needs no body |
 | `GET /games/:id/home` | Your coins, profit, warehouse, caravans that are out, and news |
 | `GET /games/:id/trips` | The logs of your last 100 trips, latest first. It takes `limit`, and `from` a reply's `next` |
 
@@ -105,12 +140,17 @@ A game has up to 32 towns, 12 goods and 40 merchants, who each have 5 caravans. 
 
 ## When the server falls behind
 
-Joining, dispatching, your home and your trips answer for the clock's day, as if every arrival had been
-run at its dawn. A request that finds arrivals due in its game runs them first. But once an arrival in
-any game on the server is five seconds late, those four routes refuse in every game, with 503
+Joining, dispatching, stopping, your home and your trips answer for the clock's day, as if every arrival
+had been run at its dawn. A request that finds arrivals due in its game runs them first. But once an arrival in
+any game on the server is five seconds late, those five routes refuse in every game, with 503
 `catching_up`, until none is. That can happen after an outage, under overload or on a full disk. The
 refusal changes nothing, so send the request again, with the same `Idempotency-Key`. Once a full disk has
 room again, it can be up to a minute before the arrivals are tried again.
+
+The largest game (32 towns, 12 goods and 200 caravans), with one-second days and every caravan repeating,
+caught up after a ten-minute outage in 3.9 s, from starting the server to its first answer. It took that
+long both on tours of 30 towns and on five-day trips, of which it had about 20,000 to log. Each was one run
+of slow/outage.stet, on four cores.
 
 Timing can still tell a little:
 - A reply is slower if it has arrivals to run. That can tell that caravans in your game reached some town
@@ -148,15 +188,25 @@ home town's own prices are then shown for that earlier day.
 - No town or caravan forgets a report, or replaces it with any but a newer one of the same market.
 
 **Caravans**
-- A request's purse, cargo, `trust_days` and orders are read as the towns, goods and numbers that it
-  names. A caravan sets out with just what it's given, and its owner pays just that. The game refuses
+- A request's purse, cargo, `trust_days`, `repeat` and orders are read as the towns, goods and numbers
+  that it names. A caravan sets out with just what it's given, and its owner pays just that. The game refuses
   it only if it's overloaded, or its owner hasn't joined, can't afford it or has five out, and then it
   costs nothing.
-- A caravan keeps to the host's roads, ends its trip only at home, and never comes back twice. That it
+- A caravan keeps to the host's roads, ends its trip only at home, and never ends one twice. That it
   does come back is only tested.
 - It never carries more than its load, buys more than was ordered, or trades a unit outside its order's
   limit. Its coins and goods are whole numbers, never negative, and are exactly what it left with and
   what its log says that it traded.
+
+**Repeating and stopping**
+- The end of a trip takes no coin or unit from home, and pays in all that the caravan doesn't take out again.
+- Each further trip has the same number, orders and `repeat`, is counted one higher and no higher than
+  `trips`, and has no more than the first purse.
+- A caravan that's back goes out again just if no stop is waiting for it, it has trips left and it hasn't
+  given up. That a stop goes on waiting is checked on every save. The count of trips in a row without a
+  profit, and the next trip's day and exact purse, are only tested.
+- A game accepts a stop just for one of your own repeating caravans. If that has set out, nothing on the
+  roads changes and nothing is paid. If not, it's taken out, and you get just its purse and cargo.
 
 **Markets and time**
 - A caravan trades at the market's prices of that day. Each unit moves the price by one step and is
@@ -181,12 +231,12 @@ home town's own prices are then shown for that earlier day.
   lets anyone in or brings a code back.
 
 **What's far away**
-- No join, dispatch, home or list of trips is answered from a game with an arrival that's due and hasn't
+- No join, dispatch, stop, home or list of trips is answered from a game with an arrival that's due and hasn't
   been run. (That one run is enough to catch it up is checked on every call.) A home shows the clock's
   day, and a caravan leaves on the next, unless the game has been run past that day.
 - Whether a request is refused with `catching_up` doesn't depend on which game it's for, and the refusal
   changes nothing. That it comes when an arrival is five seconds late is only tested.
-- The other replies and refusals for joining, dispatching, your home and your trips are the same in any
+- The other replies and refusals for joining, dispatching, stopping, your home and your trips are the same in any
   two games that, once caught up, agree on the set-up, the map, the number of merchants, your town, your
   own books and the orders that you gave. A join also depends on your quota, and on whether your code is
   good. A game's page depends only on its set-up and its map. So none of these gives away a code. That
@@ -199,17 +249,21 @@ home town's own prices are then shown for that earlier day.
 ### Checked on every change that's saved
 - Each merchant's coins, at home and sent out, equal their starting coins and their profit, and their
   goods have changed only by what their caravans traded.
+- The count that limits a merchant to five caravans is the number that they have out.
+- A caravan that's been stopped stays stopped and starts no other trip, and one that's gone stays gone.
 - In a game with invitations, one code is used up for each newcomer, and none is added.
 - A trip's log is filed under its owner and never edited, and a member's quotas of games are kept.
 
 ### Only tested
 - That news is passed on whenever it should be, and that caravans choose the right fallback, and trade
   in the right market and in the right order on a tie. Random games are compared with a slow model. In
-  those, towns may not trade a good, merchants may share a home, and players leave.
+  those, towns may not trade a good, merchants may share a home, caravans repeat and are stopped, and
+  players leave. That also covers which reports a repeating caravan ignores.
 - That handlers pass on what they're sent, and that replies show the right names and numbers.
 - That listing and ending games give away nothing of what's far away. Every route is tried on three
   pairs of games, and the replies of play on random pairs too.
 - That crashes, outages, retries and requests at the same time lose nothing and repeat nothing, and
-  never let an invitation work twice.
+  never let an invitation work twice, a trip be paid or logged twice, or a stop refund twice.
 - That time stands still through a small step back, on a simulated clock.
-- That a game that was saved before there were invitations is open.
+- That a game that was saved before there were invitations is open, and that caravans and trips that
+  were saved before there were repeats show as they did.

@@ -417,6 +417,8 @@ fn pay_owners(
   trips
 }
 
+// A caravan that repeats has just told its home town all its news, and is told it again as it
+// leaves.
 fn end_trip(caravan: Caravan, edit owner: Merchant, edit world: World) -> Trip {
   claim identical(result.caravan, caravan) and result.returned_on == world.day
   claim world.differs_only_in_caravans(old world) and owner.home == old owner.home
