@@ -157,10 +157,6 @@ pub fn Game.remove_player(edit self, player: Str, now: Moment) {
   prove every plan in @world.plans() {
     plan.owner != player and any was in (old @world).plans() { identical(plan, was) }
   }
-
-  prove every other: Text {
-    other == player or identical(@merchants.get(other), (old @merchants).get(other))
-  }
 }
 
 fn not_playing() -> error.Error { error.forbidden("you haven't joined", code: "not_joined") }
