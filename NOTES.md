@@ -1,7 +1,9 @@
 # Notes
 
 ## Open questions
-None.
+- Should `back_by` come down as soon as a caravan drops a town far from home? That would tell at once how a
+  distant trade went, which rule 6 forbids. So a drop counts as known only once the caravan itself has been
+  in its home town, as it sets out or passes through. Other caravans carry prices, and no word of it.
 
 ## What must always hold
 1. No news outruns a caravan: my caravan decides only by reports that could have reached it by road.
@@ -22,6 +24,8 @@ None.
 10. Each trip is paid and logged exactly once, and a stop refunds at most once, even through crashes,
     retries and requests at the same time.
 11. Neither repeating nor stopping tells me anything of a trip before it has ended.
+12. A trip never ends later than any `back_by` that I was shown for it.
+13. Within one trip, `back_by` never gets later, even through a crash.
 
 Rule 6 doesn't cover the timing of a reply or a refusal, or a larger step back. README.md says what
 those can tell.
@@ -45,6 +49,9 @@ those can tell.
   `not_joined`, as a dispatch that can't be read gets its 400.
 - A `repeat` or `give_up_after` that's null counts as left out. `give_up_after` may be more than `trips`.
 - Each trip of a repeating caravan counts as one of the 100 whose logs are kept.
+- When a caravan passes through home, `back_by` is counted afresh from that day. So the days that it spent
+  making for a town that it then skipped still count.
+- A dispatch that repeats its `Idempotency-Key` gets the first reply, with the `back_by` that that had.
 - A caravan trades only in the town that its current order is making for, and not in one that it
   passes through. A town that it has skipped or tried isn't gone back to for that order.
 - A report rules a town out if the good is sold out, isn't traded there, is outside the limit, or
