@@ -182,7 +182,8 @@ test "a caravan leaves with the purse, the two goods and the trust that it was g
 
     wait(7m)
     trip = ann.get("{game}/trips")
-    expect trip.json_at("trips.0.sent") == sent.body and trip.int_at("trips.0.coins") == 7 + 4 + 3
+    expect trip.json_at("trips.0.sent") == sent.body.replace(`"back_by":14,`, "")
+    expect trip.int_at("trips.0.coins") == 7 + 4 + 3
     expect trip.json_at("trips.0.log.1")
       == `{"day":11,"town":"Ford","event":"no_deal","good":"salt"}`
     expect ann.get("{game}/home").json_at("warehouse") == `{"salt":3,"wool":2}`
@@ -828,7 +829,8 @@ test "a caravan repeats its trip, and isn't put off by its own last sale" with s
     ann.expect_at_home(1225)
     expect ann.home().int_at("caravans_out.size") == 0 and ann.story() == three_good_trips
     trips = ann.trips()
-    expect trips.json_at("trips.2.sent") == sent.body and trips.body.count("ended") == 1
+    expect trips.json_at("trips.2.sent") == sent.body.replace(`"back_by":5,`, "")
+    expect trips.body.count("ended") == 1
     for i in 0..3 {
       expect trips.int_at("trips.{i}.sent.number") == 1
       expect trips.int_at("trips.{i}.sent.trip") == 3 - i
@@ -1127,6 +1129,62 @@ test "while the disk is full, a stop gets the same reply wherever the caravan is
     }
 
     expect games.all(ann => is_catching_up(ann.stop(9)))
+  })
+}
+
+// Looks on each day from `first` to `last`. `expected` has a `back_by` for each caravan that's out.
+fn Player.expect_back_by(self, first: Int, last: Int, expected: [Int]) {
+  for today in first..=last {
+    @wait_for_day(today)
+    home = @home()
+    expect home.int_at("day") == today
+    out = home.int_at("caravans_out.size")
+    expect List.filled_by(out, i => home.int_at("caravans_out.{i}.back_by")) == expected
+  }
+}
+
+test "a caravan shows when it will be back, until it is" with scenarios {
+  with_server(() => {
+    ann = settle(sign_up("ann"))
+    expect ann.dispatch(salt_run()).int_at("back_by") == 5
+    ann.expect_back_by(0, 4, [5])
+    ann.expect_back_by(5, 5, [])
+    expect ann.trips().int_at("trips.0.returned_on") == 5 and not ann.trips().contains("back_by")
+  })
+}
+
+fn visiting(towns: Str) -> Text {
+  `{"purse": 100, "orders": [{"do": "visit", "towns": TOWNS}]}`.replace("TOWNS", towns)
+}
+
+test "back_by counts each town in turn, even home or the same one twice" with scenarios {
+  with_server(() => {
+    ann = settle(sign_up("ann"))
+    for (towns, back_by) in [(`["C", "A", "B"]`, 17), (`["B", "B"]`, 5), (`["A"]`, 1)] {
+      expect ann.dispatch(visiting(towns)).int_at("back_by") == back_by
+    }
+
+    ann.expect_back_by(0, 0, [17, 5, 1])
+    ann.expect_back_by(1, 4, [17, 5])
+    ann.expect_back_by(5, 16, [17])
+    ann.expect_back_by(17, 17, [])
+    expect [2, 1, 0].map(i => ann.trips().int_at("trips.{i}.returned_on")) == [1, 5, 17]
+  })
+}
+
+// It sells in B, or else C.
+fn run_with_fallback(min_price: Int) -> Text {
+  salt_run().replace(`25, "towns": ["B"]`, "{min_price}, " + `"towns": ["B", "C"]`)
+}
+
+test "back_by counts a fallback" with scenarios {
+  with_server(() => {
+    ann = settle(sign_up("ann"))
+    expect ann.dispatch(run_with_fallback(28)).int_at("back_by") == 13
+    ann.expect_back_by(0, 12, [13])
+    ann.expect_back_by(13, 13, [])
+    expect ann.story() == ["1 to 13, bought 5 for 60, sold 2 for 57, no_deal"]
+    ann.expect_at_home(997, salt: 3)
   })
 }
 

@@ -12,7 +12,7 @@ import ./market { Deal, Market, Terms }
 import ./orders { Cargo, Dispatch, Order, Purchase, Repeat, Sale, Task, TripCount }
 import ./repeating { Ending }
 import ./state { State }
-import ./views { home_view, plan_view, trip_view }
+import ./views { dispatch_view, home_view, trip_view }
 import ./world { World }
 
 const town_count = 5
@@ -500,7 +500,7 @@ fn home_reply(game: Game, player: Int, now: Moment) -> Text {
 
 fn dispatch_reply(edit game: Game, player: Int, sent: Dispatch, now: Moment) -> Text {
   plan = game.dispatch("{player}", sent, now) catch refusal { return "{refusal}" }
-  json.encode(plan_view(game.atlas(), plan))
+  json.encode(dispatch_view(game.atlas(), plan))
 }
 
 fn trips_reply(game: Game, trips: [Trip], player: Int) -> List<Text> {

@@ -1,5 +1,5 @@
 // What a merchant tells a caravan to do, and how a report can change its mind.
-import ./atlas { GoodId, TownId, max_goods }
+import ./atlas { Atlas, GoodId, TownId, max_goods }
 import ./calendar { Day }
 import ./market { Coins, Price, Units }
 import ./news { Report }
@@ -87,6 +87,25 @@ pub spec fn Plan.follows(self, last: Plan) -> Bool {
     and @orders == last.orders
     and @trust_days == last.trust_days
 }
+
+// The days that it takes to go from home through its towns in turn, and back. It begins at town
+// number `choice` of order number `order`.
+pub fn Plan.days_from_home(self, atlas: Atlas, order: Size, choice: Size) -> Int {
+  var days = 0, here = @home
+  for i in order..@orders.size {
+    towns = @orders[i].towns
+    first = if i == order { choice } else { 0 }
+    for j in first..towns.size {
+      days += atlas.distance(here, towns[j])
+      here = towns[j]
+    }
+  }
+
+  days + atlas.distance(here, @home)
+}
+
+// The day that the trip ends if it drops none of its towns.
+pub fn Plan.back_by(self, atlas: Atlas) -> Day { @leaves_on + @days_from_home(atlas, 0, 0) }
 
 pub fn Plan.trusts(self, report: Report, today: Day) -> Bool {
   // Otherwise a repeating caravan's own last sale could put it off a market for good.

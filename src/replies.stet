@@ -8,7 +8,7 @@ import ./atlas { Atlas, Name, find_town }
 import ./game { Trip }
 import ./named_orders { NewCaravan }
 import ./state { State }
-import ./views { HomeView, PlanView, TripView, home_view, plan_view, trip_view }
+import ./views { HomeView, PlanView, TripView, dispatch_view, home_view, trip_view }
 
 pub data NewMerchant is Json { home: Name, invitation: Text? = none }
 
@@ -38,7 +38,7 @@ pub fn dispatch(edit state: State, id: Str, player: Str, new: NewCaravan, now: M
 
   var game = error.found(state.games.get(id))
   plan = game.dispatch(player, new.resolve(game.atlas()), now)
-  view = plan_view(game.atlas(), plan)
+  view = dispatch_view(game.atlas(), plan)
   state.games.put(id, game)
   view
 }

@@ -23,6 +23,7 @@ data ReportView is Json { town: Text, day: Int, days_old: Int, prices: Map<Text,
 pub data PlanView is Json {
   number: Int,
   leaves_on: Int,
+  back_by: Int? = none,  // A finished trip has none.
   purse: Int,
   cargo: Map<Text, Int>,
   trust_days: Int?,
@@ -57,7 +58,7 @@ fn goods_view(atlas: Atlas, units_of: fn(Int) -> Int) -> Map<Text, Int> {
   goods
 }
 
-pub fn plan_view(atlas: Atlas, plan: Plan) -> PlanView {
+fn plan_view(atlas: Atlas, plan: Plan) -> PlanView {
   PlanView {
     number: plan.number,
     leaves_on: plan.leaves_on,
@@ -70,8 +71,12 @@ pub fn plan_view(atlas: Atlas, plan: Plan) -> PlanView {
   }
 }
 
+pub fn dispatch_view(atlas: Atlas, plan: Plan) -> PlanView {
+  PlanView { ..plan_view(atlas, plan), back_by: plan.back_by(atlas) }
+}
+
 fn caravan_out_view(atlas: Atlas, plan: Plan, owner: Merchant) -> PlanView {
-  view = plan_view(atlas, plan)
+  view = dispatch_view(atlas, plan)
   series = plan.series else return view
   PlanView {
     ..view,
