@@ -1,6 +1,6 @@
 // A caravan's coins, its hold and its log, and how it works through its orders.
 import server/store
-import ./atlas { GoodId, TownId, max_goods }
+import ./atlas { Atlas, GoodId, TownId, max_goods }
 import ./calendar { Day }
 import ./market { Coins, Deal, Market, Units }
 import ./news { News }
@@ -113,6 +113,12 @@ pub fn Caravan.units_gained(self, good: GoodId) -> Int {
   claim result == @log.sum(entry => entry.units_gained(good))
 
   @hold[good] - @plan.cargo[good]
+}
+
+// The days that it takes to go from home through the towns that it hasn't tried or dropped, and
+// back.
+pub fn Caravan.days_from_home(self, atlas: Atlas) -> Int {
+  @plan.days_from_home(atlas, @order, @choice)
 }
 
 // Does all that the orders call for in the town `here`. Returns the town to head for next, or none

@@ -11,7 +11,7 @@ import ./merchant { Merchant }
 import ./news { News }
 import ./orders { Asset, Dispatch, Load, Plan, Series }
 import ./repeating { Ending }
-import ./world { World, is_without }
+import ./world { Outing, World, is_without }
 
 const max_merchants = 40
 const max_caravans_out = 5  // for each merchant
@@ -187,9 +187,9 @@ pub spec fn Game.is_same_at_home(self, other: Game, player: Str, town: TownId) -
 pub spec fn Game.home_town(self, player: Str) -> TownId? { @merchants.get(player)?.home }
 
 // All that a player may know.
-pub data Home { today: Day, merchant: Merchant, caravans_out: List<Plan>, news: News }
+pub data Home { today: Day, merchant: Merchant, caravans_out: List<Outing>, news: News }
 
-fn by_number(plans: [Plan]) -> List<Plan> { plans.sorted_by(plan => plan.number) }
+fn by_number(outings: [Outing]) -> List<Outing> { outings.sorted_by(it => it.plan.number) }
 
 pub fn Game.home_of(self, player: Str, now: Moment) -> Home {
   proved require not @is_behind(now)
@@ -209,7 +209,7 @@ pub fn Game.home_of(self, player: Str, now: Moment) -> Home {
   Home {
     today,
     merchant,
-    caravans_out: by_number(@world.plans_of(player)),
+    caravans_out: by_number(@world.outings_of(player)),
     news: @world.news_in(merchant.home, today),
   }
 }

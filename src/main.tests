@@ -1177,7 +1177,7 @@ fn run_with_fallback(min_price: Int) -> Text {
   salt_run().replace(`25, "towns": ["B"]`, "{min_price}, " + `"towns": ["B", "C"]`)
 }
 
-test "back_by counts a fallback" with scenarios {
+test "back_by counts a fallback, but not a town that's skipped on setting out" with scenarios {
   with_server(() => {
     ann = settle(sign_up("ann"))
     expect ann.dispatch(run_with_fallback(28)).int_at("back_by") == 13
@@ -1185,6 +1185,106 @@ test "back_by counts a fallback" with scenarios {
     ann.expect_back_by(13, 13, [])
     expect ann.story() == ["1 to 13, bought 5 for 60, sold 2 for 57, no_deal"]
     ann.expect_at_home(997, salt: 3)
+
+    sell = `
+      {"purse": 100, "cargo": {"salt": 3}, "orders": [
+        {"do": "sell", "good": "salt", "min_price": 25, "towns": ["C", "B"]}
+      ]}
+      `
+    expect ann.dispatch(sell).int_at("back_by") == 26
+    ann.expect_back_by(13, 13, [26])
+    ann.expect_back_by(14, 17, [18])
+    ann.expect_back_by(18, 18, [])
+    expect ann.story()[1] == "14 to 18, skipped by 7, sold 3 for 84"
+  })
+}
+
+// On day 3 it sells all its salt in B, and drops C.
+test "back_by doesn't tell that a town was dropped far from home" with scenarios {
+  with_server(() => {
+    ann = settle(sign_up("ann"))
+    _ = ann.dispatch(run_with_fallback(25))
+    ann.expect_back_by(0, 4, [13])
+    ann.expect_back_by(5, 5, [])
+  })
+}
+
+// The same, but it's in A on day 5, and then visits B again.
+test "back_by comes down when a caravan passes through home with a town dropped" with scenarios {
+  with_server(() => {
+    ann = settle(sign_up("ann"))
+    visit = `"C"]}, {"do": "visit", "towns": ["A", "B"]}`
+    _ = ann.dispatch(run_with_fallback(25).replace(`"C"]}`, visit))
+    ann.expect_back_by(0, 4, [17])
+    ann.expect_back_by(5, 8, [9])
+    ann.expect_back_by(9, 9, [])
+  })
+}
+
+// In B on day 5, Bob's caravan tells Ann's that C is too dear, so it turns back. It's in A on day
+// 7, on its way to D. Counted from day 3 without C, it would be back on day 5.
+test "back_by counts the days spent making for a town that was then skipped" with scenarios {
+  with_server(() => {
+    with_d = salt_coast
+      .replace(`"towns": [`, `"towns": [{"name": "D", "market": {}},`)
+      .replace(`"roads": [`, `"roads": [{"from": "A", "to": "D", "days": 1},`)
+    ann = settle(sign_up("ann"), with_d)
+    _ = ann.rival("bob", "C").dispatch(visit_b)
+    ann.wait_for_day(2)
+    buy = `{"purse": 9, "orders": [{"do": "buy", "good": "salt", "units": 1, "max_price": 9, "towns": ["C", "D"]}]}`
+    _ = ann.dispatch(buy)
+    ann.expect_back_by(2, 6, [17])
+    ann.expect_back_by(7, 8, [9])
+    ann.expect_back_by(9, 9, [])
+    expect ann.story() == ["3 to 9, skipped by 1, no_deal"]
+  })
+}
+
+// It buys in A, or else C.
+fn start_repeating_with_fallback(client: TestClient) -> Player {
+  player = settle(client)
+  sent = player.dispatch(repeated_run(three_with_rests).replace(`["A"]`, `["A", "C"]`))
+  expect sent.int_at("back_by") == 13
+  player
+}
+
+test "each trip's back_by begins with all its towns, and a stop doesn't change it" with scenarios {
+  with_server(() => {
+    ann = start_repeating_with_fallback(sign_up("ann"))
+    ann.expect_back_by(0, 0, [13])
+    ann.expect_back_by(1, 4, [5])
+    ann.expect_back_by(5, 8, [21])
+    expect ann.home().int_at("caravans_out.0.leaves_on") == 9
+    ann.expect_back_by(9, 10, [13])
+    expect ann.stop().body == `{"last_trip":2}`
+    ann.expect_back_by(10, 12, [13])
+    ann.expect_back_by(13, 13, [])
+    expect ann.trips().int_at("trips.0.returned_on") == 13
+  })
+}
+
+test "back_by outlasts a crash, and is brought up to date after an outage" with scenarios {
+  (killed_on, started_on, trip, back_by) = each((2, 2, 1, 5), (0, 10, 2, 13))
+  with_server(() => {
+    ann = start_repeating_with_fallback(sign_up("ann"))
+    if killed_on > 0 { ann.expect_back_by(1, killed_on, [5]) }
+    kill()
+    ann.wait_for_day(started_on)
+    start([])
+    ann.expect_back_by(started_on, started_on, [back_by])
+    expect ann.home().int_at("caravans_out.0.trip") == trip
+  })
+}
+
+test "a back_by that was shown before it could be saved outlasts a power failure" with scenarios {
+  with_server(() => {
+    ann = start_repeating_with_fallback(sign_up("ann"))
+    set_disk_fault(:full)
+    ann.expect_back_by(1, 2, [5])
+    power_loss()
+    set_disk_fault(:ok)
+    start([])
+    ann.expect_back_by(2, 4, [5])
   })
 }
 

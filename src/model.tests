@@ -34,7 +34,8 @@ data Walker {
   came_back_on: Int = -1,
   coins: Int,
   hold: List<Int>,
-  to_try: List<(Int, Int)>,  // an order's position, and one of its towns
+  to_try: List<(Int, Int)>,                       // an order's position, and one of its towns
+  last_at_home: (Int, List<(Int, Int)>)? = none,  // the day, and what it then had left to try
   bought: Map<Int, Int> = Map(),
   log: List<Entry> = [],
   heard: Heard = Map(),
@@ -157,8 +158,25 @@ fn Model.visit_town(edit self, edit walker: Walker) {
     _ = walker.to_try.remove(0)
   }
 
+  if here == @homes[walker.player] { walker.last_at_home = (@day, walker.to_try) }
   (next, days) = if goal == here { (here, 0) } else { @road_toward(here, goal) }
   walker = Walker { ..walker, from: here, to: next, walked: 0, length: 2 * days, has_left: true }
+}
+
+// Walks, road by road, through all the towns that its owner doesn't know it to have dropped.
+fn Model.back_by(self, walker: Walker) -> Int {
+  (start, to_try) = walker.last_at_home else (walker.leaves_on, towns_to_try(walker.sent))
+  home = @homes[walker.player]
+  var day = start, here = home
+  for goal in to_try.map(it => it.1) + [home] {
+    while here != goal {
+      (next, days) = @road_toward(here, goal)
+      here = next
+      day += days
+    }
+  }
+
+  day
 }
 
 fn Model.walk_half_a_day(edit self) {
@@ -254,6 +272,7 @@ fn Model.welcome(edit self, take walker: Walker) {
     leaves_on: @day + 1 + repeat.rest_days,
     came_back_on: @day,
     to_try: towns_to_try(walker.sent),
+    last_at_home: none,
     bought: Map(),
     log: [],
     has_left: false,
@@ -408,7 +427,9 @@ fn expect_same_home(game: Game, model: Model, player: Int, now: Moment) {
   home = game.home_of("{player}", now)
   expect home.today == model.day and home.merchant.coins == model.coins[player]
   own = model.walkers.filter(walker => walker.player == player).sorted_by(walker => walker.number)
-  expect home.caravans_out.map(plan => Dispatch {
+  expect home.caravans_out.map(it => Int(it.back_by)) == own.map(walker => model.back_by(walker))
+  plans = home.caravans_out.map(it => it.plan)
+  expect plans.map(plan => Dispatch {
     purse: plan.purse,
     cargo: plan.cargo,
     orders: plan.orders,
@@ -418,7 +439,7 @@ fn expect_same_home(game: Game, model: Model, player: Int, now: Moment) {
 
   stopped = own.filter(walker => walker.is_stopped)
   expect home.merchant.stopping.sorted() == stopped.map(walker => Size(walker.number))
-  for i, plan in home.caravans_out {
+  for i, plan in plans {
     expect plan.number == own[i].number and plan.leaves_on == own[i].leaves_on
     series = plan.series else continue
     expect series.trip == own[i].profits.size + 1 and series.profit_so_far == own[i].profits.sum()
@@ -490,6 +511,30 @@ test "a random game goes as the model says" (seed: u64) {
 
     expect finished == model.finished and game.coins_balance() and game.goods_balance(none)
     for player in 0..player_count { expect_same_home(game, model, player, now) }
+  }
+}
+
+test "in a random game, back_by never gets later, and no trip outlasts it" (seed: u64) {
+  var rng = random.new(seed), game = real_game(random_model(edit rng))
+  var shown = Map<(Text, Int, Int), Int>()  // by owner, number and the day that the trip begins
+  for day in 0..80 {
+    now = Moment.from_seconds(day)
+    for trip in game.run_arrivals(now) {
+      plan = trip.caravan.plan
+      expect trip.returned_on <= shown[(plan.owner, plan.number, plan.leaves_on)]
+    }
+
+    for player in game.players() {
+      if rng.below(4) == 0 {
+        _ = game.dispatch(player, random_dispatch(edit rng, 80, []), now) catch _ {}
+      }
+
+      for outing in game.home_of(player, now).caravans_out {
+        trip = (player, Int(outing.plan.number), Int(outing.plan.leaves_on))
+        expect day < outing.back_by <= (shown.get(trip) else outing.plan.back_by(game.atlas()))
+        shown[trip] = outing.back_by
+      }
+    }
   }
 }
 

@@ -10,6 +10,7 @@ import ./merchant { Merchant }
 import ./orders { Plan, Repeat }
 import ./named_orders { NamedOrder, name_order }
 import ./repeating { Ending }
+import ./world { Outing }
 
 data QuoteView { stock: Int, buy_at: Int?, sell_at: Int? }
 QuoteView is Json { writes_null = true }
@@ -75,8 +76,9 @@ pub fn dispatch_view(atlas: Atlas, plan: Plan) -> PlanView {
   PlanView { ..plan_view(atlas, plan), back_by: plan.back_by(atlas) }
 }
 
-fn caravan_out_view(atlas: Atlas, plan: Plan, owner: Merchant) -> PlanView {
-  view = dispatch_view(atlas, plan)
+fn caravan_out_view(atlas: Atlas, outing: Outing, owner: Merchant) -> PlanView {
+  Outing { plan, back_by } = outing
+  view = PlanView { ..plan_view(atlas, plan), back_by }
   series = plan.series else return view
   PlanView {
     ..view,
@@ -109,7 +111,7 @@ fn describe_home(atlas: Atlas, calendar: Calendar, home: Home) -> HomeView {
     coins: home.merchant.coins,
     profit: home.merchant.profit,
     warehouse: goods_view(atlas, good => home.merchant.warehouse[good]),
-    caravans_out: home.caravans_out.map(plan => caravan_out_view(atlas, plan, home.merchant)),
+    caravans_out: home.caravans_out.map(outing => caravan_out_view(atlas, outing, home.merchant)),
     news: news.sorted_by(report => (report.days_old, report.town[..])),
   }
 }

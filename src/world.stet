@@ -37,7 +37,24 @@ fn Leg.passes(self, other: Leg) -> Int? {
   @left_on + other.arrives_on
 }
 
-data Traveler { caravan: Caravan, leg: Leg, news: News }
+data Traveler {
+  caravan: Caravan,
+  leg: Leg,
+  news: News,
+
+  // When it said that it would be back by, the last time that it was in its home town. Changing
+  // this anywhere else would tell its owner how it's doing there.
+  promised: Day? = none,
+}
+
+// All that an owner knows of a caravan that's out.
+pub data Outing { plan: Plan, back_by: Day }
+
+fn Traveler.back_by(self, atlas: Atlas) -> Day { @promised else @caravan.plan.back_by(atlas) }
+
+fn Traveler.outing(self, atlas: Atlas) -> Outing {
+  Outing { plan: @caravan.plan, back_by: @back_by(atlas) }
+}
 
 // Whether each report has had time to come from its market to `town` by `day`.
 spec fn could_be_in_town(atlas: Atlas, news: News, town: TownId, day: Int) -> Bool {
@@ -178,6 +195,10 @@ pub fn World.plans_of(self, owner: Str) -> List<Plan> {
   claim identical(result, @plans().filter(plan => plan.owner == owner))
 
   @travelers.filter_map(it => if it.caravan.plan.owner == owner { it.caravan.plan } else { none })
+}
+
+pub fn World.outings_of(self, owner: Str) -> List<Outing> {
+  @travelers.filter_map(it => if it.caravan.plan.owner == owner { it.outing(@atlas) } else { none })
 }
 
 pub fn World.next_arrival(self) -> Day? {
@@ -402,6 +423,9 @@ fn trade_in_turn(
     traveler.news.learn_from(talk[here])
     traveler.leg =
       call_at(atlas, here, today, edit traveler.caravan, edit town.market, traveler.news)
+    if here == traveler.caravan.plan.home {
+      traveler.promised = today + traveler.caravan.days_from_home(atlas)
+    }
   }
 }
 
