@@ -1288,6 +1288,28 @@ test "a back_by that was shown before it could be saved outlasts a power failure
   })
 }
 
+// A server that had no back_by wrote these on day 3 of a game of Salt Coast. Ann's caravan 1 visits
+// C, A and B, and her 2 visits B twice. Her 4 repeats as above, and dropped C on day 1.
+const before_back_by = embed "../test/before_back_by/"
+
+test "caravans that were saved before there was back_by show it too" with scenarios {
+  opened_at = time.parse("2027-01-07T05:23:32.721Z") else panic("it's a time")
+  scenarios.run(main, autostart: false, () => {
+    for (name, contents) in before_back_by { write_file("data/{name}", contents) }
+    move_clock(opened_at + 3s - Moment.from_ms(checkpoint().at))
+    start([])
+
+    // Her session was saved too. A scene can't check a password that a real server hashed.
+    client =
+      as_user("ann").with_header("authorization", "Bearer [REDACTED]")
+    ann = Player { client, game: "/games/a9a1a731256c6a59352e2d3095c547a4", opened_at }
+
+    ann.expect_back_by(3, 4, [17, 5, 13])
+    ann.expect_back_by(5, 8, [17, 21])
+    ann.expect_back_by(9, 12, [17, 13])
+  })
+}
+
 // Trying the routes takes many minutes, and Bo's caravans mustn't get home meanwhile.
 const slow_road = salt_road.replace(`60, "starting_coins": 200`, `3600, "starting_coins": 300`)
 
