@@ -51,6 +51,8 @@ those can tell.
 - Each trip of a repeating caravan counts as one of the 100 whose logs are kept.
 - When a caravan passes through home, `back_by` is counted afresh from that day. So the days that it spent
   making for a town that it then skipped still count.
+- At a dawn when one of my caravans is in my home town, my home waits up to half a second for that to be
+  saved. After that it's shown unsaved, as on a full disk.
 - A dispatch that repeats its `Idempotency-Key` gets the first reply, with the `back_by` that that had.
 - A caravan trades only in the town that its current order is making for, and not in one that it
   passes through. A town that it has skipped or tried isn't gone back to for that order.

@@ -774,8 +774,8 @@ fn Player.dispatch(self, body: Str) -> Reply { @client.post("{@game}/caravans", 
 fn Player.home(self) -> Reply { until_answered(() => @client.get("{@game}/home")) }
 fn Player.trips(self) -> Reply { until_answered(() => @client.get("{@game}/trips?limit=100")) }
 
-fn Player.wait_for_day(self, wanted: Int) {
-  wait(@opened_at + 1s * wanted - Moment.from_ms(checkpoint().at))
+fn Player.wait_for_day(self, wanted: Int, early: Duration = 0s) {
+  wait(@opened_at + 1s * wanted - early - Moment.from_ms(checkpoint().at))
 }
 
 fn Player.expect_at_home(self, coins: Int, salt: Int = 0) {
@@ -1307,6 +1307,35 @@ test "caravans that were saved before there was back_by show it too" with scenar
     ann.expect_back_by(3, 4, [17, 5, 13])
     ann.expect_back_by(5, 8, [17, 21])
     ann.expect_back_by(9, 12, [17, 13])
+  })
+}
+
+// Bob's caravan is due to buy A's cheap salt on day 1, which would leave Ann's with none to take to
+// C. He stops it just before that dawn, and she looks while the stop is being saved.
+test "a stop that races a dawn doesn't make a rival's back_by later" with scenarios {
+  early = each(10ms, 50ms)
+  with_server(() => {
+    bob = settle(sign_up("bob"))
+    ann = bob.rival("ann", "A")
+    _ = bob.dispatch(repeated_run(`{"trips": 2}`))
+    _ = ann.dispatch(`
+      {"purse": 100, "orders": [
+        {"do": "buy", "good": "salt", "units": 5, "max_price": 14, "towns": ["A"]},
+        {"do": "sell", "good": "salt", "min_price": 1, "towns": ["C"]},
+        {"do": "visit", "towns": ["B"]}
+      ]}
+      `)
+    set_disk_fault(:slow(100ms))
+    tasks.each_index(2, i => {
+      if i == 0 {
+        bob.wait_for_day(1, early)
+        expect bob.stop().body == `{"last_trip":0}`
+      } else {
+        ann.expect_back_by(1, 12, [13])
+      }
+    })
+
+    ann.expect_back_by(13, 13, [])
   })
 }
 

@@ -1,6 +1,5 @@
 // The routes for playing a game. Each only catches the game up and passes its inputs to
 // replies.stet, which the proof in privacy.stet covers, so put any new logic there.
-import error
 import server/http { Created, Request, Response, SignedIn }
 import server/jobs
 import server/private_rows
@@ -27,13 +26,24 @@ pub fn add_routes(edit router: http.Router<Text>) {
 }
 
 // The time is read after the state, so that no game there has been run past it.
-fn read_with_time<T: Copy + Owned>(
-  request: Request,
-  reply: pure fn(State, Moment) -> T fails error.Error,
-) -> T {
+fn state_and_time() -> (Frozen<State>, Moment) {
   saved = database.state()
-  now = Clock.now()
-  saved_state.read(request, saved, state => reply(state, now))
+  (saved, Clock.now())
+}
+
+// A home has to be shown even on a full disk, and this is less than the shortest day.
+const max_wait_for_save = 500ms
+
+// The same, once what the player's caravans do at home has been saved. A copy would miss a change
+// from before dawn that's still being saved, such as a rival's stop, and so could show a `back_by`
+// that doesn't hold.
+fn settled_state_and_time(id: Str, player: Str) -> (Frozen<State>, Moment) {
+  loop {
+    (saved, now) = state_and_time()
+    if not saved.is_due_home(id, player, now) { return (saved, now) }
+    save = database.watch(state => not state.is_due_home(id, player, now))
+    if not save.key.wait_until(max_wait_for_save, () => save.is_due()) { return (saved, now) }
+  }
 }
 
 fn join(caller: SignedIn<Text>, request: Request, id: Str, new: NewMerchant) -> Response {
@@ -44,9 +54,11 @@ fn join(caller: SignedIn<Text>, request: Request, id: Str, new: NewMerchant) -> 
 }
 
 fn show_home(caller: SignedIn<Text>, request: Request, id: Str) -> HomeView {
-  read_with_time(
+  (saved, now) = settled_state_and_time(id, caller.id)
+  saved_state.read(
     request,
-    (state, now) => replies.home(state.caught_up(id, now), id, caller.id, now),
+    saved,
+    state => replies.home(state.caught_up(id, now), id, caller.id, now),
   )
 }
 
@@ -73,7 +85,8 @@ pub fn reader_for(caller: SignedIn<Text>) -> private_rows.Reader {
 }
 
 fn list_trips(caller: SignedIn<Text>, request: Request, id: Str, paging: Paging) -> TripsView {
-  read_with_time(request, (state, now) => {
+  (saved, now) = state_and_time()
+  saved_state.read(request, saved, state => {
     replies.trips(state.caught_up(id, now), id, reader_for(caller), paging.from, paging.limit, now)
   })
 }

@@ -87,6 +87,11 @@ pub fn State.caught_up(self, id: Str, now: Moment) -> State {
   current
 }
 
+// Whether `caught_up` would have one of the player's own caravans act in their home town.
+pub fn State.is_due_home(self, id: Str, player: Str, now: Moment) -> Bool {
+  @games.read(id, game => game.is_due_home(player, now)) == some(true) and not @is_far_behind(now)
+}
+
 fn catching_up() -> error.Error {
   refusal = error.with_retry_after(error.unavailable(code: "catching_up"), 1s)
   error.with_client_message(refusal, "the server is catching up, so try again in a moment")
