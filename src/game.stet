@@ -169,9 +169,9 @@ pub fn Game.check_player(self, player: Str, now: Moment) {
 }
 
 // Whether all that `player` could know in `town` is the same in both games: the set-up, the map,
-// how full the game is, that town, their own coins and goods, and the orders that they gave. Every
-// other town and merchant may differ, and so may where any caravan is, and what it has done and
-// heard.
+// how full the game is, that town, their own coins and goods, the orders that they gave, and when
+// their caravans said there that they'd be back. Every other town and merchant may differ, and so
+// may where any caravan is, and what it has done and heard.
 pub spec fn Game.is_same_at_home(self, other: Game, player: Str, town: TownId) -> Bool {
   identical(@setup, other.setup)
     and identical(@world.atlas, other.world.atlas)
@@ -182,6 +182,7 @@ pub spec fn Game.is_same_at_home(self, other: Game, player: Str, town: TownId) -
       @world.plans().filter(plan => plan.owner == player),
       other.world.plans().filter(plan => plan.owner == player),
     )
+    and identical(@world.known_to(player), other.world.known_to(player))
 }
 
 pub spec fn Game.home_town(self, player: Str) -> TownId? { @merchants.get(player)?.home }
@@ -384,6 +385,13 @@ fn Game.run_next_arrivals(edit self) -> List<Trip> {
   pay_owners(back_home, edit @merchants, edit @world)
 }
 
+spec fn tells_only_owners(back_home: [Caravan], world: World, was: World) -> Bool {
+  every player: Text {
+    back_home.any(caravan => caravan.plan.owner == player)
+      or identical(world.known_to(player), was.known_to(player))
+  }
+}
+
 // Those that repeat are dispatched again, in the order that they had.
 fn pay_owners(
   back_home: [Caravan],
@@ -398,6 +406,7 @@ fn pay_owners(
     and merchants.size == (old merchants).size
   claim are_old_or_repeated(world.plans(), (old world).plans(), back_home)
   claim world.differs_only_in_caravans(old world)
+  claim tells_only_owners(back_home, world, old world)
 
   var trips = List<Trip>()
   for at, caravan in back_home {
@@ -410,6 +419,7 @@ fn pay_owners(
     )
     invariant are_old_or_repeated(world.plans(), (old world).plans(), back_home)
     invariant world.differs_only_in_caravans(old world)
+    invariant tells_only_owners(back_home, world, old world)
 
     edit merchant = merchants[caravan.plan.owner]
     trips.push(end_trip(caravan, edit merchant, edit world))
@@ -423,6 +433,9 @@ fn pay_owners(
 fn end_trip(caravan: Caravan, edit owner: Merchant, edit world: World) -> Trip {
   claim identical(result.caravan, caravan) and result.returned_on == world.day
   claim world.differs_only_in_caravans(old world) and owner.home == old owner.home
+  claim every player: Text {
+    player == caravan.plan.owner or identical(world.known_to(player), (old world).known_to(player))
+  }
 
   // It takes nothing from home, and pays in all that it doesn't take out again.
   claim owner.coins >= old owner.coins

@@ -427,7 +427,8 @@ fn expect_same_home(game: Game, model: Model, player: Int, now: Moment) {
   home = game.home_of("{player}", now)
   expect home.today == model.day and home.merchant.coins == model.coins[player]
   own = model.walkers.filter(walker => walker.player == player).sorted_by(walker => walker.number)
-  expect home.caravans_out.map(it => Int(it.back_by)) == own.map(walker => model.back_by(walker))
+  expect home.caravans_out.map(it => Int(it.back_by(game.atlas())))
+    == own.map(walker => model.back_by(walker))
   plans = home.caravans_out.map(it => it.plan)
   expect plans.map(plan => Dispatch {
     purse: plan.purse,
@@ -531,8 +532,9 @@ test "in a random game, back_by never gets later, and no trip outlasts it" (seed
 
       for outing in game.home_of(player, now).caravans_out {
         trip = (player, Int(outing.plan.number), Int(outing.plan.leaves_on))
-        expect day < outing.back_by <= (shown.get(trip) else outing.plan.back_by(game.atlas()))
-        shown[trip] = outing.back_by
+        back_by = outing.back_by(game.atlas())
+        expect day < back_by <= (shown.get(trip) else outing.plan.back_by(game.atlas()))
+        shown[trip] = back_by
       }
     }
   }

@@ -77,8 +77,8 @@ pub fn dispatch_view(atlas: Atlas, plan: Plan) -> PlanView {
 }
 
 fn caravan_out_view(atlas: Atlas, outing: Outing, owner: Merchant) -> PlanView {
-  Outing { plan, back_by } = outing
-  view = PlanView { ..plan_view(atlas, plan), back_by }
+  plan = outing.plan
+  view = PlanView { ..plan_view(atlas, plan), back_by: outing.back_by(atlas) }
   series = plan.series else return view
   PlanView {
     ..view,

@@ -48,13 +48,11 @@ data Traveler {
 }
 
 // All that an owner knows of a caravan that's out.
-pub data Outing { plan: Plan, back_by: Day }
+pub data Outing { plan: Plan, promised: Day? }
 
-fn Traveler.back_by(self, atlas: Atlas) -> Day { @promised else @caravan.plan.back_by(atlas) }
+pub fn Outing.back_by(self, atlas: Atlas) -> Day { @promised else @plan.back_by(atlas) }
 
-fn Traveler.outing(self, atlas: Atlas) -> Outing {
-  Outing { plan: @caravan.plan, back_by: @back_by(atlas) }
-}
+fn Traveler.outing(self) -> Outing { Outing { plan: @caravan.plan, promised: @promised } }
 
 // Whether each report has had time to come from its market to `town` by `day`.
 spec fn could_be_in_town(atlas: Atlas, news: News, town: TownId, day: Int) -> Bool {
@@ -148,6 +146,7 @@ pub spec fn World.has_added(self, was: World, plan: Plan) -> Bool {
     and identical(@travelers, was.travelers + [added])
     and identical(added.caravan.plan, plan)
     and added.caravan.log.is_empty()
+    and added.promised is none
     and added.news.reports.is_empty()
     and added.leg.to == plan.home
     and added.leg.arrives_on == plan.leaves_on
@@ -156,6 +155,9 @@ pub spec fn World.has_added(self, was: World, plan: Plan) -> Bool {
 pub fn World.dispatch(edit self, take plan: Plan) {
   require plan.leaves_on > @day
   claim @has_added(old self, old plan) and identical(@plans(), (old self).plans() + [old plan])
+  claim every owner: Text {
+    owner == old plan.owner or identical(@known_to(owner), (old self).known_to(owner))
+  }
 
   leg = Leg.stay(plan.home, plan.leaves_on)
   @travelers.push(Traveler { caravan: Caravan(plan), leg, news: News() })
@@ -198,7 +200,9 @@ pub fn World.plans_of(self, owner: Str) -> List<Plan> {
 }
 
 pub fn World.outings_of(self, owner: Str) -> List<Outing> {
-  @travelers.filter_map(it => if it.caravan.plan.owner == owner { it.outing(@atlas) } else { none })
+  claim identical(result, @known_to(owner))
+
+  @travelers.filter_map(it => if it.caravan.plan.owner == owner { it.outing() } else { none })
 }
 
 // Whether one of the owner's caravans is on its last road into its home town, and due by `day`.
@@ -250,8 +254,15 @@ pub fn World.run_next_arrivals(edit self) -> List<Caravan> {
 
   claim are_split((old self).plans(), @plans(), result)
 
+  // An owner learns nothing of their caravans unless one of them comes to its home town.
+  claim every owner: Text {
+    comes_home(old @travelers, owner, @day)
+      or identical(@known_to(owner), (old self).known_to(owner))
+  }
+
   today = @next_arrival() else return []
   run_day(@atlas, @day, today, edit @towns, edit @travelers)
+  proof distant_days_tell_nothing(today, @travelers, old @travelers)
   @day = today
   end_trips(today, edit @travelers)
 }
@@ -269,7 +280,7 @@ fn run_day(
   proved require travels_are_possible(atlas, travelers, 2 * since)
   claim is_possible_at_dawn(atlas, today, towns, travelers)
   claim all_continue(travelers, old travelers) and towns_remember(towns, old towns)
-  claim all_have_left(travelers, today)
+  claim all_have_left(travelers, today) and promise_only_at_home(today, travelers, old travelers)
   claim only_arrivals_act(atlas, today, towns, travelers, old towns, old travelers)
 
   spec span = Span { since, until: today, towns: old towns, travelers: old travelers }
@@ -290,6 +301,11 @@ fn run_day(
 fn end_trips(today: Day, edit travelers: List<Traveler>) -> List<Caravan> {
   claim travelers.size + result.size == (old travelers).size
   claim are_split(plans_in(old travelers), plans_in(travelers), result)
+  claim every owner: Text {
+    result.any(caravan => caravan.plan.owner == owner)
+      or identical(outings_in(travelers, owner), outings_in(old travelers, owner))
+  }
+
   claim every caravan in result {
     any was in old travelers {
       identical(caravan, was.caravan) and was.leg.arrives_on == today
@@ -343,12 +359,13 @@ fn meet_on_roads(atlas: Atlas, since: Day, until: Day, edit travelers: List<Trav
   claim travels_are_possible(atlas, travelers, 2 * until)
   claim all_continue(travelers, old travelers)
   claim every i, traveler in travelers { traveler.leg == (old travelers)[i].leg }
+  claim only_news_differs(travelers, old travelers)
   claim heard_only_on_roads(travelers, old travelers, since, until)
 
   legs = travelers.map(traveler => traveler.leg)
   meetings = meetings_between(since, until, legs)
   for at, meeting in meetings {
-    invariant all_continue(travelers, old travelers)
+    invariant all_continue(travelers, old travelers) and only_news_differs(travelers, old travelers)
     invariant travels_are_possible(
       atlas,
       travelers,
@@ -364,7 +381,7 @@ fn meet_on_roads(atlas: Atlas, since: Day, until: Day, edit travelers: List<Trav
 
 fn swap_news(meeting: Meeting, edit travelers: List<Traveler>) {
   claim have_met(meeting, travelers, old travelers)
-  claim all_continue(travelers, old travelers)
+  claim all_continue(travelers, old travelers) and only_news_differs(travelers, old travelers)
 
   travelers.edit_two(meeting.first, meeting.second, (first, second) => {
     first.news.learn_from(second.news)
@@ -423,6 +440,7 @@ fn trade_in_turn(
   claim all_continue(travelers, old travelers) and towns_remember(towns, old towns)
   claim only_arrivals_act(atlas, today, towns, travelers, old towns, old travelers)
   claim have_traded(today, talk, towns, travelers, old towns, old travelers)
+  claim promise_only_at_home(today, travelers, old travelers)
 
   for edit traveler in travelers {
     if traveler.leg.arrives_on != today { continue }
@@ -476,6 +494,7 @@ fn close_markets(
   }
 
   claim have_closed(today, towns, travelers, old towns, old travelers)
+  claim only_news_differs(travelers, old travelers)
 
   for edit traveler in travelers {
     if traveler.leg.left_on != today { continue }

@@ -162,6 +162,32 @@ spec fn plans_in(travelers: [Traveler]) -> [Plan] {
 // Those of all the caravans that are out.
 pub spec fn World.plans(self) -> [Plan] { plans_in(@travelers) }
 
+spec fn outings_in(travelers: [Traveler], owner: Str) -> [Outing] {
+  travelers.map(traveler => traveler.outing()).filter(outing => outing.plan.owner == owner)
+}
+
+pub spec fn World.known_to(self, owner: Str) -> [Outing] { outings_in(@travelers, owner) }
+
+spec fn comes_home(travelers: [Traveler], owner: Str, day: Int) -> Bool {
+  any traveler in travelers {
+    traveler.caravan.plan.owner == owner and traveler.leg.reaches(traveler.caravan.plan.home, day)
+  }
+}
+
+spec fn only_news_differs(travelers: [Traveler], was: [Traveler]) -> Bool {
+  travelers.size == was.size and every i, traveler in travelers {
+    identical(traveler.caravan, was[i].caravan)
+      and traveler.leg == was[i].leg
+      and traveler.promised == was[i].promised
+  }
+}
+
+spec fn promise_only_at_home(today: Int, travelers: [Traveler], was: [Traveler]) -> Bool {
+  travelers.size == was.size and every i, traveler in travelers {
+    traveler.promised == was[i].promised or was[i].leg.reaches(was[i].caravan.plan.home, today)
+  }
+}
+
 // Whether the caravans that were out are just those that still are, and those that are back.
 pub spec fn are_split(were_out: [Plan], still_out: [Plan], back: [Caravan]) -> Bool {
   (every caravan in back {
