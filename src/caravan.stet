@@ -4,7 +4,7 @@ import ./atlas { Atlas, GoodId, TownId, max_goods }
 import ./calendar { Day }
 import ./market { Coins, Deal, Market, Units }
 import ./news { News }
-import ./orders { Asset, Cargo, Order, Plan, Purchase, Sale, Task }
+import ./orders { Asset, Cargo, Order, Plan, Purchase, Sale, Task, dropping_is_no_slower }
 
 // A deal has no units if the caravan came and found that it couldn't trade.
 pub type Event = bought(GoodId, Deal) | sold(GoodId, Deal) | visited | skipped(report_day: Day)
@@ -115,9 +115,20 @@ pub fn Caravan.units_gained(self, good: GoodId) -> Int {
   @hold[good] - @plan.cargo[good]
 }
 
-// The days that it takes to go from home through the towns that it hasn't tried or dropped, and
-// back.
+// The days that it takes to go through the towns that it hasn't tried or dropped, and then home.
+pub spec fn Caravan.days_left(self, atlas: Atlas, here: TownId) -> Int {
+  @plan.days_left(atlas, here, @order, @choice)
+}
+
+pub proof fn Caravan.no_detour_is_quicker(self, atlas: Atlas, here: TownId, via: TownId) {
+  claim @days_left(atlas, here) <= atlas.distance(here, via) + @days_left(atlas, via)
+
+  orders.no_detour_is_quicker(@plan, atlas, here, via, @order, @choice)
+}
+
 pub fn Caravan.days_from_home(self, atlas: Atlas) -> Int {
+  claim result == @days_left(atlas, @plan.home)
+
   @plan.days_from_home(atlas, @order, @choice)
 }
 
@@ -134,12 +145,28 @@ pub fn Caravan.do_business(
   proved require market.is_as_of(today)
   claim result != some(here)
 
+  // What it has left to do takes no longer than before, and the town that it returns is on the way.
+  claim every atlas: Atlas { @days_left(atlas, here) <= (old self).days_left(atlas, here) }
+  claim every atlas: Atlas {
+    goal = result else @plan.home
+    @days_left(atlas, here) == atlas.distance(here, goal) + @days_left(atlas, goal)
+  }
+
   // Each unit that it gains is one that this market loses, and the other way round.
   claim every good in 0..max_goods {
     @hold[good] + market.stock_of(good) == (old @hold)[good] + (old market).stock_of(good)
   }
 
   while @order < @plan.orders.size {
+    invariant every atlas: Atlas { @days_left(atlas, here) <= (old self).days_left(atlas, here) }
+
+    prove every atlas: Atlas {
+      @plan.days_left(atlas, here, @order + 1, 0) <= @days_left(atlas, here)
+        and @plan.days_left(atlas, here, @order, @choice + 1) <= @days_left(atlas, here)
+    } by {
+      dropping_is_no_slower(@plan, atlas, here, @order, @choice)
+    }
+
     order = @plan.orders[@order]
     if @choice >= order.towns.size or @has_done(order.task) {
       @order += 1

@@ -88,14 +88,62 @@ pub spec fn Plan.follows(self, last: Plan) -> Bool {
     and @trust_days == last.trust_days
 }
 
-// The days that it takes to go from home through its towns in turn, and back. It begins at town
-// number `choice` of order number `order`.
+// The days that it takes to go from `here` through its towns in turn, and then home. It begins at
+// town number `choice` of order number `order`.
+pub spec fn Plan.days_left(self, atlas: Atlas, here: TownId, order: Int, choice: Int) -> Int {
+  decreases (max(@orders.size - order, 0), max((@orders.get(order)?.towns.size else 0) - choice, 0))
+  claim result >= atlas.distance(here, @home)
+
+  current = @orders.get(order) else return atlas.distance(here, @home)
+  next = current.towns.get(choice) else return @days_left(atlas, here, order + 1, 0)
+  atlas.distance(here, next) + @days_left(atlas, next, order, choice + 1)
+}
+
+pub proof fn no_detour_is_quicker(
+  plan: Plan,
+  atlas: Atlas,
+  here: TownId,
+  via: TownId,
+  order: Int,
+  choice: Int,
+) {
+  claim plan.days_left(atlas, here, order, choice)
+    <= atlas.distance(here, via) + plan.days_left(atlas, via, order, choice)
+
+  if 0 <= order < plan.orders.size { no_detour_is_quicker(plan, atlas, here, via, order + 1, 0) }
+}
+
+// That goes for one town, and for the rest of an order.
+pub proof fn dropping_is_no_slower(
+  plan: Plan,
+  atlas: Atlas,
+  here: TownId,
+  order: Int,
+  choice: Int,
+) {
+  require 0 <= order < plan.orders.size and 0 <= choice
+  decreases max(plan.orders[order].towns.size - choice, 0)
+  claim plan.days_left(atlas, here, order, choice + 1) <= plan.days_left(atlas, here, order, choice)
+  claim plan.days_left(atlas, here, order + 1, 0) <= plan.days_left(atlas, here, order, choice)
+
+  next = plan.orders[order].towns.get(choice) else return
+  no_detour_is_quicker(plan, atlas, here, next, order, choice + 1)
+  dropping_is_no_slower(plan, atlas, here, order, choice + 1)
+}
+
 pub fn Plan.days_from_home(self, atlas: Atlas, order: Size, choice: Size) -> Int {
+  claim result == @days_left(atlas, @home, order, choice)
+
+  spec total = @days_left(atlas, @home, order, choice)
   var days = 0, here = @home
   for i in order..@orders.size {
+    invariant days + @days_left(atlas, here, i, if i == order { choice } else { 0 }) == total
+
     towns = @orders[i].towns
     first = if i == order { choice } else { 0 }
     for j in first..towns.size {
+      invariant days + @days_left(atlas, here, i, j) == total
+
       days += atlas.distance(here, towns[j])
       here = towns[j]
     }

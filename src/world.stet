@@ -50,7 +50,19 @@ data Traveler {
 // All that an owner knows of a caravan that's out.
 pub data Outing { plan: Plan, promised: Day? }
 
-pub fn Outing.back_by(self, atlas: Atlas) -> Day { @promised else @plan.back_by(atlas) }
+spec fn Outing.deadline(self, atlas: Atlas) -> Int {
+  if @promised is some(day) {
+    day
+  } else {
+    @plan.leaves_on + @plan.days_left(atlas, @plan.home, 0, 0)
+  }
+}
+
+pub fn Outing.back_by(self, atlas: Atlas) -> Day {
+  claim result == @deadline(atlas)
+
+  @promised else @plan.back_by(atlas)
+}
 
 fn Traveler.outing(self) -> Outing { Outing { plan: @caravan.plan, promised: @promised } }
 
@@ -116,6 +128,14 @@ pub type World {
     }
   }
 
+  // A caravan is on time when it's dispatched. It then stays so, and its `back_by` never gets
+  // later.
+  claim every method except [dispatch] {
+    every traveler in @travelers {
+      any was in old @travelers { traveler.keeps_promise(was, @atlas) }
+    }
+  }
+
   // A report begins as a market's true prices on its date, and moves only with the caravans.
   claim every method { towns_were_told(@towns, span_between(old self, self)) }
   claim every method except [dispatch] {
@@ -155,6 +175,7 @@ pub spec fn World.has_added(self, was: World, plan: Plan) -> Bool {
 pub fn World.dispatch(edit self, take plan: Plan) {
   require plan.leaves_on > @day
   claim @has_added(old self, old plan) and identical(@plans(), (old self).plans() + [old plan])
+  claim @travelers.last() is some(added) and added.is_on_time(@atlas)
   claim every owner: Text {
     owner == old plan.owner or identical(@known_to(owner), (old self).known_to(owner))
   }
@@ -254,6 +275,14 @@ pub fn World.run_next_arrivals(edit self) -> List<Caravan> {
 
   claim are_split((old self).plans(), @plans(), result)
 
+  // It ends by the day that was last shown for it.
+  claim every caravan in result {
+    any was in old @travelers {
+      identical(was.caravan.plan, caravan.plan)
+        and if was.is_on_time(@atlas) { @day <= was.outing().deadline(@atlas) }
+    }
+  }
+
   // An owner learns nothing of their caravans unless one of them comes to its home town.
   claim every owner: Text {
     comes_home(old @travelers, owner, @day)
@@ -282,6 +311,7 @@ fn run_day(
   claim all_continue(travelers, old travelers) and towns_remember(towns, old towns)
   claim all_have_left(travelers, today) and promise_only_at_home(today, travelers, old travelers)
   claim only_arrivals_act(atlas, today, towns, travelers, old towns, old travelers)
+  claim all_keep_promises(atlas, travelers, old travelers)
 
   spec span = Span { since, until: today, towns: old towns, travelers: old travelers }
   claim towns_were_told(towns, span)
@@ -441,6 +471,7 @@ fn trade_in_turn(
   claim only_arrivals_act(atlas, today, towns, travelers, old towns, old travelers)
   claim have_traded(today, talk, towns, travelers, old towns, old travelers)
   claim promise_only_at_home(today, travelers, old travelers)
+  claim all_keep_promises(atlas, travelers, old travelers)
 
   for edit traveler in travelers {
     if traveler.leg.arrives_on != today { continue }
@@ -471,10 +502,14 @@ fn call_at(
   claim result.from == here and result.left_on == today
   claim result.arrives_on == today + atlas.distance(here, result.to)
   claim result.goes_on(atlas, caravan.plan)
+  claim result.arrives_on + caravan.days_left(atlas, result.to)
+    <= today + caravan.days_left(atlas, here)
+  claim caravan.days_left(atlas, here) <= (old caravan).days_left(atlas, here)
 
   goal = caravan.do_business(here, today, edit market, news) else caravan.plan.home
   if goal == here { return Leg.stay(here, today) }
   to = atlas.next_town(here, goal)
+  proof caravan.no_detour_is_quicker(atlas, to, goal)
   Leg { from: here, to, left_on: today, arrives_on: today + atlas.distance(here, to) }
 }
 

@@ -174,6 +174,23 @@ spec fn comes_home(travelers: [Traveler], owner: Str, day: Int) -> Bool {
   }
 }
 
+// Whether it could still go through all the towns that it has left, and be home by its `back_by`.
+spec fn Traveler.is_on_time(self, atlas: Atlas) -> Bool {
+  @leg.arrives_on + @caravan.days_left(atlas, @leg.to) <= @outing().deadline(atlas)
+}
+
+spec fn Traveler.keeps_promise(self, was: Traveler, atlas: Atlas) -> Bool {
+  identical(@caravan.plan, was.caravan.plan)
+    and if was.is_on_time(atlas) {
+      @is_on_time(atlas) and @outing().deadline(atlas) <= was.outing().deadline(atlas)
+    }
+}
+
+spec fn all_keep_promises(atlas: Atlas, travelers: [Traveler], was: [Traveler]) -> Bool {
+  travelers.size == was.size
+    and every i, traveler in travelers { traveler.keeps_promise(was[i], atlas) }
+}
+
 spec fn only_news_differs(travelers: [Traveler], was: [Traveler]) -> Bool {
   travelers.size == was.size and every i, traveler in travelers {
     identical(traveler.caravan, was[i].caravan)
