@@ -210,6 +210,5 @@ proof fn distant_days_tell_nothing(today: Int, travelers: [Traveler], was: [Trav
   if was.is_empty() { return }
   last = was.size - 1
   distant_days_tell_nothing(today, travelers[..last], was[..last])
-  prove identical(travelers, travelers[..last] + [travelers[last]])
   prove identical(was, was[..last] + [was[last]])
 }
