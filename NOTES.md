@@ -4,6 +4,9 @@
 - Should `back_by` come down as soon as a caravan drops a town far from home? That would tell at once how a
   distant trade went, which rule 6 forbids. So a drop counts as known only once the caravan itself has been
   in its home town, as it sets out or passes through. Other caravans carry prices, and no word of it.
+- Should a home be refused rather than show a dawn that can't be saved? Today it's shown after half a second,
+  so that a full disk doesn't make one game refuse while another answers (rule 7). That leaves two rare ways
+  to break rules 12 and 13, which README.md gives under "When the server falls behind".
 
 ## What must always hold
 1. No news outruns a caravan: my caravan decides only by reports that could have reached it by road.

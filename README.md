@@ -81,7 +81,20 @@ sent out again as `cargo`.
 **News.** A caravan notes the prices in each town that it comes to. It swaps reports with every
 caravan that it passes on a road or meets in a town, whoever owns it. A town hears the news of all who
 come, but tells only its own merchants and their caravans. You see your home town's prices, the
-reports that have reached it, and nothing of a caravan until it's back.
+reports that have reached it, and of a caravan only its `back_by` until it's back.
+
+**When it will be back.** A dispatch's reply, and each entry in `caravans_out`, has `back_by`: the day by
+which that trip will have ended. It may end sooner. The count begins at `leaves_on`, and goes by the quickest
+roads through every town of the orders in turn, fallbacks included, and then home.
+
+A caravan drops a town when it skips it, or is done with that order before getting there. You learn of that
+when the caravan is in your home town, as it sets out or passes through. `back_by` is then counted afresh
+from that day, through the towns that it has left, and so may come down. A town that it drops anywhere else
+goes on counting until then, since that news hasn't reached you.
+
+For a repeating caravan it's for the trip that's shown, which begins with all its towns again, and a stop
+doesn't change it. A finished trip has `returned_on` instead. For a caravan that was saved before there was
+`back_by`, a town that it had already dropped counts until it's next in your home town.
 
 **Repeating.** A caravan with `repeat` begins the same orders afresh after each trip.
 
@@ -152,6 +165,11 @@ caught up after a ten-minute outage in 3.9 s, from starting the server to its fi
 long both on tours of 30 towns and on five-day trips, of which it had about 20,000 to log. Each was one run
 of slow/outage.stet, on four cores.
 
+At a dawn when one of your caravans is in your home town, your home waits up to half a second for that to be
+saved. If it isn't saved by then, as on a full disk, you're shown it all the same. Only such an unsaved
+`back_by` can turn out too early: if a rival's stop, dispatch or leaving from before that dawn was still being
+saved too, or if the server then crashes and starts with its clock set back.
+
 Timing can still tell a little:
 - A reply is slower if it has arrivals to run. That can tell that caravans in your game reached some town
   at the last dawn or few, and roughly how many. An overloaded server that has to turn requests away, with
@@ -198,6 +216,12 @@ home town's own prices are then shown for that earlier day.
   limit. Its coins and goods are whole numbers, never negative, and are exactly what it left with and
   what its log says that it traded.
 
+**When it will be back**
+- Until a caravan sets out, its `back_by` is `leaves_on` and the distances through all its towns and home.
+- As a game is run, a trip's `back_by` never gets later, and the trip ends no later than that. The proof
+  starts from a trip's dispatch. That it comes down as far as it should, and that the replies show it, even
+  through a crash, is only tested.
+
 **Repeating and stopping**
 - The end of a trip takes no coin or unit from home, and pays in all that the caravan doesn't take out again.
 - Each further trip has the same number, orders and `repeat`, is counted one higher and no higher than
@@ -236,11 +260,12 @@ home town's own prices are then shown for that earlier day.
   day, and a caravan leaves on the next, unless the game has been run past that day.
 - Whether a request is refused with `catching_up` doesn't depend on which game it's for, and the refusal
   changes nothing. That it comes when an arrival is five seconds late is only tested.
-- The other replies and refusals for joining, dispatching, stopping, your home and your trips are the same in any
-  two games that, once caught up, agree on the set-up, the map, the number of merchants, your town, your
-  own books and the orders that you gave. A join also depends on your quota, and on whether your code is
-  good. A game's page depends only on its set-up and its map. So none of these gives away a code. That
-  your list of trips tells nothing of other merchants' trips is only tested.
+- The other replies and refusals for joining, dispatching, stopping, your home and your trips are the same
+  in any two games that, once caught up, agree on the set-up, the map, the number of merchants, your town,
+  your own books, the orders that you gave and the `back_by` that each of your caravans last left at home. A
+  join also depends on your quota, and on whether your code is good. A game's page depends only on its set-
+  up and its map. So none of these gives away a code. That your list of trips tells nothing of other
+  merchants' trips is only tested.
 - A day's arrivals change none of that, and end no trip of yours, unless a caravan comes to your town.
 - The proof, in src/privacy.stet, trusts each handler to pass the real caller and time. It says nothing
   of timing or panics. It leaves out a game that has been run past the clock's day, as after a large step
@@ -266,4 +291,4 @@ home town's own prices are then shown for that earlier day.
   never let an invitation work twice, a trip be paid or logged twice, or a stop refund twice.
 - That time stands still through a small step back, on a simulated clock.
 - That a game that was saved before there were invitations is open, and that caravans and trips that
-  were saved before there were repeats show as they did.
+  were saved before there were repeats show as they did. Those saved before there was `back_by` show it too.

@@ -41,7 +41,7 @@ pub data Order is Json {
 
 pub data Repeat is Json { trips: Int }
 pub data Dispatch is Json { purse: Int, orders: List<Order>, repeat: Repeat? = none }
-pub data Sent is Json { number: Int, trip: Int? }
+pub data Sent is Json { number: Int, leaves_on: Int, back_by: Int, trip: Int? }
 pub data Report is Json { town: Text }
 pub data Home is Json { coins: Int, profit: Int, caravans_out: List<Sent>, news: List<Report> }
 

@@ -42,7 +42,8 @@ fn main() {
     for caravan in 0..caravans_each {
       var sent = tour(i, caravan)
       if repeating.has(caravan + 1) { sent.repeat = Repeat { trips: 100 } }
-      _ = player.post_json<Sent>("/games/{id}/caravans", json.encode(sent))
+      reply = player.post_json<Sent>("/games/{id}/caravans", json.encode(sent))
+      if reply.back_by != reply.leaves_on + 31 { panic("a tour's back_by is wrong") }
     }
   }
 
