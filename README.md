@@ -195,21 +195,29 @@ home town's own prices are then shown for that earlier day.
 
 ### Proved
 
+The proofs leave out the code around the game's rules. It's only tested that the server hands the rules the real
+caller, time and request, saves what they decide, and shows the right names and numbers.
+
+A home or a list of trips may be worked out from a dawn that hasn't been saved yet, and nothing proves that the
+saved one will agree. If a stop was sent just before that dawn, it may not, and you can briefly be shown a trip
+or a price that never was. REVIEWS.md has the cases.
+
 **News**
 - No caravan decides by a report, and no home shows one, sooner after its date than it could have
-  come by road. That goes by a table of distances, and that those are the quickest ways is only tested.
+  come by road. Working out the quickest ways, here and for `back_by`, is only tested.
 - A report begins in its own town, with that day's date and the market's true prices after trading.
   It reaches another town only with a caravan that arrives there.
 - A caravan gets a report only in a town that it has come to, or by passing another on a road where
   some caravan has it. A town tells its news only when one of its own caravans is there. Who has
   told whom, when several meet on one road between two arrivals, is only tested.
-- No town or caravan forgets a report, or replaces it with any but a newer one of the same market.
+- No town, and no caravan during a trip, forgets a report or replaces it with any but a newer one of the
+  same market.
 
 **Caravans**
-- A request's purse, cargo, `trust_days`, `repeat` and orders are read as the towns, goods and numbers
-  that it names. A caravan sets out with just what it's given, and its owner pays just that. The game refuses
-  it only if it's overloaded, or its owner hasn't joined, can't afford it or has five out, and then it
-  costs nothing.
+- If a dispatch is accepted, the caravan has just the purse, cargo, `trust_days`, `repeat` and orders that it
+  names, and its owner pays just that purse and cargo.
+- Once a dispatch has been read, it's refused only if it's overloaded, or its owner hasn't joined, can't afford
+  it or has five out. It then costs nothing. That every well-formed dispatch can be read is only tested.
 - A caravan keeps to the host's roads, ends its trip only at home, and never ends one twice. That it
   does come back is only tested.
 - It never carries more than its load, buys more than was ordered, or trades a unit outside its order's
@@ -218,26 +226,28 @@ home town's own prices are then shown for that earlier day.
 
 **When it will be back**
 - Until a caravan sets out, its `back_by` is `leaves_on` and the distances through all its towns and home.
-- As a game is run, a trip's `back_by` never gets later, and the trip ends no later than that. The proof
-  starts from a trip's dispatch. That it comes down as far as it should, and that the replies show it, even
-  through a crash, is only tested.
+- From its dispatch on, a trip's `back_by` never gets later, and the trip ends by that day. That it comes down
+  as far as it should, and that all this holds through a crash, is only tested.
 
 **Repeating and stopping**
 - The end of a trip takes no coin or unit from home, and pays in all that the caravan doesn't take out again.
 - Each further trip has the same number, orders and `repeat`, is counted one higher and no higher than
   `trips`, and has no more than the first purse.
-- A caravan that's back goes out again just if no stop is waiting for it, it has trips left and it hasn't
-  given up. That a stop goes on waiting is checked on every save. The count of trips in a row without a
-  profit, and the next trip's day and exact purse, are only tested.
+- A caravan never goes out again while a stop is waiting for it. That the stop goes on waiting is checked on
+  every save.
+- A caravan that's known not to be stopped goes out again until it has finished or given up. It's only tested
+  that stopping one caravan ends no other, that trips without a profit are counted correctly, and that the next
+  trip has the right day and purse.
 - A game accepts a stop just for one of your own repeating caravans. If that has set out, nothing on the
   roads changes and nothing is paid. If not, it's taken out, and you get just its purse and cargo.
 
 **Markets and time**
-- A caravan trades at the market's prices of that day. Each unit moves the price by one step and is
-  paid for at its own price. Each unit that a caravan gains is one that the market loses. Buying and
-  selling straight back gains nothing.
-- A stock recovers at the host's rate, and stops at the usual. That nothing but trade and recovery
-  changes a market on a day when a caravan is there is only tested.
+- A caravan trades at the market's prices of that day. Within one visit, each unit moves the price by one step
+  and is paid for at its own price, and each unit that the caravan gains is one that the market loses. Buying
+  and selling straight back gains nothing.
+- A stock recovers at its market's rate, and stops at the usual.
+- On a day when no caravan is there, a market changes only by recovery. It's only tested that a market begins
+  with the host's numbers, and that a visit's trades, and nothing else, are kept in it afterward.
 - A game's days are run in order, none before its dawn, and no day with an arrival is passed over.
   A leaver's caravans vanish only once the game has been run up to that day.
 
@@ -246,7 +256,7 @@ home town's own prices are then shown for that earlier day.
   their finished trips say that they gained. The proof starts from a new game. A game that was saved
   before goods were counted has only the checks below.
 - No route or job lets anyone else spend a merchant's coins or goods, lets anyone but its host end a
-  game, or changes a game's set-up.
+  game, or changes a game's settings.
 
 **Invitations**
 - A game gets as many different codes as were asked for, and gives its list only to its host.
@@ -255,21 +265,23 @@ home town's own prices are then shown for that earlier day.
   lets anyone in or brings a code back.
 
 **What's far away**
-- No join, dispatch, stop, home or list of trips is answered from a game with an arrival that's due and hasn't
-  been run. (That one run is enough to catch it up is checked on every call.) A home shows the clock's
-  day, and a caravan leaves on the next, unless the game has been run past that day.
+- No join, dispatch, stop, home or list of trips is answered until the game's due arrivals have been run. (That
+  the server has run them all is checked on every call.) A home shows the clock's day, and a caravan leaves on
+  the next.
 - Whether a request is refused with `catching_up` doesn't depend on which game it's for, and the refusal
   changes nothing. That it comes when an arrival is five seconds late is only tested.
-- The other replies and refusals for joining, dispatching, stopping, your home and your trips are the same
-  in any two games that, once caught up, agree on the set-up, the map, the number of merchants, your town,
-  your own books, the orders that you gave and the `back_by` that each of your caravans last left at home. A
-  join also depends on your quota, and on whether your code is good. A game's page depends only on its set-
-  up and its map. So none of these gives away a code. That your list of trips tells nothing of other
-  merchants' trips is only tested.
-- A day's arrivals change none of that, and end no trip of yours, unless a caravan comes to your town.
-- The proof, in src/privacy.stet, trusts each handler to pass the real caller and time. It says nothing
-  of timing or panics. It leaves out a game that has been run past the clock's day, as after a large step
-  back. That a small step never causes that is only tested.
+- Every other reply or refusal from those five routes depends only on what you may know:
+  - the settings, the map and the number of merchants
+  - your home town's market and news
+  - your own coins, goods and orders, and the `back_by` that each of your caravans last left at home
+  - for a join, your quota and whether your code is good
+  - for your trips, the saved logs. That it leaves out other merchants' logs is only tested.
+- A game's page depends only on its settings and its map. So neither it nor those replies give away a code.
+- A day's arrivals change nothing that you may know, and end no trip of yours, unless a caravan comes to your
+  town.
+- None of this covers how long a reply takes, or a request that fails with a bug. The day that's shown, and what
+  the replies depend on, aren't covered once the clock has been set back to before a day that was already run.
+  That a small step back never does that is only tested. The proof is in src/privacy.stet.
 
 ### Checked on every change that's saved
 - Each merchant's coins, at home and sent out, equal their starting coins and their profit, and their
