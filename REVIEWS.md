@@ -1,5 +1,80 @@
 # Reviews
 
+## 2027-01-07, second review, at 1506147
+
+The code is the same as in the review below, so its two bugs are still open. Each game here has one-second days,
+the good salt, and the roads A–B of 2 days and B–C of 4, unless it says otherwise.
+
+### Bugs
+**1. After a small step back of the clock, a restart shows an earlier day, which tells how a distant trade went.**
+- Input: two games in which A–B takes 10 days. Salt costs 10 in B in the first, and 11 in the second. In each, Ann
+  lives in A, and on day 0 dispatches a purse of 100 to buy 1 salt at up to 10 in B, or else C. On day 17 the
+  clock is set back 10 s, and both homes rightly stay on day 17. A second later the server is stopped with
+  SIGTERM, and started again.
+- Right answer: the same day in both games, and none before 17. Rule 7 says that a small step back never shows an
+  earlier day, or one that depends on where any caravan is. README.md says that time stands still "until the
+  clock has made it up", and excepts only a larger step, or one that's made while the server is stopped.
+- What it did: the first home showed day 11, and the second day 15, each with A's report redated to that day.
+  Those are the days on which her caravan reached B and C. So she learns that B's price was over 10 in the second
+  game, where her caravan isn't back until day 29, against rule 6.
+- In a scenario: `open_twins(ann)`, `wait(8500ms)`, `move_clock(-7s)`, `wait(500ms)`, `kill()` and `start([])`.
+  The two homes go from days 8 and 8 to days 5 and 7.
+
+**2. A deleted member's caravan can go on trading through an outage.**
+- Input: in B, salt has stock 10, price 30 and recovery 0. Ann lives in B, and Bob in A. On day 0, Bob dispatches a
+  purse of 500 to buy 10 salt at up to 99 in B, and then sends `DELETE /me`. As soon as he has his 204, the server
+  is stopped. It's started again on day 4.
+- Right answer: Ann's home shows B's stock as 10. NOTES.md says that a leaver's caravans vanish when the account
+  is deleted, having done what was due "by then", and his hadn't yet set out.
+- What it did: stock 0. His caravan left on day 1 and bought all the salt on day 3. That was so in 10 of 10 games
+  after SIGKILL, and in 8 of 10 after SIGTERM. When he was in 30 games, it was so in all 30.
+- The window is short: with the server stopped 0.1 s after the 204, or not at all, the stock was always 10.
+
+**3. A rival's dispatch, too, makes a home show prices that its market never had.** This widens bug 2 below, where
+only a stop was tried. README.md's warning under "Proved" also names only a stop.
+- Input: Ann and Bob live in A, where salt has stock 50, price 10 and recovery 0. Half a millisecond before the
+  dawn of day 1, Bob dispatches a purse of 100 to buy 5 salt at up to 20 in A. At dawn, Ann sends
+  `GET /games/:id/home`. Use two connections that are already open.
+- Right answer: if Bob's reply has `leaves_on` 1, A's report for day 1 has stock 45 and `buy_at` 15. A report has
+  the market's true prices after that day's trading (rule 1).
+- What it did: stock 50 and `buy_at` 10, and a tenth of a second later 45 and 15 for the same day. That was so in
+  all 27 games of 40 in which he left on day 1 and her home showed day 1.
+
+### For the owner to decide
+Each of these was seen.
+- **A clock that's briefly ahead can freeze a game for as long as it was ahead by.** With ten-minute days, it was
+  put a day forward for under 3 s, and then put right. A game with a repeating caravan ran on to day 144, and
+  twelve hours later was still there, with no caravan moving. README.md says that nothing is undone, but not
+  that play stops.
+- **On a slow disk, a home can show a trip as over and paid, and then take that back.** Each sync took 1 s, and a
+  rival's stop was sent 0.2 s before dawn. Ann's home showed 1,000 coins and no caravan out, and then, on the
+  same day, 900 coins and a caravan with `back_by` 14. This is NOTES.md's second open question, but it's more
+  than `back_by` that can be wrong.
+- **An `Idempotency-Key` lasts only a day,** which README.md doesn't say. In a game with week-long days, a dispatch
+  that was retried 25 hours later sent a second caravan and took a second purse. A retried `POST /join` gets 409
+  `taken` at once, so that client has to log in.
+- **A place in a game can't be given up or taken back.** A member of 100 games is refused any other until a host
+  ends one. One person with an open game's id took all 40 places in half a second, which shut out its host.
+- **Full memory shuts everyone out, as a full disk does.** With `STET_MEMORY=128M`, one host's ten games of 200
+  repeating caravans were all accepted. A stranger's game was then refused in 16 of 20 tries over 200 s.
+  README.md doesn't say how much memory a server needs.
+
+### What else was tried, with nothing found
+- The built server's clock, offset in that process alone: about 500 small steps back and 950 large ones while six
+  clients read their homes, jumps forward of up to a month, and a step to 1970 and back.
+- Syncs that fail with an I/O error or for lack of room, writes that fail for lack of room, and syncs that take
+  1.5 s, each with a stop and a dispatch retried under their keys, and then a kill. Coins and trips added up.
+- 18 random games that the build before `back_by` (6b559a2) saved in mid-play, some at the largest prices and
+  loads, and then both builds run on that data for 120 days. About 13,000 homes and 1,600 trips were the same
+  but for `back_by`, which never got later and was always met.
+- 200 caravans passing on one road every day, with news of about 32 towns and 40 players reading. No home took
+  much over 0.1 s, and it caught up after a two-minute outage in 1 s.
+- Paging while trips are added and dropped, odd game ids and methods, and README.md's first trip as it's written.
+  A cursor that's cut short or made up gets the first page again, which is the store's way.
+- Timing one home at dawn in a small game, with and without a distant arrival. The two ranges overlapped.
+
+README.md's "Proved" section wasn't checked again.
+
 ## 2027-01-07, at 544c522
 
 ### Bugs
