@@ -748,15 +748,16 @@ fn salt_run(more: Str = "", home: Str = "A") -> Text {
 
 fn repeated_run(repeat: Str) -> Text { salt_run(`"repeat": ` + "{repeat},") }
 
-// A merchant in a game whose days last a second.
-data Player { client: TestClient, game: Text, opened_at: Moment }
+// A merchant in one game.
+data Player { client: TestClient, game: Text, opened_at: Moment, day_length: Duration = 1s }
 
 // Opens a game, and settles in A.
 fn settle(client: TestClient, setup: Str = salt_coast) -> Player {
   game = open_game(client, setup)
-  opened_at = time.parse(client.get(game).text_at("opened_at")) else panic("it's a time")
+  page = client.get(game)
+  opened_at = time.parse(page.text_at("opened_at")) else panic("it's a time")
   expect client.post("{game}/merchants", `{"home": "A"}`).status() == 201
-  Player { client, game, opened_at }
+  Player { client, game, opened_at, day_length: 1s * page.int_at("seconds_per_day") }
 }
 
 // The same, and then dispatches the salt run on day 0.
@@ -775,7 +776,7 @@ fn Player.home(self) -> Reply { until_answered(() => @client.get("{@game}/home")
 fn Player.trips(self) -> Reply { until_answered(() => @client.get("{@game}/trips?limit=100")) }
 
 fn Player.wait_for_day(self, wanted: Int, early: Duration = 0s) {
-  wait(@opened_at + 1s * wanted - early - Moment.from_ms(checkpoint().at))
+  wait(@opened_at + @day_length * wanted - early - Moment.from_ms(checkpoint().at))
 }
 
 fn Player.expect_at_home(self, coins: Int, salt: Int = 0) {
@@ -1336,6 +1337,85 @@ test "a stop that races a dawn doesn't make a rival's back_by later" with scenar
     })
 
     ann.expect_back_by(13, 13, [])
+  })
+}
+
+// A has 5 salt, and never gets more. Whoever buys first gets it all.
+const scarce_coast =
+  salt_coast.replace(`50, "price": 10, "recovery": 10`, `5, "price": 10, "recovery": 0`)
+
+const buy_up_a = `
+  {"purse": 100, "repeat": {"trips": 2}, "orders": [
+    {"do": "buy", "good": "salt", "units": 5, "max_price": 20, "towns": ["A"]}
+  ]}
+  `
+
+fn with_day_length(setup: Str, seconds: Int) -> Text {
+  setup.replace(`"seconds_per_day": 1,`, `"seconds_per_day": ` + "{seconds},")
+}
+
+// Sends a request `early`, and another at the dawn of day 1, while the first is still being saved.
+fn Player.race_first_dawn(
+  self,
+  early: Duration,
+  act: fn() -> Reply,
+  look: concurrent fn() -> Reply,
+) -> (Reply, Reply) {
+  set_disk_fault(:slow(5 * early))
+  @wait_for_day(1, early)
+  tasks.all(act, () => {
+    @wait_for_day(1)
+    look()
+  })
+}
+
+test "a list of trips at dawn agrees with a rival's stop from just before it" with scenarios {
+  with_server(() => {
+    bob = settle(sign_up("bob"), scarce_coast)
+    ann = bob.rival("ann", "A")
+    _ = bob.dispatch(buy_up_a)
+    _ = ann.dispatch(salt_run())
+    (stopped, trips) = bob.race_first_dawn(10ms, () => bob.stop(), () => ann.trips())
+    expect stopped.body == `{"last_trip":0}` and trips.int_at("trips.size") == 0
+    ann.wait_for_day(5)
+    expect ann.story() == three_good_trips[..1] and ann.trips().int_at("trips.0.profit") == 75
+  })
+}
+
+test "a home's prices at dawn agree with a rival's stop or dispatch from just before it"
+    with scenarios {
+  (is_stop, reply, prices) = each(
+    (true, `"last_trip":0`, `{"stock":5,"buy_at":10,"sell_at":9}`),
+    (false, `"leaves_on":1`, `{"stock":0,"buy_at":null,"sell_at":14}`),
+  )
+
+  with_server(() => {
+    bob = settle(sign_up("bob"), scarce_coast)
+    ann = bob.rival("ann", "A")
+    if is_stop { _ = bob.dispatch(buy_up_a) }
+    (acted, home) = bob.race_first_dawn(
+      10ms,
+      () => if is_stop { bob.stop() } else { bob.dispatch(buy_up_a) },
+      () => ann.home(),
+    )
+
+    expect acted.contains(reply) and home.int_at("news.0.day") == 1
+    expect home.json_at("news.0.prices.salt") == prices
+  })
+}
+
+test "a home waits for a rival's stop that takes a second to save" with scenarios {
+  with_server(() => {
+    bob = settle(sign_up("bob"), with_day_length(scarce_coast, 10))
+    ann = bob.rival("ann", "A")
+    _ = bob.dispatch(buy_up_a)
+    _ = ann.dispatch(salt_run())
+    (stopped, first) = bob.race_first_dawn(200ms, () => bob.stop(), () => ann.home())
+    expect stopped.body == `{"last_trip":0}`
+    for home in [first, ann.home(), ann.home()] {
+      expect home.int_at("day") == 1 and home.int_at("coins") == 900
+      expect home.int_at("caravans_out.0.back_by") == 5
+    }
   })
 }
 
