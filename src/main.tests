@@ -1419,6 +1419,52 @@ test "a home waits for a rival's stop that takes a second to save" with scenario
   })
 }
 
+// Ann's home and trips, asked for at the same time.
+fn Player.look(self) -> List<Text> {
+  (home, trips) = tasks.all(() => @home(), () => @trips())
+  expect home.status() == 200 and trips.status() == 200
+  [home.body, trips.body]
+}
+
+// Each day Bob acts at about dawn, and Ann looks at dawn. She looks again once all is saved.
+// Neither acts in between, and nothing but a dawn changes what she may see.
+test "whatever a rival does at about dawn, what's shown then still stands later that day" (
+  seed: u64,
+) with scenarios {
+  with_server(() => {
+    ann = settle(sign_up("ann"), with_day_length(salt_coast, 20))
+    var rng = random.new(seed)
+    for today in 1..=4 {
+      bob = ann.rival("bob{today}", "A")
+      _ = bob.dispatch(buy_up_a)
+      if rng.below(2) == 0 { _ = ann.dispatch(salt_run().replace("20", "14")) }
+
+      sync = [5ms, 100ms, 700ms, 2s][rng.below(4)]
+      (early, action) = (sync * rng.below(12) / 10, rng.below(3))
+      set_disk_fault(:slow(sync))
+      (acted, shown) = tasks.all(
+        () => {
+          bob.wait_for_day(today, early)
+          match action {
+            0 => bob.stop()
+            1 => bob.dispatch(buy_up_a)
+            else => bob.client.delete("/me")
+          }
+        },
+        () => {
+          ann.wait_for_day(today)
+          ann.look()
+        },
+      )
+
+      expect acted.status() == [200, 201, 204][action]
+      set_disk_fault(:ok)
+      ann.wait_for_day(today + 1, early: 5s)
+      expect ann.look() == shown
+    }
+  })
+}
+
 // Trying the routes takes many minutes, and Bo's caravans mustn't get home meanwhile.
 const slow_road = salt_road.replace(`60, "starting_coins": 200`, `3600, "starting_coins": 300`)
 
