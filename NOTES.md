@@ -1,13 +1,5 @@
 # Notes
 
-## Open questions
-- Should `back_by` come down as soon as a caravan drops a town far from home? That would tell at once how a
-  distant trade went, which rule 6 forbids. So a drop counts as known only once the caravan itself has been
-  in its home town, as it sets out or passes through. Other caravans carry prices, and no word of it.
-- Should a home be refused rather than show a dawn that can't be saved? Today it's shown after half a second,
-  so that a full disk doesn't make one game refuse while another answers (rule 7). That leaves two rare ways
-  to break rules 12 and 13, which README.md gives under "When the server falls behind".
-
 ## What must always hold
 1. No news outruns a caravan: my caravan decides only by reports that could have reached it by road.
    A report has its market's true prices on its date, and moves only with the caravans.
@@ -29,6 +21,11 @@
 11. Neither repeating nor stopping tells me anything of a trip before it has ended.
 12. A trip never ends later than any `back_by` that I was shown for it.
 13. Within one trip, `back_by` never gets later, even through a crash.
+14. A price, a finished trip or a `back_by` that I was shown never turns out to be untrue. My home and my trips
+    agree with every stop, dispatch and leaving from before their dawn, however long that takes to save.
+
+Rules 12 to 14 have one exception: the server follows its clock back to before a dawn that was shown but not
+saved, as after a crash with the clock set back. README.md says when a clock is followed.
 
 Rule 6 doesn't cover the timing of a reply or a refusal, or a larger step back. README.md says what
 those can tell.
@@ -54,8 +51,7 @@ those can tell.
 - Each trip of a repeating caravan counts as one of the 100 whose logs are kept.
 - When a caravan passes through home, `back_by` is counted afresh from that day. So the days that it spent
   making for a town that it then skipped still count.
-- At a dawn when one of my caravans is in my home town, my home waits up to half a second for that to be
-  saved. After that it's shown unsaved, as on a full disk.
+- A stop, dispatch or leaving counts from when the server takes it up, and not from when it's answered.
 - A dispatch that repeats its `Idempotency-Key` gets the first reply, with the `back_by` that that had.
 - A caravan trades only in the town that its current order is making for, and not in one that it
   passes through. A town that it has skipped or tried isn't gone back to for that order.

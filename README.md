@@ -165,19 +165,21 @@ caught up after a ten-minute outage in 3.9 s, from starting the server to its fi
 long both on tours of 30 towns and on five-day trips, of which it had about 20,000 to log. Each was one run
 of slow/outage.stet, on four cores.
 
-At a dawn when one of your caravans is in your home town, your home waits up to half a second for that to be
-saved. If it isn't saved by then, as on a full disk, you're shown it all the same. Only such an unsaved
-`back_by` can turn out too early: if a rival's stop, dispatch or leaving from before that dawn was still being
-saved too, or if the server then crashes and starts with its clock set back.
+Your home and your trips agree with every stop, dispatch and leaving from before that day's dawn. So the first
+look after a dawn waits until all that the server was saving has been saved, or has failed. It's then for a day
+that the clock reached during the request, which on a very slow disk may be over already. Once such a wait has
+lasted five seconds, as it does if the disk stalls or gives errors, homes and trips are refused in every game
+with `catching_up` until it ends. A full disk causes no such wait.
 
 Timing can still tell a little:
 - A reply is slower if it has arrivals to run. That can tell that caravans in your game reached some town
   at the last dawn or few, and roughly how many. An overloaded server that has to turn requests away, with
   a 503 of another code, is likelier to drop such a reply.
+- The first look after a dawn is slower if anything is being saved, in any game.
 - Refusals begin five seconds after some caravan on the server was due somewhere, and last longer the more
   there is to run. If none follow an outage, no caravan was due in it, except in its last five seconds.
 
-Neither names a caravan or a town. But if few others are out, it can tell which way yours went, and so
+None of that names a caravan or a town. But if few others are out, it can tell which way yours went, and so
 whether a distant price was within your limit.
 
 ## When the clock is set back
@@ -191,6 +193,10 @@ A larger step, or one while the server is stopped, is followed. Nothing that has
 a home's day goes back, as far as the game's latest arrival anywhere, and so can tell when that was. The
 home town's own prices are then shown for that earlier day.
 
+That's the one way in which a price, a finished trip or a `back_by` that you were shown can turn out untrue. If
+the server follows the clock back to before a dawn, as when it crashes and starts with its clock set back, anyone
+can act before that dawn again, unless the game's arrivals of that day or a later one were saved.
+
 ## How sure it is
 
 ### Proved
@@ -198,9 +204,8 @@ home town's own prices are then shown for that earlier day.
 The proofs leave out the code around the game's rules. It's only tested that the server hands the rules the real
 caller, time and request, saves what they decide, and shows the right names and numbers.
 
-A home or a list of trips may be worked out from a dawn that hasn't been saved yet, and nothing proves that the
-saved one will agree. If a stop was sent just before that dawn, it may not, and you can briefly be shown a trip
-or a price that never was. REVIEWS.md has the cases.
+A home or a list of trips may be worked out from a dawn that hasn't been saved yet. It's only tested that the
+saved one will agree.
 
 **News**
 - No caravan decides by a report, and no home shows one, sooner after its date than it could have
@@ -301,6 +306,7 @@ or a price that never was. REVIEWS.md has the cases.
   pairs of games, and the replies of play on random pairs too.
 - That crashes, outages, retries and requests at the same time lose nothing and repeat nothing, and
   never let an invitation work twice, a trip be paid or logged twice, or a stop refund twice.
+- That what's shown at a dawn still stands later, whatever a rival sent just before it, and however slow the disk.
 - That time stands still through a small step back, on a simulated clock.
 - That a game that was saved before there were invitations is open, and that caravans and trips that
   were saved before there were repeats show as they did. Those saved before there was `back_by` show it too.

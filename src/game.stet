@@ -342,11 +342,6 @@ pub fn Game.is_behind(self, now: Moment) -> Bool {
   @world.next_arrival() is some(day) and day <= @setup.calendar.day_at(now)
 }
 
-// Whether one of those brings a caravan of the player's to their home town.
-pub fn Game.is_due_home(self, player: Str, now: Moment) -> Bool {
-  @world.is_due_home(player, @setup.calendar.day_at(now))
-}
-
 // A caravan that's back, and the count of its owner's trips that have ended so far.
 pub data Trip { caravan: Caravan, returned_on: Day, position: Size, ended: Ending? = none }
 

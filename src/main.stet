@@ -14,6 +14,7 @@ import ./accounts
 import ./hosting
 import ./playing
 import ./privacy
+import ./settling { Settling, Turns }
 import ./state { database }
 import ./steady_clock { SteadyClock }
 
@@ -42,7 +43,7 @@ fn main() {
 
   // Check the settings first, since opening the data may upgrade it, and that can't be undone.
   http_config.validate(host)
-  with Clock = SteadyClock {}, saved_state.Store = database.open() {
+  with Clock = SteadyClock {}, saved_state.Store = database.open(), Settling = Turns() {
     // Up to four cores serve requests. They share what's provided above, and each has its own
     // copy of anything that's created inside this call.
     cores.each(config.core_count(port), _ => {

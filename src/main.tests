@@ -1465,6 +1465,54 @@ test "whatever a rival does at about dawn, what's shown then still stands later 
   })
 }
 
+test "a home shows its day even while each sync takes longer than a day" with scenarios {
+  with_server(() => {
+    ann = settle(sign_up("ann"))
+    _ = ann.dispatch(buy_up_a.replace(`"trips": 2`, `"trips": 100`))
+    set_disk_fault(:slow(1200ms))
+    for today in [3, 8, 13] {
+      ann.wait_for_day(today)
+      home = ann.client.get("{ann.game}/home")
+      latest = (checkpoint().at - ann.opened_at.ms()) / 1000
+      expect today <= home.int_at("day") <= latest <= today + 3
+      expect home.int_at("caravans_out.0.trip") == home.int_at("day") + 1
+    }
+  })
+}
+
+// Neither game has an arrival to be late, and the second has no dawn.
+test "while it isn't known whether a dispatch was saved, a home waits, and then all are refused"
+    with scenarios {
+  with_server(() => {
+    client = sign_up("ann")
+    (ann, slow) = (settle(client), settle(client, with_day_length(salt_coast, 600)))
+    set_disk_fault(:error)
+    expect ann.dispatch(buy_up_a).status() == 503
+    ann.wait_for_day(1)
+    expect is_catching_up(client.get("{ann.game}/home"))
+    expect Moment.from_ms(checkpoint().at) >= ann.opened_at + 6s
+    for path in ["home", "trips"] { expect is_catching_up(client.get("{slow.game}/{path}")) }
+
+    set_disk_fault(:ok)
+    for player in [ann, slow] { player.expect_at_home(1000) }
+  })
+}
+
+test "a full disk doesn't refuse a home until an arrival is five seconds late" with scenarios {
+  with_server(() => {
+    ann = settle(sign_up("ann"))
+    _ = ann.dispatch(salt_run())
+    set_disk_fault(:full)
+    for today in 1..=5 {
+      ann.wait_for_day(today)
+      expect ann.client.get("{ann.game}/home").int_at("day") == today
+    }
+
+    ann.wait_for_day(6)
+    expect is_catching_up(ann.client.get("{ann.game}/home"))
+  })
+}
+
 // Trying the routes takes many minutes, and Bo's caravans mustn't get home meanwhile.
 const slow_road = salt_road.replace(`60, "starting_coins": 200`, `3600, "starting_coins": 300`)
 

@@ -7,7 +7,8 @@ import server/saved_state
 import server/verbs { Verbs }
 import ./named_orders { NewCaravan }
 import ./replies { NewMerchant, PageSize, TripsView }
-import ./state { State, database }
+import ./settling
+import ./state { database }
 import ./views { HomeView }
 
 pub fn add_routes(edit router: http.Router<Text>) {
@@ -16,6 +17,7 @@ pub fn add_routes(edit router: http.Router<Text>) {
   router.write("POST /games/:id/caravans", dispatch)
   router.write("POST /games/:id/caravans/:number/stop", stop)
   router.read("GET /games/:id/trips", list_trips)
+  router.background(settling.take_turns)
   router.background(
     () => jobs.when_due(
       database,
@@ -23,27 +25,6 @@ pub fn add_routes(edit router: http.Router<Text>) {
       (state, tx, id) => state.run_arrivals(id, tx.now),
     )
   )
-}
-
-// The time is read after the state, so that no game there has been run past it.
-fn state_and_time() -> (Frozen<State>, Moment) {
-  saved = database.state()
-  (saved, Clock.now())
-}
-
-// A home has to be shown even on a full disk, and this is less than the shortest day.
-const max_wait_for_save = 500ms
-
-// The same, once what the player's caravans do at home has been saved. A copy would miss a change
-// from before dawn that's still being saved, such as a rival's stop, and so could show a `back_by`
-// that doesn't hold.
-fn settled_state_and_time(id: Str, player: Str) -> (Frozen<State>, Moment) {
-  loop {
-    (saved, now) = state_and_time()
-    if not saved.is_due_home(id, player, now) { return (saved, now) }
-    save = database.watch(state => not state.is_due_home(id, player, now))
-    if not save.key.wait_until(max_wait_for_save, () => save.is_due()) { return (saved, now) }
-  }
 }
 
 fn join(caller: SignedIn<Text>, request: Request, id: Str, new: NewMerchant) -> Response {
@@ -54,7 +35,7 @@ fn join(caller: SignedIn<Text>, request: Request, id: Str, new: NewMerchant) -> 
 }
 
 fn show_home(caller: SignedIn<Text>, request: Request, id: Str) -> HomeView {
-  (saved, now) = settled_state_and_time(id, caller.id)
+  (saved, now) = settling.state_and_time(id)
   saved_state.read(
     request,
     saved,
@@ -85,7 +66,7 @@ pub fn reader_for(caller: SignedIn<Text>) -> private_rows.Reader {
 }
 
 fn list_trips(caller: SignedIn<Text>, request: Request, id: Str, paging: Paging) -> TripsView {
-  (saved, now) = state_and_time()
+  (saved, now) = settling.state_and_time(id)
   saved_state.read(request, saved, state => {
     replies.trips(state.caught_up(id, now), id, reader_for(caller), paging.from, paging.limit, now)
   })

@@ -12,7 +12,7 @@ const trips_kept = 100  // for each merchant
 
 // A request runs its own game's arrivals, so long as none on the server is this late. That's fewer
 // of the shortest days than a game runs at one go.
-const max_lateness = 5s
+pub const max_lateness = 5s
 
 pub data GameIndexes { host: store.Index<Text>, player: store.Index<Text>, arrivals: store.Due }
 
@@ -33,6 +33,9 @@ pub type State {
 
   // By game, owner and position.
   pub trips: store.Table<(Text, Text, Int), Private<Trip>> = store.Table(),
+
+  // When arrivals were last run, in any game.
+  pub time_reached: Moment = Moment.epoch(),
 }
 
 pub State is store.Tables
@@ -49,6 +52,7 @@ pub fn State.run_arrivals(edit self, id: Str, now: Moment) {
   }
 
   @games.put(id, game)
+  @time_reached = now
 }
 
 // This asks about every game, since whether one game is behind tells where its caravans are.
@@ -60,6 +64,14 @@ pub spec fn State.has_caught_up(self, id: Str, now: Moment) -> Bool {
   @games.get(id) is some(game) and not game.is_behind(now)
 }
 
+// Fails with 404 or 503 if the game's players can't be answered.
+pub fn State.check_answerable(self, id: Str, now: Moment) {
+  claim succeeds == (@games.has(id) and not @is_far_behind(now))
+
+  if not @games.has(id) { fail error.not_found() }
+  if @is_far_behind(now) { fail catching_up() }
+}
+
 // Runs all of a game's arrivals that are due, so that a player can be answered. It fails with 404
 // or 503.
 pub fn State.catch_up(edit self, id: Str, now: Moment) {
@@ -69,9 +81,8 @@ pub fn State.catch_up(edit self, id: Str, now: Moment) {
   claim succeeds == ((old @games).has(id) and not (old self).is_far_behind(now))
   claim if fails { identical(self, old self) }
 
-  is_behind = error.found(@games.read(id, game => game.is_behind(now)))
-  if @is_far_behind(now) { fail catching_up() }
-  if not is_behind { return }
+  @check_answerable(id, now)
+  if @games.read(id, game => game.is_behind(now)) == some(false) { return }
   @run_arrivals(id, now)
   if @games.read(id, game => game.is_behind(now)) == some(true) {
     panic("one run covers max_lateness")
@@ -87,12 +98,7 @@ pub fn State.caught_up(self, id: Str, now: Moment) -> State {
   current
 }
 
-// Whether `caught_up` would have one of the player's own caravans act in their home town.
-pub fn State.is_due_home(self, id: Str, player: Str, now: Moment) -> Bool {
-  @games.read(id, game => game.is_due_home(player, now)) == some(true) and not @is_far_behind(now)
-}
-
-fn catching_up() -> error.Error {
+pub fn catching_up() -> error.Error {
   refusal = error.with_retry_after(error.unavailable(code: "catching_up"), 1s)
   error.with_client_message(refusal, "the server is catching up, so try again in a moment")
 }
@@ -110,7 +116,8 @@ pub fn State.end_game(edit self, id: Str) {
 // Ends one game that a removed member hosted, or works on taking them out of one that they played
 // in. Returns false once there are none. The library calls it as that member.
 pub fn State.remove_member(edit self, edit tx: Tx, _member_id: Str) -> Bool {
-  State { games: _, trips: _ } = self  // A new table won't compile until it's listed here.
+  // A new table won't compile until it's listed here.
+  State { games: _, trips: _, time_reached: _ } = self
   member = tx.user_id
   if @games.all_with_key(it => it.host, member).keys().first() is some(id) {
     @end_game(id)
@@ -135,7 +142,8 @@ pub State is saved_state.Stored {
   // This runs after every change, whichever route or job made it. If a rule is broken, nothing is
   // saved. Test each one in state.tests.
   fn rules(before: State, after: State, edit tx: Tx) {
-    State { games, trips } = after  // A new table won't compile until it's listed here.
+    // A new table won't compile until it's listed here.
+    State { games, trips, time_reached: _ } = after
 
     by_host = games.all_changes(before.games, (_, was, now) => match (was, now) {
       (none, some(game)) | (some(game), none) => game.setup.host == tx.user_id

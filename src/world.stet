@@ -226,15 +226,6 @@ pub fn World.outings_of(self, owner: Str) -> List<Outing> {
   @travelers.filter_map(it => if it.caravan.plan.owner == owner { it.outing() } else { none })
 }
 
-// Whether one of the owner's caravans is on its last road into its home town, and due by `day`.
-pub fn World.is_due_home(self, owner: Str, day: Day) -> Bool {
-  @travelers.any(it => {
-    it.caravan.plan.owner == owner
-      and it.leg.to == it.caravan.plan.home
-      and it.leg.arrives_on <= day
-  })
-}
-
 pub fn World.next_arrival(self) -> Day? {
   claim (result is none) == @travelers.is_empty()
   claim if result is some(day) {
