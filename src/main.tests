@@ -7,7 +7,7 @@ import server/access_test { Customer }
 import server/request_search
 import server/scenarios {
   Reply, TestClient, anonymous, as_user, checkpoint, day, kill, main_host, move_clock, power_loss,
-  set_disk_fault, start, stored_rows, wait, write_file,
+  send_sigterm, set_disk_fault, start, stored_rows, wait, write_file,
 }
 import server/two_worlds
 
@@ -542,6 +542,37 @@ test "a step back of over a minute, or while the server is stopped, is followed"
     move_clock(-10s)
     start([])
     expect ann.get("{twin.game}/home").int_at("day") == 71
+  })
+}
+
+type Halt = crash | signal | power_cut
+
+fn Halt.stop_server(self) {
+  match self {
+    :crash => kill()
+    :signal => send_sigterm()
+    :power_cut => power_loss()
+  }
+}
+
+test "time goes on standing still after a restart" with scenarios {
+  halt = each(Halt.all)
+  with_server(() => {
+    ann = sign_up("ann")
+    twins = open_twins(ann)
+    wait(8500ms)
+    move_clock(-7s)
+    wait(1s)
+    halt.stop_server()
+    start([])
+    while twins[0].clock_day() <= 9 {
+      for twin in twins {
+        earliest = max(8, twin.clock_day())
+        expect earliest <= ann.get("{twin.game}/home").int_at("day") <= max(8, twin.clock_day())
+      }
+
+      wait(250ms)
+    }
   })
 }
 
