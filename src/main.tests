@@ -594,8 +594,10 @@ fn day_shown(edit rng: random.Rng, ann: TestClient, newcomer: TestClient, game: 
 }
 
 // The server may have missed the last tenth of a second before a step, unless somebody asked then.
-test "through any small steps back, the day is the latest that the clock has reached" (seed: u64)
-    with scenarios {
+// It has half a second to note a step before it's stopped.
+test "through any small steps back and restarts, the day is the latest that the clock has reached" (
+  seed: u64,
+) with scenarios {
   with_server(() => {
     (ann, bo) = (sign_up("ann"), sign_up("bo"))
     twins = open_twins(ann)
@@ -604,6 +606,14 @@ test "through any small steps back, the day is the latest that the clock has rea
       wait(1ms * rng.below(if rng.below(4) == 0 { 40_000 } else { 3000 }))
       reached = max(reached, checkpoint().at)
       if rng.below(3) == 0 { move_clock(-[1ms, 700ms, 3s, 40s, 60s][rng.below(5)]) }
+      if rng.below(3) == 0 and reached - checkpoint().at <= 60_000 {
+        wait(500ms)
+        Halt.all[rng.below(3)].stop_server()
+        wait([0s, 300ms, 4s][rng.below(3)])
+        start([])
+        reached = max(reached, checkpoint().at)
+      }
+
       for i, twin in twins {
         if rng.below(3) == 0 { continue }
         earliest = max(seen[i], twin.day_at(reached - 101))
