@@ -1,5 +1,10 @@
 # Notes
 
+## Open questions
+- Should a small step back that's made while the server is stopped make time stand still too? Today it's followed,
+  like one in the last half second before the stop, which looks the same to the next start. So it can show an
+  earlier day, against rule 7. To catch it, even an idle server would have to save the time several times a second.
+
 ## What must always hold
 1. No news outruns a caravan: my caravan decides only by reports that could have reached it by road.
    A report has its market's true prices on its date, and moves only with the caravans.
@@ -10,8 +15,8 @@
 5. Arrivals happen in time order, and every unit that's traded moves the price.
 6. I learn nothing of a distant market, or of how my caravan is doing, until the news reaches my home.
 7. Falling behind, or a small step back of the clock, never shows me an earlier day, or a day that
-   depends on where any caravan is. I'm answered for the clock's day, or refused as I would be in every
-   other game at that moment.
+   depends on where any caravan is, even through a restart. I'm answered for the clock's day, or refused
+   as I would be in every other game at that moment.
 8. An invitation admits one merchant, once, even through crashes, retries and requests at the same time.
    Nobody joins a game that has invitations without one, and only its host's list shows a code.
 9. A repeating caravan never takes another coin or unit from my home after its dispatch. It never sets out
@@ -27,8 +32,8 @@
 Rules 12 to 14 have one exception: the server follows its clock back to before a dawn that was shown but not
 saved, as after a crash with the clock set back. README.md says when a clock is followed.
 
-Rule 6 doesn't cover the timing of a reply or a refusal, or a larger step back. README.md says what
-those can tell.
+Rules 6 and 7 don't cover a clock that's followed back either, and rule 6 doesn't cover the timing of a
+reply or a refusal. README.md says what those can tell.
 
 ## Other rules
 - The host may play, and sees no more of the running game than any other merchant.

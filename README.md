@@ -189,9 +189,16 @@ the clock has made it up. It stands at its last reading, and reads the clock ten
 the step comes within a tenth of a second after a dawn, the day that stands is the new one only if a
 request or an arrival, in any game, made the server look in between.
 
-A larger step, or one while the server is stopped, is followed. Nothing that has happened is undone, but
-a home's day goes back, as far as the game's latest arrival anywhere, and so can tell when that was. The
-home town's own prices are then shown for that earlier day.
+A standstill is saved. So after a restart, by signal or crash, time goes on standing where it stood. The server
+follows the clock back instead:
+- after a step of over a minute
+- if the clock is over a minute short of the standstill when the server starts
+- if it restarts without having saved the step. That can happen if the step came in the last half second before
+  it stopped, or while the disk was failing or too slow to save it in time. A step that's made while the server
+  is stopped isn't seen at all, though a standstill that had already begun goes on.
+
+Nothing that was saved is then undone, but a home's day goes back, as far as the game's latest arrival anywhere,
+and so can tell when that was. The home town's own prices are then shown for that earlier day.
 
 That's the one way in which a price, a finished trip or a `back_by` that you were shown can turn out untrue. If
 the server follows the clock back to before a dawn, as when it crashes and starts with its clock set back, anyone
@@ -307,6 +314,6 @@ saved one will agree.
 - That crashes, outages, retries and requests at the same time lose nothing and repeat nothing, and
   never let an invitation work twice, a trip be paid or logged twice, or a stop refund twice.
 - That what's shown at a dawn still stands later, whatever a rival sent just before it, and however slow the disk.
-- That time stands still through a small step back, on a simulated clock.
+- That time stands still through a small step back, even with restarts, on a simulated clock.
 - That a game that was saved before there were invitations is open, and that caravans and trips that
   were saved before there were repeats show as they did. Those saved before there was `back_by` show it too.

@@ -26,6 +26,7 @@ fn add_routes(edit router: http.Router<Text>) {
   hosting.add_routes(edit router)
   playing.add_routes(edit router)
   router.background(steady_clock.keep_reading)
+  router.background(steady_clock.keep_standstill_saved)
   router.health("/healthz", () => true)
 }
 
@@ -44,6 +45,8 @@ fn main() {
   // Check the settings first, since opening the data may upgrade it, and that can't be undone.
   http_config.validate(host)
   with Clock = SteadyClock {}, saved_state.Store = database.open(), Settling = Turns() {
+    steady_clock.resume_standstill()
+
     // Up to four cores serve requests. They share what's provided above, and each has its own
     // copy of anything that's created inside this call.
     cores.each(config.core_count(port), _ => {

@@ -576,6 +576,49 @@ test "time goes on standing still after a restart" with scenarios {
   })
 }
 
+test "a standstill outlasts several restarts, unless the clock is then over a minute short"
+    with scenarios {
+  with_server(() => {
+    ann = sign_up("ann")
+    twin = open_twins(ann)[0]
+    wait(200s)
+    move_clock(-59s)
+    for _ in 0..3 {
+      wait(500ms)
+      kill()
+      start([])
+      expect ann.get("{twin.game}/home").int_at("day") == 200
+    }
+
+    move_clock(-5s)
+    wait(500ms)
+    expect ann.get("{twin.game}/home").int_at("day") == 200
+    start([])
+    expect ann.get("{twin.game}/home").int_at("day") == twin.clock_day() < 140
+
+    // It doesn't come back once the clock is within a minute of it.
+    wait(10s)
+    start([])
+    expect ann.get("{twin.game}/home").int_at("day") == twin.clock_day() < 150
+  })
+}
+
+test "a standstill that began on a full disk is saved once there's room" with scenarios {
+  with_server(() => {
+    ann = sign_up("ann")
+    twin = open_twins(ann)[0]
+    wait(30s)
+    set_disk_fault(:full)
+    move_clock(-20s)
+    wait(2s)
+    set_disk_fault(:ok)
+    wait(2s)
+    power_loss()
+    start([])
+    expect ann.get("{twin.game}/home").int_at("day") == 30
+  })
+}
+
 // The day that a home, a dispatch or a newcomer's join says that it is.
 fn day_shown(edit rng: random.Rng, ann: TestClient, newcomer: TestClient, game: Str) -> Int {
   match rng.below(4) {

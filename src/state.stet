@@ -36,6 +36,9 @@ pub type State {
 
   // When arrivals were last run, in any game.
   pub time_reached: Moment = Moment.epoch(),
+
+  // The time at which the clock is standing still, if it is.
+  pub standstill: Moment? = none,
 }
 
 pub State is store.Tables
@@ -117,7 +120,7 @@ pub fn State.end_game(edit self, id: Str) {
 // in. Returns false once there are none. The library calls it as that member.
 pub fn State.remove_member(edit self, edit tx: Tx, _member_id: Str) -> Bool {
   // A new table won't compile until it's listed here.
-  State { games: _, trips: _, time_reached: _ } = self
+  State { games: _, trips: _, time_reached: _, standstill: _ } = self
   member = tx.user_id
   if @games.all_with_key(it => it.host, member).keys().first() is some(id) {
     @end_game(id)
@@ -143,7 +146,7 @@ pub State is saved_state.Stored {
   // saved. Test each one in state.tests.
   fn rules(before: State, after: State, edit tx: Tx) {
     // A new table won't compile until it's listed here.
-    State { games, trips, time_reached: _ } = after
+    State { games, trips, time_reached: _, standstill: _ } = after
 
     by_host = games.all_changes(before.games, (_, was, now) => match (was, now) {
       (none, some(game)) | (some(game), none) => game.setup.host == tx.user_id

@@ -2,12 +2,15 @@
 // that has been made up. It follows a larger step, which may be a wrong clock being put right.
 //
 // Routes, jobs and the store's `tx.now` all read it, so no game is run past the time that a later
-// request is given.
+// request is given. A standstill is saved, so that it goes on after a restart.
 import serving
 import tasks
+import server/rules
+import ./state { database }
 
 const max_step_back = 60s
 const reading_interval = 100ms
+const retry_interval = 1s
 
 // These are times in milliseconds, which all cores share. They can't be in a locked value, because
 // the store reads the clock while it holds its own lock.
@@ -56,4 +59,27 @@ fn raise(gauge: Int, value: Int) -> Int {
 // arrival, and so tell when that was.
 pub fn keep_reading() {
   while tasks.sleep(reading_interval) is :woke { _ = Clock.now() }
+}
+
+// Run this in the background too. It's apart from `keep_reading`, since it waits for the disk.
+pub fn keep_standstill_saved() {
+  var previous = Clock.now()
+  while tasks.sleep(reading_interval) is :woke {
+    now = Clock.now()
+    standstill = if now == previous { some(now) } else { none }
+    previous = now
+    if standstill == database.state().standstill { continue }
+    database.change(rules.no_caller(), (state, tx) => {
+      tx.allow_when_full()
+      state.standstill = standstill
+    }) catch _ {
+      _ = tasks.sleep(retry_interval)  // The store has logged why.
+    }
+  }
+}
+
+// Call this before any game is run or shown.
+pub fn resume_standstill() {
+  standstill = database.state().standstill else return
+  if standstill - Clock.now() <= max_step_back { _ = raise(highest_reading, standstill.ms()) }
 }
