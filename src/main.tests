@@ -1597,6 +1597,35 @@ test "a full disk doesn't refuse a home until an arrival is five seconds late" w
   })
 }
 
+const buy_up_b = `
+  {"purse": 500, "orders": [{"do": "buy", "good": "salt", "units": 10, "max_price": 99, "towns": ["B"]}]}
+  `
+
+// The server is stopped as soon as the reply has come.
+fn Player.leave_and_halt(self, halt: Halt) {
+  set_disk_fault(:slow(100ms))
+  expect @client.delete("/me").status() == 204
+  halt.stop_server()
+  set_disk_fault(:ok)
+}
+
+test "a deleted member's caravan does nothing later, though the server stops at once"
+    with scenarios {
+  (halt, (left_on, stock)) = (each(Halt.all), each((0, 10), (3, 0)))
+  with_server(() => {
+    host = settle(sign_up("host"), dry_coast)
+    (ann, bob) = (host.rival("ann", "B"), host.rival("bob", "A"))
+    expect bob.dispatch(buy_up_b).int_at("leaves_on") == 1
+    if left_on > 0 { bob.wait_for_day(left_on) }
+    bob.leave_and_halt(halt)
+    ann.wait_for_day(4)
+    start([])
+    expect ann.home().int_at("news.0.prices.salt.stock") == stock
+    wait(2s)
+    expect ann.home().int_at("news.0.prices.salt.stock") == stock
+  })
+}
+
 // Trying the routes takes many minutes, and Bo's caravans mustn't get home meanwhile.
 const slow_road = salt_road.replace(`60, "starting_coins": 200`, `3600, "starting_coins": 300`)
 
