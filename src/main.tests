@@ -1626,6 +1626,42 @@ test "a deleted member's caravan does nothing later, though the server stops at 
   })
 }
 
+// Three rivals trade and carry news, and leave one by one. With `has_outages`, the server stops as
+// each has their reply, and stays down for some days. Returns all that Ann then knows.
+fn story_of_leavers(seed: u64, has_outages: Bool) -> List<Text> {
+  var rng = random.new(seed), today = 0
+  ann = settle(sign_up("ann{has_outages}"), with_day_length(dry_coast, 3))
+  rivals = List.filled_by(3, i => ann.rival("rival{i}{has_outages}", ["A", "B", "C"][rng.below(3)]))
+  repeating = `"repeat": {"trips": 100}, "purse"`
+  _ = ann.dispatch(visiting(`["C"]`).replace(`"purse"`, repeating))
+  for rival in rivals {
+    town = ["A", "B", "C"][rng.below(3)]
+    buy = buy_up_b.replace(`"units": 10`, `"units": 1`).replace("B", town)
+    expect rival.dispatch(buy.replace(`"purse"`, repeating)).int_at("leaves_on") == 1
+  }
+
+  for rival in rivals {
+    today += rng.below(5)
+    (halt, days_down) = (Halt.all[rng.below(3)], 1 + rng.below(12))
+    rival.wait_for_day(today + 1, early: 1s)
+    if has_outages { rival.leave_and_halt(halt) } else { _ = rival.client.delete("/me") }
+    today += days_down
+    ann.wait_for_day(today)
+    if has_outages { start([]) }
+  }
+
+  home = ann.home()
+  expect home.int_at("day") == today
+  [home.json_at("news"), home.json_at("caravans_out"), ann.trips().body]
+}
+
+test "whenever members leave, a game goes the same with outages as without" (seed: u64)
+    with scenarios {
+  with_server(() => {
+    expect story_of_leavers(seed, has_outages: true) == story_of_leavers(seed, has_outages: false)
+  })
+}
+
 // Trying the routes takes many minutes, and Bo's caravans mustn't get home meanwhile.
 const slow_road = salt_road.replace(`60, "starting_coins": 200`, `3600, "starting_coins": 300`)
 
