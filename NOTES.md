@@ -28,6 +28,8 @@
 13. Within one trip, `back_by` never gets later, even through a crash.
 14. A price, a finished trip or a `back_by` that I was shown never turns out to be untrue. My home and my trips
     agree with every stop, dispatch and leaving from before their dawn, however long that takes to save.
+15. A deleted member's caravans never trade or carry news afterward, however soon the server stops and however
+    long it's down. They still do all that was due before the deletion.
 
 Rules 12 to 14 have one exception: the server follows its clock back to before a dawn that was shown but not
 saved, as after a crash with the clock set back. README.md says when a clock is followed.
@@ -44,8 +46,7 @@ reply or a refusal. README.md says what those can tell.
   400, like any field of the wrong type, even in an open game.
 - A merchant's home town is chosen once. There's no leaving a game, short of deleting the account.
 - When a member deletes their account, their caravans vanish with the news that they carry, and the
-  games that they host end for everyone. What those caravans had already told others is kept. A
-  game that's behind catches up first, so their caravans do all that they were due to do by then.
+  games that they host end for everyone. What those caravans had already told others is kept.
 - A game has no winner and no last day. It goes on until its host ends it.
 - A caravan can't be given new orders, or recalled from a trip, and it changes course only in a town.
 - A stop can't be taken back. Once it has brought a caravan's purse back, another stop gets 404, unless it

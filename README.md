@@ -118,6 +118,9 @@ and cargo at once, and no trip is added or edited. The reply's `last_trip` is ho
 made in all. A number that isn't among your caravans out gets 404, and one without `repeat` gets 409
 `not_repeating`.
 
+**Leaving.** Deleting your account ends the games that you host. In the others, your caravans do all that was due
+before then, and nothing at any later dawn, even if the server stops at once.
+
 ## Routes
 
 All but the first two need the header `Authorization: Bearer TOKEN`. A refusal has an `error` code
@@ -261,14 +264,16 @@ saved one will agree.
 - On a day when no caravan is there, a market changes only by recovery. It's only tested that a market begins
   with the host's numbers, and that a visit's trades, and nothing else, are kept in it afterward.
 - A game's days are run in order, none before its dawn, and no day with an arrival is passed over.
-  A leaver's caravans vanish only once the game has been run up to that day.
+- Once a member is noted as having left, their games run no later day until they've been taken out. Their caravans
+  vanish only once the game has been run up to the day that they left. It's only tested that deleting an account
+  notes that.
 
 **Coins and goods**
 - A merchant's coins and goods, at home and sent out, are what they began with and what the logs of
   their finished trips say that they gained. The proof starts from a new game. A game that was saved
   before goods were counted has only the checks below.
 - No route or job lets anyone else spend a merchant's coins or goods, lets anyone but its host end a
-  game, or changes a game's settings.
+  game, or changes a game's settings. A leaver's coins and goods go with them, and nobody else can make them one.
 
 **Invitations**
 - A game gets as many different codes as were asked for, and gives its list only to its host.
@@ -277,9 +282,8 @@ saved one will agree.
   lets anyone in or brings a code back.
 
 **What's far away**
-- No join, dispatch, stop, home or list of trips is answered until the game's due arrivals have been run. (That
-  the server has run them all is checked on every call.) A home shows the clock's day, and a caravan leaves on
-  the next.
+- No join, dispatch, stop, home or list of trips is answered until the game's due arrivals have been run.
+  A home shows the clock's day, and a caravan leaves on the next.
 - Whether a request is refused with `catching_up` doesn't depend on which game it's for, and the refusal
   changes nothing. That it comes when an arrival is five seconds late is only tested.
 - Every other reply or refusal from those five routes depends only on what you may know:
@@ -314,6 +318,7 @@ saved one will agree.
 - That crashes, outages, retries and requests at the same time lose nothing and repeat nothing, and
   never let an invitation work twice, a trip be paid or logged twice, or a stop refund twice.
 - That what's shown at a dawn still stands later, whatever a rival sent just before it, and however slow the disk.
+- That members' leaving has the same effect on a game with outages as without.
 - That time stands still through a small step back, even with restarts, on a simulated clock.
 - That a game that was saved before there were invitations is open, and that caravans and trips that
   were saved before there were repeats show as they did. Those saved before there was `back_by` show it too.

@@ -11,5 +11,8 @@ limits src/main.stet
   only src/state may use src/game.Game.next_arrival_at, src/game.Game.is_behind, src/game.Game.run_arrivals
   only src/state may use src/game.Game.coins_balance, src/game.Game.goods_balance, src/game.Game.takes_only_from
 
+  // It would remove a member without noting when they left.
+  nobody may use members.delete_account
+
   // Only the host's list shows a code.
   only src/hosting may use src/game.Game.unused_invitations

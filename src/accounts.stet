@@ -36,5 +36,11 @@ fn log_out(caller: SignedIn<Text>, request: Request) -> Response {
 // Ten minutes after logging in, a member has to send their password to do this.
 fn leave(caller: SignedIn<Text>, request: Request) -> Response {
   password = account.password_if_sent(request)
-  members.delete_account(request, caller, password, database, password_grace: 600s)
+  members.confirm_caller(request, caller, password, database, grace: 600s)
+  database.write(request, caller, (state, tx) => {
+    tx.allow_when_full()
+    state.leavers.insert(tx.user_id, tx.now)
+    members.remove_account(edit tx, copy tx.user_id, members.as_self(), database)
+    http.empty(204)
+  })
 }

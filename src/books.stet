@@ -117,13 +117,28 @@ spec fn Game.has_kept(self, player: Str, before: Game) -> Bool {
     and every good in 0..max_goods { now.warehouse[good] >= was.warehouse[good] }
 }
 
-// Whether every merchant but `spender` has at least the coins and goods that they had `before`.
-pub fn Game.takes_only_from(self, spender: Str, before: Game) -> Bool {
-  claim result
-    == every player, _ in before.merchants { player == spender or @has_kept(player, before) }
+pub spec fn Game.takes_only_from_leavers(
+  self,
+  leavers: store.Table<Text, Moment>,
+  before: Game,
+) -> Bool {
+  every player, _ in before.merchants { leavers.has(player) or @has_kept(player, before) }
+}
+
+// Whether every merchant but `spender` and the `leavers` has at least the coins and goods that they
+// had `before`.
+pub fn Game.takes_only_from(
+  self,
+  spender: Str,
+  leavers: store.Table<Text, Moment>,
+  before: Game,
+) -> Bool {
+  claim result == every player, _ in before.merchants {
+    player == spender or leavers.has(player) or @has_kept(player, before)
+  }
 
   before.merchants.all((player, was) => {
-    if player == spender { return true }
+    if player == spender or leavers.has(player) { return true }
     now = @merchants.get(player) else return false
     now.coins >= was.coins and every good, units in was.warehouse { now.warehouse[good] >= units }
   })

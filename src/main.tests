@@ -1662,6 +1662,24 @@ test "whenever members leave, a game goes the same with outages as without" (see
   })
 }
 
+test "a home leaves out a deleted member's caravan even if the disk then fills" with scenarios {
+  with_server(() => {
+    host = settle(sign_up("host"), dry_coast)
+    (ann, bob) = (host.rival("ann", "B"), host.rival("bob", "A"))
+    _ = bob.dispatch(buy_up_b)
+    bob.leave_and_halt(:crash)
+    set_disk_fault(:full)
+    start([])
+    ann.wait_for_day(4)
+    expect ann.home().int_at("news.0.prices.salt.stock") == 10
+    expect stored_rows("leavers").size == 1
+    set_disk_fault(:ok)
+    wait(2m)
+    expect stored_rows("leavers").is_empty()
+    expect ann.home().int_at("news.0.prices.salt.stock") == 10
+  })
+}
+
 // Trying the routes takes many minutes, and Bo's caravans mustn't get home meanwhile.
 const slow_road = salt_road.replace(`60, "starting_coins": 200`, `3600, "starting_coins": 300`)
 

@@ -515,6 +515,34 @@ test "a random game goes as the model says" (seed: u64) {
   }
 }
 
+// The real game isn't run at all until the end, so it has all of the leavers to take out.
+test "leavers who are taken out late go as the model says they did" (seed: u64) {
+  var rng = random.new(seed), model = random_model(edit rng), game = real_game(model)
+  for player in 0..player_count {
+    for _ in 0..5 {
+      sent = random_dispatch(edit rng, model.coins[player], model.warehouses[player])
+      _ = game.dispatch("{player}", sent, Moment.epoch())
+      model.dispatch(player, sent)
+    }
+  }
+
+  var state = State {}, leavers = List.filled_by(player_count - 1, i => i + 1)
+  state.games.insert("g", game)
+  rng.shuffle(edit leavers)
+  for player in leavers {
+    for _ in 0..rng.below(8) { model.pass_a_day() }
+    state.leavers.insert("{player}", Moment.from_seconds(model.day))
+    model.replace_player(player, 0)
+  }
+
+  while model.day < 60 { model.pass_a_day() }
+  now = Moment.from_seconds(model.day)
+  for _ in 0..6 + player_count { state.run_arrivals("g", now) }
+  game = state.games.get("g") else panic("it was added")
+  expect game.players() == ["0"] and game.coins_balance()
+  expect_same_home(game, model, 0, now)
+}
+
 test "in a random game, back_by never gets later, and no trip outlasts it" (seed: u64) {
   var rng = random.new(seed), game = real_game(random_model(edit rng))
   var shown = Map<(Text, Int, Int), Int>()  // by owner, number and the day that the trip begins

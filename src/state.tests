@@ -51,6 +51,20 @@ test "only a merchant spends their own coins and goods" {
   expect may_spend == (spender == "bo") and may_remove == (spender == "bo")
 }
 
+test "only a member makes themselves a leaver, and then anyone may take them out" {
+  user = each("bo", "ann", "")
+  expect is_allowed(user, state => state.leavers.insert("bo", Moment.epoch())) == (user == "bo")
+
+  var before = State {}, tx = saved_state.fake_tx(user, Moment.epoch())
+  before.games.insert("g", hosted_by("ann"))
+  before.make_trip("bo")
+  before.leavers.insert("bo", Moment.epoch())
+  var after = copy before
+  after.run_arrivals("g", Moment.epoch())
+  saved_state.run_rules(before, after, edit tx)
+  expect tx.broken_rule is none and after.games.get("g")?.players().is_empty() == some(true)
+}
+
 test "a trip is filed under its owner, and never edited" {
   trip = one_trip()
   expect is_allowed("", state => state.trips.insert(("g", "bo", 2), Private("bo", trip)))
@@ -107,5 +121,12 @@ test "a removed member's games and trips are deleted, and nobody else's are" {
   for player in ["ann", "bo"] { state.make_trip(player) }
   while state.remove_member(edit tx, "ann") {}
   expect state.games.all().keys() == ["g"] and state.games.get("g")?.players() == some(["bo"])
-  expect state.trips.all().keys() == [("g", "bo", 1)]
+  expect state.trips.all().keys() == [("g", "bo", 1)] and state.leavers.size() == 0
+}
+
+test "a game answers nobody once its host has left" {
+  var state = State {}
+  state.games.insert("g", hosted_by("ann"))
+  state.leavers.insert("ann", Moment.epoch())
+  expect state.catch_up("g", Moment.epoch()) fails error.Error { status: 404, .. }
 }
