@@ -124,7 +124,15 @@ before then, and nothing at any later dawn, even if the server stops at once.
 ## Routes
 
 All but the first two need the header `Authorization: Bearer TOKEN`. A refusal has an `error` code
-and a `message`. To retry a write safely, send an `Idempotency-Key` header.
+and a `message`.
+
+To retry a write safely, send an `Idempotency-Key` header. A key lasts 24 hours from the write that used it,
+however long the game's days are, and retries don't extend that. A later retry is taken for a new request, so it
+can send a second caravan with a second purse, or open a second game. So look at your home, your trips or your
+games before you retry that late.
+
+`POST /join` never repeats its reply. If a retry gets 409 `taken`, the first try may have worked, so send the same
+name and password to `POST /login`. If that's refused, the name is someone else's.
 
 | Route | What it does |
 |-|-|

@@ -1680,6 +1680,28 @@ test "a home leaves out a deleted member's caravan even if the disk then fills" 
   })
 }
 
+test "an idempotency key lasts a day, after which a retry sends another caravan" with scenarios {
+  with_server(() => {
+    ann = settle(sign_up("ann"), with_day_length(salt_coast, 604_800))
+    once = Player { ..ann, client: ann.client.with_header("idempotency-key", "k") }
+    for (later, number) in [(0h, 1), (23h, 1), (2h, 2)] {
+      move_clock(later)
+      expect once.dispatch(visiting(`["B"]`).replace("100", "50")).int_at("number") == number
+      ann.expect_at_home(1000 - 50 * number)
+    }
+  })
+}
+
+test "a sign-up that's retried finds its name taken, and can log in" with scenarios {
+  with_server(() => {
+    once = anonymous().with_header("idempotency-key", "k")
+    replies = [0, 1].map(_ => once.post("/join", "name=ann&password=ann+password", :form))
+    expect replies[0].contains("token")
+    expect replies[1].status() == 409 and replies[1].text_at("error") == "taken"
+    expect log_in("ann").get("/games").status() == 200
+  })
+}
+
 // Trying the routes takes many minutes, and Bo's caravans mustn't get home meanwhile.
 const slow_road = salt_road.replace(`60, "starting_coins": 200`, `3600, "starting_coins": 300`)
 
