@@ -66,6 +66,28 @@ test "a set-up that makes no sense is refused, with the field at fault" with sce
   })
 }
 
+// The names are as they're written in JSON, with any escapes.
+fn named_game(title: Str = "Salt Road", town: Str = "Hill", good: Str = "wool") -> Text {
+  salt_road.replace("Salt Road", title).replace("Hill", town).replace("wool", good)
+}
+
+test "a game with a name that nobody can read is refused" with scenarios {
+  with_server(() => {
+    ann = sign_up("ann")
+    for (setup, field) in [
+      (named_game(title: " "), "title"),
+      (named_game(town: `a\nb`), "towns[2].name"),
+      (named_game(good: `a\u001b[2J`), "goods[1]"),
+    ] {
+      refused = ann.post("/games", setup)
+      expect refused.status() == 400 and refused.text_at("field") == field
+    }
+
+    expect stored_rows("games").is_empty()
+    expect ann.post("/games", named_game("Salt Road", "São Tomé", "sea salt")).status() == 201
+  })
+}
+
 test "a game is opened once for each idempotency key, and survives a crash" with scenarios {
   with_server(() => {
     ann = sign_up("ann").with_header("idempotency-key", "k")
