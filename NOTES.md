@@ -69,4 +69,5 @@ reply or a refusal. README.md says what those can tell.
 - A trip's profit counts coins only, so one that brings goods home shows a loss until they're sold.
 - Names in requests have to match the host's exactly, though two towns or two goods can't differ only
   in case.
+- In a new game's names, white space means any of Unicode's, and the zero-width U+200B to U+200D, U+2060 and U+FEFF.
 - After an outage, arrivals are run on the days that they were due.

@@ -162,6 +162,9 @@ name and password to `POST /login`. If that's refused, the name is someone else'
 A game has up to 32 towns, 12 goods and 40 merchants, who each have 5 caravans. A caravan takes up to
 10 orders of 5 towns each. A member may host 20 games and play in 100.
 
+A new game's title, towns and goods can't be all white space, or have a control character (U+0000 to U+001F, or
+U+007F to U+009F). One that does gets 400, with its `field`. A game that was saved with such names can be played.
+
 ## When the server falls behind
 
 Joining, dispatching, stopping, your home and your trips answer for the clock's day, as if every arrival
@@ -330,3 +333,4 @@ saved one will agree.
 - That time stands still through a small step back, even with restarts, on a simulated clock.
 - That a game that was saved before there were invitations is open, and that caravans and trips that
   were saved before there were repeats show as they did. Those saved before there was `back_by` show it too.
+- That names that can't be read are refused, and that a game that was saved with some can be played.

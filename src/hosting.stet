@@ -5,7 +5,7 @@ import json { Json }
 import server/http { Created, Request, Response, SignedIn }
 import server/verbs { Verbs }
 import ./atlas {
-  Atlas, GoodNames, Name, Road, RoadDays, TownNames, find_good, find_town, max_towns,
+  Atlas, GoodNames, Name, Road, RoadDays, TownNames, find_good, find_town, max_goods, max_towns,
 }
 import ./calendar { Calendar, DayLength }
 import ./game { Game, Setup, StartingCoins, Title }
@@ -23,6 +23,16 @@ pub fn add_routes(edit router: http.Router<Text>) {
   router.write("DELETE /games/:id", end)
 }
 
+fn is_readable(name: Str) -> Bool {
+  not name.is_blank() and not name.chars.any(character => Int(character) is 0..=0x1f | 0x7f..=0x9f)
+}
+
+// Only a new game's names have to be readable. A saved game may have others, and requests use
+// those.
+type NewTitle = Title where is_readable(it), "can't be blank or have a control character"
+type NewName = Name where is_readable(it), "can't be blank or have a control character"
+type NewGoods = List<NewName> where 1 <= it.size <= max_goods
+
 data NewStall is Json {
   stock: UsualStock,
   price: UsualPrice,
@@ -30,7 +40,7 @@ data NewStall is Json {
   recovery: Recovery = 1,
 }
 
-data NewTown is Json { name: Name, market: Map<Text, NewStall> = Map() }
+data NewTown is Json { name: NewName, market: Map<Text, NewStall> = Map() }
 type NewTowns = List<NewTown> where 2 <= it.size <= max_towns
 
 pub data NamedRoad is Json { from: Name, to: Name, days: RoadDays }
@@ -39,12 +49,12 @@ type NamedRoads = List<NamedRoad> where it.size <= max_towns * (max_towns - 1) /
 type InvitationCount = Int where 1 <= it <= 40
 
 data NewGame is Json {
-  title: Title,
+  title: NewTitle,
   seconds_per_day: DayLength = 600,
   starting_coins: StartingCoins = 1000,
   caravan_load: Load = 20,
   invitations: InvitationCount? = none,
-  goods: GoodNames,
+  goods: NewGoods,
   towns: NewTowns,
   roads: NamedRoads,
 }
@@ -62,11 +72,12 @@ fn NewGame.to_atlas(self) -> Atlas {
 }
 
 fn NewGame.to_markets(self) -> List<Market> {
+  goods: GoodNames = copy @goods
   var markets = List<Market>()
   for i, town in @towns {
     markets.push(Market(Map.of_pairs(town.market.map((good, stall) => {
       NewStall { stock, price, step, recovery } = stall
-      (find_good(@goods, "towns[{i}].market", good), Terms { stock, price, step, recovery })
+      (find_good(goods, "towns[{i}].market", good), Terms { stock, price, step, recovery })
     }))))
   }
 

@@ -1724,6 +1724,27 @@ test "a sign-up that's retried finds its name taken, and can log in" with scenar
   })
 }
 
+// A server that took any name wrote these. Ann hosts a game whose title, second good and third town
+// can't be read. That town is four days beyond B.
+const before_readable_names = embed "../test/before_readable_names/"
+
+test "a saved game with names that nobody can read can still be played" with scenarios {
+  opened_at = time.parse("2027-01-07T09:06:23.557Z") else panic("it's a time")
+  scenarios.run(main, autostart: false, () => {
+    for (name, contents) in before_readable_names { write_file("data/{name}", contents) }
+    move_clock(opened_at - Moment.from_ms(checkpoint().at))
+    start([])
+
+    game = "/games/9dbc16dba9adc8d3d63a27faf1619212"
+    (cat, dan) = (sign_up("cat"), merchant("dan", game, "B"))
+    expect cat.post("{game}/merchants", `{"home": "a\nb"}`).text_at("home") == "a\nb"
+    expect dan.post("{game}/caravans", visiting(`["a\nb"]`)).int_at("back_by") == 9
+    wait(10s)
+    expect dan.get("{game}/trips").text_at("trips.0.log.0.town") == "a\nb"
+    expect dan.get(game).text_at("goods.1") == "a\u{1b}[2J"
+  })
+}
+
 // Trying the routes takes many minutes, and Bo's caravans mustn't get home meanwhile.
 const slow_road = salt_road.replace(`60, "starting_coins": 200`, `3600, "starting_coins": 300`)
 

@@ -1,0 +1,2 @@
+
+2771374671 9181 8 2 5328
