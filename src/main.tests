@@ -1745,6 +1745,23 @@ test "a saved game with names that nobody can read can still be played" with sce
   })
 }
 
+test "a home waits for a rival's stop after a large step back too" with scenarios {
+  with_server(() => {
+    client = sign_up("bob")
+    earlier = start_repeating(client, `{"trips": 2}`)
+    earlier.wait_for_day(1)
+    _ = earlier.home()
+    move_clock(-1h)
+
+    bob = settle(client, scarce_coast)
+    ann = bob.rival("ann", "A")
+    _ = bob.dispatch(buy_up_a)
+    (stopped, home) = bob.race_first_dawn(10ms, () => bob.stop(), () => ann.home())
+    expect stopped.body == `{"last_trip":0}` and home.int_at("day") == 1
+    expect home.int_at("news.0.prices.salt.stock") == 5
+  })
+}
+
 // Trying the routes takes many minutes, and Bo's caravans mustn't get home meanwhile.
 const slow_road = salt_road.replace(`60, "starting_coins": 200`, `3600, "starting_coins": 300`)
 

@@ -52,7 +52,7 @@ pub fn state_and_time(id: Str) -> (Frozen<State>, Moment) {
     calendar = error.found(saved.games.read(id, game => game.setup.calendar))
     if settled <= now and calendar.day_at(settled) >= calendar.day_at(min(asked_at, now)) {
       // A later change may have been saved along with the turn, and have run a game further.
-      return (saved, min(max(settled, saved.time_reached), now))
+      return (saved, if settled < saved.time_reached <= now { saved.time_reached } else { settled })
     }
 
     Settling.want(Clock.monotonic())
