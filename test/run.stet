@@ -1,5 +1,5 @@
 // Starts the built server on older data, plays the largest game that the limits allow, and kills
-// the server partway through.
+// the server partway through, as soon as one player has left.
 // It's run in an empty folder, with the program's path in PROGRAM, a free port in PORT, and its
 // address in URL.
 import exec
@@ -57,11 +57,12 @@ fn main() {
 
   // The caravans are heavy with news by now, and the server has 12 days to catch up on.
   _ = tasks.sleep(12s)
+  _ = players[0].request("/me", web.Request { method: "DELETE" })
   _ = exec.stop(server, :kill, 0s)
   _ = tasks.sleep(12s)
   server = start()
 
-  for player in players {
+  for player in players[1..] {
     home = wait_for_caravans(player, id)
     trips = player.get_json<Trips>("/games/{id}/trips?limit=100").trips
     if trips.size != caravans_each { panic("a trip is lost") }
