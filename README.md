@@ -226,7 +226,7 @@ The proofs leave out the code around the game's rules. It's only tested that the
 caller, time and request, saves what they decide, and shows the right names and numbers.
 
 A home or a list of trips may be worked out from a dawn that hasn't been saved yet. It's only tested that the
-saved one will agree.
+saved one will agree, and that the time that they're worked out for is on the clock's day.
 
 **News**
 - No caravan decides by a report, and no home shows one, sooner after its date than it could have
@@ -277,7 +277,7 @@ saved one will agree.
 - A game's days are run in order, none before its dawn, and no day with an arrival is passed over.
 - Once a member is noted as having left, their games run no later day until they've been taken out. Their caravans
   vanish only once the game has been run up to the day that they left. It's only tested that deleting an account
-  notes that.
+  notes that, and that the note is kept until then.
 
 **Coins and goods**
 - A merchant's coins and goods, at home and sent out, are what they began with and what the logs of
@@ -295,8 +295,9 @@ saved one will agree.
 **What's far away**
 - No join, dispatch, stop, home or list of trips is answered until the game's due arrivals have been run.
   A home shows the clock's day, and a caravan leaves on the next.
-- Whether a request is refused with `catching_up` doesn't depend on which game it's for, and the refusal
-  changes nothing. That it comes when an arrival is five seconds late is only tested.
+- Whether a request is refused with `catching_up` for a late arrival doesn't depend on which game it's for, and the
+  refusal changes nothing. That it comes when an arrival is five seconds late is only tested, and so is the
+  refusal of a home or a list of trips that has waited too long for the disk.
 - Every other reply or refusal from those five routes depends only on what you may know:
   - the settings, the map and the number of merchants
   - your home town's market and news
