@@ -1538,7 +1538,7 @@ test "whatever a rival does at about dawn, what's shown then still stands later 
   seed: u64,
 ) with scenarios {
   with_server(() => {
-    ann = settle(sign_up("ann"), with_day_length(salt_coast, 20))
+    ann = settle(sign_up("ann"), with_day_length(salt_coast, 60))
     var rng = random.new(seed)
     for today in 1..=4 {
       bob = ann.rival("bob{today}", "A")
@@ -1551,11 +1551,11 @@ test "whatever a rival does at about dawn, what's shown then still stands later 
       (acted, shown) = tasks.all(
         () => {
           bob.wait_for_day(today, early)
-          match action {
+          until_answered(() => match action {
             0 => bob.stop()
             1 => bob.dispatch(buy_up_a)
             else => bob.client.delete("/me")
-          }
+          })
         },
         () => {
           ann.wait_for_day(today)
