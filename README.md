@@ -175,15 +175,15 @@ refusal changes nothing, so send the request again, with the same `Idempotency-K
 room again, it can be up to a minute before the arrivals are tried again.
 
 The largest game (32 towns, 12 goods and 200 caravans), with one-second days and every caravan repeating,
-caught up after a ten-minute outage in 3.9 s, from starting the server to its first answer. It took that
-long both on tours of 30 towns and on five-day trips, of which it had about 20,000 to log. Each was one run
+caught up after a ten-minute outage in about 4 s, from starting the server to its first answer. It took 3.7 s
+on tours of 30 towns, and 4.4 s on five-day trips, of which it had about 20,000 to log. Each was one run
 of slow/outage.stet, on four cores.
 
 Your home and your trips agree with every stop, dispatch and leaving from before that day's dawn. So the first
 look after a dawn waits until all that the server was saving has been saved, or has failed. It's then for a day
 that the clock reached during the request, which on a very slow disk may be over already. Once such a wait has
 lasted five seconds, as it does if the disk stalls or gives errors, homes and trips are refused in every game
-with `catching_up` until it ends. A full disk causes no such wait.
+with `catching_up` until it ends. A full disk doesn't hold that wait up.
 
 Timing can still tell a little:
 - A reply is slower if it has arrivals to run. That can tell that caravans in your game reached some town
@@ -284,7 +284,8 @@ saved one will agree, and that the time that they're worked out for is on the cl
   their finished trips say that they gained. The proof starts from a new game. A game that was saved
   before goods were counted has only the checks below.
 - No route or job lets anyone else spend a merchant's coins or goods, lets anyone but its host end a
-  game, or changes a game's settings. A leaver's coins and goods go with them, and nobody else can make them one.
+  game, or changes a game's settings. The exception is a member who has left, whose coins and goods go with them.
+  Nobody but that member can note them as having left.
 
 **Invitations**
 - A game gets as many different codes as were asked for, and gives its list only to its host.
