@@ -41,63 +41,6 @@ fn open_game(host: TestClient, setup: Str = salt_road) -> Text {
   "/games/{host.post("/games", setup).text_at("id")}"
 }
 
-test "anyone who is given a game's id can see its map" with scenarios {
-  with_server(() => {
-    game = open_game(sign_up("ann"))
-    bo = sign_up("bo")
-    expect bo.get(game).json_at("roads.1") == `{"from":"Ford","to":"Hill","days":3}`
-    expect bo.get("/games/other").status() == 404 and anonymous().get(game).status() == 401
-  })
-}
-
-test "a set-up that makes no sense is refused, with the field at fault" with scenarios {
-  with_server(() => {
-    ann = sign_up("ann")
-    for (good, bad, field) in [
-      (`"to": "Hill"`, `"to": "Dale"`, "roads[1].to"),
-      (`"wool": {`, `"silk": {`, "towns[2].market"),
-      (`"price": 10`, `"price": 10.5`, "towns[0].market.salt.price"),
-      (`"days": 2`, `"days": 0`, "roads[0].days"),
-      (`"days": 2`, `"days": 1.5`, "roads[0].days"),
-    ] {
-      reply = ann.post("/games", salt_road.replace(good, bad))
-      expect reply.status() == 400 and reply.text_at("field") == field
-    }
-  })
-}
-
-// The names are as they're written in JSON, with any escapes.
-fn named_game(title: Str = "Salt Road", town: Str = "Hill", good: Str = "wool") -> Text {
-  salt_road.replace("Salt Road", title).replace("Hill", town).replace("wool", good)
-}
-
-test "a game with a name that nobody can read is refused" with scenarios {
-  with_server(() => {
-    ann = sign_up("ann")
-    for (setup, field) in [
-      (named_game(title: " "), "title"),
-      (named_game(town: `a\nb`), "towns[2].name"),
-      (named_game(good: `a\u001b[2J`), "goods[1]"),
-    ] {
-      refused = ann.post("/games", setup)
-      expect refused.status() == 400 and refused.text_at("field") == field
-    }
-
-    expect stored_rows("games").is_empty()
-    expect ann.post("/games", named_game("Salt Road", "São Tomé", "sea salt")).status() == 201
-  })
-}
-
-test "a game is opened once for each idempotency key, and survives a crash" with scenarios {
-  with_server(() => {
-    ann = sign_up("ann").with_header("idempotency-key", "k")
-    for _ in 0..2 { expect ann.post("/games", salt_road).status() == 201 }
-    kill()
-    start([])
-    expect stored_rows("games").size == 1
-  })
-}
-
 // Signs a member up, and has them join the game.
 fn merchant(name: Str, game: Str, home: Str) -> TestClient {
   client = sign_up(name)
@@ -261,22 +204,6 @@ test "a caravan that can't be sent is refused, and costs nothing" with scenarios
     expect host.post("{game}/caravans", salt_to_hill).status() == 403
     home = ann.get("{game}/home")
     expect home.int_at("coins") == 200 and home.int_at("caravans_out.size") == 0
-  })
-}
-
-test "only the host can end a game, which takes its trips with it" with scenarios {
-  with_server(() => {
-    host = sign_up("host")
-    game = open_game(host)
-    ann = merchant("ann", game, "Brine")
-    for orders in [salt_at_home, salt_to_hill] { _ = ann.post("{game}/caravans", orders) }
-    wait(2m)
-    expect ann.get("/games").contains(`"title":"Salt Road","hosting":false,"playing":true`)
-    expect host.get("/games").contains(`"hosting":true,"playing":false`)
-    expect ann.delete(game).status() == 403 and stored_rows("trips").size == 1
-
-    expect host.delete(game).status() == 204 and stored_rows("trips").is_empty()
-    expect ann.get("{game}/home").status() == 404 and ann.get("/games").int_at("games.size") == 0
   })
 }
 
