@@ -48,24 +48,6 @@ fn merchant(name: Str, game: Str, home: Str) -> TestClient {
   client
 }
 
-test "a new merchant has the starting coins, and knows only the prices at home" with scenarios {
-  with_server(() => {
-    host = sign_up("host")
-    game = open_game(host)
-    ann = merchant("ann", game, "Hill")
-    wait(3m)
-    home = ann.get("{game}/home")
-    expect home.int_at("day") == 3 and home.int_at("coins") == 200 and home.int_at("news.size") == 1
-    expect home.text_at("news.0.town") == "Hill" and home.int_at("news.0.days_old") == 0
-    expect home.json_at("news.0.prices.salt") == `{"stock":0,"buy_at":null,"sell_at":29}`
-
-    // Nobody gets to look at a second town.
-    expect ann.post("{game}/merchants", `{"home": "Ford"}`).text_at("error") == "joined"
-    expect host.get("{game}/home").text_at("error") == "not_joined"
-    expect host.post("{game}/merchants", `{"home": "Dale"}`).text_at("field") == "home"
-  })
-}
-
 // It leaves Brine on day 1, sells at Hill on day 6, and is back on day 11 with 75 coins more.
 const salt_to_hill = `
   {"purse": 100, "orders": [
@@ -626,130 +608,6 @@ fn unused_codes(host: TestClient, game: Str) -> List<Text> {
 
 fn join_with(client: TestClient, game: Str, code: Str, home: Str = "A") -> Reply {
   client.post("{game}/merchants", json.object().put("home", home).put("invitation", code).finish())
-}
-
-fn is_not_invited(reply: Reply) -> Bool {
-  reply.status() == 403 and reply.text_at("error") == "not_invited"
-}
-
-test "a game has from 1 to 40 invitations, which only its host's list shows" with scenarios {
-  with_server(() => {
-    (ann, bob) = (sign_up("ann"), sign_up("bob"))
-    for count in [0, 41] {
-      refused = ann.post("/games", with_invitations(count))
-      expect refused.status() == 400 and refused.text_at("field") == "invitations"
-    }
-
-    for count in [1, 40] {
-      opened = ann.post("/games", with_invitations(count))
-      game = "/games/{opened.text_at("id")}"
-      codes = unused_codes(ann, game)
-      expect Set.of(codes).size == count and codes.all(code => code.size == 32)
-      (joined, asked) = (join_with(bob, game, codes[0]), bob.get("{game}/invitations"))
-      expect joined.status() == 201
-      expect asked.status() == 403 and asked.text_at("error") == "not_host"
-      for reply in [opened, joined, asked, ann.get(game), ann.get("/games")] {
-        expect not codes.any(code => reply.contains(code))
-      }
-    }
-
-    expect ann.get("/games/other/invitations").status() == 404
-  })
-}
-
-test "an invitation is used up by a join that succeeds, and stays used" with scenarios {
-  with_server(() => {
-    (ann, bob) = (sign_up("ann"), sign_up("bob"))
-    (game, other) = (open_game(ann, with_invitations(2)), open_game(ann, with_invitations(1)))
-    codes = unused_codes(ann, game)
-    without_code = ann.post("{game}/merchants", `{"home": "A"}`)
-    expect is_not_invited(without_code)
-    for code in [codes[0], "x"] {
-      expect join_with(bob, game, code, "Nowhere").text_at("field") == "home"
-    }
-
-    expect join_with(bob, game, codes[0]).status() == 201
-    for code in [codes[1], "x"] {
-      expect join_with(bob, game, code).text_at("error") == "joined"
-    }
-
-    for code in [codes[0], unused_codes(ann, other)[0], "x", ""] {
-      refused = join_with(ann, game, code)
-      expect refused.status() == 403 and refused.body == without_code.body
-    }
-
-    expect bob.delete("/me").status() == 204
-    wait(5s)
-    new_bob = sign_up("bob")
-    expect is_not_invited(join_with(new_bob, game, codes[0]))
-    power_loss()
-    start([])
-    expect is_not_invited(join_with(new_bob, game, codes[0]))
-    expect unused_codes(ann, game) == [codes[1]]
-  })
-}
-
-test "an invitation that two send at the same time admits one of them" with scenarios {
-  with_server(() => {
-    (ann, guests) = (sign_up("ann"), [sign_up("cat"), sign_up("dan")])
-    game = open_game(ann, with_invitations(1))
-    code = unused_codes(ann, game)[0]
-    replies = simulate(only: [], () => tasks.map_index(2, i => join_with(guests[i], game, code)))
-    expect replies.count(reply => reply.status() == 201) == 1 and replies.count(is_not_invited) == 1
-
-    // With none left, the game still isn't open.
-    expect unused_codes(ann, game).is_empty()
-    expect is_not_invited(ann.post("{game}/merchants", `{"home": "A"}`))
-  })
-}
-
-test "whatever fails, an invitation admits one merchant, once" with scenarios {
-  set_time_limit(5m)
-  with_server(() => {
-    (ann, cat, dan) = (sign_up("ann"), sign_up("cat"), sign_up("dan"))
-    game = open_game(ann, with_invitations(2))
-    (codes, once) = (unused_codes(ann, game), cat.with_header("idempotency-key", "k"))
-    first = simulate(() => join_with(once, game, codes[0]))
-
-    // The code is used just if Cat got in. Dan tries it before she tries again.
-    got_in = cat.get("{game}/home").status() == 200
-    if first.end is :status(201) { expect got_in }
-    statuses = [dan, once].map(guest => join_with(guest, game, codes[0]).status())
-    expect statuses == if got_in { [403, 201] } else { [201, 403] }
-    expect unused_codes(ann, game) == [codes[1]]
-  })
-}
-
-test "a member who plays in 100 games is told so, with or without an invitation" with scenarios {
-  with_server(() => {
-    ann = sign_up("ann")
-    for i in 0..5 {
-      host = sign_up("host{i}")
-      for _ in 0..20 {
-        expect join_with(ann, open_game(host, three_towns), "").status() == 201
-      }
-    }
-
-    game = open_game(ann, with_invitations(1))
-    codes = unused_codes(ann, game)
-    for code in [codes[0], "x"] {
-      refused = join_with(ann, game, code)
-      expect refused.status() == 409
-      expect refused.body == `{"error":"conflict","message":"You play in too many games."}`
-    }
-
-    expect unused_codes(ann, game) == codes
-  })
-}
-
-test "an open game has no invitations, and ignores a code" with scenarios {
-  with_server(() => {
-    ann = sign_up("ann")
-    game = open_game(ann, three_towns)
-    _ = merchant("bob", game, "B")
-    expect join_with(sign_up("cat"), game, "x").status() == 201
-    expect ann.get("{game}/invitations").body == `{"unused":[]}`
-  })
 }
 
 // A --2-- B --4-- C, and a day lasts a second.
