@@ -56,139 +56,6 @@ const salt_to_hill = `
   ]}
   `
 
-test "a player returns to their profit, and to the news that the caravan brought" with scenarios {
-  with_server(() => {
-    game = open_game(sign_up("host"))
-    ann = merchant("ann", game, "Brine")
-    sent = ann.post("{game}/caravans", salt_to_hill)
-    expect sent.status() == 201 and sent.int_at("leaves_on") == 1
-    expect sent.json_at("orders.1")
-      == `{"do":"sell","good":"salt","min_price":15,"towns":["Hill","Ford"]}`
-
-    wait(10m + 30s)
-    waiting = ann.get("{game}/home")
-    expect waiting.int_at("coins") == 100 and waiting.int_at("news.size") == 1
-    expect waiting.json_at("caravans_out.0") == sent.body
-
-    wait(1m)
-    home = ann.get("{game}/home")
-    expect home.int_at("coins") == 275 and home.int_at("profit") == 75
-    expect home.int_at("caravans_out.size") == 0
-    expect home.text_at("news.2.town") == "Hill" and home.int_at("news.2.days_old") == 5
-    expect home.int_at("news.2.prices.salt.sell_at") == 24
-  })
-}
-
-test "unsold goods wait in the warehouse, and can be sent out again" with scenarios {
-  with_server(() => {
-    game = open_game(sign_up("host"))
-    ann = merchant("ann", game, "Brine")
-    _ = ann.post("{game}/caravans", salt_to_hill.replace(`"min_price": 15`, `"min_price": 28`))
-    wait(12m)
-    expect ann.get("{game}/home").json_at("warehouse") == `{"salt":3}`
-
-    again = `{"cargo": {"salt": 3}, "orders": [{"do": "sell", "good": "salt", "min_price": 1, "towns": ["Ford"]}]}`
-    expect ann.post("{game}/caravans", again).status() == 201
-    expect ann.post("{game}/caravans", again).text_at("error") == "too_few_goods"
-    wait(6m)
-    expect ann.get("{game}/home").int_at("coins") == 200 - 60 + (29 + 28) + (19 + 18 + 17)
-  })
-}
-
-// From Hill, it's back on day 7 with 4 wool for 26 coins and 3 salt for 63.
-const fetch_both_goods = `
-  {"purse": 89, "orders": [
-    {"do": "buy", "good": "wool", "units": 4, "max_price": 99, "towns": ["Hill"]},
-    {"do": "buy", "good": "salt", "units": 3, "max_price": 99, "towns": ["Ford"]}
-  ]}
-  `
-
-test "a caravan leaves with the purse, the two goods and the trust that it was given"
-    with scenarios {
-  with_server(() => {
-    game = open_game(sign_up("host"))
-    ann = merchant("ann", game, "Hill")
-    _ = ann.post("{game}/caravans", fetch_both_goods)
-    wait(7m + 1s)
-    expect ann.get("{game}/home").json_at("warehouse") == `{"salt":3,"wool":4}`
-
-    // By the report of day 4, Ford pays 22, but that's too old to be trusted.
-    sell_both = `
-      {"purse": 7, "cargo": {"wool": 3, "salt": 1}, "trust_days": 3, "orders": [
-        {"do": "sell", "good": "wool", "min_price": 3, "towns": ["Hill"]},
-        {"do": "sell", "good": "salt", "min_price": 23, "towns": ["Ford"]}
-      ]}
-      `
-    expect ann.post("{game}/caravans", sell_both.replace(`"salt": 1`, `"salt": 4`)).status() == 409
-    sent = ann.post("{game}/caravans", sell_both)
-    expect sent.status() == 201 and sent.int_at("purse") == 7 and sent.int_at("trust_days") == 3
-    expect sent.json_at("cargo") == `{"salt":1,"wool":3}`
-    waiting = ann.get("{game}/home")
-    expect waiting.int_at("coins") == 200 - 89 - 7
-    expect waiting.json_at("warehouse") == `{"salt":2,"wool":1}`
-
-    wait(7m)
-    trip = ann.get("{game}/trips")
-    expect trip.json_at("trips.0.sent") == sent.body.replace(`"back_by":14,`, "")
-    expect trip.int_at("trips.0.coins") == 7 + 4 + 3
-    expect trip.json_at("trips.0.log.1")
-      == `{"day":11,"town":"Ford","event":"no_deal","good":"salt"}`
-    expect ann.get("{game}/home").json_at("warehouse") == `{"salt":3,"wool":2}`
-  })
-}
-
-test "a trip's log tells what the caravan did, once it's home" with scenarios {
-  with_server(() => {
-    game = open_game(sign_up("host"))
-    (ann, bo) = (merchant("ann", game, "Brine"), merchant("bo", game, "Brine"))
-    _ = ann.post("{game}/caravans", salt_to_hill)
-    wait(10m + 30s)
-    expect ann.get("{game}/trips").int_at("trips.size") == 0
-    wait(1m)
-
-    // The first trip's report says that Hill now pays 24.
-    _ = ann.post("{game}/caravans", salt_to_hill.replace(`"min_price": 15`, `"min_price": 25`))
-    wait(6m)
-    latest = ann.get("{game}/trips?limit=1")
-    expect latest.int_at("trips.0.profit") == -60
-      and latest.json_at("trips.0.goods") == `{"salt":5}`
-    expect latest.json_at("trips.0.log.1")
-      == `{"day":12,"town":"Hill","event":"skipped","report_day":6}`
-    expect latest.json_at("trips.0.log.2")
-      == `{"day":12,"town":"Ford","event":"skipped","report_day":9}`
-
-    first = ann.get("{game}/trips?from={latest.text_at("next")}")
-    expect first.int_at("trips.size") == 1 and first.int_at("trips.0.returned_on") == 11
-    expect first.json_at("trips.0.log.1")
-      == `{"day":6,"town":"Hill","event":"sold","good":"salt","units":5,"coins":135,"last_price":25}`
-    expect bo.get("{game}/trips").int_at("trips.size") == 0
-  })
-}
-
-test "a caravan that can't be sent is refused, and costs nothing" with scenarios {
-  with_server(() => {
-    host = sign_up("host")
-    game = open_game(host)
-    ann = merchant("ann", game, "Brine")
-    for (good, bad, status) in [
-      (`"purse": 100`, `"purse": 201`, 409),
-      (`"purse": 100`, `"purse": -1`, 400),
-      (`"purse": 100`, `"purse": 0.5`, 400),
-      (`"purse": 100`, `"cargo": {"salt": 6, "wool": 5}`, 400),
-      (`"purse": 100`, `"cargo": {"silk": 1}`, 400),
-      (`"max_price": 14, `, "", 400),
-      (`["Brine"]`, `[]`, 400),
-      (`"Ford"`, `"Dale"`, 400),
-    ] {
-      expect ann.post("{game}/caravans", salt_to_hill.replace(good, bad)).status() == status
-    }
-
-    expect host.post("{game}/caravans", salt_to_hill).status() == 403
-    home = ann.get("{game}/home")
-    expect home.int_at("coins") == 200 and home.int_at("caravans_out.size") == 0
-  })
-}
-
 test "a game goes on when a player leaves with a caravan on the road" with scenarios {
   with_server(() => {
     game = open_game(sign_up("host"))
@@ -211,47 +78,6 @@ test "a game goes on when a player leaves with a caravan on the road" with scena
 const salt_at_home = `
   {"purse": 50, "orders": [{"do": "buy", "good": "salt", "units": 2, "max_price": 14, "towns": ["Brine"]}]}
   `
-
-test "caravans that are sent at the same time can't spend the same coins" with scenarios {
-  with_server(() => {
-    game = open_game(sign_up("host"))
-    players = [merchant("ann", game, "Brine"), merchant("bo", game, "Brine")]
-
-    // Each has the coins for two of their three.
-    statuses = simulate(only: [], () => {
-      tasks.map_index(6, i => players[i / 3].post("{game}/caravans", salt_to_hill).status())
-    })
-
-    for i, player in players {
-      expect statuses[3 * i..3 * i + 3].sorted() == [201, 201, 409]
-      home = player.get("{game}/home")
-      expect home.int_at("coins") == 0 and home.int_at("caravans_out.size") == 2
-    }
-  })
-}
-
-// This runs many times, each with a different crash or disk fault inside `simulate`.
-test "whatever fails, a caravan is sent once and paid for once" with scenarios {
-  set_time_limit(5m)
-  with_server(() => {
-    game = open_game(sign_up("host"))
-    ann = merchant("ann", game, "Brine")
-    once = ann.with_header("idempotency-key", "k")
-    first = simulate(() => {
-      reply = once.post("{game}/caravans", salt_at_home)
-      wait(61s)
-      reply
-    })
-
-    // What was acknowledged is kept, and a client that heard nothing can try again.
-    if first.end is :status(201) { expect ann.get("{game}/home").int_at("coins") < 200 }
-    expect once.post("{game}/caravans", salt_at_home).int_at("number") == 1
-    wait(2m)
-    home = ann.get("{game}/home")
-    expect home.int_at("coins") == 200 - 21 and home.json_at("warehouse") == `{"salt":2}`
-    expect ann.get("{game}/trips").int_at("trips.size") == 1
-  })
-}
 
 test "arrivals that fall in an outage are run afterward, on their own days" with scenarios {
   with_server(() => {
@@ -1484,18 +1310,6 @@ test "a home leaves out a deleted member's caravan even if the disk then fills" 
     wait(2m)
     expect stored_rows("leavers").is_empty()
     expect ann.home().int_at("news.0.prices.salt.stock") == 10
-  })
-}
-
-test "an idempotency key lasts a day, after which a retry sends another caravan" with scenarios {
-  with_server(() => {
-    ann = settle(sign_up("ann"), with_day_length(salt_coast, 604_800))
-    once = Player { ..ann, client: ann.client.with_header("idempotency-key", "k") }
-    for (later, number) in [(0h, 1), (23h, 1), (2h, 2)] {
-      move_clock(later)
-      expect once.dispatch(visiting(`["B"]`).replace("100", "50")).int_at("number") == number
-      ann.expect_at_home(1000 - 50 * number)
-    }
   })
 }
 

@@ -3,7 +3,7 @@ import json
 import time
 import server/scenarios { Reply, TestClient, wait }
 import ./caravans { CaravanBody }
-import ./maps { GameBody, salt_coast }
+import ./maps { GameBody, salt_coast, salt_road }
 import ./steps { clock_time, sign_up, until_answered }
 
 // They needn't have joined. `game` is its path.
@@ -31,6 +31,11 @@ pub fn open_and_join(host: TestClient, map: GameBody = salt_coast()) -> Player {
   player = open_game(host, map)
   expect player.join("A").status() == 201
   player
+}
+
+// She's the only merchant in a game that somebody else hosts.
+pub fn ann_on_salt_road(home: Str = "Brine") -> Player {
+  open_game(sign_up("host"), salt_road()).rival("ann", home)
 }
 
 // Another member, who has been given this game's id.
