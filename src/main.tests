@@ -74,11 +74,6 @@ test "a game goes on when a player leaves with a caravan on the road" with scena
   })
 }
 
-// It's back at the next dawn.
-const salt_at_home = `
-  {"purse": 50, "orders": [{"do": "buy", "good": "salt", "units": 2, "max_price": 14, "towns": ["Brine"]}]}
-  `
-
 test "arrivals that fall in an outage are run afterward, on their own days" with scenarios {
   with_server(() => {
     game = open_game(sign_up("host"))
@@ -529,326 +524,11 @@ const three_good_trips: List<Text> = [
   "11 to 15, bought 5 for 60, sold 5 for 135, finished",
 ]
 
-test "a caravan repeats its trip, and isn't put off by its own last sale" with scenarios {
-  with_server(() => {
-    ann = settle(sign_up("ann"))
-    sent = ann.dispatch(repeated_run(`{"trips": 3}`))
-    expect sent.json_at("repeat") == `{"trips":3,"rest_days":0}` and sent.int_at("trip") == 1
-    expect not sent.contains("profit_so_far") and not sent.contains("stopping")
-
-    ann.wait_for_day(5)
-    home = ann.home()
-    expect home.int_at("coins") == 975 and home.int_at("profit") == 75
-    expect home.int_at("news.1.prices.salt.sell_at") == 24
-    shown = ["trip", "leaves_on", "purse", "profit_so_far"]
-    expect shown.map(field => home.int_at("caravans_out.0.{field}")) == [2, 6, 100, 75]
-
-    ann.wait_for_day(15)
-    ann.expect_at_home(1225)
-    expect ann.home().int_at("caravans_out.size") == 0 and ann.story() == three_good_trips
-    trips = ann.trips()
-    expect trips.json_at("trips.2.sent") == sent.body.replace(`"back_by":5,`, "")
-    expect trips.body.count("ended") == 1
-    for i in 0..3 {
-      expect trips.int_at("trips.{i}.sent.number") == 1
-      expect trips.int_at("trips.{i}.sent.trip") == 3 - i
-    }
-  })
-}
-
-test "a caravan repeats its trip through an outage" with scenarios {
-  with_server(() => {
-    ann = start_repeating(sign_up("ann"), `{"trips": 3}`)
-    ann.wait_for_day(4)
-    kill()
-    ann.wait_for_day(20)
-    start([])
-    ann.expect_at_home(1225)
-    expect ann.story() == three_good_trips
-  })
-}
-
-test "a repeating caravan keeps what it couldn't sell, and gives up unless it has finished"
-    with scenarios {
-  (repeat, ended) = each(
-    (`{"trips":9,"rest_days":0,"give_up_after":2}`, "gave_up"),
-    (`{"trips":3,"rest_days":0,"give_up_after":2}`, "finished"),
-  )
-
-  with_server(() => {
-    ann = start_repeating(sign_up("ann"), repeat, dry_coast)
-    ann.wait_for_day(10)
-    ann.expect_at_home(975)
-    home = ann.home()
-    expect home.int_at("profit") == 15 and home.json_at("caravans_out.0.repeat") == repeat
-    expect home.int_at("caravans_out.0.purse") == 40
-    expect home.json_at("caravans_out.0.cargo") == `{"salt":5}`
-    trips = ann.trips()
-    expect trips.int_at("trips.0.coins") == 40 and trips.json_at("trips.0.goods") == `{"salt":5}`
-
-    ann.wait_for_day(15)
-    ann.expect_at_home(982, salt: 8)
-    expect ann.home().int_at("profit") == -18
-    expect ann.story() == [
-      three_good_trips[0],
-      "6 to 10, bought 5 for 60, no_deal",
-      "11 to 15, bought 3 for 33, no_deal, {ended}",
-    ]
-  })
-}
-
-test "for ties, a repeating caravan was dispatched at the dawn when it returned" with scenarios {
-  with_server(() => {
-    ann = start_repeating(sign_up("ann"), `{"trips": 2}`)
-    (bob, cat) = (ann.rival("bob", "C"), ann.rival("cat", "A"))
-    ann.wait_for_day(3)
-    _ = bob.dispatch(salt_run(home: "C"))
-    ann.wait_for_day(5)
-    _ = cat.dispatch(salt_run())
-    ann.wait_for_day(10)
-    ann.expect_at_home(1015, salt: 5)
-    ann.wait_for_day(12)
-    expect ann.story()[1] == "6 to 10, bought 5 for 60, no_deal, finished"
-    expect cat.story() == ["6 to 6, bought 5 for 85, skipped by 3"]
-    expect bob.story() == ["4 to 12, bought 5 for 60, sold 5 for 135"]
-  })
-}
-
-test "a report from after its last return turns a repeating caravan away, once" with scenarios {
-  with_server(() => {
-    ann = start_repeating(sign_up("ann"), `{"trips": 3, "rest_days": 5}`)
-    cat = ann.rival("cat", "A")
-    ann.wait_for_day(4)
-    _ = cat.dispatch(salt_run(`"trust_days": 0,`))
-    ann.wait_for_day(21)
-    expect cat.story() == ["5 to 9, bought 5 for 60, sold 4 for 106"]
-    expect ann.story() == [
-      three_good_trips[0],
-      "11 to 11, bought 5 for 60, skipped by 7",
-      "17 to 21, bought 3 for 33, sold 5 for 135, finished",
-    ]
-
-    trips = ann.trips()
-    expect trips.int_at("trips.0.sent.purse") == 40
-    expect trips.json_at("trips.0.sent.cargo") == `{"salt":5}`
-    ann.expect_at_home(1117, salt: 3)
-  })
-}
-
-test "a repeat that's out of range is refused, and costs nothing" with scenarios {
-  with_server(() => {
-    ann = settle(sign_up("ann"))
-    for (repeat, field) in [
-      (`{}`, "trips"),
-      (`{"trips": 1}`, "trips"),
-      (`{"trips": 101}`, "trips"),
-      (`{"trips": 2, "rest_days": -1}`, "rest_days"),
-      (`{"trips": 2, "rest_days": 1001}`, "rest_days"),
-      (`{"trips": 2, "give_up_after": 0}`, "give_up_after"),
-      (`{"trips": 2, "give_up_after": 101}`, "give_up_after"),
-    ] {
-      refused = ann.dispatch(repeated_run(repeat))
-      expect refused.status() == 400 and refused.text_at("field") == "repeat.{field}"
-    }
-
-    ann.expect_at_home(1000)
-    largest = `{"trips":100,"rest_days":1000,"give_up_after":100}`
-    sent = ann.dispatch(repeated_run(largest))
-    expect sent.int_at("number") == 1 and sent.json_at("repeat") == largest
-    once = ann.dispatch(repeated_run("null"))
-    expect once.status() == 201 and not once.body.contains("repeat")
-  })
-}
-
 fn Player.stop(self, number: Int = 1) -> Reply {
   @client.post("{@game}/caravans/{number}/stop", "")
 }
 
-test "a caravan that's stopped on the road finishes its trip, and tells nothing until then"
-    with scenarios {
-  with_server(() => {
-    client = sign_up("ann")
-    games = [salt_coast, dry_coast[..]].map(setup => start_repeating(client, `{"trips": 3}`, setup))
-    games[1].wait_for_day(9)
-    for ann in games {
-      for _ in 0..2 {
-        stopped = ann.stop()
-        expect stopped.status() == 200 and stopped.body == `{"last_trip":2}`
-      }
-
-      ann.expect_at_home(975)
-      home = ann.home()
-      shown = ["trip", "profit_so_far", "stopping"]
-      expect shown.map(field => home.json_at("caravans_out.0.{field}")) == ["2", "75", "true"]
-    }
-
-    games[1].wait_for_day(10)
-    games[0].expect_at_home(1150)
-    games[1].expect_at_home(1015, salt: 5)
-    for ann in games {
-      expect ann.trips().text_at("trips.0.ended") == "stopped" and ann.stop().status() == 404
-    }
-  })
-}
-
 const three_with_rests = `{"trips": 3, "rest_days": 3}`
-
-test "a caravan that's stopped while it rests is refunded at once" with scenarios {
-  with_server(() => {
-    ann = start_repeating(sign_up("ann"), three_with_rests)
-    ann.wait_for_day(5)
-    expect ann.home().int_at("caravans_out.0.leaves_on") == 9
-    ann.wait_for_day(8)
-    expect ann.stop().body == `{"last_trip":1}`
-    for _ in 0..2 {
-      ann.expect_at_home(1075)
-      expect ann.home().int_at("caravans_out.size") == 0 and ann.story() == three_good_trips[..1]
-      wait(30s)
-    }
-  })
-}
-
-test "a caravan that's stopped on the day that it leaves makes that trip" with scenarios {
-  with_server(() => {
-    ann = start_repeating(sign_up("ann"), three_with_rests)
-    ann.wait_for_day(9)
-    expect ann.stop().body == `{"last_trip":2}`
-    ann.wait_for_day(13)
-    ann.expect_at_home(1150)
-  })
-}
-
-test "a caravan that's stopped before its first trip frees its place, but not its number"
-    with scenarios {
-  with_server(() => {
-    ann = start_repeating(sign_up("ann"), three_with_rests)
-    expect ann.stop().body == `{"last_trip":0}` and ann.story().is_empty()
-    ann.expect_at_home(1000)
-    for number in 2..=6 { expect ann.dispatch(salt_run()).int_at("number") == number }
-  })
-}
-
-test "a resting caravan is one of five, and only its owner can stop it" with scenarios {
-  with_server(() => {
-    ann = start_repeating(sign_up("ann"), `{"trips": 3, "rest_days": 20}`)
-    (cat, stranger) = (ann.rival("cat", "A"), Player { ..ann, client: sign_up("dan") })
-    ann.wait_for_day(6)
-    visit_c = visit_b.replace("B", "C")
-    for i in 1..=4 {
-      sent = ann.dispatch(visit_c)
-      expect sent.status() == 201 and ann.home().json_at("caravans_out.{i}") == sent.body
-      expect not sent.body.contains("repeat") and not sent.body.contains("trip")
-    }
-
-    for (refused, status, code) in [
-      (ann.dispatch(visit_c), 409, "no_caravan"),
-      (ann.stop(2), 409, "not_repeating"),
-      (ann.stop(6), 404, "not_found"),
-      (ann.stop(-1), 404, "not_found"),
-      (cat.stop(1), 404, "not_found"),
-      (stranger.stop(1), 403, "not_joined"),
-      (stranger.stop(0), 403, "not_joined"),
-    ] {
-      expect refused.status() == status and refused.text_at("error") == code
-    }
-
-    expect ann.home().json_at("caravans_out.0.stopping") == "false"
-  })
-}
-
-// In the game Salt Road, a trip takes no time, and buys 2 salt. The first three cost 21, 23 and 25.
-fn salt_at_home_with(repeat: Str) -> Text {
-  salt_at_home.replace(`"purse": 50`, `"purse": 100, "repeat": ` + repeat)
-}
-
-test "whatever fails, each trip of a repeating caravan is paid and logged once" with scenarios {
-  set_time_limit(5m)
-  with_server(() => {
-    game = open_game(sign_up("host"))
-    ann = merchant("ann", game, "Brine")
-    _ = ann.post("{game}/caravans", salt_at_home_with(`{"trips": 3}`))
-    simulate(() => wait(2m + 1s))
-    wait(3m)
-    home = ann.get("{game}/home")
-    expect home.int_at("coins") == 200 - 69 and home.json_at("warehouse") == `{"salt":6}`
-    trips = ann.get("{game}/trips")
-    expect trips.int_at("trips.size") == 3
-    expect [2, 1, 0].map(i => trips.int_at("trips.{i}.profit")) == [-21, -23, -25]
-  })
-}
-
-test "whatever fails, a stop refunds once" with scenarios {
-  set_time_limit(5m)
-  with_server(() => {
-    game = open_game(sign_up("host"))
-    ann = merchant("ann", game, "Brine")
-    _ = ann.post("{game}/caravans", salt_at_home_with(`{"trips": 3, "rest_days": 1000}`))
-    wait(61s)
-    once = ann.with_header("idempotency-key", "k")
-    first = simulate(() => once.post("{game}/caravans/1/stop", ""))
-
-    if first.end is :status(200) { expect ann.get("{game}/home").int_at("coins") == 200 - 21 }
-    expect once.post("{game}/caravans/1/stop", "").body == `{"last_trip":1}`
-    expect ann.post("{game}/caravans/1/stop", "").status() == 404
-    home = ann.get("{game}/home")
-    expect home.int_at("coins") == 200 - 21 and home.json_at("warehouse") == `{"salt":2}`
-  })
-}
-
-test "of several stops at the same time, one refunds the caravan" with scenarios {
-  with_server(() => {
-    ann = start_repeating(sign_up("ann"), `{"trips": 3, "rest_days": 1000}`)
-    ann.wait_for_day(5)
-    statuses = simulate(only: [], () => tasks.map_index(3, _ => ann.stop().status()))
-    expect statuses.sorted() == [200, 404, 404]
-    ann.expect_at_home(1075)
-  })
-}
-
-// The caravan is back on day 5, and leaves again on day 6. The disk is slow, so the job is too.
-test "a stop that races a dawn says how many trips are made" with scenarios {
-  (dawn, early) = (each(5, 6), each(0ms, 10ms, 50ms))
-  with_server(() => {
-    ann = start_repeating(sign_up("ann"), `{"trips": 3}`)
-    ann.wait_for_day(dawn - 1)
-    set_disk_fault(:slow(20ms))
-    wait(1s - early)
-    replies = tasks.map_index(2, _ => ann.stop()).filter(reply => reply.status() != 404)
-    ann.wait_for_day(20)
-    made = ann.story().size
-    expect not replies.is_empty() and replies.all(reply => reply.int_at("last_trip") == made)
-    ann.expect_at_home(1000 + 75 * made)
-  })
-}
-
-// On day 3 Ann's caravans reach B, where one turns for home and the other goes on to C. So on day 5
-// only the first game has an arrival to save.
-test "while the disk is full, a stop gets the same reply wherever the caravan is" with scenarios {
-  was_stopped = each(false, true)
-  with_server(() => {
-    client = sign_up("ann")
-    buy = `
-      {"purse": 99, "repeat": {"trips": 2}, "orders": [
-        {"do": "buy", "good": "salt", "units": 1, "max_price": 30, "towns": ["B", "C"]},
-        {"do": "visit", "towns": ["A", "C"]}
-      ]}
-      `
-    games = ["30", "31"].map(price => settle(client, salt_coast.replace("30", price)))
-    for ann in games { _ = ann.dispatch(buy) }
-    games[1].wait_for_day(4)
-    if was_stopped {
-      for ann in games { _ = ann.stop() }
-    }
-
-    set_disk_fault(:full)
-    for today in 5..=10 {
-      games[1].wait_for_day(today)
-      expect games[0].stop().body == games[1].stop().body
-    }
-
-    expect games.all(ann => is_catching_up(ann.stop(9)))
-  })
-}
 
 // Looks on each day from `first` to `last`. `expected` has a `back_by` for each caravan that's out.
 fn Player.expect_back_by(self, first: Int, last: Int, expected: [Int]) {

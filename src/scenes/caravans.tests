@@ -75,3 +75,10 @@ pub fn salt_run(
 ) -> CaravanBody {
   caravan([buy(5, "salt", max_price, buy_in), sell("salt", min_price, sell_in)], 100)
 }
+
+// The story of that run, if it's repeated three times with no rest and no rival.
+pub const three_good_trips: List<Text> = [
+  "1 to 5, bought 5 for 60, sold 5 for 135",
+  "6 to 10, bought 5 for 60, sold 5 for 135",
+  "11 to 15, bought 5 for 60, sold 5 for 135, finished",
+]

@@ -33,6 +33,17 @@ pub fn open_and_join(host: TestClient, map: GameBody = salt_coast()) -> Player {
   player
 }
 
+// The same, and then dispatches a caravan on day 0.
+pub fn open_and_dispatch(
+  host: TestClient,
+  body: CaravanBody,
+  map: GameBody = salt_coast(),
+) -> Player {
+  player = open_and_join(host, map)
+  expect player.dispatch(body).int_at("leaves_on") == 1
+  player
+}
+
 // She's the only merchant in a game that somebody else hosts.
 pub fn ann_on_salt_road(home: Str = "Brine") -> Player {
   open_game(sign_up("host"), salt_road()).rival("ann", home)
