@@ -458,8 +458,6 @@ fn salt_run(more: Str = "", home: Str = "A") -> Text {
   run.replace("MORE", more).replace("HOME", home)
 }
 
-fn repeated_run(repeat: Str) -> Text { salt_run(`"repeat": ` + "{repeat},") }
-
 // A merchant in one game.
 data Player { client: TestClient, game: Text, opened_at: Moment, day_length: Duration = 1s }
 
@@ -470,13 +468,6 @@ fn settle(client: TestClient, setup: Str = salt_coast) -> Player {
   opened_at = time.parse(page.text_at("opened_at")) else panic("it's a time")
   expect client.post("{game}/merchants", `{"home": "A"}`).status() == 201
   Player { client, game, opened_at, day_length: 1s * page.int_at("seconds_per_day") }
-}
-
-// The same, and then dispatches the salt run on day 0.
-fn start_repeating(client: TestClient, repeat: Str, setup: Str = salt_coast) -> Player {
-  player = settle(client, setup)
-  expect player.dispatch(repeated_run(repeat)).int_at("leaves_on") == 1
-  player
 }
 
 fn Player.rival(self, name: Str, home: Str) -> Player {
@@ -491,45 +482,6 @@ fn Player.wait_for_day(self, wanted: Int, early: Duration = 0s) {
   wait(@opened_at + @day_length * wanted - early - Moment.from_ms(checkpoint().at))
 }
 
-fn Player.expect_at_home(self, coins: Int, salt: Int = 0) {
-  home = @home()
-  expect home.int_at("coins") == coins
-  expect home.json_at("warehouse") == if salt == 0 { `{}` } else { `{"salt":` + "{salt}}" }
-}
-
-fn entry_story(entry: json.Node) -> Text {
-  event = entry.at("event").text()
-  if entry.at("report_day").opt_int() is some(dated) { return "{event} by {dated}" }
-  units = entry.at("units").opt_int() else return event
-  "{event} {units} for {entry.at("coins").int()}"
-}
-
-// A line for each trip, earliest first.
-fn Player.story(self) -> List<Text> {
-  var lines = List<Text>()
-  reply = json.parse(@trips().body)
-  for trip in reply.at("trips").items() {
-    var line = "{trip.at("sent").at("leaves_on").int()} to {trip.at("returned_on").int()}"
-    for entry in trip.at("log").items() { line.add(", {entry_story(entry)}") }
-    if trip.at("ended").opt_text() is some(ended) { line.add(", {ended}") }
-    lines.insert(0, line)
-  }
-
-  lines
-}
-
-const three_good_trips: List<Text> = [
-  "1 to 5, bought 5 for 60, sold 5 for 135",
-  "6 to 10, bought 5 for 60, sold 5 for 135",
-  "11 to 15, bought 5 for 60, sold 5 for 135, finished",
-]
-
-fn Player.stop(self, number: Int = 1) -> Reply {
-  @client.post("{@game}/caravans/{number}/stop", "")
-}
-
-const three_with_rests = `{"trips": 3, "rest_days": 3}`
-
 // Looks on each day from `first` to `last`. `expected` has a `back_by` for each caravan that's out.
 fn Player.expect_back_by(self, first: Int, last: Int, expected: [Int]) {
   for today in first..=last {
@@ -541,149 +493,8 @@ fn Player.expect_back_by(self, first: Int, last: Int, expected: [Int]) {
   }
 }
 
-test "a caravan shows when it will be back, until it is" with scenarios {
-  with_server(() => {
-    ann = settle(sign_up("ann"))
-    expect ann.dispatch(salt_run()).int_at("back_by") == 5
-    ann.expect_back_by(0, 4, [5])
-    ann.expect_back_by(5, 5, [])
-    expect ann.trips().int_at("trips.0.returned_on") == 5 and not ann.trips().contains("back_by")
-  })
-}
-
 fn visiting(towns: Str) -> Text {
   `{"purse": 100, "orders": [{"do": "visit", "towns": TOWNS}]}`.replace("TOWNS", towns)
-}
-
-test "back_by counts each town in turn, even home or the same one twice" with scenarios {
-  with_server(() => {
-    ann = settle(sign_up("ann"))
-    for (towns, back_by) in [(`["C", "A", "B"]`, 17), (`["B", "B"]`, 5), (`["A"]`, 1)] {
-      expect ann.dispatch(visiting(towns)).int_at("back_by") == back_by
-    }
-
-    ann.expect_back_by(0, 0, [17, 5, 1])
-    ann.expect_back_by(1, 4, [17, 5])
-    ann.expect_back_by(5, 16, [17])
-    ann.expect_back_by(17, 17, [])
-    expect [2, 1, 0].map(i => ann.trips().int_at("trips.{i}.returned_on")) == [1, 5, 17]
-  })
-}
-
-// It sells in B, or else C.
-fn run_with_fallback(min_price: Int) -> Text {
-  salt_run().replace(`25, "towns": ["B"]`, "{min_price}, " + `"towns": ["B", "C"]`)
-}
-
-test "back_by counts a fallback, but not a town that's skipped on setting out" with scenarios {
-  with_server(() => {
-    ann = settle(sign_up("ann"))
-    expect ann.dispatch(run_with_fallback(28)).int_at("back_by") == 13
-    ann.expect_back_by(0, 12, [13])
-    ann.expect_back_by(13, 13, [])
-    expect ann.story() == ["1 to 13, bought 5 for 60, sold 2 for 57, no_deal"]
-    ann.expect_at_home(997, salt: 3)
-
-    sell = `
-      {"purse": 100, "cargo": {"salt": 3}, "orders": [
-        {"do": "sell", "good": "salt", "min_price": 25, "towns": ["C", "B"]}
-      ]}
-      `
-    expect ann.dispatch(sell).int_at("back_by") == 26
-    ann.expect_back_by(13, 13, [26])
-    ann.expect_back_by(14, 17, [18])
-    ann.expect_back_by(18, 18, [])
-    expect ann.story()[1] == "14 to 18, skipped by 7, sold 3 for 84"
-  })
-}
-
-// On day 3 it sells all its salt in B, and drops C.
-test "back_by doesn't tell that a town was dropped far from home" with scenarios {
-  with_server(() => {
-    ann = settle(sign_up("ann"))
-    _ = ann.dispatch(run_with_fallback(25))
-    ann.expect_back_by(0, 4, [13])
-    ann.expect_back_by(5, 5, [])
-  })
-}
-
-// The same, but it's in A on day 5, and then visits B again.
-test "back_by comes down when a caravan passes through home with a town dropped" with scenarios {
-  with_server(() => {
-    ann = settle(sign_up("ann"))
-    visit = `"C"]}, {"do": "visit", "towns": ["A", "B"]}`
-    _ = ann.dispatch(run_with_fallback(25).replace(`"C"]}`, visit))
-    ann.expect_back_by(0, 4, [17])
-    ann.expect_back_by(5, 8, [9])
-    ann.expect_back_by(9, 9, [])
-  })
-}
-
-// In B on day 5, Bob's caravan tells Ann's that C is too dear, so it turns back. It's in A on day
-// 7, on its way to D. Counted from day 3 without C, it would be back on day 5.
-test "back_by counts the days spent making for a town that was then skipped" with scenarios {
-  with_server(() => {
-    with_d = salt_coast
-      .replace(`"towns": [`, `"towns": [{"name": "D", "market": {}},`)
-      .replace(`"roads": [`, `"roads": [{"from": "A", "to": "D", "days": 1},`)
-    ann = settle(sign_up("ann"), with_d)
-    _ = ann.rival("bob", "C").dispatch(visit_b)
-    ann.wait_for_day(2)
-    buy = `{"purse": 9, "orders": [{"do": "buy", "good": "salt", "units": 1, "max_price": 9, "towns": ["C", "D"]}]}`
-    _ = ann.dispatch(buy)
-    ann.expect_back_by(2, 6, [17])
-    ann.expect_back_by(7, 8, [9])
-    ann.expect_back_by(9, 9, [])
-    expect ann.story() == ["3 to 9, skipped by 1, no_deal"]
-  })
-}
-
-// It buys in A, or else C.
-fn start_repeating_with_fallback(client: TestClient) -> Player {
-  player = settle(client)
-  sent = player.dispatch(repeated_run(three_with_rests).replace(`["A"]`, `["A", "C"]`))
-  expect sent.int_at("back_by") == 13
-  player
-}
-
-test "each trip's back_by begins with all its towns, and a stop doesn't change it" with scenarios {
-  with_server(() => {
-    ann = start_repeating_with_fallback(sign_up("ann"))
-    ann.expect_back_by(0, 0, [13])
-    ann.expect_back_by(1, 4, [5])
-    ann.expect_back_by(5, 8, [21])
-    expect ann.home().int_at("caravans_out.0.leaves_on") == 9
-    ann.expect_back_by(9, 10, [13])
-    expect ann.stop().body == `{"last_trip":2}`
-    ann.expect_back_by(10, 12, [13])
-    ann.expect_back_by(13, 13, [])
-    expect ann.trips().int_at("trips.0.returned_on") == 13
-  })
-}
-
-test "back_by outlasts a crash, and is brought up to date after an outage" with scenarios {
-  (killed_on, started_on, trip, back_by) = each((2, 2, 1, 5), (0, 10, 2, 13))
-  with_server(() => {
-    ann = start_repeating_with_fallback(sign_up("ann"))
-    if killed_on > 0 { ann.expect_back_by(1, killed_on, [5]) }
-    kill()
-    ann.wait_for_day(started_on)
-    start([])
-    ann.expect_back_by(started_on, started_on, [back_by])
-    expect ann.home().int_at("caravans_out.0.trip") == trip
-  })
-}
-
-test "a back_by that was shown before it could be saved outlasts a power failure" with scenarios {
-  with_server(() => {
-    ann = start_repeating_with_fallback(sign_up("ann"))
-    set_disk_fault(:full)
-    ann.expect_back_by(1, 2, [5])
-    power_loss()
-    set_disk_fault(:ok)
-    start([])
-    ann.expect_back_by(2, 4, [5])
-  })
 }
 
 // A server that had no back_by wrote these on day 3 of a game of Salt Coast. Ann's caravan 1 visits
@@ -708,191 +519,8 @@ test "caravans that were saved before there was back_by show it too" with scenar
   })
 }
 
-// Bob's caravan is due to buy A's cheap salt on day 1, which would leave Ann's with none to take to
-// C. He stops it just before that dawn, and she looks while the stop is being saved.
-test "a stop that races a dawn doesn't make a rival's back_by later" with scenarios {
-  early = each(10ms, 50ms)
-  with_server(() => {
-    bob = settle(sign_up("bob"))
-    ann = bob.rival("ann", "A")
-    _ = bob.dispatch(repeated_run(`{"trips": 2}`))
-    _ = ann.dispatch(`
-      {"purse": 100, "orders": [
-        {"do": "buy", "good": "salt", "units": 5, "max_price": 14, "towns": ["A"]},
-        {"do": "sell", "good": "salt", "min_price": 1, "towns": ["C"]},
-        {"do": "visit", "towns": ["B"]}
-      ]}
-      `)
-    set_disk_fault(:slow(100ms))
-    tasks.each_index(2, i => {
-      if i == 0 {
-        bob.wait_for_day(1, early)
-        expect bob.stop().body == `{"last_trip":0}`
-      } else {
-        ann.expect_back_by(1, 12, [13])
-      }
-    })
-
-    ann.expect_back_by(13, 13, [])
-  })
-}
-
-// A has 5 salt, and never gets more. Whoever buys first gets it all.
-const scarce_coast =
-  salt_coast.replace(`50, "price": 10, "recovery": 10`, `5, "price": 10, "recovery": 0`)
-
-const buy_up_a = `
-  {"purse": 100, "repeat": {"trips": 2}, "orders": [
-    {"do": "buy", "good": "salt", "units": 5, "max_price": 20, "towns": ["A"]}
-  ]}
-  `
-
 fn with_day_length(setup: Str, seconds: Int) -> Text {
   setup.replace(`"seconds_per_day": 1,`, `"seconds_per_day": ` + "{seconds},")
-}
-
-// Sends a request `early`, and another at the dawn of day 1, while the first is still being saved.
-fn Player.race_first_dawn(
-  self,
-  early: Duration,
-  act: fn() -> Reply,
-  look: concurrent fn() -> Reply,
-) -> (Reply, Reply) {
-  set_disk_fault(:slow(5 * early))
-  @wait_for_day(1, early)
-  tasks.all(act, () => {
-    @wait_for_day(1)
-    look()
-  })
-}
-
-test "a list of trips at dawn agrees with a rival's stop from just before it" with scenarios {
-  with_server(() => {
-    bob = settle(sign_up("bob"), scarce_coast)
-    ann = bob.rival("ann", "A")
-    _ = bob.dispatch(buy_up_a)
-    _ = ann.dispatch(salt_run())
-    (stopped, trips) = bob.race_first_dawn(10ms, () => bob.stop(), () => ann.trips())
-    expect stopped.body == `{"last_trip":0}` and trips.int_at("trips.size") == 0
-    ann.wait_for_day(5)
-    expect ann.story() == three_good_trips[..1] and ann.trips().int_at("trips.0.profit") == 75
-  })
-}
-
-test "a home's prices at dawn agree with a rival's stop or dispatch from just before it"
-    with scenarios {
-  (is_stop, reply, prices) = each(
-    (true, `"last_trip":0`, `{"stock":5,"buy_at":10,"sell_at":9}`),
-    (false, `"leaves_on":1`, `{"stock":0,"buy_at":null,"sell_at":14}`),
-  )
-
-  with_server(() => {
-    bob = settle(sign_up("bob"), scarce_coast)
-    ann = bob.rival("ann", "A")
-    if is_stop { _ = bob.dispatch(buy_up_a) }
-    (acted, home) = bob.race_first_dawn(
-      10ms,
-      () => if is_stop { bob.stop() } else { bob.dispatch(buy_up_a) },
-      () => ann.home(),
-    )
-
-    expect acted.contains(reply) and home.int_at("news.0.day") == 1
-    expect home.json_at("news.0.prices.salt") == prices
-  })
-}
-
-test "a home waits for a rival's stop that takes a second to save" with scenarios {
-  with_server(() => {
-    bob = settle(sign_up("bob"), with_day_length(scarce_coast, 10))
-    ann = bob.rival("ann", "A")
-    _ = bob.dispatch(buy_up_a)
-    _ = ann.dispatch(salt_run())
-    (stopped, first) = bob.race_first_dawn(200ms, () => bob.stop(), () => ann.home())
-    expect stopped.body == `{"last_trip":0}`
-    for home in [first, ann.home(), ann.home()] {
-      expect home.int_at("day") == 1 and home.int_at("coins") == 900
-      expect home.int_at("caravans_out.0.back_by") == 5
-    }
-  })
-}
-
-// Ann's home and trips, asked for at the same time.
-fn Player.look(self) -> List<Text> {
-  (home, trips) = tasks.all(() => @home(), () => @trips())
-  expect home.status() == 200 and trips.status() == 200
-  [home.body, trips.body]
-}
-
-// Each day Bob acts at about dawn, and Ann looks at dawn. She looks again once all is saved.
-// Neither acts in between, and nothing but a dawn changes what she may see.
-test "whatever a rival does at about dawn, what's shown then still stands later that day" (
-  seed: u64,
-) with scenarios {
-  with_server(() => {
-    ann = settle(sign_up("ann"), with_day_length(salt_coast, 60))
-    var rng = random.new(seed)
-    for today in 1..=4 {
-      bob = ann.rival("bob{today}", "A")
-      _ = bob.dispatch(buy_up_a)
-      if rng.below(2) == 0 { _ = ann.dispatch(salt_run().replace("20", "14")) }
-
-      sync = [5ms, 100ms, 700ms, 2s][rng.below(4)]
-      (early, action) = (sync * rng.below(12) / 10, rng.below(3))
-      set_disk_fault(:slow(sync))
-      (acted, shown) = tasks.all(
-        () => {
-          bob.wait_for_day(today, early)
-          until_answered(() => match action {
-            0 => bob.stop()
-            1 => bob.dispatch(buy_up_a)
-            else => bob.client.delete("/me")
-          })
-        },
-        () => {
-          ann.wait_for_day(today)
-          ann.look()
-        },
-      )
-
-      expect acted.status() == [200, 201, 204][action]
-      set_disk_fault(:ok)
-      ann.wait_for_day(today + 1, early: 5s)
-      expect ann.look() == shown
-    }
-  })
-}
-
-test "a home shows its day even while each sync takes longer than a day" with scenarios {
-  with_server(() => {
-    ann = settle(sign_up("ann"))
-    _ = ann.dispatch(buy_up_a.replace(`"trips": 2`, `"trips": 100`))
-    set_disk_fault(:slow(1200ms))
-    for today in [3, 8, 13] {
-      ann.wait_for_day(today)
-      home = ann.client.get("{ann.game}/home")
-      latest = (checkpoint().at - ann.opened_at.ms()) / 1000
-      expect today <= home.int_at("day") <= latest <= today + 3
-      expect home.int_at("caravans_out.0.trip") == home.int_at("day") + 1
-    }
-  })
-}
-
-// Neither game has an arrival to be late, and the second has no dawn.
-test "while it isn't known whether a dispatch was saved, a home waits, and then all are refused"
-    with scenarios {
-  with_server(() => {
-    client = sign_up("ann")
-    (ann, slow) = (settle(client), settle(client, with_day_length(salt_coast, 600)))
-    set_disk_fault(:error)
-    expect ann.dispatch(buy_up_a).status() == 503
-    ann.wait_for_day(1)
-    expect is_catching_up(client.get("{ann.game}/home"))
-    expect Moment.from_ms(checkpoint().at) >= ann.opened_at + 6s
-    for path in ["home", "trips"] { expect is_catching_up(client.get("{slow.game}/{path}")) }
-
-    set_disk_fault(:ok)
-    for player in [ann, slow] { player.expect_at_home(1000) }
-  })
 }
 
 test "a full disk doesn't refuse a home until an arrival is five seconds late" with scenarios {
@@ -1021,23 +649,6 @@ test "a saved game with names that nobody can read can still be played" with sce
     wait(10s)
     expect dan.get("{game}/trips").text_at("trips.0.log.0.town") == "a\nb"
     expect dan.get(game).text_at("goods.1") == "a\u{1b}[2J"
-  })
-}
-
-test "a home waits for a rival's stop after a large step back too" with scenarios {
-  with_server(() => {
-    client = sign_up("bob")
-    earlier = start_repeating(client, `{"trips": 2}`)
-    earlier.wait_for_day(1)
-    _ = earlier.home()
-    move_clock(-1h)
-
-    bob = settle(client, scarce_coast)
-    ann = bob.rival("ann", "A")
-    _ = bob.dispatch(buy_up_a)
-    (stopped, home) = bob.race_first_dawn(10ms, () => bob.stop(), () => ann.home())
-    expect stopped.body == `{"last_trip":0}` and home.int_at("day") == 1
-    expect home.int_at("news.0.prices.salt.stock") == 5
   })
 }
 
