@@ -74,24 +74,6 @@ test "a game goes on when a player leaves with a caravan on the road" with scena
   })
 }
 
-test "arrivals that fall in an outage are run afterward, on their own days" with scenarios {
-  with_server(() => {
-    game = open_game(sign_up("host"))
-    ann = merchant("ann", game, "Brine")
-
-    // It has more arrivals than are run at one go.
-    tour = `{"do": "visit", "towns": ["Hill", "Brine", "Hill", "Brine"]}`
-    _ = ann.post("{game}/caravans", salt_to_hill.replace("]}\n]", "]}, {tour}, {tour}, {tour}]"))
-    power_loss()
-    wait(2h)
-    start([])
-    wait(2s)
-    trip = ann.get("{game}/trips")
-    expect trip.int_at("trips.0.returned_on") == 61 and trip.int_at("trips.0.profit") == 75
-    expect ann.get("{game}/home").int_at("day") == 120
-  })
-}
-
 // Ford's stock never recovers, so it shows whether Ann's caravan got there on day 63.
 test "a member who leaves while a game catches up doesn't undo what was due before then"
     with scenarios {
@@ -127,25 +109,6 @@ const three_towns = `
   }
   `
 
-// A game's path, and how Ann's first trip in it ends.
-data Twin { game: Text, opened_at: Moment, returns_on: Int, coins: Int }
-
-// The two games differ only in B's price. In the first, Ann's caravan buys there on day 3. In the
-// second it goes on to C.
-fn open_twins(ann: TestClient) -> List<Twin> {
-  buy = `{"purse": 1000, "orders": [{"do": "buy", "good": "salt", "units": 1, "max_price": 10, "towns": ["B", "C"]}]}`
-  [(10, 5, 990), (11, 9, 995)].map(((price, returns_on, coins)) => {
-    game = open_game(ann, three_towns.replace(`"price": 10`, `"price": ` + "{price}"))
-    opened_at = time.parse(ann.get(game).text_at("opened_at")) else panic("it's a time")
-    expect ann.post("{game}/merchants", `{"home": "A"}`).status() == 201
-    expect ann.post("{game}/caravans", buy).int_at("leaves_on") == 1
-    Twin { game, opened_at, returns_on, coins }
-  })
-}
-
-fn Twin.day_at(self, ms: Int) -> Int { (ms - @opened_at.ms()) / 1000 }
-fn Twin.clock_day(self) -> Int { @day_at(checkpoint().at) }
-
 fn is_catching_up(reply: Reply) -> Bool {
   reply.status() == 503 and reply.text_at("error") == "catching_up"
 }
@@ -160,143 +123,6 @@ fn until_answered(send: fn() -> Reply) -> Reply {
   panic("the server never caught up")
 }
 
-fn Twin.expect_trip_is_over(self, ann: TestClient) {
-  home = until_answered(() => ann.get("{@game}/home"))
-  expect home.int_at("day") == @clock_day() and home.int_at("coins") == @coins
-  expect home.json_at("warehouse") == `{"salt":1}` and home.int_at("caravans_out.size") == 0
-  trips = ann.get("{@game}/trips")
-  expect trips.int_at("trips.size") == 1 and trips.int_at("trips.0.returned_on") == @returns_on
-}
-
-// No arrivals are run from day 4 to day 20. The disk is then slow, so that requests come first.
-fn hold_up_until_day_20() {
-  wait(4s)
-  main_host().pause(16s)
-  set_disk_fault(:slow(20ms))
-  wait(16s)
-}
-
-test "after a hold-up, a home shows the clock's day, wherever its caravan went" with scenarios {
-  with_server(() => {
-    ann = sign_up("ann")
-    twins = open_twins(ann)
-    hold_up_until_day_20()
-    homes = tasks.map(twins, twin => until_answered(() => ann.get("{twin.game}/home")))
-    expect homes.map(home => home.int_at("day")) == [20, 20]
-    for twin in twins { twin.expect_trip_is_over(ann) }
-  })
-}
-
-test "after a hold-up, a merchant can spend what was due home during it" with scenarios {
-  with_server(() => {
-    ann = sign_up("ann")
-    twins = open_twins(ann)
-    hold_up_until_day_20()
-    visit = `{"purse": 990, "cargo": {"salt": 1}, "orders": [{"do": "visit", "towns": ["B"]}]}`
-    tasks.each_index(2, i => {
-      (game, once) = (twins[i].game, ann.with_header("idempotency-key", "k{i}"))
-      sent = until_answered(() => once.post("{game}/caravans", visit))
-      expect sent.status() == 201 and sent.int_at("number") == 2 and sent.int_at("leaves_on") == 21
-      home = until_answered(() => ann.get("{game}/home"))
-      expect home.int_at("caravans_out.size") == 1 and home.int_at("coins") == [0, 5][i]
-    })
-  })
-}
-
-// Asks for both homes and both lists of trips. All are refused, or all are right for the clock's
-// day. Returns whether they were answered.
-fn expect_twins_alike(ann: TestClient, twins: [Twin]) -> Bool {
-  days = twins.map(twin => twin.clock_day())
-  replies = tasks.map_index(4, i => ann.get("{twins[i / 2].game}/{["home", "trips"][i % 2]}"))
-  if replies.all(is_catching_up) { return false }
-  for i, twin in twins {
-    (home, trips) = (replies[2 * i], replies[2 * i + 1])
-    today = home.int_at("day")
-    expect days[i] <= today <= twin.clock_day()
-    expect home.int_at("coins") == if today >= twin.returns_on { twin.coins } else { 0 }
-    if days[i] >= twin.returns_on { expect trips.int_at("trips.size") == 1 }
-    if twin.clock_day() < twin.returns_on { expect trips.int_at("trips.size") == 0 }
-  }
-
-  true
-}
-
-test "while the disk is full, two games both show the clock's day or both refuse" with scenarios {
-  with_server(() => {
-    ann = sign_up("ann")
-    twins = open_twins(ann)
-    wait(4500ms)
-    set_disk_fault(:full)
-    for _ in 4..20 {
-      _ = expect_twins_alike(ann, twins)
-      wait(1s)
-    }
-
-    set_disk_fault(:ok)
-    for twin in twins { twin.expect_trip_is_over(ann) }
-  })
-}
-
-test "at an ordinary dawn nobody is refused, or shown the day before" with scenarios {
-  set_time_limit(2m)
-  with_server(() => {
-    ann = sign_up("ann")
-    twins = open_twins(ann)
-    set_disk_fault(:slow(20ms))
-    while twins[0].clock_day() <= 10 {
-      expect expect_twins_alike(ann, twins)
-      wait(10ms)
-    }
-  })
-}
-
-const visit_b = `{"orders": [{"do": "visit", "towns": ["B"]}]}`
-
-test "a game's time stands still until the clock has made up a small step back" with scenarios {
-  with_server(() => {
-    ann = sign_up("ann")
-    twins = open_twins(ann)
-    wait(4s)
-    for twin in twins { expect ann.get("{twin.game}/home").int_at("day") == 4 }
-    move_clock(-30s)
-    for twin in twins {
-      expect ann.post("{twin.game}/caravans", visit_b).int_at("leaves_on") == 5
-    }
-
-    for _ in 0..30 {
-      for twin in twins {
-        home = ann.get("{twin.game}/home")
-        expect home.int_at("day") == 4
-        expect home.text_at("news.0.town") == "A" and home.int_at("news.0.day") == 4
-      }
-
-      wait(1s)
-    }
-
-    wait(6s)
-    for twin in twins {
-      expect ann.get("{twin.game}/home").int_at("coins") == twin.coins
-    }
-  })
-}
-
-test "a step back of over a minute, or while the server is stopped, is followed" with scenarios {
-  with_server(() => {
-    ann = sign_up("ann")
-    twin = open_twins(ann)[0]
-    wait(200s)
-    move_clock(-61s)
-    expect ann.get("{twin.game}/home").int_at("day") == 139
-    wait(2s)
-    move_clock(-60s)
-    expect ann.get("{twin.game}/home").int_at("day") == 141
-    kill()
-    move_clock(-10s)
-    start([])
-    expect ann.get("{twin.game}/home").int_at("day") == 71
-  })
-}
-
 type Halt = crash | signal | power_cut
 
 fn Halt.stop_server(self) {
@@ -305,118 +131,6 @@ fn Halt.stop_server(self) {
     :signal => send_sigterm()
     :power_cut => power_loss()
   }
-}
-
-test "time goes on standing still after a restart" with scenarios {
-  halt = each(Halt.all)
-  with_server(() => {
-    ann = sign_up("ann")
-    twins = open_twins(ann)
-    wait(8500ms)
-    move_clock(-7s)
-    wait(1s)
-    halt.stop_server()
-    start([])
-    while twins[0].clock_day() <= 9 {
-      for twin in twins {
-        earliest = max(8, twin.clock_day())
-        expect earliest <= ann.get("{twin.game}/home").int_at("day") <= max(8, twin.clock_day())
-      }
-
-      wait(250ms)
-    }
-  })
-}
-
-test "a standstill outlasts several restarts, unless the clock is then over a minute short"
-    with scenarios {
-  with_server(() => {
-    ann = sign_up("ann")
-    twin = open_twins(ann)[0]
-    wait(200s)
-    move_clock(-59s)
-    for _ in 0..3 {
-      wait(500ms)
-      kill()
-      start([])
-      expect ann.get("{twin.game}/home").int_at("day") == 200
-    }
-
-    move_clock(-5s)
-    wait(500ms)
-    expect ann.get("{twin.game}/home").int_at("day") == 200
-    start([])
-    expect ann.get("{twin.game}/home").int_at("day") == twin.clock_day() < 140
-
-    // It doesn't come back once the clock is within a minute of it.
-    wait(10s)
-    start([])
-    expect ann.get("{twin.game}/home").int_at("day") == twin.clock_day() < 150
-  })
-}
-
-test "a standstill that began on a full disk is saved once there's room" with scenarios {
-  with_server(() => {
-    ann = sign_up("ann")
-    twin = open_twins(ann)[0]
-    wait(30s)
-    set_disk_fault(:full)
-    move_clock(-20s)
-    wait(2s)
-    set_disk_fault(:ok)
-    wait(2s)
-    power_loss()
-    start([])
-    expect ann.get("{twin.game}/home").int_at("day") == 30
-  })
-}
-
-// The day that a home, a dispatch or a newcomer's join says that it is.
-fn day_shown(edit rng: random.Rng, ann: TestClient, newcomer: TestClient, game: Str) -> Int {
-  match rng.below(4) {
-    0 => {
-      sent = ann.post("{game}/caravans", visit_b)
-      if sent.status() != 409 { return sent.int_at("leaves_on") - 1 }
-    }
-    1 => {
-      joined = newcomer.post("{game}/merchants", `{"home": "C"}`)
-      if joined.status() != 409 { return joined.int_at("day") }
-    }
-    else => {}
-  }
-
-  ann.get("{game}/home").int_at("day")
-}
-
-// The server may have missed the last tenth of a second before a step, unless somebody asked then.
-// It has half a second to note a step before it's stopped.
-test "through any small steps back and restarts, the day is the latest that the clock has reached" (
-  seed: u64,
-) with scenarios {
-  with_server(() => {
-    (ann, bo) = (sign_up("ann"), sign_up("bo"))
-    twins = open_twins(ann)
-    var rng = random.new(seed), reached = 0, seen = [0, 0]
-    for _ in 0..12 {
-      wait(1ms * rng.below(if rng.below(4) == 0 { 40_000 } else { 3000 }))
-      reached = max(reached, checkpoint().at)
-      if rng.below(3) == 0 { move_clock(-[1ms, 700ms, 3s, 40s, 60s][rng.below(5)]) }
-      if rng.below(3) == 0 and reached - checkpoint().at <= 60_000 {
-        wait(500ms)
-        Halt.all[rng.below(3)].stop_server()
-        wait([0s, 300ms, 4s][rng.below(3)])
-        start([])
-        reached = max(reached, checkpoint().at)
-      }
-
-      for i, twin in twins {
-        if rng.below(3) == 0 { continue }
-        earliest = max(seen[i], twin.day_at(reached - 101))
-        seen[i] = day_shown(edit rng, ann, bo, twin.game)
-        expect earliest <= seen[i] <= twin.day_at(max(reached, checkpoint().at))
-      }
-    }
-  })
 }
 
 fn with_invitations(count: Int) -> Text {
@@ -446,17 +160,6 @@ const salt_coast = `
 
 // B's stock never recovers.
 const dry_coast = salt_coast.replace(`"recovery": 1}`, `"recovery": 0}`)
-
-// `more` is any other fields, with a comma after each.
-fn salt_run(more: Str = "", home: Str = "A") -> Text {
-  run = `
-    {MORE "purse": 100, "orders": [
-      {"do": "buy", "good": "salt", "units": 5, "max_price": 20, "towns": ["HOME"]},
-      {"do": "sell", "good": "salt", "min_price": 25, "towns": ["B"]}
-    ]}
-    `
-  run.replace("MORE", more).replace("HOME", home)
-}
 
 // A merchant in one game.
 data Player { client: TestClient, game: Text, opened_at: Moment, day_length: Duration = 1s }
@@ -521,21 +224,6 @@ test "caravans that were saved before there was back_by show it too" with scenar
 
 fn with_day_length(setup: Str, seconds: Int) -> Text {
   setup.replace(`"seconds_per_day": 1,`, `"seconds_per_day": ` + "{seconds},")
-}
-
-test "a full disk doesn't refuse a home until an arrival is five seconds late" with scenarios {
-  with_server(() => {
-    ann = settle(sign_up("ann"))
-    _ = ann.dispatch(salt_run())
-    set_disk_fault(:full)
-    for today in 1..=5 {
-      ann.wait_for_day(today)
-      expect ann.client.get("{ann.game}/home").int_at("day") == today
-    }
-
-    ann.wait_for_day(6)
-    expect is_catching_up(ann.client.get("{ann.game}/home"))
-  })
 }
 
 const buy_up_b = `

@@ -66,6 +66,9 @@ pub fn salt_at_home(purse: Int = 50) -> CaravanBody {
   caravan([buy(2, "salt", 14, ["Brine"])], purse)
 }
 
+// Six times from Brine to Hill and back, which is more arrivals than are run at one go.
+pub fn long_tour() -> List<Order> { List.filled(3, visit(["Hill", "Brine", "Hill", "Brine"])) }
+
 // On the salt coast, it's back in A four days after it leaves, with 75 coins more.
 pub fn salt_run(
   take buy_in: List<Text> = ["A"],
