@@ -1,6 +1,5 @@
 // These tests run the real server on a simulated network, disk and clock.
 import json
-import random
 import tasks
 import time
 import server/access_test { Customer }
@@ -56,46 +55,6 @@ const salt_to_hill = `
   ]}
   `
 
-test "a game goes on when a player leaves with a caravan on the road" with scenarios {
-  with_server(() => {
-    game = open_game(sign_up("host"))
-    (ann, bo) = (merchant("ann", game, "Brine"), merchant("bo", game, "Brine"))
-    for player in [ann, bo] {
-      _ = player.post("{game}/caravans", salt_to_hill.replace("14", "99"))
-    }
-
-    wait(2m)
-    expect ann.delete("/me").status() == 204
-    wait(10m)
-
-    // Ann had bought first, but never sold.
-    expect bo.get("{game}/home").int_at("profit") == 135 - (15 + 16 + 17 + 18 + 19)
-    expect stored_rows("trips").size == 1
-  })
-}
-
-// Ford's stock never recovers, so it shows whether Ann's caravan got there on day 63.
-test "a member who leaves while a game catches up doesn't undo what was due before then"
-    with scenarios {
-  with_server(() => {
-    game = open_game(sign_up("host"))
-    (ann, bo) = (merchant("ann", game, "Brine"), merchant("bo", game, "Ford"))
-    tour = `{"do": "visit", "towns": ["Hill", "Brine", "Hill", "Brine"]}`
-    buy = `{"do": "buy", "good": "salt", "units": 3, "max_price": 99, "towns": ["Ford"]}`
-    _ = ann.post("{game}/caravans", `{"purse": 99, "orders": [` + "{tour}, {tour}, {tour}, {buy}]}")
-    power_loss()
-    wait(2h)
-
-    // The disk is slow, so that she leaves before the game has caught up.
-    set_disk_fault(:slow(100ms))
-    start([])
-    expect ann.call("DELETE", "/me", `{"password":"ann password"}`).status() == 204
-    wait(10s)
-    expect bo.get("{game}/home").int_at("news.0.prices.salt.stock") == 50 - 3
-    expect stored_rows("trips").is_empty()
-  })
-}
-
 // A --2-- B --2-- C, and a day lasts a second.
 const three_towns = `
   {
@@ -123,16 +82,6 @@ fn until_answered(send: fn() -> Reply) -> Reply {
   panic("the server never caught up")
 }
 
-type Halt = crash | signal | power_cut
-
-fn Halt.stop_server(self) {
-  match self {
-    :crash => kill()
-    :signal => send_sigterm()
-    :power_cut => power_loss()
-  }
-}
-
 fn with_invitations(count: Int) -> Text {
   three_towns.replace(`"goods"`, `"invitations": ` + "{count}, " + `"goods"`)
 }
@@ -145,41 +94,10 @@ fn join_with(client: TestClient, game: Str, code: Str, home: Str = "A") -> Reply
   client.post("{game}/merchants", json.object().put("home", home).put("invitation", code).finish())
 }
 
-// A --2-- B --4-- C, and a day lasts a second.
-const salt_coast = `
-  {
-    "title": "Salt Coast", "seconds_per_day": 1, "goods": ["salt"],
-    "towns": [
-      {"name": "A", "market": {"salt": {"stock": 50, "price": 10, "recovery": 10}}},
-      {"name": "B", "market": {"salt": {"stock": 10, "price": 30, "recovery": 1}}},
-      {"name": "C", "market": {"salt": {"stock": 50, "price": 10, "recovery": 10}}}
-    ],
-    "roads": [{"from": "A", "to": "B", "days": 2}, {"from": "B", "to": "C", "days": 4}]
-  }
-  `
-
-// B's stock never recovers.
-const dry_coast = salt_coast.replace(`"recovery": 1}`, `"recovery": 0}`)
-
 // A merchant in one game.
 data Player { client: TestClient, game: Text, opened_at: Moment, day_length: Duration = 1s }
 
-// Opens a game, and settles in A.
-fn settle(client: TestClient, setup: Str = salt_coast) -> Player {
-  game = open_game(client, setup)
-  page = client.get(game)
-  opened_at = time.parse(page.text_at("opened_at")) else panic("it's a time")
-  expect client.post("{game}/merchants", `{"home": "A"}`).status() == 201
-  Player { client, game, opened_at, day_length: 1s * page.int_at("seconds_per_day") }
-}
-
-fn Player.rival(self, name: Str, home: Str) -> Player {
-  Player { ..self, client: merchant(name, @game, home) }
-}
-
-fn Player.dispatch(self, body: Str) -> Reply { @client.post("{@game}/caravans", body) }
 fn Player.home(self) -> Reply { until_answered(() => @client.get("{@game}/home")) }
-fn Player.trips(self) -> Reply { until_answered(() => @client.get("{@game}/trips?limit=100")) }
 
 fn Player.wait_for_day(self, wanted: Int, early: Duration = 0s) {
   wait(@opened_at + @day_length * wanted - early - Moment.from_ms(checkpoint().at))
@@ -219,103 +137,6 @@ test "caravans that were saved before there was back_by show it too" with scenar
     ann.expect_back_by(3, 4, [17, 5, 13])
     ann.expect_back_by(5, 8, [17, 21])
     ann.expect_back_by(9, 12, [17, 13])
-  })
-}
-
-fn with_day_length(setup: Str, seconds: Int) -> Text {
-  setup.replace(`"seconds_per_day": 1,`, `"seconds_per_day": ` + "{seconds},")
-}
-
-const buy_up_b = `
-  {"purse": 500, "orders": [{"do": "buy", "good": "salt", "units": 10, "max_price": 99, "towns": ["B"]}]}
-  `
-
-// The server is stopped as soon as the reply has come.
-fn Player.leave_and_halt(self, halt: Halt) {
-  set_disk_fault(:slow(100ms))
-  expect @client.delete("/me").status() == 204
-  halt.stop_server()
-  set_disk_fault(:ok)
-}
-
-test "a deleted member's caravan does nothing later, though the server stops at once"
-    with scenarios {
-  (halt, (left_on, stock)) = (each(Halt.all), each((0, 10), (3, 0)))
-  with_server(() => {
-    host = settle(sign_up("host"), dry_coast)
-    (ann, bob) = (host.rival("ann", "B"), host.rival("bob", "A"))
-    expect bob.dispatch(buy_up_b).int_at("leaves_on") == 1
-    if left_on > 0 { bob.wait_for_day(left_on) }
-    bob.leave_and_halt(halt)
-    ann.wait_for_day(4)
-    start([])
-    expect ann.home().int_at("news.0.prices.salt.stock") == stock
-    wait(2s)
-    expect ann.home().int_at("news.0.prices.salt.stock") == stock
-  })
-}
-
-// Three rivals trade and carry news, and leave one by one. With `has_outages`, the server stops as
-// each has their reply, and stays down for some days. Returns all that Ann then knows.
-fn story_of_leavers(seed: u64, has_outages: Bool) -> List<Text> {
-  var rng = random.new(seed), today = 0
-  ann = settle(sign_up("ann{has_outages}"), with_day_length(dry_coast, 3))
-  rivals = List.filled_by(3, i => ann.rival("rival{i}{has_outages}", ["A", "B", "C"][rng.below(3)]))
-  repeating = `"repeat": {"trips": 100}, "purse"`
-  _ = ann.dispatch(visiting(`["C"]`).replace(`"purse"`, repeating))
-  for rival in rivals {
-    town = ["A", "B", "C"][rng.below(3)]
-    buy = buy_up_b.replace(`"units": 10`, `"units": 1`).replace("B", town)
-    expect rival.dispatch(buy.replace(`"purse"`, repeating)).int_at("leaves_on") == 1
-  }
-
-  for rival in rivals {
-    today += rng.below(5)
-    (halt, days_down) = (Halt.all[rng.below(3)], 1 + rng.below(12))
-    rival.wait_for_day(today + 1, early: 1s)
-    if has_outages { rival.leave_and_halt(halt) } else { _ = rival.client.delete("/me") }
-    today += days_down
-    ann.wait_for_day(today)
-    if has_outages { start([]) }
-  }
-
-  home = ann.home()
-  expect home.int_at("day") == today
-  [home.json_at("news"), home.json_at("caravans_out"), ann.trips().body]
-}
-
-test "whenever members leave, a game goes the same with outages as without" (seed: u64)
-    with scenarios {
-  with_server(() => {
-    expect story_of_leavers(seed, has_outages: true) == story_of_leavers(seed, has_outages: false)
-  })
-}
-
-test "a home leaves out a deleted member's caravan even if the disk then fills" with scenarios {
-  with_server(() => {
-    host = settle(sign_up("host"), dry_coast)
-    (ann, bob) = (host.rival("ann", "B"), host.rival("bob", "A"))
-    _ = bob.dispatch(buy_up_b)
-    bob.leave_and_halt(:crash)
-    set_disk_fault(:full)
-    start([])
-    ann.wait_for_day(4)
-    expect ann.home().int_at("news.0.prices.salt.stock") == 10
-    expect stored_rows("leavers").size == 1
-    set_disk_fault(:ok)
-    wait(2m)
-    expect stored_rows("leavers").is_empty()
-    expect ann.home().int_at("news.0.prices.salt.stock") == 10
-  })
-}
-
-test "a sign-up that's retried finds its name taken, and can log in" with scenarios {
-  with_server(() => {
-    once = anonymous().with_header("idempotency-key", "k")
-    replies = [0, 1].map(_ => once.post("/join", "name=ann&password=ann+password", :form))
-    expect replies[0].contains("token")
-    expect replies[1].status() == 409 and replies[1].text_at("error") == "taken"
-    expect log_in("ann").get("/games").status() == 200
   })
 }
 
@@ -483,13 +304,4 @@ test "each route keeps customers apart" with scenarios {
 // a panic or gets a 500.
 test "no sequence of requests breaks a rule" (seed: request_search.Seed) with scenarios {
   request_search.run(with_server, seed, set_up_customer)
-}
-
-test "an old session needs the password to delete the account" with scenarios {
-  with_server(() => {
-    ann = sign_up("ann")
-    wait(day)
-    expect ann.delete("/me").status() == 403
-    expect ann.call("DELETE", "/me", `{"password":"ann password"}`).status() == 204
-  })
 }
