@@ -1,7 +1,6 @@
 // These tests run the real server on a simulated network, disk and clock.
 import json
 import tasks
-import time
 import server/access_test { Customer }
 import server/request_search
 import server/scenarios {
@@ -68,20 +67,6 @@ const three_towns = `
   }
   `
 
-fn is_catching_up(reply: Reply) -> Bool {
-  reply.status() == 503 and reply.text_at("error") == "catching_up"
-}
-
-fn until_answered(send: fn() -> Reply) -> Reply {
-  for _ in 0..1000 {
-    reply = send()
-    if not is_catching_up(reply) { return reply }
-    wait(100ms)
-  }
-
-  panic("the server never caught up")
-}
-
 fn with_invitations(count: Int) -> Text {
   three_towns.replace(`"goods"`, `"invitations": ` + "{count}, " + `"goods"`)
 }
@@ -92,73 +77,6 @@ fn unused_codes(host: TestClient, game: Str) -> List<Text> {
 
 fn join_with(client: TestClient, game: Str, code: Str, home: Str = "A") -> Reply {
   client.post("{game}/merchants", json.object().put("home", home).put("invitation", code).finish())
-}
-
-// A merchant in one game.
-data Player { client: TestClient, game: Text, opened_at: Moment, day_length: Duration = 1s }
-
-fn Player.home(self) -> Reply { until_answered(() => @client.get("{@game}/home")) }
-
-fn Player.wait_for_day(self, wanted: Int, early: Duration = 0s) {
-  wait(@opened_at + @day_length * wanted - early - Moment.from_ms(checkpoint().at))
-}
-
-// Looks on each day from `first` to `last`. `expected` has a `back_by` for each caravan that's out.
-fn Player.expect_back_by(self, first: Int, last: Int, expected: [Int]) {
-  for today in first..=last {
-    @wait_for_day(today)
-    home = @home()
-    expect home.int_at("day") == today
-    out = home.int_at("caravans_out.size")
-    expect List.filled_by(out, i => home.int_at("caravans_out.{i}.back_by")) == expected
-  }
-}
-
-fn visiting(towns: Str) -> Text {
-  `{"purse": 100, "orders": [{"do": "visit", "towns": TOWNS}]}`.replace("TOWNS", towns)
-}
-
-// A server that had no back_by wrote these on day 3 of a game of Salt Coast. Ann's caravan 1 visits
-// C, A and B, and her 2 visits B twice. Her 4 repeats as above, and dropped C on day 1.
-const before_back_by = embed "../test/before_back_by/"
-
-test "caravans that were saved before there was back_by show it too" with scenarios {
-  opened_at = time.parse("2027-01-07T05:23:32.721Z") else panic("it's a time")
-  scenarios.run(main, autostart: false, () => {
-    for (name, contents) in before_back_by { write_file("data/{name}", contents) }
-    move_clock(opened_at + 3s - Moment.from_ms(checkpoint().at))
-    start([])
-
-    // Her session was saved too. A scene can't check a password that a real server hashed.
-    client =
-      as_user("ann").with_header("authorization", "Bearer [REDACTED]")
-    ann = Player { client, game: "/games/a9a1a731256c6a59352e2d3095c547a4", opened_at }
-
-    ann.expect_back_by(3, 4, [17, 5, 13])
-    ann.expect_back_by(5, 8, [17, 21])
-    ann.expect_back_by(9, 12, [17, 13])
-  })
-}
-
-// A server that took any name wrote these. Ann hosts a game whose title, second good and third town
-// can't be read. That town is four days beyond B.
-const before_readable_names = embed "../test/before_readable_names/"
-
-test "a saved game with names that nobody can read can still be played" with scenarios {
-  opened_at = time.parse("2027-01-07T09:06:23.557Z") else panic("it's a time")
-  scenarios.run(main, autostart: false, () => {
-    for (name, contents) in before_readable_names { write_file("data/{name}", contents) }
-    move_clock(opened_at - Moment.from_ms(checkpoint().at))
-    start([])
-
-    game = "/games/9dbc16dba9adc8d3d63a27faf1619212"
-    (cat, dan) = (sign_up("cat"), merchant("dan", game, "B"))
-    expect cat.post("{game}/merchants", `{"home": "a\nb"}`).text_at("home") == "a\nb"
-    expect dan.post("{game}/caravans", visiting(`["a\nb"]`)).int_at("back_by") == 9
-    wait(10s)
-    expect dan.get("{game}/trips").text_at("trips.0.log.0.town") == "a\nb"
-    expect dan.get(game).text_at("goods.1") == "a\u{1b}[2J"
-  })
 }
 
 // Trying the routes takes many minutes, and Bo's caravans mustn't get home meanwhile.

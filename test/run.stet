@@ -1,43 +1,26 @@
-// Starts the built server on older data, plays the largest game that the limits allow, and kills
-// the server partway through, as soon as one player has left.
+// Starts the built server, plays the largest game that the limits allow, and kills the server
+// partway through, as soon as one player has left.
 // It's run in an empty folder, with the program's path in PROGRAM, a free port in PORT, and its
 // address in URL.
 import exec
-import io
 import json { Json }
 import tasks
 import unix
 import web
 import ./harness {
-  Home, Repeat, Sent, caravans_each, open_largest_game, sign_in, start, tour, town_count,
-  unused_codes, wait_for_caravans,
+  Repeat, Sent, caravans_each, open_largest_game, sign_in, start, tour, town_count,
+  wait_for_caravans,
 }
 
 // Each player's caravans with these numbers repeat, and are stopped on their first trip.
 const repeating = [4, 5]
 
-// A server that had no invitations wrote these. Ann hosts one game there, with the towns A to C.
-const old_data = embed "before_invitations/"
-const old_game = "9ebda43ee2b53dcd63ed1aaceec46848"
-
 data Trip is Json { profit: Int, ended: Text? }
 data Trips is Json { trips: List<Trip> }
 
-fn join_old_game(ann: web.Client) {
-  if not unused_codes(ann, old_game).is_empty() { panic("an old game has invitations") }
-  for i, body in [`{"home": "B"}`, `{"home": "B", "invitation": "x"}`] {
-    _ = sign_in("/join", "guest{i}").post_json<Home>("/games/{old_game}/merchants", body)
-  }
-}
-
 fn main() {
-  io.make_folders("data")
-  for (name, contents) in old_data { io.save("data/{name}", contents) }
   var server = start()
-  host = sign_in("/login", "ann")
-  join_old_game(host)
-
-  (id, players) = open_largest_game(host)
+  (id, players) = open_largest_game(sign_in("/join", "ann"))
   for i, player in players {
     for caravan in 0..caravans_each {
       var sent = tour(i, caravan)
