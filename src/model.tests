@@ -537,7 +537,7 @@ test "leavers who are taken out late go as the model says they did" (seed: u64) 
 
   while model.day < 60 { model.pass_a_day() }
   now = Moment.from_seconds(model.day)
-  for _ in 0..6 + player_count { state.run_arrivals("g", now) }
+  for _ in 0..6 + player_count { state.remove_leavers_and_run_arrivals("g", now) }
   game = state.games.get("g") else panic("it was added")
   expect game.players() == ["0"] and game.coins_balance()
   expect_same_home(game, model, 0, now)

@@ -22,7 +22,7 @@ pub fn add_routes(edit router: http.Router<Text>) {
     () => jobs.when_due(
       database,
       s => s.games.times(it => it.arrivals),
-      (state, tx, id) => state.run_arrivals(id, tx.now),
+      (state, tx, id) => state.remove_leavers_and_run_arrivals(id, tx.now),
     )
   )
 }
@@ -39,7 +39,7 @@ fn show_home(caller: SignedIn<Text>, request: Request, id: Str) -> HomeView {
   saved_state.read(
     request,
     saved,
-    state => replies.home(state.caught_up(id, now), id, caller.id, now),
+    state => replies.home(state.copy_and_catch_up(id, now), id, caller.id, now),
   )
 }
 
@@ -68,6 +68,13 @@ pub fn reader_for(caller: SignedIn<Text>) -> private_rows.Reader {
 fn list_trips(caller: SignedIn<Text>, request: Request, id: Str, paging: Paging) -> TripsView {
   (saved, now) = settling.state_and_time(id)
   saved_state.read(request, saved, state => {
-    replies.trips(state.caught_up(id, now), id, reader_for(caller), paging.from, paging.limit, now)
+    replies.trips(
+      state.copy_and_catch_up(id, now),
+      id,
+      reader_for(caller),
+      paging.from,
+      paging.limit,
+      now,
+    )
   })
 }

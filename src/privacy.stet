@@ -38,7 +38,7 @@ pub fn home_tells_nothing(
   town: TownId,
   now: Moment,
 ) -> ProofOnly<Bool> fails nothing {
-  proved require state.has_caught_up(id, now) and not other.is_behind(now)
+  proved require state.has_no_arrival_due(id, now) and not other.is_behind(now)
   claim result
 
   game = state.games.get(id) else return proof_only(true)
@@ -59,7 +59,7 @@ pub fn trips_tell_nothing(
   limit: PageSize,
   now: Moment,
 ) -> ProofOnly<Bool> fails nothing {
-  proved require state.has_caught_up(id, now) and not other.is_behind(now)
+  proved require state.has_no_arrival_due(id, now) and not other.is_behind(now)
   claim result
 
   game = state.games.get(id) else return proof_only(true)
@@ -79,7 +79,7 @@ pub fn dispatching_tells_nothing(
   new: NewCaravan,
   now: Moment,
 ) -> ProofOnly<Bool> fails nothing {
-  proved require state.has_caught_up(id, now) and not other.is_behind(now)
+  proved require state.has_no_arrival_due(id, now) and not other.is_behind(now)
   claim result
 
   game = state.games.get(id) else return proof_only(true)
@@ -99,7 +99,7 @@ pub fn stopping_tells_nothing(
   number: Int,
   now: Moment,
 ) -> ProofOnly<Bool> fails nothing {
-  proved require state.has_caught_up(id, now) and not other.is_behind(now)
+  proved require state.has_no_arrival_due(id, now) and not other.is_behind(now)
   claim result
 
   game = state.games.get(id) else return proof_only(true)
@@ -120,12 +120,13 @@ pub fn joining_tells_nothing(
   new: NewMerchant,
   now: Moment,
 ) -> ProofOnly<Bool> fails nothing {
-  proved require state.has_caught_up(id, now) and not other.is_behind(now)
+  proved require state.has_no_arrival_due(id, now) and not other.is_behind(now)
   claim result
 
   game = state.games.get(id) else return proof_only(true)
   twin.games.put(id, other)
-  quota_alike = state.may_join_another(player) == twin.may_join_another(player)
+  quota_alike =
+    state.is_within_playing_quota(player, more: 1) == twin.is_within_playing_quota(player, more: 1)
   before = outcome(() => replies.join(edit state, id, player, new, now))
   after = outcome(() => replies.join(edit twin, id, player, new, now))
   asked_for = game.atlas().towns.find_where(name => name == new.home) else town

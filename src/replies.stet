@@ -13,14 +13,14 @@ import ./views { HomeView, PlanView, TripView, dispatch_view, home_view, trip_vi
 pub data NewMerchant is Json { home: Name, invitation: Text? = none }
 
 pub fn join(edit state: State, id: Str, player: Str, new: NewMerchant, now: Moment) -> HomeView {
-  proved require state.has_caught_up(id, now)
+  proved require state.has_no_arrival_due(id, now)
 
   var game = error.found(state.games.get(id))
   town = find_town(game.atlas().towns, "home", new.home)
 
   // Every other refusal comes before the one for a bad invitation.
   game.check_room_for(player)
-  if not state.may_join_another(player) { fail error.conflict("You play in too many games.") }
+  state.check_may_join_another(player)
   game.join(player, town, new.invitation)
   view = home_view(game, player, now)
   state.games.put(id, game)
@@ -28,13 +28,13 @@ pub fn join(edit state: State, id: Str, player: Str, new: NewMerchant, now: Mome
 }
 
 pub fn home(state: State, id: Str, player: Str, now: Moment) -> HomeView {
-  proved require state.has_caught_up(id, now)
+  proved require state.has_no_arrival_due(id, now)
 
   error.found(state.games.read(id, game => home_view(game, player, now)))
 }
 
 pub fn dispatch(edit state: State, id: Str, player: Str, new: NewCaravan, now: Moment) -> PlanView {
-  proved require state.has_caught_up(id, now)
+  proved require state.has_no_arrival_due(id, now)
 
   var game = error.found(state.games.get(id))
   plan = game.dispatch(player, new.resolve(game.atlas()), now)
@@ -46,7 +46,7 @@ pub fn dispatch(edit state: State, id: Str, player: Str, new: NewCaravan, now: M
 pub data StopView is Json { last_trip: Int }
 
 pub fn stop(edit state: State, id: Str, player: Str, number: Int, now: Moment) -> StopView {
-  proved require state.has_caught_up(id, now)
+  proved require state.has_no_arrival_due(id, now)
 
   var game = error.found(state.games.get(id))
   last_trip = game.stop(player, number, now)
@@ -68,7 +68,7 @@ pub fn trips(
   limit: PageSize,
   now: Moment,
 ) -> TripsView {
-  proved require state.has_caught_up(id, now)
+  proved require state.has_no_arrival_due(id, now)
 
   game = error.found(state.games.get(id))
   game.check_player(player.owner, now)

@@ -8,7 +8,7 @@
 import error
 import tasks
 import server/rules
-import ./state { State, catching_up, database, max_lateness }
+import ./state { State, catching_up_refusal, database, max_lateness }
 
 const retry_interval = 50ms
 
@@ -46,7 +46,7 @@ pub fn state_and_time(id: Str) -> (Frozen<State>, Moment) {
 
     // This refuses every game alike, even one that needs no turn.
     is_stuck = wanted_since is some(since) and Clock.monotonic() - since >= max_lateness
-    if is_stuck or tasks.is_canceled() { fail catching_up() }
+    if is_stuck or tasks.is_canceled() { fail catching_up_refusal() }
 
     // After a large step back of the clock, any of the other times can be later than `now`.
     calendar = error.found(saved.games.read(id, game => game.setup.calendar))

@@ -28,7 +28,7 @@ fn State.make_trip(edit self, player: Str) {
     _ = game.dispatch(player, salt_to_ford(), Moment.epoch())
   })
 
-  @run_arrivals("g", Moment.from_seconds(1_000_000))
+  @remove_leavers_and_run_arrivals("g", Moment.from_seconds(1_000_000))
 }
 
 fn one_trip() -> Trip {
@@ -60,7 +60,7 @@ test "only a member makes themselves a leaver, and then anyone may take them out
   before.make_trip("bo")
   before.leavers.insert("bo", Moment.epoch())
   var after = copy before
-  after.run_arrivals("g", Moment.epoch())
+  after.remove_leavers_and_run_arrivals("g", Moment.epoch())
   saved_state.run_rules(before, after, edit tx)
   expect tx.broken_rule is none and after.games.get("g")?.players().is_empty() == some(true)
 }

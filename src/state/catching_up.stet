@@ -20,9 +20,10 @@ spec fn State.has_only_run(self, id: Str, was: State) -> Bool {
     }
 }
 
-// Runs the earliest of a game's arrivals that are due, if there are any. A leaver is taken out
-// after those that were due when they left, and before any others.
-pub fn State.run_arrivals(edit self, id: Str, now: Moment) {
+// One step of catching up, which the background job also takes. It runs the earliest of a game's
+// arrivals that are due, if there are any. A leaver is taken out after those that were due when
+// they left, and before any others.
+pub fn State.remove_leavers_and_run_arrivals(edit self, id: Str, now: Moment) {
   claim @has_only_run(id, old self)
 
   // No day passes after a member has left while they're still in the game.
@@ -34,30 +35,18 @@ pub fn State.run_arrivals(edit self, id: Str, now: Moment) {
   }
 
   var game = @games.get(id) else panic("a game that's due is there")
-  spec earlier = game
-  var until = now
-  while @first_leaver(game) is some(leaver) {
-    invariant game.takes_only_from_leavers(@leavers, earlier)
-      and identical(game.setup, earlier.setup)
+  until = @remove_leavers(id, edit game, now)
+  @log_trips(id, game.run_arrivals(until))
+  @games.put(id, game)
+  @time_reached = now
+}
 
-    left_at = min(leaver.left_at, now)
-    if game.is_behind(left_at) {
-      until = left_at
-      break
-    }
-
-    game.remove_player(leaver.player, left_at)
-    _ = @trips.remove_range(:under((id, leaver.player)))
-  }
-
-  for trip in game.run_arrivals(until) {
+fn State.log_trips(edit self, id: Str, finished: [Trip]) {
+  for trip in finished {
     owner = trip.caravan.plan.owner
     @trips.insert((id, owner, trip.position), Private(owner, trip))
     @trips.remove((id, owner, trip.position - trips_kept))
   }
-
-  @games.put(id, game)
-  @time_reached = now
 }
 
 // This asks about every game, since whether one game is behind tells where its caravans are.
@@ -65,7 +54,8 @@ fn State.is_far_behind(self, now: Moment) -> Bool {
   @games.all_by(it => it.arrivals.index).through(now - max_lateness).count() > 0
 }
 
-pub spec fn State.has_caught_up(self, id: Str, now: Moment) -> Bool {
+// What catching up brings about, and what every reply of play requires.
+pub spec fn State.has_no_arrival_due(self, id: Str, now: Moment) -> Bool {
   @games.get(id) is some(game) and not game.is_behind(now)
 }
 
@@ -79,13 +69,13 @@ pub fn State.check_answerable(self, id: Str, now: Moment) {
   claim succeeds == (@is_running(id) and not @is_far_behind(now))
 
   if not @is_running(id) { fail error.not_found() }
-  if @is_far_behind(now) { fail catching_up() }
+  if @is_far_behind(now) { fail catching_up_refusal() }
 }
 
 // Runs all of a game's arrivals that are due, so that a player can be answered. It fails with 404
 // or 503.
 pub fn State.catch_up(edit self, id: Str, now: Moment) {
-  claim if succeeds { @has_caught_up(id, now) }
+  claim if succeeds { @has_no_arrival_due(id, now) }
   claim @has_only_run(id, old self)
 
   // At any moment, either every game is refused or none is.
@@ -96,20 +86,20 @@ pub fn State.catch_up(edit self, id: Str, now: Moment) {
   while @games.read(id, game => game.is_behind(now)) == some(true) {
     invariant @has_only_run(id, old self)
 
-    @run_arrivals(id, now)
+    @remove_leavers_and_run_arrivals(id, now)
   }
 }
 
-// The same on a copy, for a read, which has to work on a full disk. The job saves those arrivals.
-pub fn State.caught_up(self, id: Str, now: Moment) -> State {
-  claim if succeeds { result.has_caught_up(id, now) }
+// A read has to work on a full disk, so it catches up a copy. The job saves those arrivals.
+pub fn State.copy_and_catch_up(self, id: Str, now: Moment) -> State {
+  claim if succeeds { result.has_no_arrival_due(id, now) }
 
   var current = copy self
   current.catch_up(id, now)
   current
 }
 
-pub fn catching_up() -> error.Error {
+pub fn catching_up_refusal() -> error.Error {
   refusal = error.with_retry_after(error.unavailable(code: "catching_up"), 1s)
   error.with_client_message(refusal, "the server is catching up, so try again in a moment")
 }

@@ -1,4 +1,5 @@
-// Taking members who have deleted their accounts out of their games.
+// Taking members who have deleted their accounts out of their games. `DELETE /me` only notes when
+// they left, since a game may first have arrivals to run from before then.
 part of state
 
 data Leaver { player: Text, left_at: Moment }
@@ -23,6 +24,25 @@ fn State.first_leaver(self, game: Game) -> Leaver? {
   leavers.min_by(leaver => leaver.left_at)
 }
 
+// Takes each leaver out of `game`, earliest first, and deletes their logs. It stops at one who left
+// after an arrival that hasn't been run. Returns the time up to which the game may then be run.
+fn State.remove_leavers(edit self, id: Str, edit game: Game, now: Moment) -> Moment {
+  claim game.takes_only_from_leavers(@leavers, old game) and identical(game.setup, old game.setup)
+  claim @has_no_leaver_before(game, result)
+
+  while @first_leaver(game) is some(leaver) {
+    invariant game.takes_only_from_leavers(@leavers, old game)
+      and identical(game.setup, old game.setup)
+
+    left_at = min(leaver.left_at, now)
+    if game.is_behind(left_at) { return left_at }
+    game.remove_player(leaver.player, left_at)
+    _ = @trips.remove_range(:under((id, leaver.player)))
+  }
+
+  now
+}
+
 // Ends one game that a removed member hosted, or works on taking them out of one that they played
 // in. Returns false once there are none. The library calls it as that member.
 pub fn State.remove_member(edit self, edit tx: Tx, _member_id: Str) -> Bool {
@@ -39,7 +59,7 @@ pub fn State.remove_member(edit self, edit tx: Tx, _member_id: Str) -> Bool {
     if not @leavers.has(member) { @leavers.insert(member, tx.now) }
 
     // What was due before they left has to happen first, which after an outage takes several calls.
-    @run_arrivals(id, tx.now)
+    @remove_leavers_and_run_arrivals(id, tx.now)
     return true
   }
 

@@ -63,14 +63,14 @@ pub State is saved_state.Stored {
     // A request may break a quota. The message makes that a 409, and not a 500.
     tx.guard_rule(
       "a member hosts at most 20 games",
-      games.count_by(it => it.host, tx.user_id) <= max_hosted_games,
-      message: "You host too many games.",
+      after.is_within_hosting_quota(tx.user_id),
+      message: hosts_too_many,
     )
 
     tx.guard_rule(
       "a member plays in at most 100 games",
-      games.count_by(it => it.player, tx.user_id) <= max_joined_games,
-      message: "You play in too many games.",
+      after.is_within_playing_quota(tx.user_id, more: 0),
+      message: plays_in_too_many,
     )
   }
 }
