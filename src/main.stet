@@ -14,7 +14,7 @@ import ./accounts
 import ./hosting
 import ./playing
 import ./privacy
-import ./settling { Settling, Turns }
+import ./save_barrier { Barriers, Progress }
 import ./state { database }
 import ./steady_clock { SteadyClock }
 
@@ -44,7 +44,7 @@ fn main() {
 
   // Check the settings first, since opening the data may upgrade it, and that can't be undone.
   http_config.validate(host)
-  with Clock = SteadyClock {}, saved_state.Store = database.open(), Settling = Turns() {
+  with Clock = SteadyClock {}, saved_state.Store = database.open(), Barriers = Progress() {
     steady_clock.resume_standstill()
 
     // Up to four cores serve requests. They share what's provided above, and each has its own

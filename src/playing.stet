@@ -7,7 +7,8 @@ import server/saved_state
 import server/verbs { Verbs }
 import ./named_orders { NewCaravan }
 import ./replies { NewMerchant, PageSize, TripsView }
-import ./settling
+import ./save_barrier
+import ./snapshot { Snapshot }
 import ./state { database }
 import ./views { HomeView }
 
@@ -17,7 +18,7 @@ pub fn add_routes(edit router: http.Router<Text>) {
   router.write("POST /games/:id/caravans", dispatch)
   router.write("POST /games/:id/caravans/:number/stop", stop)
   router.read("GET /games/:id/trips", list_trips)
-  router.background(settling.take_turns)
+  router.background(save_barrier.make_when_wanted)
   router.background(
     () => jobs.when_due(
       database,
@@ -35,7 +36,7 @@ fn join(caller: SignedIn<Text>, request: Request, id: Str, new: NewMerchant) -> 
 }
 
 fn show_home(caller: SignedIn<Text>, request: Request, id: Str) -> HomeView {
-  (saved, now) = settling.state_and_time(id)
+  Snapshot { state: saved, time: now } = snapshot.for_game(id)
   saved_state.read(
     request,
     saved,
@@ -66,7 +67,7 @@ pub fn reader_for(caller: SignedIn<Text>) -> private_rows.Reader {
 }
 
 fn list_trips(caller: SignedIn<Text>, request: Request, id: Str, paging: Paging) -> TripsView {
-  (saved, now) = settling.state_and_time(id)
+  Snapshot { state: saved, time: now } = snapshot.for_game(id)
   saved_state.read(request, saved, state => {
     replies.trips(
       state.copy_and_catch_up(id, now),

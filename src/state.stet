@@ -31,14 +31,15 @@ pub type State {
   // When each member deleted their account, until they've been taken out of all their games.
   pub leavers: store.Table<Text, Moment> = store.Table(),
 
-  // When arrivals were last run, in any game.
-  pub time_reached: Moment = Moment.epoch(),
+  // When arrivals were last run, in any game. It's kept for snapshot.stet, which mustn't answer for
+  // an earlier time than a game has been run to.
+  pub arrivals_last_run_at: Moment = Moment.epoch(),
 
   // The time at which the clock is standing still, if it is.
   pub standstill: Moment? = none,
 }
 
-pub State is store.Tables
+pub State is store.Tables { arrivals_last_run_at as "time_reached" }
 
 pub const database = saved_state.Database<State>.new()
 

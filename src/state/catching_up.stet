@@ -38,7 +38,7 @@ pub fn State.remove_leavers_and_run_arrivals(edit self, id: Str, now: Moment) {
   until = @remove_leavers(id, edit game, now)
   @log_trips(id, game.run_arrivals(until))
   @games.put(id, game)
-  @time_reached = now
+  @arrivals_last_run_at = now
 }
 
 fn State.log_trips(edit self, id: Str, finished: [Trip]) {

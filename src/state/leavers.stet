@@ -47,7 +47,7 @@ fn State.remove_leavers(edit self, id: Str, edit game: Game, now: Moment) -> Mom
 // in. Returns false once there are none. The library calls it as that member.
 pub fn State.remove_member(edit self, edit tx: Tx, _member_id: Str) -> Bool {
   // A new table won't compile until it's listed here.
-  State { games: _, trips: _, leavers: _, time_reached: _, standstill: _ } = self
+  State { games: _, trips: _, leavers: _, arrivals_last_run_at: _, standstill: _ } = self
   member = tx.user_id
   if @games.all_with_key(it => it.host, member).keys().first() is some(id) {
     @end_game(id)

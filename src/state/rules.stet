@@ -8,7 +8,7 @@ pub State is saved_state.Stored {
   // saved. Test each one in state.tests.
   fn rules(before: State, after: State, edit tx: Tx) {
     // A new table won't compile until it's listed here.
-    State { games, trips, leavers, time_reached: _, standstill: _ } = after
+    State { games, trips, leavers, arrivals_last_run_at: _, standstill: _ } = after
 
     by_host = games.all_changes(before.games, (_, was, now) => match (was, now) {
       (none, some(game)) | (some(game), none) => game.setup.host == tx.user_id
