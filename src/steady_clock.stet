@@ -6,53 +6,38 @@
 import serving
 import tasks
 import server/rules
+import ./gauge { Gauge }
 import ./state { database }
 
 const max_step_back = 60s
 const reading_interval = 100ms
 const retry_interval = 1s
 
-// These are times in milliseconds, which all cores share. They can't be in a locked value, because
-// the store reads the clock while it holds its own lock.
-const gauges = serving.Counters.new(2)
-const last_reading = gauges.id(0)
-const highest_reading = gauges.id(1)
+// These are the machine's times in milliseconds. They can't be in a locked value, because the store
+// reads the clock while it holds its own lock.
+const counters = serving.Counters.new(2)
+const last_reading = Gauge { counter: counters.id(0) }
+const highest_reading = Gauge { counter: counters.id(1) }  // since the last large step back
 
 pub data SteadyClock {}
 
 pub SteadyClock is Clock {
+  // It's the highest reading so far, which a large step back clears.
   fn now(self) -> Moment {
-    previous = ProcessCounters.count(last_reading)
+    previous = last_reading.value()
     reading = Clock.now().ms()
     step_back = previous - reading
 
     // They're lowered in one order and raised in the other. So if another core puts back a reading
     // from before a large step, the next call sees that step again.
-    if step_back > 0 { ProcessCounters.give(last_reading, step_back) }
-    if step_back > max_step_back.ms() {
-      ProcessCounters.give(highest_reading, ProcessCounters.count(highest_reading))
-    }
-
-    highest = raise(highest_reading, reading)
-    _ = raise(last_reading, reading)
+    if step_back > 0 { last_reading.lower_by(step_back) }
+    if step_back > max_step_back.ms() { highest_reading.clear() }
+    highest = highest_reading.raise_to(reading)
+    _ = last_reading.raise_to(reading)
     Moment.from_ms(highest)
   }
 
   forward monotonic, monotonic_micros
-}
-
-// Makes the gauge at least `value`, and returns what it then is.
-fn raise(gauge: Int, value: Int) -> Int {
-  loop {
-    current = ProcessCounters.count(gauge)
-    if current >= value { return current }
-
-    // This is refused if another core has raised it meanwhile.
-    if ProcessCounters.take(gauge, value - current, value) {
-      ProcessCounters.keep(gauge, value - current)
-      return value
-    }
-  }
 }
 
 // Run this in the background. Otherwise a quiet server's time could stand still at its last
@@ -81,5 +66,5 @@ pub fn keep_standstill_saved() {
 // Call this before any game is run or shown.
 pub fn resume_standstill() {
   standstill = database.state().standstill else return
-  if standstill - Clock.now() <= max_step_back { _ = raise(highest_reading, standstill.ms()) }
+  if standstill - Clock.now() <= max_step_back { _ = highest_reading.raise_to(standstill.ms()) }
 }
