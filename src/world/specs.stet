@@ -1,5 +1,51 @@
-// The terms in which world.stet claims what may change from one day to the next.
+// The spec functions in which the world's claims say where news can be, and what may change from
+// one day to the next.
 part of world
+
+// Whether each report has had time to come from its market to `town` by `day`.
+spec fn could_be_in_town(atlas: Atlas, news: News, town: TownId, day: Int) -> Bool {
+  every source, report in news.reports { report.day + atlas.distance(source, town) <= day }
+}
+
+// The same for a place on the road. Either the report was in the last town when the caravan left,
+// or it has had time to reach the next town, and to come from there to meet the caravan. Two
+// caravans may meet at midday, so this time is in half days.
+spec fn could_be_on_road(atlas: Atlas, news: News, leg: Leg, half_day: Int) -> Bool {
+  every source, report in news.reports {
+    report.day + atlas.distance(source, leg.from) <= leg.left_on
+      or report.day + atlas.distance(source, leg.to) + leg.arrives_on <= half_day
+  }
+}
+
+spec fn towns_are_possible(atlas: Atlas, towns: Map<TownId, Town>, day: Int) -> Bool {
+  every id, town in towns { could_be_in_town(atlas, town.news, id, day) }
+}
+
+spec fn talk_is_possible(atlas: Atlas, talk: Map<TownId, News>, day: Int) -> Bool {
+  every id, said in talk { could_be_in_town(atlas, said, id, day) }
+}
+
+spec fn is_possible(atlas: Atlas, traveler: Traveler, half_day: Int) -> Bool {
+  leg = traveler.leg
+  leg.arrives_on - leg.left_on == atlas.distance(leg.from, leg.to)
+    and could_be_on_road(atlas, traveler.news, leg, half_day)
+}
+
+spec fn travels_are_possible(atlas: Atlas, travelers: [Traveler], half_day: Int) -> Bool {
+  every traveler in travelers { is_possible(atlas, traveler, half_day) }
+}
+
+// What holds between the parts of a day's business.
+spec fn is_possible_at_dawn(
+  atlas: Atlas,
+  today: Int,
+  towns: Map<TownId, Town>,
+  travelers: [Traveler],
+) -> Bool {
+  towns_are_possible(atlas, towns, today)
+    and travels_are_possible(atlas, travelers, 2 * today)
+    and every traveler in travelers { traveler.leg.arrives_on >= today }
+}
 
 spec fn towns_remember(towns: Map<TownId, Town>, was: Map<TownId, Town>) -> Bool {
   every id, earlier in was {
@@ -155,6 +201,21 @@ pub spec fn World.differs_only_in_caravans(self, other: World) -> Bool {
   identical(@atlas, other.atlas) and @day == other.day and identical(@towns, other.towns)
 }
 
+// Whether the only change is one more caravan, which waits at home and has done and heard nothing.
+pub spec fn World.has_added(self, was: World, plan: Plan) -> Bool {
+  added = @travelers.last() else return false
+  identical(@atlas, was.atlas)
+    and @day == was.day
+    and identical(@towns, was.towns)
+    and identical(@travelers, was.travelers + [added])
+    and identical(added.caravan.plan, plan)
+    and added.caravan.log.is_empty()
+    and added.promised is none
+    and added.news.reports.is_empty()
+    and added.leg.to == plan.home
+    and added.leg.arrives_on == plan.leaves_on
+}
+
 spec fn plans_in(travelers: [Traveler]) -> [Plan] {
   travelers.map(traveler => traveler.caravan.plan)
 }
@@ -171,6 +232,14 @@ pub spec fn World.known_to(self, owner: Str) -> [Outing] { outings_in(@travelers
 spec fn comes_home(travelers: [Traveler], owner: Str, day: Int) -> Bool {
   any traveler in travelers {
     traveler.caravan.plan.owner == owner and traveler.leg.reaches(traveler.caravan.plan.home, day)
+  }
+}
+
+spec fn Outing.deadline(self, atlas: Atlas) -> Int {
+  if @promised is some(day) {
+    day
+  } else {
+    @plan.leaves_on + @plan.days_left(atlas, @plan.home, 0, 0)
   }
 }
 
