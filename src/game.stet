@@ -377,7 +377,7 @@ fn Game.run_next_arrivals(edit self) -> List<Trip> {
   }
 
   back_home = @world.run_next_arrivals()
-  pay_owners(back_home, edit @merchants, edit @world)
+  pay_owners_and_resend(back_home, edit @merchants, edit @world)
 }
 
 spec fn tells_only_owners(back_home: [Caravan], world: World, was: World) -> Bool {
@@ -387,8 +387,8 @@ spec fn tells_only_owners(back_home: [Caravan], world: World, was: World) -> Boo
   }
 }
 
-// Those that repeat are dispatched again, in the order that they had.
-fn pay_owners(
+// Those that go out again keep the order that they had.
+fn pay_owners_and_resend(
   back_home: [Caravan],
   edit merchants: Map<Text, Merchant>,
   edit world: World,
@@ -417,15 +417,15 @@ fn pay_owners(
     invariant tells_only_owners(back_home, world, old world)
 
     edit merchant = merchants[caravan.plan.owner]
-    trips.push(end_trip(caravan, edit merchant, edit world))
+    trips.push(pay_owner_and_resend(caravan, edit merchant, edit world))
   }
 
   trips
 }
 
-// A caravan that repeats has just told its home town all its news, and is told it again as it
-// leaves.
-fn end_trip(caravan: Caravan, edit owner: Merchant, edit world: World) -> Trip {
+// Pays in what the caravan has brought, and dispatches it again if it's to repeat. It has just told
+// its home town all its news, and is told it again as it leaves.
+fn pay_owner_and_resend(caravan: Caravan, edit owner: Merchant, edit world: World) -> Trip {
   claim identical(result.caravan, caravan) and result.returned_on == world.day
   claim world.differs_only_in_caravans(old world) and owner.home == old owner.home
   claim every player: Text {

@@ -561,7 +561,7 @@ test "in a random game, back_by never gets later, and no trip outlasts it" (seed
       for outing in game.home_of(player, now).caravans_out {
         trip = (player, Int(outing.plan.number), Int(outing.plan.leaves_on))
         back_by = outing.back_by(game.atlas())
-        expect day < back_by <= (shown.get(trip) else outing.plan.back_by(game.atlas()))
+        expect day < back_by <= (shown.get(trip) else outing.plan.first_back_by(game.atlas()))
         shown[trip] = back_by
       }
     }

@@ -153,7 +153,7 @@ pub fn Plan.days_from_home(self, atlas: Atlas, order: Size, choice: Size) -> Int
 }
 
 // The day that the trip ends if it drops none of its towns.
-pub fn Plan.back_by(self, atlas: Atlas) -> Day { @leaves_on + @days_from_home(atlas, 0, 0) }
+pub fn Plan.first_back_by(self, atlas: Atlas) -> Day { @leaves_on + @days_from_home(atlas, 0, 0) }
 
 pub fn Plan.trusts(self, report: Report, today: Day) -> Bool {
   // Otherwise a repeating caravan's own last sale could put it off a market for good.

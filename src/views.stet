@@ -73,7 +73,7 @@ fn plan_view(atlas: Atlas, plan: Plan) -> PlanView {
 }
 
 pub fn dispatch_view(atlas: Atlas, plan: Plan) -> PlanView {
-  PlanView { ..plan_view(atlas, plan), back_by: plan.back_by(atlas) }
+  PlanView { ..plan_view(atlas, plan), back_by: plan.first_back_by(atlas) }
 }
 
 fn caravan_out_view(atlas: Atlas, outing: Outing, owner: Merchant) -> PlanView {

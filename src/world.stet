@@ -44,21 +44,28 @@ data Traveler {
   leg: Leg,
   news: News,
 
-  // When it said that it would be back by, the last time that it was in its home town. Changing
+  // Its `back_by`, as it was counted afresh the last time that it was in its home town. Changing
   // this anywhere else would tell its owner how it's doing there.
-  promised: Day? = none,
+  //
+  // It's none if the caravan hasn't set out, or if it was saved on the road before there was
+  // `back_by` and hasn't been home since. Either way, its plan's `first_back_by` stands.
+  recounted_back_by: Day? = none,
 }
+
+Traveler is store.Row { recounted_back_by as "promised" }
 
 // All that an owner knows of a caravan that's out.
-pub data Outing { plan: Plan, promised: Day? }
+pub data Outing { plan: Plan, recounted_back_by: Day? }
 
 pub fn Outing.back_by(self, atlas: Atlas) -> Day {
-  claim result == @deadline(atlas)
+  claim result == @specified_back_by(atlas)
 
-  @promised else @plan.back_by(atlas)
+  @recounted_back_by else @plan.first_back_by(atlas)
 }
 
-fn Traveler.outing(self) -> Outing { Outing { plan: @caravan.plan, promised: @promised } }
+fn Traveler.outing(self) -> Outing {
+  Outing { plan: @caravan.plan, recounted_back_by: @recounted_back_by }
+}
 
 pub type World {
   pub readonly atlas: Atlas,
@@ -93,7 +100,7 @@ pub type World {
   // later.
   claim every method except [dispatch] {
     every traveler in @travelers {
-      any was in old @travelers { traveler.keeps_promise(was, @atlas) }
+      any was in old @travelers { traveler.keeps_back_by(was, @atlas) }
     }
   }
 
@@ -216,7 +223,7 @@ pub fn World.run_next_arrivals(edit self) -> List<Caravan> {
   claim every caravan in result {
     any was in old @travelers {
       identical(was.caravan.plan, caravan.plan)
-        and if was.is_on_time(@atlas) { @day <= was.outing().deadline(@atlas) }
+        and if was.is_on_time(@atlas) { @day <= was.outing().specified_back_by(@atlas) }
     }
   }
 
@@ -230,5 +237,5 @@ pub fn World.run_next_arrivals(edit self) -> List<Caravan> {
   run_day(@atlas, @day, today, edit @towns, edit @travelers)
   proof distant_days_tell_nothing(today, @travelers, old @travelers)
   @day = today
-  end_trips(today, edit @travelers)
+  take_out_returned(today, edit @travelers)
 }

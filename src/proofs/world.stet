@@ -202,7 +202,7 @@ proof fn day_adds_up(
 }
 
 proof fn distant_days_tell_nothing(today: Int, travelers: [Traveler], was: [Traveler]) {
-  require all_continue(travelers, was) and promise_only_at_home(today, travelers, was)
+  require all_continue(travelers, was) and recount_only_at_home(today, travelers, was)
   claim every owner: Text {
     comes_home(was, owner, today) or identical(outings_in(travelers, owner), outings_in(was, owner))
   }

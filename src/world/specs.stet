@@ -210,7 +210,7 @@ pub spec fn World.has_added(self, was: World, plan: Plan) -> Bool {
     and identical(@travelers, was.travelers + [added])
     and identical(added.caravan.plan, plan)
     and added.caravan.log.is_empty()
-    and added.promised is none
+    and added.recounted_back_by is none
     and added.news.reports.is_empty()
     and added.leg.to == plan.home
     and added.leg.arrives_on == plan.leaves_on
@@ -235,8 +235,9 @@ spec fn comes_home(travelers: [Traveler], owner: Str, day: Int) -> Bool {
   }
 }
 
-spec fn Outing.deadline(self, atlas: Atlas) -> Int {
-  if @promised is some(day) {
+// What `Outing.back_by` has to return.
+spec fn Outing.specified_back_by(self, atlas: Atlas) -> Int {
+  if @recounted_back_by is some(day) {
     day
   } else {
     @plan.leaves_on + @plan.days_left(atlas, @plan.home, 0, 0)
@@ -245,32 +246,34 @@ spec fn Outing.deadline(self, atlas: Atlas) -> Int {
 
 // Whether it could still go through all the towns that it has left, and be home by its `back_by`.
 spec fn Traveler.is_on_time(self, atlas: Atlas) -> Bool {
-  @leg.arrives_on + @caravan.days_left(atlas, @leg.to) <= @outing().deadline(atlas)
+  @leg.arrives_on + @caravan.days_left(atlas, @leg.to) <= @outing().specified_back_by(atlas)
 }
 
-spec fn Traveler.keeps_promise(self, was: Traveler, atlas: Atlas) -> Bool {
+spec fn Traveler.keeps_back_by(self, was: Traveler, atlas: Atlas) -> Bool {
   identical(@caravan.plan, was.caravan.plan)
     and if was.is_on_time(atlas) {
-      @is_on_time(atlas) and @outing().deadline(atlas) <= was.outing().deadline(atlas)
+      @is_on_time(atlas)
+        and @outing().specified_back_by(atlas) <= was.outing().specified_back_by(atlas)
     }
 }
 
-spec fn all_keep_promises(atlas: Atlas, travelers: [Traveler], was: [Traveler]) -> Bool {
+spec fn all_keep_back_by(atlas: Atlas, travelers: [Traveler], was: [Traveler]) -> Bool {
   travelers.size == was.size
-    and every i, traveler in travelers { traveler.keeps_promise(was[i], atlas) }
+    and every i, traveler in travelers { traveler.keeps_back_by(was[i], atlas) }
 }
 
 spec fn only_news_differs(travelers: [Traveler], was: [Traveler]) -> Bool {
   travelers.size == was.size and every i, traveler in travelers {
     identical(traveler.caravan, was[i].caravan)
       and traveler.leg == was[i].leg
-      and traveler.promised == was[i].promised
+      and traveler.recounted_back_by == was[i].recounted_back_by
   }
 }
 
-spec fn promise_only_at_home(today: Int, travelers: [Traveler], was: [Traveler]) -> Bool {
+spec fn recount_only_at_home(today: Int, travelers: [Traveler], was: [Traveler]) -> Bool {
   travelers.size == was.size and every i, traveler in travelers {
-    traveler.promised == was[i].promised or was[i].leg.reaches(was[i].caravan.plan.home, today)
+    traveler.recounted_back_by == was[i].recounted_back_by
+      or was[i].leg.reaches(was[i].caravan.plan.home, today)
   }
 }
 

@@ -15,9 +15,9 @@ fn run_day(
   proved require travels_are_possible(atlas, travelers, 2 * since)
   claim is_possible_at_dawn(atlas, today, towns, travelers)
   claim all_continue(travelers, old travelers) and towns_remember(towns, old towns)
-  claim all_have_left(travelers, today) and promise_only_at_home(today, travelers, old travelers)
+  claim all_have_left(travelers, today) and recount_only_at_home(today, travelers, old travelers)
   claim only_arrivals_act(atlas, today, towns, travelers, old towns, old travelers)
-  claim all_keep_promises(atlas, travelers, old travelers)
+  claim all_keep_back_by(atlas, travelers, old travelers)
 
   spec span = Span { since, until: today, towns: old towns, travelers: old travelers }
   claim towns_were_told(towns, span)
@@ -34,7 +34,7 @@ fn run_day(
 }
 
 // Takes out the caravans that arrived today and haven't set out again.
-fn end_trips(today: Day, edit travelers: List<Traveler>) -> List<Caravan> {
+fn take_out_returned(today: Day, edit travelers: List<Traveler>) -> List<Caravan> {
   claim travelers.size + result.size == (old travelers).size
   claim are_split(plans_in(old travelers), plans_in(travelers), result)
   claim every owner: Text {
@@ -164,8 +164,8 @@ fn trade_in_turn(
   claim all_continue(travelers, old travelers) and towns_remember(towns, old towns)
   claim only_arrivals_act(atlas, today, towns, travelers, old towns, old travelers)
   claim have_traded(today, talk, towns, travelers, old towns, old travelers)
-  claim promise_only_at_home(today, travelers, old travelers)
-  claim all_keep_promises(atlas, travelers, old travelers)
+  claim recount_only_at_home(today, travelers, old travelers)
+  claim all_keep_back_by(atlas, travelers, old travelers)
 
   for edit traveler in travelers {
     if traveler.leg.arrives_on != today { continue }
@@ -176,7 +176,7 @@ fn trade_in_turn(
     traveler.leg =
       call_at(atlas, here, today, edit traveler.caravan, edit town.market, traveler.news)
     if here == traveler.caravan.plan.home {
-      traveler.promised = today + traveler.caravan.days_from_home(atlas)
+      traveler.recounted_back_by = today + traveler.caravan.days_from_home(atlas)
     }
   }
 }
