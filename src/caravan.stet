@@ -1,10 +1,24 @@
 // A caravan's coins, its hold and its log, and how it works through its orders.
+//
+// A caravan has a type for each stage of a trip:
+// 1. `NewCaravan` (named_orders.stet) is the request, with the names of towns and goods.
+// 2. `Dispatch` (plan.stet) is the same, with ids in place of the names.
+// 3. `Plan` (plan.stet) adds what the game decides, such as its number and the day that it leaves.
+//    It never changes, so each trip of a repeating caravan has a new one.
+// 4. `Caravan` (here) is a Plan being carried out, with the coins, goods and log so far.
+// 5. `Traveler` (world.stet) is a Caravan on the map, with its road and its news. It's private to
+//    the world, since none of that has reached its owner.
+// 6. `Outing` (world.stet) is the part of a Traveler that its owner knows: the Plan and its
+//    `back_by`.
+// 7. `Trip` (game.stet) is a Caravan that's back home, kept for its owner to read.
 import server/store
+import ./assets { Asset, Cargo }
 import ./atlas { Atlas, GoodId, TownId, max_goods }
 import ./calendar { Day }
 import ./market { Coins, Deal, Market, Units }
 import ./news { News }
-import ./orders { Asset, Cargo, Order, Plan, Purchase, Sale, Task, dropping_is_no_slower }
+import ./orders { Order, Purchase, Sale, Task }
+import ./plan { Plan, dropping_is_no_slower }
 
 // A deal has no units if the caravan came and found that it couldn't trade.
 pub type Event = bought(GoodId, Deal) | sold(GoodId, Deal) | visited | skipped(report_day: Day)
@@ -123,7 +137,7 @@ pub spec fn Caravan.days_left(self, atlas: Atlas, here: TownId) -> Int {
 pub proof fn Caravan.no_detour_is_quicker(self, atlas: Atlas, here: TownId, via: TownId) {
   claim @days_left(atlas, here) <= atlas.distance(here, via) + @days_left(atlas, via)
 
-  orders.no_detour_is_quicker(@plan, atlas, here, via, @order, @choice)
+  plan.no_detour_is_quicker(@plan, atlas, here, via, @order, @choice)
 }
 
 pub fn Caravan.days_from_home(self, atlas: Atlas) -> Int {

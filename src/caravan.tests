@@ -1,6 +1,6 @@
+import ./assets { Load }
 import ./market { Price, Terms }
 import ./news { Report }
-import ./orders { Load }
 
 const salt = 0
 const wool = 1

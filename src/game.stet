@@ -4,13 +4,14 @@ part books
 
 import error
 import server/store
+import ./assets { Asset, Load }
 import ./atlas { Atlas, TownId, max_goods }
 import ./calendar { Calendar, Day }
 import ./caravan { Caravan }
 import ./merchant { Merchant }
 import ./news { News }
-import ./orders { Asset, Dispatch, Load, Plan, Series }
-import ./repeating { Ending }
+import ./plan { Dispatch, Plan }
+import ./repeating { Ending, Series }
 import ./world { Outing, World, is_without }
 
 const max_merchants = 40

@@ -1,8 +1,8 @@
 import server/saved_state
 import ./market { Units }
-import ./orders { Repeat }
-import ./state { State }
+import ./repeating { Repeat }
 import ./samples { hosted_by, salt_to_ford }
+import ./state { State }
 
 test "a game has room for 40 merchants" {
   var game = hosted_by("ann")

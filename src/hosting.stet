@@ -4,13 +4,13 @@ import error
 import json { Json }
 import server/http { Created, Request, Response, SignedIn }
 import server/verbs { Verbs }
+import ./assets { Load }
 import ./atlas {
   Atlas, GoodNames, Name, Road, RoadDays, TownNames, find_good, find_town, max_goods, max_towns,
 }
 import ./calendar { Calendar, DayLength }
 import ./game { Game, Setup, StartingCoins, Title }
 import ./market { Market, Recovery, Step, Terms, UsualPrice, UsualStock }
-import ./orders { Load }
 import ./state { database }
 import ./world { World }
 

@@ -1,10 +1,11 @@
 // What a player has at home, and how it goes out with a caravan and comes back.
 import error
 import server/store
+import ./assets { Asset, Cargo }
 import ./atlas { TownId, max_goods }
 import ./caravan { Caravan }
 import ./market { Coins }
-import ./orders { Asset, Cargo, Plan }
+import ./plan { Plan }
 
 pub type Merchant {
   pub readonly home: TownId,

@@ -4,13 +4,15 @@
 import error
 import json
 import random
+import ./assets { Cargo }
 import ./atlas { Atlas, GoodId, Road, TownId, max_goods }
 import ./calendar { Calendar }
 import ./caravan { Entry, Event }
 import ./game { Game, Setup, Trip }
 import ./market { Deal, Market, Terms }
-import ./orders { Cargo, Dispatch, Order, Purchase, Repeat, Sale, Task, TripCount }
-import ./repeating { Ending }
+import ./orders { Order, Purchase, Sale, Task }
+import ./plan { Dispatch }
+import ./repeating { Ending, Repeat, TripCount }
 import ./state { State }
 import ./views { dispatch_view, home_view, trip_view }
 import ./world { World }

@@ -1,11 +1,12 @@
 // A caravan's orders as a player writes them, with the names of towns and goods.
 import json { Json }
+import ./assets { Cargo, Load }
 import ./atlas { Atlas, Name, TownId, find_good, find_town, max_goods }
 import ./calendar { Day }
 import ./market { Coins, Price, Units }
-import ./orders {
-  Cargo, Dispatch, Load, Order, Purchase, Repeat, Sale, Task, max_choices, max_orders,
-}
+import ./orders { Order, Purchase, Sale, Task, max_choices, max_orders }
+import ./plan { Dispatch }
+import ./repeating { Repeat }
 
 pub type Choices = List<Name> where 1 <= it.size <= max_choices
 

@@ -1,7 +1,25 @@
-// Whether a caravan that's back home goes out again, and with what.
+// A caravan's terms for repeating, and whether one that's back home goes out again, and with what.
 import ./calendar { Day }
 import ./caravan { Caravan }
-import ./orders { Plan, Series }
+import ./market { Coins }
+import ./plan { Plan }
+
+pub type TripCount = Int where 1 <= it <= 100
+pub type MostTrips = Int where 2 <= it <= 100
+pub type RestDays = Int where 0 <= it <= 1000
+
+// A player sends this, and is shown it, just as it is.
+pub data Repeat { trips: MostTrips, rest_days: RestDays = 0, give_up_after: TripCount? = none }
+
+// How far a repeating caravan has got, as of the start of a trip.
+pub data Series {
+  repeat: Repeat,
+  first_purse: Coins,
+  trip: TripCount = 1,
+  last_return: Day? = none,
+  profit_so_far: Int = 0,
+  bad_trips: Size = 0,  // how many of the latest, in a row, made no profit
+} where trip <= repeat.trips
 
 pub type Ending = stopped | finished | gave_up
 

@@ -3,7 +3,8 @@ import ./atlas { Atlas, GoodId, Road, max_goods }
 import ./calendar { Calendar }
 import ./game { Game, Setup }
 import ./market { Coins, Market, Terms }
-import ./orders { Dispatch, Order, Purchase, Sale }
+import ./orders { Order, Purchase, Sale }
+import ./plan { Dispatch }
 import ./world { World }
 
 // Salt costs 10 in Brine, which is town 0, and 20 in Ford, two days away. A day lasts a minute.

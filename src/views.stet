@@ -7,9 +7,9 @@ import ./caravan { Entry }
 import ./game { Game, Home, Trip }
 import ./market { Deal, Quote }
 import ./merchant { Merchant }
-import ./orders { Plan, Repeat }
 import ./named_orders { NamedOrder, name_order }
-import ./repeating { Ending }
+import ./plan { Plan }
+import ./repeating { Ending, Repeat }
 import ./world { Outing }
 
 data QuoteView { stock: Int, buy_at: Int?, sell_at: Int? }

@@ -5,12 +5,13 @@
 part world/steps, world/specs, proofs/world
 
 import server/store
+import ./assets { Asset }
 import ./atlas { Atlas, TownId }
 import ./calendar { Day }
 import ./caravan { Caravan }
 import ./market { Market }
 import ./news { News, Report, keeps_up_with }
-import ./orders { Asset, Plan }
+import ./plan { Plan }
 
 // A town hears the news of every caravan that comes, but tells only its own. If it told strangers
 // too, a meeting on the road would teach them nothing that wasn't waiting in the next town.
