@@ -8,7 +8,7 @@ import ./atlas { Atlas, Name, find_town }
 import ./game { Trip }
 import ./named_orders { NewCaravan }
 import ./state { State }
-import ./views { HomeView, PlanView, TripView, dispatch_view, home_view, trip_view }
+import ./views { DispatchView, HomeView, TripView, dispatch_view, home_view, trip_view }
 
 pub data NewMerchant is Json { home: Name, invitation: Text? = none }
 
@@ -33,7 +33,13 @@ pub fn home(state: State, id: Str, player: Str, now: Moment) -> HomeView {
   error.found(state.games.read(id, game => home_view(game, player, now)))
 }
 
-pub fn dispatch(edit state: State, id: Str, player: Str, new: NewCaravan, now: Moment) -> PlanView {
+pub fn dispatch(
+  edit state: State,
+  id: Str,
+  player: Str,
+  new: NewCaravan,
+  now: Moment,
+) -> DispatchView {
   proved require state.has_no_arrival_due(id, now)
 
   var game = error.found(state.games.get(id))

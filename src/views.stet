@@ -1,5 +1,6 @@
 // What a player is sent, with names in place of ids. These have their own types, so that a field
 // that's added to the stored data isn't sent by accident.
+import format { Flat }
 import json { Json }
 import ./atlas { Atlas }
 import ./calendar { Calendar }
@@ -21,21 +22,37 @@ fn quote_view(quote: Quote) -> QuoteView {
 
 data ReportView is Json { town: Text, day: Int, days_old: Int, prices: Map<Text, QuoteView> }
 
-pub data PlanView is Json {
-  number: Int,
-  leaves_on: Int,
-  back_by: Int? = none,  // A finished trip has none.
+// What a caravan takes on a trip, which is shown wherever the caravan is. Only one that repeats has
+// `repeat` and `trip`.
+data OutfitView is Json {
   purse: Int,
   cargo: Map<Text, Int>,
   trust_days: Int?,
   orders: List<NamedOrder>,
-
-  // Only a repeating caravan has these, and the last two only in `caravans_out`.
   repeat: Repeat?,
   trip: Int?,
-  stopping: Bool? = none,
-  profit_so_far: Int? = none,
 }
+
+// The reply to a dispatch.
+pub data DispatchView is Json {
+  number: Int,
+  leaves_on: Int,
+  back_by: Int,
+  outfit: Flat<OutfitView>,
+}
+
+// An entry in a home's `caravans_out`. Only one that repeats has `stopping` and `profit_so_far`.
+data OutingView is Json {
+  number: Int,
+  leaves_on: Int,
+  back_by: Int,
+  outfit: Flat<OutfitView>,
+  stopping: Bool?,
+  profit_so_far: Int?,
+}
+
+// A finished trip's `sent`.
+data SentView is Json { number: Int, leaves_on: Int, outfit: Flat<OutfitView> }
 
 pub data HomeView is Json {
   day: Int,
@@ -44,7 +61,7 @@ pub data HomeView is Json {
   coins: Int,
   profit: Int,
   warehouse: Map<Text, Int>,
-  caravans_out: List<PlanView>,
+  caravans_out: List<OutingView>,
   news: List<ReportView>,
 }
 
@@ -59,32 +76,40 @@ fn goods_view(atlas: Atlas, units_of: fn(Int) -> Int) -> Map<Text, Int> {
   goods
 }
 
-fn plan_view(atlas: Atlas, plan: Plan) -> PlanView {
-  PlanView {
-    number: plan.number,
-    leaves_on: plan.leaves_on,
+fn outfit_view(atlas: Atlas, plan: Plan) -> Flat<OutfitView> {
+  Flat(OutfitView {
     purse: plan.purse,
     cargo: goods_view(atlas, good => plan.cargo[good]),
     trust_days: plan.trust_days,
     orders: plan.orders.map(order => name_order(atlas, order)),
     repeat: plan.series?.repeat,
     trip: plan.series?.trip,
+  })
+}
+
+pub fn dispatch_view(atlas: Atlas, plan: Plan) -> DispatchView {
+  DispatchView {
+    number: plan.number,
+    leaves_on: plan.leaves_on,
+    back_by: plan.first_back_by(atlas),
+    outfit: outfit_view(atlas, plan),
   }
 }
 
-pub fn dispatch_view(atlas: Atlas, plan: Plan) -> PlanView {
-  PlanView { ..plan_view(atlas, plan), back_by: plan.first_back_by(atlas) }
-}
-
-fn caravan_out_view(atlas: Atlas, outing: Outing, owner: Merchant) -> PlanView {
+fn outing_view(atlas: Atlas, outing: Outing, owner: Merchant) -> OutingView {
   plan = outing.plan
-  view = PlanView { ..plan_view(atlas, plan), back_by: outing.back_by(atlas) }
-  series = plan.series else return view
-  PlanView {
-    ..view,
-    stopping: owner.stopping.has(plan.number),
-    profit_so_far: series.profit_so_far,
+  OutingView {
+    number: plan.number,
+    leaves_on: plan.leaves_on,
+    back_by: outing.back_by(atlas),
+    outfit: outfit_view(atlas, plan),
+    stopping: if plan.series is none { none } else { owner.stopping.has(plan.number) },
+    profit_so_far: plan.series?.profit_so_far,
   }
+}
+
+fn sent_view(atlas: Atlas, plan: Plan) -> SentView {
+  SentView { number: plan.number, leaves_on: plan.leaves_on, outfit: outfit_view(atlas, plan) }
 }
 
 pub fn home_view(game: Game, player: Str, now: Moment) -> HomeView {
@@ -111,7 +136,7 @@ fn describe_home(atlas: Atlas, calendar: Calendar, home: Home) -> HomeView {
     coins: home.merchant.coins,
     profit: home.merchant.profit,
     warehouse: goods_view(atlas, good => home.merchant.warehouse[good]),
-    caravans_out: home.caravans_out.map(outing => caravan_out_view(atlas, outing, home.merchant)),
+    caravans_out: home.caravans_out.map(outing => outing_view(atlas, outing, home.merchant)),
     news: news.sorted_by(report => (report.days_old, report.town[..])),
   }
 }
@@ -146,7 +171,7 @@ fn EntryView.with_deal(self, event: Outcome, good: Str, deal: Deal) -> EntryView
 }
 
 pub data TripView is Json {
-  sent: PlanView,
+  sent: SentView,
   returned_on: Int,
   coins: Int,
   profit: Int,
@@ -158,7 +183,7 @@ pub data TripView is Json {
 pub fn trip_view(atlas: Atlas, trip: Trip) -> TripView {
   caravan = trip.caravan
   TripView {
-    sent: plan_view(atlas, caravan.plan),
+    sent: sent_view(atlas, caravan.plan),
     returned_on: trip.returned_on,
     coins: caravan.coins,
     profit: caravan.profit(),
