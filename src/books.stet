@@ -151,7 +151,7 @@ pub fn Game.keeps_stops(self, before: Game) -> Bool {
     now = @merchants.get(player) else return true
     were_out = before.world.plans_of(player)
     @world.plans_of(player).all(plan => {
-      if plan.number > was.dispatched { return true }
+      if plan.number > was.caravans_dispatched { return true }
       earlier = were_out.first_where(it => it.number == plan.number) else return false
       not was.stopping.has(plan.number) or (now.stopping.has(plan.number) and plan == earlier)
     })

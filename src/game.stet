@@ -269,7 +269,7 @@ pub fn Game.dispatch(edit self, player: Str, wanted: Dispatch, now: Moment) -> P
   merchant.outfit(purse, cargo)
   plan = Plan {
     owner: player,
-    number: merchant.dispatched,
+    number: merchant.caravans_dispatched,
     home: merchant.home,
     leaves_on: @today(now) + 1,
     load,
@@ -462,5 +462,5 @@ fn pay_owner_and_resend(caravan: Caravan, edit owner: Merchant, edit world: Worl
   next = repeating.next_plan(caravan, is_stopped, world.day)
   owner.unload(caravan, next)
   if next is some(plan) { world.dispatch(plan) }
-  Trip { caravan, returned_on: world.day, position: owner.returned, ended }
+  Trip { caravan, returned_on: world.day, position: owner.trips_ended, ended }
 }

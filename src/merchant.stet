@@ -12,13 +12,14 @@ pub type Merchant {
   pub readonly coins: Coins,
   pub readonly warehouse: [Size; max_goods] = [0; max_goods],  // the units of each good
   pub readonly profit: Int = 0,                                // in coins, over all finished trips
-  pub readonly dispatched: Size = 0,
-  pub readonly returned: Size = 0,  // the trips that have ended
 
   // The units of each good that were bought, less those that were sold, over all finished trips.
   pub readonly goods_gained: [Int; max_goods] = [0; max_goods],
-  pub readonly repeated: Size = 0,  // the returns after which a caravan stayed out for another trip
-  pub readonly refunded: Size = 0,  // the caravans that were stopped before they set out
+
+  pub readonly caravans_dispatched: Size = 0,  // which is the latest one's number
+  pub readonly caravans_refunded: Size = 0,    // those that were stopped while they waited at home
+  pub readonly trips_ended: Size = 0,          // which is the latest one's position in the logs
+  pub readonly trips_repeated: Size = 0,       // of those, the ones whose caravan was sent again
 
   // The numbers of the caravans whose current trip is to be their last. The order waits for them
   // here.
@@ -27,11 +28,22 @@ pub type Merchant {
   // A merchant who could move would see a second market.
   claim every method { @home == old @home }
 
-pub Merchant is store.Row
+pub Merchant is store.Row {
+  caravans_dispatched as "dispatched"
+  caravans_refunded as "refunded"
+  trips_ended as "returned"
+  trips_repeated as "repeated"
+}
 
 pub fn Merchant.new(home: TownId, coins: Coins) -> Merchant { Merchant { home, coins } }
 
-pub fn Merchant.caravans_out(self) -> Int { @dispatched + @repeated - @returned - @refunded }
+pub fn Merchant.caravans_out(self) -> Int {
+  @caravans_dispatched - @caravans_refunded - @caravans_back_for_good()
+}
+
+// A caravan counts as out between its trips. So one is back for good for each trip that has ended
+// and wasn't repeated.
+fn Merchant.caravans_back_for_good(self) -> Int { @trips_ended - @trips_repeated }
 
 pub spec fn Merchant.has_at_home(self, asset: Asset) -> Int {
   match asset {
@@ -75,7 +87,7 @@ pub fn Merchant.outfit(edit self, purse: Coins, cargo: Cargo) {
 
   @coins -= purse
   for good, units in cargo { @warehouse[good] -= units }
-  @dispatched += 1
+  @caravans_dispatched += 1
 }
 
 // Takes in all that a caravan has brought home, but for what it keeps for its `next` trip.
@@ -103,8 +115,8 @@ pub fn Merchant.unload(edit self, caravan: Caravan, next: Plan?) {
     @goods_gained[good] += caravan.units_gained(good)
   }
 
-  @returned += 1
-  if next is not none { @repeated += 1 }
+  @trips_ended += 1
+  if next is not none { @trips_repeated += 1 }
   @stopping.retain(number => number != caravan.plan.number)
 }
 
@@ -116,5 +128,5 @@ pub fn Merchant.refund(edit self, purse: Coins, cargo: Cargo) {
 
   @coins += purse
   for good, units in cargo { @warehouse[good] += units }
-  @refunded += 1
+  @caravans_refunded += 1
 }
