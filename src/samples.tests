@@ -1,10 +1,12 @@
-// A game for the tests that need no server.
+// What the tests that need no server share.
+import server/saved_state
 import ./atlas { Atlas, GoodId, Road, max_goods }
 import ./calendar { Calendar }
 import ./game { Game, Setup }
 import ./market { Coins, Market, Terms }
 import ./orders { Order, Purchase, Sale }
 import ./plan { Dispatch }
+import ./state { State }
 import ./world { World }
 
 // Salt costs 10 in Brine, which is town 0, and 20 in Ford, two days away. A day lasts a minute.
@@ -27,4 +29,20 @@ pub fn salt_to_ford(purse: Coins = 60) -> Dispatch {
   ]
 
   Dispatch { purse, cargo: [0; max_goods], orders, trust_days: none }
+}
+
+// Returns the rule in `State.rules` that `user` would break by changing the state `before`. A quota
+// is known by its message.
+pub fn rule_broken_by(user: Str, before: State, change: fn(edit State)) -> Text? {
+  var after = copy before, tx = saved_state.fake_tx(user, Moment.epoch())
+  change(edit after)
+  saved_state.run_rules(before, after, edit tx)
+  tx.broken_rule.map(broken => "{broken}")
+}
+
+// The game's id is "g".
+pub fn state_with(game: Game) -> State {
+  var state = State {}
+  state.games.insert("g", game)
+  state
 }

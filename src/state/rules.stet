@@ -5,7 +5,7 @@ pub State is saved_state.Stored {
   keeps_members = true
 
   // This runs after every change, whichever route or job made it. If a rule is broken, nothing is
-  // saved. Test each one in state.tests.
+  // saved. Test each one in rules.tests.
   fn rules(before: State, after: State, edit tx: Tx) {
     // A new table won't compile until it's listed here.
     State { games, trips, leavers, arrivals_last_run_at: _, standstill: _ } = after
