@@ -1,19 +1,28 @@
 // What the tests that need no server share.
 import server/saved_state
-import ./atlas { Atlas, GoodId, Road, max_goods }
+import ./assets { Load }
+import ./atlas { Atlas, GoodId, Road, TownId, max_goods }
 import ./calendar { Calendar }
 import ./game { Game, Setup }
-import ./market { Coins, Market, Terms }
+import ./market { Coins, Market, Price, Terms }
 import ./orders { Order, Purchase, Sale }
-import ./plan { Dispatch }
+import ./plan { Dispatch, Plan }
 import ./state { State }
 import ./world { World }
 
-// Salt costs 10 in Brine, which is town 0, and 20 in Ford, two days away. A day lasts a minute.
+pub const salt = 0
+pub const wool = 1
+
+pub const brine = 0
+pub const ford = 1
+pub const hill = 2
+pub const moor = 3
+
+// Salt costs 10 in Brine, and 20 in Ford, two days away. A day lasts a minute.
 pub fn hosted_by(host: Str, invitations: Set<Text>? = none) -> Game {
-  atlas = Atlas(["Brine", "Ford"], ["salt"], [Road { from: 0, to: 1, days: 2 }])
+  atlas = Atlas(["Brine", "Ford"], ["salt"], [Road { from: brine, to: ford, days: 2 }])
   markets = [10, 20].map(price => {
-    Market(Map.of_pairs([(GoodId(0), Terms { stock: 50, price, step: 1, recovery: 1 })]))
+    Market(Map.of_pairs([(GoodId(salt), Terms { stock: 50, price, step: 1, recovery: 1 })]))
   })
 
   calendar = Calendar { opened_at: Moment.epoch(), seconds_per_day: 60 }
@@ -21,14 +30,35 @@ pub fn hosted_by(host: Str, invitations: Set<Text>? = none) -> Game {
   Game(setup, World(atlas, markets[..]), invitations)
 }
 
+pub fn buy(good: GoodId, units: Load, max_price: Price, towns: [TownId]) -> Order {
+  Order { task: :buy(Purchase { good, units, max_price }), towns }
+}
+
+pub fn sell(good: GoodId, min_price: Price, towns: [TownId]) -> Order {
+  Order { task: :sell(Sale { good, min_price }), towns }
+}
+
+pub fn visit(towns: [TownId]) -> Order { Order { task: :visit, towns } }
+
 // Buys 5 salt in Brine for 60 coins and sells them in Ford for 85. From Brine it takes four days.
 pub fn salt_to_ford(purse: Coins = 60) -> Dispatch {
-  orders: List<Order> = [
-    Order { task: :buy(Purchase { good: 0, units: 5, max_price: 99 }), towns: [0] },
-    Order { task: :sell(Sale { good: 0, min_price: 1 }), towns: [1] },
-  ]
-
+  orders = [buy(salt, 5, 99, [brine]), sell(salt, 1, [ford])]
   Dispatch { purse, cargo: [0; max_goods], orders, trust_days: none }
+}
+
+// Ann's first caravan, which leaves Brine on day 1 and can carry 10 units.
+pub fn plan_with(orders: [Order], purse: Coins) -> Plan {
+  Plan {
+    owner: "ann",
+    number: 1,
+    home: brine,
+    leaves_on: 1,
+    load: 10,
+    purse,
+    cargo: [0; max_goods],
+    orders,
+    trust_days: none,
+  }
 }
 
 // Returns the rule in `State.rules` that `user` would break by changing the state `before`. A quota

@@ -1,12 +1,7 @@
-import ./atlas { GoodId, Road, max_goods }
-import ./market { Price, Terms }
-import ./orders { Order, Purchase, Sale }
-
-const salt = 0
-const brine = 0
-const ford = 1
-const hill = 2
-const moor = 3
+import ./atlas { GoodId, Road }
+import ./market { Terms }
+import ./orders { Order }
+import ./samples { brine, buy, ford, hill, moor, plan_with, salt, sell, visit }
 
 // Brine --2-- Ford --3-- Hill, and Ford --1-- Moor. Salt costs 10, 20, 30 and 25.
 fn salt_road() -> World {
@@ -23,28 +18,8 @@ fn salt_road() -> World {
   World(Atlas(["Brine", "Ford", "Hill", "Moor"], ["salt"], roads), markets)
 }
 
-fn buy(max_price: Price, towns: [TownId]) -> Order {
-  Order { task: :buy(Purchase { good: salt, units: 5, max_price }), towns }
-}
-
-fn sell(min_price: Price, towns: [TownId]) -> Order {
-  Order { task: :sell(Sale { good: salt, min_price }), towns }
-}
-
-fn visit(towns: [TownId]) -> Order { Order { task: :visit, towns } }
-
 fn World.send(edit self, owner: Str, home: TownId, leaves_on: Day, orders: [Order]) {
-  @dispatch(Plan {
-    owner,
-    number: 1,
-    home,
-    leaves_on,
-    load: 10,
-    purse: 200,
-    cargo: [0; max_goods],
-    orders,
-    trust_days: none,
-  })
+  @dispatch(Plan { ..plan_with(orders, purse: 200), owner, home, leaves_on })
 }
 
 // Returns each caravan that came home, and the day that it did, by its owner.
@@ -63,7 +38,7 @@ fn World.report_day(self, reader: TownId, source: TownId, today: Day) -> Day? {
 
 test "a caravan buys, travels, sells, and brings home its profit and its news" {
   var world = salt_road()
-  world.send("ann", brine, 1, [buy(99, [brine]), sell(1, [hill])])
+  world.send("ann", brine, 1, [buy(salt, 5, 99, [brine]), sell(salt, 1, [hill])])
   expect world.run_through(10).is_empty()
   expect world.news_in(brine, 10).reports.keys() == [brine]
 
@@ -77,8 +52,8 @@ test "a caravan buys, travels, sells, and brings home its profit and its news" {
 test "the first to arrive gets the better price, and on a tie the first to be dispatched" {
   for (bo_leaves_on, first) in [(1, "bo"), (2, "ann"), (3, "ann")] {
     var world = salt_road()
-    world.send("ann", hill, 1, [buy(24, [ford])])
-    world.send("bo", brine, bo_leaves_on, [buy(24, [ford])])
+    world.send("ann", hill, 1, [buy(salt, 5, 24, [ford])])
+    world.send("bo", brine, bo_leaves_on, [buy(salt, 5, 24, [ford])])
     back_home = world.run_through(99)
     expect back_home.size == 2
     for owner, (_, caravan) in back_home {
@@ -100,7 +75,10 @@ test "a caravan turns to its fallback only if the bad news has reached it" {
     (brine, 1, false),  // They pass when she's already on the last road to Hill.
   ] {
     var world = salt_road()
-    world.send("ann", brine, ann_leaves_on, [buy(99, [brine]), sell(30, [hill, moor])])
+    world.send("ann", brine, ann_leaves_on, [
+      buy(salt, 5, 99, [brine]),
+      sell(salt, 30, [hill, moor]),
+    ])
     world.send("bo", hill, 1, [visit([bo_goes_to])])
     (day, caravan) = world.run_through(99)["ann"]
     expect (caravan.log[1].event == :skipped(1)) == is_warned
@@ -120,7 +98,7 @@ test "news is passed from one caravan to the next, and takes as long as they do"
 
 test "a caravan with business only at home is back the same day" {
   var world = salt_road()
-  world.send("ann", brine, 4, [buy(99, [brine])])
+  world.send("ann", brine, 4, [buy(salt, 5, 99, [brine])])
   expect world.run_through(99)["ann"].0 == 4 and world.next_arrival() is none
 }
 
