@@ -1,53 +1,73 @@
 # Old News Caravans
 
-A slow trading game, served over HTTP as JSON. A host sets out towns, goods and roads. Players send
-caravans from their home towns, with price limits and fallback destinations, and come back later to
-see what they made. Prices follow local stocks, and news of them travels only as fast as the caravans.
+Old News Caravans is a slow trading game for a club of players. This program is its server, which speaks JSON
+over HTTP and saves every game on disk.
+
+A host sets out towns, goods and roads. Players send caravans from their home towns, with price limits and
+fallback destinations, and come back later to see what they made. Prices follow local stocks, and news of them
+travels only as fast as the caravans, so nobody knows what a distant market is paying today.
 
 ## Running it
 
     stet build
     tmp/main
 
-It listens on 127.0.0.1:8080 and keeps its data in data/. `HOST`, `PORT` and `DATA` change those.
-
-A server is meant for a club whose members won't try to overload it. One who does can hold up the
-others' games, even within the quotas.
+The server prints `ready 8080` once it's listening on 127.0.0.1:8080. It keeps its data in data/. The
+environment variables `HOST`, `PORT` and `DATA` change those.
 
 ## A first trip
 
-A day in the example game lasts two seconds. Sign up, open the game, and settle in Brine:
+Run these in a second shell, from this folder, against a server that has no data yet. They need curl 7.82 or
+later, and Python. The replies below have line breaks added. A day in this game lasts two seconds, so if you
+pause between the commands, your days will be later.
+
+Sign up, open the example game, and make your home in the town of Brine:
 
     field() { python3 -c "import json, sys; print(json.load(sys.stdin)['$1'])"; }
     TOKEN=$(curl -s 127.0.0.1:8080/join --json '{"name": "ann", "password": "a long password"}' | field token)
     api() { curl -s -w '\n' -H "Authorization: Bearer $TOKEN" "127.0.0.1:8080$@"; }
     GAME=$(api /games --json @examples/salt-road.json | field id)
-    api /games/$GAME/merchants --json '{"home": "Brine"}'
+    api /games/$GAME/merchants --json '{"home": "Brine"}' | field coins
 
-Salt is cheap here. Send some to Hill, or failing that to Moor, and have wool brought back:
+That prints `300`, which is the coins that you start with. Salt is cheap in Brine, so send a caravan to buy some
+and sell it in Ford, or failing that in Moor:
 
     api /games/$GAME/caravans --json '{"purse": 300, "orders": [
-      {"do": "buy", "good": "salt", "units": 15, "max_price": 22, "towns": ["Brine"]},
-      {"do": "sell", "good": "salt", "min_price": 30, "towns": ["Hill", "Moor"]},
-      {"do": "buy", "good": "wool", "units": 10, "max_price": 25, "towns": ["Hill"]},
-      {"do": "sell", "good": "wool", "min_price": 26, "towns": ["Brine"]}]}'
-    sleep 40
+      {"do": "buy", "good": "salt", "units": 10, "max_price": 22, "towns": ["Brine"]},
+      {"do": "sell", "good": "salt", "min_price": 15, "towns": ["Ford", "Moor"]}]}'
+
+The reply says that it leaves on day 1, and will be back by day 7:
+
+    {"number":1,"leaves_on":1,"back_by":7,"purse":300,"cargo":{},"orders":[
+    {"do":"buy","good":"salt","units":10,"max_price":22,"towns":["Brine"]},
+    {"do":"sell","good":"salt","min_price":15,"towns":["Ford","Moor"]}]}
+
+Wait for it, and then read its log and the news that it brought:
+
+    sleep 12
     api /games/$GAME/trips
     api /games/$GAME/home
 
-To have a caravan make its trip three times while you're away, add `repeat`. This one is stopped on its
-second trip, so that's its last:
+It sold all the salt in Ford, and was back on day 5 with a profit of 80:
 
-    api /games/$GAME/caravans --json '{"purse": 200, "trust_days": 0,
-      "repeat": {"trips": 3, "rest_days": 1, "give_up_after": 2}, "orders": [
-      {"do": "buy", "good": "salt", "units": 8, "max_price": 22, "towns": ["Brine"]},
-      {"do": "sell", "good": "salt", "min_price": 25, "towns": ["Hill"]}]}'
-    sleep 35
-    api /games/$GAME/caravans/2/stop -X POST
-    sleep 20
-    api /games/$GAME/trips
+    {"trips":[{"sent":{"number":1,"leaves_on":1,"purse":300,"cargo":{},"orders":[
+    {"do":"buy","good":"salt","units":10,"max_price":22,"towns":["Brine"]},
+    {"do":"sell","good":"salt","min_price":15,"towns":["Ford","Moor"]}]},
+    "returned_on":5,"coins":380,"profit":80,"goods":{},"log":[
+    {"day":1,"town":"Brine","event":"bought","good":"salt","units":10,"coins":125,"last_price":17},
+    {"day":3,"town":"Ford","event":"sold","good":"salt","units":10,"coins":205,"last_price":16}]}],
+    "next":null}
 
-## The game
+Your home has today's prices in Brine, and Ford's from three days ago. Your `next_dawn` will differ.
+
+    {"day":6,"next_dawn":"2027-01-07T10:40:07.137Z","home":"Brine","coins":380,"profit":80,
+    "warehouse":{},"caravans_out":[],"news":[
+    {"town":"Brine","day":6,"days_old":0,"prices":{"salt":{"stock":80,"buy_at":8,"sell_at":7},
+    "wool":{"stock":5,"buy_at":48,"sell_at":46},"tea":{"stock":2,"buy_at":110,"sell_at":104}}},
+    {"town":"Ford","day":3,"days_old":3,"prices":{"salt":{"stock":30,"buy_at":16,"sell_at":15},
+    "wool":{"stock":20,"buy_at":32,"sell_at":31}}}]}
+
+## The rules of play
 
 **Joining.** Anyone who has an open game's id can join it, under as many names as they care to sign up,
 and so watch several markets. To stop that, open the game with `invitations`, and hand out its codes.
@@ -93,10 +113,10 @@ from that day, through the towns that it has left, and so may come down. A town 
 goes on counting until then, since that news hasn't reached you.
 
 For a repeating caravan it's for the trip that's shown, which begins with all its towns again, and a stop
-doesn't change it. A finished trip has `returned_on` instead. For a caravan that was saved before there was
-`back_by`, a town that it had already dropped counts until it's next in your home town.
+doesn't change it. A finished trip has `returned_on` instead.
 
-**Repeating.** A caravan with `repeat` begins the same orders afresh after each trip.
+**Repeating.** A caravan that's dispatched with a `repeat`, such as `{"trips": 3, "rest_days": 1}`, begins the
+same orders afresh after each trip.
 
 | Field | Range | Meaning |
 |-|-|-|
@@ -137,7 +157,7 @@ name and password to `POST /login`. If that's refused, the name is someone else'
 | Route | What it does |
 |-|-|
 | `POST /join`, `POST /login` | Take a `name` and a `password`, and return a `token` |
-| `POST /logout`, `DELETE /me` | End the session, or the account. An older session has to send the `password` |
+| `POST /logout`, `DELETE /me` | End the session, or delete the account |
 | `POST /games` | Opens a game like examples/salt-road.json. Give its `id` to those you invite |
 | `GET /games` | The games that you host or play in |
 | `GET /games/:id` | Its settings, towns, goods and roads, but nothing of its markets |
@@ -149,6 +169,8 @@ name and password to `POST /login`. If that's refused, the name is someone else'
 | `GET /games/:id/home` | Your coins, profit, warehouse, caravans that are out, and news |
 | `GET /games/:id/trips` | The logs of your last 100 trips, latest first. It takes `limit`, and `from` a reply's `next` |
 
+These are the numbers that a host can set in `POST /games`.
+
 | Setting | Range | Default |
 |-|-|-|
 | `seconds_per_day` | 1 to 604,800 | 600 |
@@ -159,11 +181,23 @@ name and password to `POST /login`. If that's refused, the name is someone else'
 | A market's `stock` and `price` | 0 to 10,000, and 1 to 1,000,000 | |
 | Its `step` and `recovery` | 1 to 10,000, and 0 to 10,000 | 1 and 1 |
 
-A game has up to 32 towns, 12 goods and 40 merchants, who each have 5 caravans. A caravan takes up to
-10 orders of 5 towns each. A member may host 20 games and play in 100.
-
 A new game's title, towns and goods can't be all white space, or have a control character (U+0000 to U+001F, or
-U+007F to U+009F). One that does gets 400, with its `field`. A game that was saved with such names can be played.
+U+007F to U+009F). One that does gets 400, with its `field`.
+
+## Limits
+
+- A game has up to 32 towns, 12 goods and 40 merchants, who each have 5 caravans. A caravan takes up to
+  10 orders of 5 towns each. A member may host 20 games and play in 100.
+- A place in a game can't be given up, short of deleting the account.
+- `DELETE /me` needs the `password` in its body once a session is ten minutes old.
+- A server is meant for a club whose members won't try to overload it. One who does can hold up the
+  others' games, even within the quotas.
+- The largest game takes about 55 MB of memory, and ten took about 140 MB. Once memory is full, requests can be
+  refused in every game.
+- A clock that's briefly ahead can freeze a game for as long as it was ahead by, since the days that were run in
+  that time aren't undone.
+
+The next two sections give the limits of a server that has fallen behind, or whose clock is set back.
 
 ## When the server falls behind
 
@@ -218,101 +252,67 @@ That's the one way in which a price, a finished trip or a `back_by` that you wer
 the server follows the clock back to before a dawn, as when it crashes and starts with its clock set back, anyone
 can act before that dawn again, unless the game's arrivals of that day or a later one were saved.
 
-## How sure it is
+## Data from earlier versions
+
+The server opens all that its earlier versions saved.
+- A game that was saved before there were invitations is open to anyone.
+- A game that was saved with names that can't be read can still be played.
+- Caravans and trips that were saved before there were repeats are shown as they were.
+- A caravan that was saved before there was `back_by` shows one too. A town that it had already dropped counts
+  until it's next in your home town.
+
+## What's proved, and what's only tested
+
+`stet prove` checks the proofs, and `stet test --scripts` runs the tests.
 
 ### Proved
 
-The proofs leave out the code around the game's rules. It's only tested that the server hands the rules the real
-caller, time and request, saves what they decide, and shows the right names and numbers.
+These hold for every input to the game's rules. The code around those rules is covered under "Only tested".
 
-A home or a list of trips may be worked out from a dawn that hasn't been saved yet. It's only tested that the
-saved one will agree, and that the time that they're worked out for is on the clock's day.
+- **News keeps to the roads.** No caravan decides by a report, and no home shows one, sooner than it could have
+  come by road. A report begins in its own town with that day's true prices, and reaches another town only with a
+  caravan. A caravan hears it only in a town that it has come to, or by passing another on a road where some
+  caravan has it. A town tells its news only when one of its own caravans is there.
+- **Older news never wins.** No town, and no caravan during a trip, forgets a report or replaces it with any but
+  a newer one of the same market.
+- **A dispatch does what it says.** The caravan gets just what was named, and its owner pays just its purse and
+  cargo. Once it has been read, a game refuses it only if it's overloaded, or its owner hasn't joined, can't afford
+  it or has five out, and then it costs nothing.
+- **A caravan keeps its limits.** It never exceeds its load, buys more than was ordered, or trades a unit outside
+  its price limit. It keeps to the host's roads, and ends a trip only at home, and only once.
+- **`back_by` is met.** It begins as the days through all the towns and home, it never gets later, and the trip
+  ends by then.
+- **Repeats keep their terms.** A further trip has the same orders and no more than the first purse, and takes
+  nothing from home. A caravan never goes out again while a stop is waiting for it. One that's known not to be
+  stopped goes on until it has finished or given up.
+- **A stop works only on your own repeating caravan.** If that has set out, nothing on the roads changes. If not,
+  you get back just its purse and cargo.
+- **Prices follow stocks.** A caravan trades at that day's prices. Within a visit, each unit moves the stock by one
+  and the price by one step, and is paid for at its own price, so buying and selling straight back gains nothing. On
+  a day when no caravan is there, a stock only recovers toward the usual.
+- **Days run in order,** none before its dawn, and none with an arrival is passed over. Once a member is noted as
+  having left, their games run up to that day, and no further until they've been taken out.
+- **Coins and goods add up.** From a new game on, what a merchant has at home and has sent out is what they began
+  with and what their finished trips' logs say that they gained. All are whole numbers, and never negative.
+- **Nobody acts for another.** No route or job lets anyone else spend a member's coins or goods before they've
+  left, or note them as having left. Only a host ends a game, and nobody changes its settings.
+- **An invitation admits one merchant.** A game with invitations gets as many different codes as were asked for, and
+  lists them only for its host. It admits a newcomer just if it has room and they bring an unused code, which is
+  then used up for good.
+- **Replies tell nothing of what's far away.** A join, dispatch, stop, home or list of trips is answered only once
+  the game's due arrivals have been run, and a refusal for a late arrival is the same in every game. Any other reply
+  depends only on the settings, the map, the number of merchants, your home town, your own coins, goods, orders and
+  `back_by`, your quota, whether your code is good, and the saved logs. A day changes none of what you may know
+  unless a caravan comes to your town. A game's page depends only on its settings and its map.
 
-**News**
-- No caravan decides by a report, and no home shows one, sooner after its date than it could have
-  come by road. Working out the quickest ways, here and for `back_by`, is only tested.
-- A report begins in its own town, with that day's date and the market's true prices after trading.
-  It reaches another town only with a caravan that arrives there.
-- A caravan gets a report only in a town that it has come to, or by passing another on a road where
-  some caravan has it. A town tells its news only when one of its own caravans is there. Who has
-  told whom, when several meet on one road between two arrivals, is only tested.
-- No town, and no caravan during a trip, forgets a report or replaces it with any but a newer one of the
-  same market.
-
-**Caravans**
-- If a dispatch is accepted, the caravan has just the purse, cargo, `trust_days`, `repeat` and orders that it
-  names, and its owner pays just that purse and cargo.
-- Once a dispatch has been read, it's refused only if it's overloaded, or its owner hasn't joined, can't afford
-  it or has five out. It then costs nothing. That every well-formed dispatch can be read is only tested.
-- A caravan keeps to the host's roads, ends its trip only at home, and never ends one twice. That it
-  does come back is only tested.
-- It never carries more than its load, buys more than was ordered, or trades a unit outside its order's
-  limit. Its coins and goods are whole numbers, never negative, and are exactly what it left with and
-  what its log says that it traded.
-
-**When it will be back**
-- Until a caravan sets out, its `back_by` is `leaves_on` and the distances through all its towns and home.
-- From its dispatch on, a trip's `back_by` never gets later, and the trip ends by that day. That it comes down
-  as far as it should, and that all this holds through a crash, is only tested.
-
-**Repeating and stopping**
-- The end of a trip takes no coin or unit from home, and pays in all that the caravan doesn't take out again.
-- Each further trip has the same number, orders and `repeat`, is counted one higher and no higher than
-  `trips`, and has no more than the first purse.
-- A caravan never goes out again while a stop is waiting for it. That the stop goes on waiting is checked on
-  every save.
-- A caravan that's known not to be stopped goes out again until it has finished or given up. It's only tested
-  that stopping one caravan ends no other, that trips without a profit are counted correctly, and that the next
-  trip has the right day and purse.
-- A game accepts a stop just for one of your own repeating caravans. If that has set out, nothing on the
-  roads changes and nothing is paid. If not, it's taken out, and you get just its purse and cargo.
-
-**Markets and time**
-- A caravan trades at the market's prices of that day. Within one visit, each unit moves the price by one step
-  and is paid for at its own price, and each unit that the caravan gains is one that the market loses. Buying
-  and selling straight back gains nothing.
-- A stock recovers at its market's rate, and stops at the usual.
-- On a day when no caravan is there, a market changes only by recovery. It's only tested that a market begins
-  with the host's numbers, and that a visit's trades, and nothing else, are kept in it afterward.
-- A game's days are run in order, none before its dawn, and no day with an arrival is passed over.
-- Once a member is noted as having left, their games run no later day until they've been taken out. Their caravans
-  vanish only once the game has been run up to the day that they left. It's only tested that deleting an account
-  notes that, and that the note is kept until then.
-
-**Coins and goods**
-- A merchant's coins and goods, at home and sent out, are what they began with and what the logs of
-  their finished trips say that they gained. The proof starts from a new game. A game that was saved
-  before goods were counted has only the checks below.
-- No route or job lets anyone else spend a merchant's coins or goods, lets anyone but its host end a
-  game, or changes a game's settings. The exception is a member who has left, whose coins and goods go with them.
-  Nobody but that member can note them as having left.
-
-**Invitations**
-- A game gets as many different codes as were asked for, and gives its list only to its host.
-- A game with invitations admits a newcomer just if it has room and they bring one of its unused codes.
-  That uses up that code and no other. A refused join changes nothing, and nothing else that a game does
-  lets anyone in or brings a code back.
-
-**What's far away**
-- No join, dispatch, stop, home or list of trips is answered until the game's due arrivals have been run.
-  A home shows the clock's day, and a caravan leaves on the next.
-- Whether a request is refused with `catching_up` for a late arrival doesn't depend on which game it's for, and the
-  refusal changes nothing. That it comes when an arrival is five seconds late is only tested, and so is the
-  refusal of a home or a list of trips that has waited too long for the disk.
-- Every other reply or refusal from those five routes depends only on what you may know:
-  - the settings, the map and the number of merchants
-  - your home town's market and news
-  - your own coins, goods and orders, and the `back_by` that each of your caravans last left at home
-  - for a join, your quota and whether your code is good
-  - for your trips, the saved logs. That it leaves out other merchants' logs is only tested.
-- A game's page depends only on its settings and its map. So neither it nor those replies give away a code.
-- A day's arrivals change nothing that you may know, and end no trip of yours, unless a caravan comes to your
-  town.
-- None of this covers how long a reply takes, or a request that fails with a bug. The day that's shown, and what
-  the replies depend on, aren't covered once the clock has been set back to before a day that was already run.
-  That a small step back never does that is only tested. The proof is in src/privacy.stet.
+That last proof, in src/privacy.stet, doesn't cover how long a reply takes, a request that fails with a bug, or a
+clock that's set back to before a day that was already run.
 
 ### Checked on every change that's saved
+
+A change that would break one of these is refused. For a game that was saved before goods were counted, the first
+takes the place of the proof that coins and goods add up.
+
 - Each merchant's coins, at home and sent out, equal their starting coins and their profit, and their
   goods have changed only by what their caravans traded.
 - The count that limits a merchant to five caravans is the number that they have out.
@@ -321,18 +321,29 @@ saved one will agree, and that the time that they're worked out for is on the cl
 - A trip's log is filed under its owner and never edited, and a member's quotas of games are kept.
 
 ### Only tested
-- That news is passed on whenever it should be, and that caravans choose the right fallback, and trade
-  in the right market and in the right order on a tie. Random games are compared with a slow model. In
-  those, towns may not trade a good, merchants may share a home, caravans repeat and are stopped, and
-  players leave. That also covers which reports a repeating caravan ignores.
-- That handlers pass on what they're sent, and that replies show the right names and numbers.
-- That listing and ending games give away nothing of what's far away. Every route is tried on three
-  pairs of games, and the replies of play on random pairs too.
-- That crashes, outages, retries and requests at the same time lose nothing and repeat nothing, and
-  never let an invitation work twice, a trip be paid or logged twice, or a stop refund twice.
-- That what's shown at a dawn still stands later, whatever a rival sent just before it, and however slow the disk.
-- That members' leaving has the same effect on a game with outages as without.
-- That time stands still through a small step back, even with restarts, on a simulated clock.
-- That a game that was saved before there were invitations is open, and that caravans and trips that
-  were saved before there were repeats show as they did. Those saved before there was `back_by` show it too.
-- That names that can't be read are refused, and that a game that was saved with some can be played.
+
+Random games are compared with a slow model of the rules. Other tests run the whole server on a simulated
+network, disk and clock, and a script plays the largest game on the built program.
+
+- **The server around the rules.** It hands them the real caller, time and request, reads every well-formed
+  dispatch, saves what they decide, and shows the right names and numbers. It refuses names that can't be read.
+- **Travel and news.** The ways that caravans take are the quickest, and every caravan does come back. News is
+  passed on whenever it should be, and in the right order when several caravans meet on one road.
+- **Trading.** Caravans choose the right fallback, and trade in the right market and in the right order on a tie. A
+  market begins with the host's numbers, and keeps a visit's trades and nothing else.
+- **`back_by` and repeats.** `back_by` comes down as far as it should, and holds through a crash. A further trip has
+  the right day and purse, ignores the right reports, and counts trips without a profit correctly. Stopping one
+  caravan ends no other.
+- **Failures.** Crashes, outages, retries and requests at the same time lose nothing and repeat nothing. They never
+  let an invitation work twice, a trip be paid or logged twice, or a stop refund twice.
+- **Dawns.** A home or a list of trips is for the clock's day, and may be worked out from a dawn that hasn't been
+  saved yet. It still stands later, whatever a rival sent just before that dawn, and however slow the disk.
+- **Falling behind.** Refusals come when an arrival is five seconds late, or a read has waited that long for the disk.
+- **The clock.** Time stands still through a small step back, even with restarts, so it never goes back to before a
+  day that was already run. That's tested on a simulated clock only.
+- **Leaving.** Deleting an account notes when the member left, and the note is kept until they've been taken out.
+  Leaving has the same effect on a game with outages as without.
+- **The rest of privacy.** Your list of trips leaves out other merchants' logs, and listing and ending games give
+  away nothing of what's far away. Every route is tried on three pairs of games, and the replies of play on random
+  pairs too.
+- **Data from earlier versions** behaves as it's described above.

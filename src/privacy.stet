@@ -109,7 +109,7 @@ pub fn stopping_tells_nothing(
   proof_only(if differ_far_away(game, other, player, town, now) { identical(before, after) })
 }
 
-// The newcomer learns only of the town that they settle in, their own quota and their own code.
+// The newcomer learns only of the town that they choose, their own quota and their own code.
 pub fn joining_tells_nothing(
   edit state: State,
   edit twin: State,
