@@ -45,6 +45,7 @@ There are two exceptions, and README.md says what each can show.
 - Of two ways that are equally quick, a caravan takes the one whose first road the host listed first.
 - Towns never run out of coins, and sending a caravan costs nothing.
 - A trip's profit counts coins only, so one that brings goods home shows a loss until they're sold.
+- A page of trips with very long logs can have fewer than its `limit`. Its `next` leads to the rest.
 - A stop can't be taken back. Once it has brought a caravan's purse back, another stop gets 404, unless it
   repeats the `Idempotency-Key`.
 - A stop, dispatch or leaving counts from when the server takes it up, and not from when it's answered.

@@ -170,7 +170,7 @@ fn EntryView.with_deal(self, event: Outcome, good: Str, deal: Deal) -> EntryView
   EntryView { ..self, event, good, units, coins, last_price }
 }
 
-pub data TripView is Json {
+pub data TripView {
   sent: SentView,
   returned_on: Int,
   coins: Int,
@@ -178,7 +178,13 @@ pub data TripView is Json {
   goods: Map<Text, Int>,
   log: List<EntryView>,
   ended: Ending?,
+
+  // The store ends a page early once its items take too much memory. So the size of this type
+  // decides where a page of long logs ends, and this field keeps that where it has always been.
+  padding: [Int; 8] = [0; 8],
 }
+
+pub TripView is Json { skip padding }
 
 pub fn trip_view(atlas: Atlas, trip: Trip) -> TripView {
   caravan = trip.caravan

@@ -153,6 +153,21 @@ test "trips come 20 to a page, unless a limit from 1 to 100 is given" {
   })
 }
 
+// Each trip's log has 50 entries, which is the most that there can be.
+test "a page of trips with long logs ends before its limit, and the next has the rest" {
+  with_server(() => {
+    ann = open_game(sign_up("host"), GameBody { ..salt_road(), seconds_per_day: 1 })
+      .rival("ann", "Brine")
+    orders = List.filled(10, visit(List.filled(5, Text("Brine"))))
+    for _ in 0..5 { _ = ann.dispatch(caravan(orders).repeating(20)) }
+    ann.wait_for_day(20)
+    first = ann.get("trips?limit=100")
+    expect first.int_at("trips.size") == 94
+    second = ann.get("trips?limit=100&from={first.text_at("next")}")
+    expect second.int_at("trips.size") == 6 and second.json_at("next") == "null"
+  })
+}
+
 test "a caravan that can't be sent is refused, and costs nothing" {
   with_server(() => {
     host = open_game(sign_up("host"), salt_road())
