@@ -41,11 +41,11 @@ pub fn State.remove_leavers_and_run_arrivals(edit self, id: Str, now: Moment) {
   @arrivals_last_run_at = now
 }
 
-fn State.log_trips(edit self, id: Str, finished: [Trip]) {
-  for trip in finished {
-    owner = trip.caravan.plan.owner
-    @trips.insert((id, owner, trip.position), Private(owner, trip))
-    @trips.remove((id, owner, trip.position - trips_kept))
+fn State.log_trips(edit self, id: Str, take finished: List<Trip>) {
+  for trip in take finished {
+    (owner, position) = (copy trip.caravan.plan.owner, trip.position)
+    @trips.insert((id, owner, position), Private(owner, trip))
+    @trips.remove((id, owner, position - trips_kept))
   }
 }
 
